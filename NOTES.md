@@ -1,0 +1,60 @@
+# Notes
+
+## Open questions
+The brief is silent on these. Each says what the app does until the owner decides otherwise.
+
+- **Is a household one account?** Yes. If someone could add people to a household, they could add
+  themselves and alter its ratings. People who live together share a sign-in.
+- **May the liaison see a household's entries?** No. The brief only forbids altering them, but a
+  liaison may work for the mine, so they see no more of the ratings than a neighbour does.
+- **Who looks after accounts?** A coordinator, and not the liaison, who could otherwise shut out a
+  household that complains. The coordinator is trusted to invite only real households.
+- **Is three households enough to hide one?** It's the least that is. An average still tells
+  something: 5.0 means that nearly all who rated said Sleepless, and households that compare their
+  answers can narrow down the rest. So the app never says who rated a night, or how many did.
+- **Are three days the right time to rate a night?** Longer would suit people who forget, but the
+  findings wait for a night to close.
+
+## Rules that always hold
+Who may do what:
+
+| | Resident | Liaison | Coordinator |
+|-|-|-|-|
+| Rate nights, and read their own entries | yes | no | no |
+| Read or change another household's entries | no | no | no |
+| See the findings, and closed nights' averages and logs | yes | yes | yes |
+| Keep the log and the list of activities | no | yes | yes |
+| Invite people, give roles and disable accounts | no | no | yes |
+
+Someone who hasn't been invited sees none of it.
+
+Ratings:
+1. Only a household can give, change or take back its rating. The liaison can't, and nor can the
+   coordinator.
+2. A household has at most one rating for a night.
+3. A night can be rated from the next morning, for three days. Then it's closed, and its ratings
+   never change.
+4. Nobody else sees a household's rating or its note. All that others learn is a night's average,
+   once the night has closed, and only if at least three households rated it.
+
+The log:
+
+5. Only the liaison or the coordinator writes the log, under their own name, and only for a night
+   that's over.
+6. Nothing in the log is erased. A correction is added beside what it corrects, and needs a reason
+   once the night has closed.
+7. Residents don't see a night's log while they can still rate it, so it can't sway them.
+8. An activity is never renamed or deleted, so an old log keeps its meaning.
+
+Findings:
+
+9. A night without a rating is never counted as peaceful, or as anything else. Nor is a household
+   that didn't rate a night.
+10. An activity is compared only across nights with the same wind direction.
+11. A night on which an activity wasn't recorded counts neither with it nor without it.
+12. Every finding says how many nights are on each side, and none rests on fewer than three a side.
+
+## Other rules
+- A night is named for its evening. It becomes "last night" at 4 am Australian Eastern Standard
+  Time, which is between 2 and 5 am in every state, so there's no time zone to set.
+- The wind is one of eight directions that it blew from, or calm.
