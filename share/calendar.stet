@@ -1,0 +1,32 @@
+// When a night can be rated. A night is named for the date of its evening.
+import time { Date }
+
+// A night is over at 18:00 UTC on its date. That's 4 am the next morning in Brisbane, and between
+// 2 and 5 am anywhere else in Australia. There's no time zone to set, so nobody can reopen a closed
+// night by changing one.
+const turnover = 18h
+
+pub const days_to_rate = 3
+
+pub type Stage = upcoming | open | closed
+
+pub fn opens_at(night: Date) -> Moment { night.start_of_day() + turnover }
+
+pub fn closes_at(night: Date) -> Moment { opens_at(night) + 24h * days_to_rate }
+
+pub fn stage(night: Date, now: Moment) -> Stage {
+  // The rules and the code both call this, so only these claims would notice a mistake in it.
+  claim (result == :upcoming) == (now < night.start_of_day() + 18h)
+  claim (result == :closed) == (now >= night.start_of_day() + 90h)
+
+  if now < opens_at(night) { :upcoming } else if now < closes_at(night) { :open } else { :closed }
+}
+
+pub fn last_night(now: Moment) -> Date { time.date(now - turnover) }
+
+// The `count` nights up to and including `last`, newest first.
+pub fn nights_back_from(last: Date, count: Size) -> List<Date> {
+  List.filled_by(count, age => age).filter_map(age => last.plus_days(-age))
+}
+
+pub fn open_nights(now: Moment) -> List<Date> { nights_back_from(last_night(now), days_to_rate) }
