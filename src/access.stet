@@ -5,7 +5,20 @@ import time { Date }
 import server/backend { Tx, User }
 import server/private_rows
 import ../share/calendar
+import ./roles { Role }
 import ./state { Entry, State }
+
+pub type Duty = rate | keep_log | manage_people
+
+// Whoever keeps the log doesn't rate, so that nobody writes both sides of a finding.
+table has_duty(role: Role, duty: Duty) -> Bool {
+  :resident                | :rate          => true
+  :liaison or :coordinator | :keep_log      => true
+  :coordinator             | :manage_people => true
+  _                        | _              => false
+}
+
+pub fn may(rank: Int, duty: Duty) -> Bool { has_duty(roles.with_rank(rank), duty) }
 
 // Returns none if the user didn't rate that night.
 pub fn own_entry(db: State, user: User, night: Date) -> Entry? {
@@ -17,7 +30,9 @@ pub fn own_entry(db: State, user: User, night: Date) -> Entry? {
 
 pub fn check_may_rate(tx: Tx, night: Date) {
   // The rules would all hold if every rating were refused, so this says exactly when one isn't.
-  claim succeeds == (calendar.stage(night, tx.now) == :open)
+  claim succeeds == (tx.role < Role.liaison.rank() and calendar.stage(night, tx.now) == :open)
+
+  if not may(tx.role, :rate) { fail calls.forbidden("Only a household can rate a night.") }
 
   match calendar.stage(night, tx.now) {
     :open => {}

@@ -2,8 +2,9 @@
 import test_tabs
 import server/scenarios { TestClient, anonymous, kill, start }
 import ../share/calendar { date }
-import ./account { joined }
+import ./account { signed_in }
 import ./main { play }
+import ./people { liaison, resident }
 
 with scenarios
 
@@ -18,7 +19,7 @@ pub fn open_ratings(household: TestClient) -> List<Rating?> {
 
 test "a household has one rating for a night, and it lasts through a restart" {
   play(() => {
-    (ann, bo) = (joined("ann"), joined("bo"))
+    (ann, bo) = (resident("ann"), resident("bo"))
     ann.send(Server.ratings.rate(sunday, :broken))
     ann.send(Server.ratings.rate(sunday, :sleepless))
     bo.send(Server.ratings.rate(friday, :peaceful))
@@ -31,7 +32,7 @@ test "a household has one rating for a night, and it lasts through a restart" {
 
 test "a night that isn't over, or has closed, can't be rated" {
   play(() => {
-    ann = joined("ann")
+    ann = resident("ann")
     expect ann.send(Server.ratings.rate(date(each("2027-03-01", "9999-12-31")), :peaceful)) fails e
       and e.message == "That night isn't over yet. Rate it in the morning."
     expect ann.send(Server.ratings.rate(date(each("2027-02-25", "0000-01-01")), :peaceful)) fails e
@@ -39,8 +40,13 @@ test "a night that isn't over, or has closed, can't be rated" {
   })
 }
 
-test "a stranger can't rate" {
+test "the liaison, the coordinator and a stranger can't rate" {
   play(() => {
+    for other in [liaison(), signed_in("admin")] {
+      expect other.send(Server.ratings.rate(sunday, :peaceful)) fails e
+        and e.message == "Only a household can rate a night."
+    }
+
     expect anonymous().send(Server.ratings.rate(sunday, :peaceful)) fails e
       and e.kind is :signed_out
   })
@@ -48,7 +54,7 @@ test "a stranger can't rate" {
 
 test "one tap rates a night" with test_tabs {
   play(() => {
-    ann = joined("ann")
+    ann = resident("ann")
     ann.open_tab("/").click("Saturday: Restless")
     expect open_ratings(ann) == [none, some(:restless), none]
   })

@@ -32,27 +32,29 @@ pub const store_options: saved_state.Options = saved_state.Options {
   members: members.Options {
     token_transport: :cookie,
     names: :confirmed_emails,
-    // So that an admin who leaves can be removed by another. Any admin can then demote or disable
-    // the rest, so say that in your README.
-    top_role: Role.admin.rank(),
+
+    // A monthly request for a password would break a morning habit. A session still ends after 30
+    // days without use.
+    lifetime: 24h * 365,
+
+    // So that a coordinator who leaves can be removed by another.
+    top_role: Role.coordinator.rank(),
   },
 }
 
 pub State is saved_state.Stored {
   keeps_members = true
   keeps_jobs = true
-  staff_role = Role.staff.rank()  // The lowest rank for an export that takes `Staff`.
+  staff_role = Role.coordinator.rank()  // The lowest rank for an export that takes `Staff`.
 
   // This runs after every change, whichever mutation, job or sign-up made it. If a rule is broken,
   // nothing is saved.
   fn rules(before: State, after: State, edit tx: saved_state.Tx) {
     State { names, entries } = after
 
-    only_own_name = names.all_changes(before.names, (member_id, _, _) => member_id == tx.user_id)
-    tx.guard_rule(
-      "only staff can set someone else's name",
-      only_own_name or tx.role >= Role.staff.rank(),
-    )
+    may_name = tx.role >= Role.coordinator.rank()
+      or names.all_changes(before.names, (id, _, _) => id == tx.user_id)
+    tx.guard_rule("only a coordinator can set someone else's name", may_name)
 
     only_own_entries = entries.all_changes(before.entries, (key, _, entry) => {
       key.1 == tx.user_id and (entry is none or entry?.owner == tx.user_id)
@@ -60,6 +62,10 @@ pub State is saved_state.Stored {
 
     kept_own_entries = tx.keeps_rule("only a household can change its rating", only_own_entries)
     proved require kept_own_entries
+
+    only_residents = entries.all_changes(before.entries, (_, _, _) => tx.role < Role.liaison.rank())
+    kept_residents = tx.keeps_rule("only residents rate", only_residents)
+    proved require kept_residents
 
     only_open_nights =
       entries.all_changes(before.entries, (key, _, _) => { calendar.stage(key.0, tx.now) == :open })

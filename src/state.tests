@@ -18,7 +18,7 @@ fn rate(edit current: State, household: Str, rating: Rating) {
 
 fn is_allowed(
   user_id: Str,
-  role: Role = :member,
+  role: Role = :resident,
   now: Moment = saturday_morning,
   make_edit: fn(edit State),
 ) -> Bool {
@@ -29,10 +29,14 @@ fn is_allowed(
   tx.broken_rule is none
 }
 
-test "only staff can set someone else's name" {
+test "only a coordinator can set someone else's name" {
   expect is_allowed("ann", current => current.names.put("ann", "Ann"))
-  expect not is_allowed("bo", current => current.names.put("ann", "Ann"))
-  expect is_allowed("bo", role: :staff, current => current.names.put("ann", "Ann"))
+  expect not is_allowed(
+    "bo",
+    role: each(:resident, :liaison),
+    current => current.names.put("ann", "Ann"),
+  )
+  expect is_allowed("bo", role: :coordinator, current => current.names.put("ann", "Ann"))
 }
 
 test "a household can give, change and take back its rating" {
@@ -54,6 +58,14 @@ test "nobody else can, whatever their role" {
     "bo",
     role: role,
     current => current.entries.put((friday, "bo"), in_anns_name),
+  )
+}
+
+test "only residents rate" {
+  expect not is_allowed(
+    "lee",
+    role: each(:liaison, :coordinator),
+    current => rate(edit current, "lee", :peaceful),
   )
 }
 
