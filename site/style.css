@@ -1,9 +1,25 @@
 @import "stet/look";
 
-/* The build works out the page's colors from this one. `stet doc PAGE-PARTS.look` has the other settings, and the classes. */
-@palette { color: #0f766e }
+@palette { color: #4448a8; gray: warm }
 
-.sign-in { width: 100%; max-width: 24rem; margin-inline: auto }
+:root {
+  --radius: 12px;
+  --font-size: 16px;
+  --font-heading: "Iowan Old Style", "Palatino Linotype", Palatino, Georgia, "Liberation Serif", serif;
+  --moonlight: #f8e7b0;
+}
+
+h1 { font-size: 2.1rem }
+h2 { font-size: 1.4rem }
+.brand { font-family: var(--font-heading); font-size: 1.15rem }
+
+/* The five ratings, from cool to hot. A word or a number always goes with the colour. */
+.tone-1 { --tone: #8fcfd0; --on-tone: #10302f }
+.tone-2 { --tone: #cfe3b4; --on-tone: #26330f }
+.tone-3 { --tone: #f7d774; --on-tone: #3d2e00 }
+.tone-4 { --tone: #f0975a; --on-tone: #3d1a00 }
+.tone-5 { --tone: #c23a48; --on-tone: #fff }
+
 .signed-out { visibility: hidden }
 .sign-in-again { width: 26rem; border: 0; background: none; box-shadow: none }
 .sign-in-again[open] { display: grid; gap: 1rem }

@@ -27,17 +27,19 @@ test "a coordinator invites someone, changes their role, and disables them"
     with scenarios, test_tabs {
   play(() => {
     (office, since) = (signed_in("admin").open_tab("/people"), checkpoint())
-    office.type("Their name", "ann")
+    office.type("Name or household", "ann")
     office.type("Their email", "ann@example.com")
-    office.type("Their role", "liaison")
+    office.type("Their role", "Liaison")
     office.click("Invite")
     anonymous().send(Server.reset.set_password(mailed_code("ann", since), "a-password"))
 
     ann = signed_in("ann")
     expect ann.send(Server.account.me()).duties == [:keep_log]
-    office.click("Make ann@example.com resident")
+    office.click("Change ann@example.com")
+    office.click("Make resident")
     expect ann.send(Server.account.me()).duties == [:rate]
-    office.click("Disable ann@example.com")
+    office.click("Change ann@example.com")
+    office.click("Disable")
     expect ann.send(Server.account.me()) fails e and e.kind is :signed_out
   })
 }

@@ -1,4 +1,9 @@
 // What the screens share.
+import icons { Icon }
+import router
+import widgets/dialog
+import widgets/toasts
+import ../../src/account
 import ./sign_in { SignInAgain }
 
 // Goes around every screen.
@@ -6,14 +11,49 @@ pub view Layout(children: view()) {
   <title>"How Was Last Night"</title>
   if Server.session_ended { <SignInAgain/> }
 
-  // Put any header in here too. An invisible screen keeps its typing and its scroll position.
-  <div class.signed-out={Server.session_ended}>
-    <main class="flow narrow">children()</main>
-  </div>
+  // An invisible screen keeps its typing and its scroll position.
+  <div class.signed-out={Server.session_ended}>children()</div>
+  <dialog.ConfirmDialog/>
+  <toasts.ToastList/>
 
   // The last title wins, and the screen's may be private.
   if Server.session_ended { <title>"Sign in again"</title> }
 }
+
+// Goes around the screens that need an account.
+pub view Shell(children: view()) in Layout {
+  live me = await Server.account.me()
+
+  task live { await Server.follow_changes() }
+
+  <div class="shell">
+    <header>
+      <a class="brand" href="/"><Icon name={icons.moon_star}/>"How Was Last Night"</a>
+      <nav>
+        <NavLink section="" label="Last night" icon={icons.sunrise}/>
+        if @me.duties.has(:manage_people) {
+          <NavLink section="people" label="People" icon={icons.users}/>
+        }
+      </nav>
+      <a class="button ghost" href="/account" aria-label="Your account">
+        <Icon name={icons.circle_user}/>
+        <span class="wide-only">{@me.name}</span>
+      </a>
+    </header>
+    children()
+  </div>
+}
+
+view NavLink(section: Str, label: Str, icon: icons.Drawing) {
+  live is_current = (router.segments().first() else "") == section
+
+  <a href="/{section}" aria-current={if @is_current { "page" }}>
+    <Icon name={icon}/>{label}
+  </a>
+}
+
+// Goes around the short screens that a visitor can reach.
+pub view Narrow(children: view()) in Layout { <main class="flow narrow">children()</main> }
 
 // An input and its label. If what's typed is refused, Stet puts the reason after the label, inside
 // the div.

@@ -1,74 +1,109 @@
-// The coordinator's list of accounts. For anyone else the query is refused, and they get the error
-// page.
+// The coordinator's list of accounts. For anyone else the query is refused.
+import icons { Icon }
+import extra/data_table
+import widgets/menus { MenuItem }
+import widgets/toasts
 import ../../src/people { Person }
 import ../../src/roles { Role }
-import ./layout { Field, Layout }
+import ./layout { Field, Shell }
 
-view PeopleScreen() at "/people" in Layout {
+table role_label(role: Role) -> Str {
+  :resident    => "Resident"
+  :liaison     => "Liaison"
+  :coordinator => "Coordinator"
+}
+
+view PeopleScreen() at "/people" in Shell {
   live everyone = await Server.people.list()
+  live columns = [
+    data_table.column("name", "Name"),
+    data_table.column("email", "Email"),
+    data_table.column("role", "Role"),
+    data_table.column("status", "Status", has_data: false),
+    data_table.actions_column("Changes"),
+  ]
+  live table = data_table.table(
+    @everyone,
+    person => person.id,
+    @columns,
+    default_sort: "name",
+    is_paged: false,
+  )
 
   <title>"People"</title>
-  <nav><a href="/account">"Back"</a></nav>
-  <h1>"People"</h1>
-  <ul class="list">
-    for person in @everyone { <PersonRow person={person}/> }
-  </ul>
-  <h2>"Invite someone"</h2>
+  <main class="flow">
+    <hgroup>
+      <h1>"People"</h1>
+      <p>"Each household has one account. You can't see or change what it rates."</p>
+    </hgroup>
+    <div class="columns">
+      <div class="wide">
+        <data_table.Table table={@table} label="People">
+          view cell(person, field) {
+            match field {
+              "role" => "{role_label(person.role)}"
+              "status" => <Status person={person}/>
+              "actions" => if person.may_change { <Changes person={person}/> }
+              else => "{@table.cell_text(person, field)}"
+            }
+          }
+        </data_table.Table>
+      </div>
+      <InviteForm/>
+    </div>
+  </main>
+}
+
+view Status(person: Person) {
+  if person.is_disabled {
+    <span class="status danger">"Disabled"</span>
+  } else if person.is_invited {
+    <span class="status warning">"Invited"</span>
+  } else {
+    <span class="status success">"Active"</span>
+  }
+}
+
+view Changes(person: Person) {
+  <menus.Menu class="ghost icon" aria-label="Change {person.email}">
+    view label() { <Icon name={icons.ellipsis}/> }
+    for role in Role.all if role != person.role {
+      <MenuItem on.click={await Server.people.set_role(person.id, role)}>
+        "Make {role.name}"
+      </MenuItem>
+    }
+    <MenuItem on.click={await Server.people.set_disabled(person.id, not person.is_disabled)}>
+      if person.is_disabled { "Enable" } else { "Disable" }
+    </MenuItem>
+    if person.is_invited {
+      <MenuItem on.click={await Server.people.withdraw(person.id)}>
+        "Withdraw the invitation"
+      </MenuItem>
+    }
+  </menus.Menu>
+}
+
+view InviteForm() {
   <form
     class="card"
     on.submit={
       await Server.people.invite(form)
       form.reset()
+      toasts.show("The invitation is on its way.", kind: :success)
     }
   >
-    <Field label="Their name" name="name" required autocomplete="off"/>
+    <h2>"Invite someone"</h2>
+    <Field label="Name or household" name="name" required autocomplete="off"/>
     <Field label="Their email" name="email" type="email" required autocomplete="off"/>
     <label>
       "Their role"
       <select name="role">
-        for role in Role.all key role {
-          <option value={role}>{role.name}</option>
-        }
+        for role in Role.all { <option value={role}>{role_label(role)}</option> }
       </select>
     </label>
-    <p class="muted">"A coordinator can demote or disable any other, including you."</p>
+    <p class="muted">
+      "Residents rate nights, and a liaison keeps the mine's log. A coordinator can keep it too, and can demote or disable anyone, including you."
+    </p>
     <button class="primary">"Invite"</button>
   </form>
-}
-
-view PersonRow(person: Person) {
-  <li tabindex="-1">
-    <div>
-      "{person.name} ({person.email})"
-      <small>
-        {person.role.name}
-        if person.is_invited { ", invited" }
-      </small>
-    </div>
-    if person.may_change {
-      for role in Role.all.filter(it => it != person.role) key role {
-        <button
-          aria-label="Make {person.email} {role.name}"
-          on.click={await Server.people.set_role(person.id, role)}
-        >
-          "Make {role.name}"
-        </button>
-      }
-      verb = if person.is_disabled { "Enable" } else { "Disable" }
-      <button
-        aria-label="{verb} {person.email}"
-        on.click={await Server.people.set_disabled(person.id, not person.is_disabled)}
-      >
-        {verb}
-      </button>
-      if person.is_invited {
-        <button
-          aria-label="Delete {person.email}"
-          on.click={await Server.people.withdraw(person.id)}
-        >
-          "Delete"
-        </button>
-      }
-    }
-  </li>
 }

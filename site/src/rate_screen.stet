@@ -2,14 +2,15 @@
 import ../../share/dates
 import ../../share/scale { Rating }
 import ../../src/ratings { OwnNight }
-import ./layout { Layout }
+import ./layout { Shell }
 
-view RateScreen() at "/" in Layout {
+view RateScreen() at "/" in Shell {
   live nights = await Server.ratings.open_nights()
 
-  <h1>"How was last night?"</h1>
-  for night in @nights { <RatingPicker night={night}/> }
-  <button on.click={Server.sign_out("/")}>"Sign out"</button>
+  <main class="flow">
+    <h1>"How was last night?"</h1>
+    for night in @nights { <RatingPicker night={night}/> }
+  </main>
 }
 
 view RatingPicker(night: OwnNight) {
