@@ -10,7 +10,7 @@
 }
 
 h1 { font-size: 2.1rem }
-h2 { font-size: 1.4rem }
+h2 { font-family: var(--font-heading); font-size: 1.45rem }
 .brand { font-family: var(--font-heading); font-size: 1.15rem }
 
 /* The five ratings, from cool to hot. A word or a number always goes with the colour. */
@@ -19,6 +19,9 @@ h2 { font-size: 1.4rem }
 .tone-3 { --tone: #f7d774; --on-tone: #3d2e00 }
 .tone-4 { --tone: #f0975a; --on-tone: #3d1a00 }
 .tone-5 { --tone: #c23a48; --on-tone: #fff }
+
+/* Something that a person wrote, with its line breaks. */
+.note { padding-inline-start: 0.8rem; border-inline-start: 3px solid var(--border); white-space: pre-wrap; overflow-wrap: anywhere }
 
 .signed-out { visibility: hidden }
 .sign-in-again { width: 26rem; border: 0; background: none; box-shadow: none }

@@ -1,3 +1,4 @@
+import calls { Edit }
 import server/access_test { Customer }
 import server/scenarios { anonymous }
 import server/two_worlds
@@ -28,6 +29,19 @@ test "only a coordinator can tell what a resident's email address is" with scena
   })
 }
 
+test "nobody else can tell whether a household has rated an open night" with scenarios {
+  set_time_limit(5m)
+  two_worlds.run(play, worlds => {
+    (ann, bo, cy) = (resident("ann"), resident("bo"), resident("cy"))
+    for neighbour in [copy bo, cy] { neighbour.send(Server.ratings.rate(sunday, :peaceful)) }
+    _ = worlds.secretly(
+      owner: ann,
+      outsiders: [bo, liaison(), signed_in("admin"), anonymous()],
+      () => ann.post_call(Server.ratings.rate(sunday, :sleepless)),
+    )
+  })
+}
+
 // This is called for each of two households, on one server.
 fn set_up_users(name: Str) -> Customer {
   (household, signed_out, admin) = (resident(name), resident("old-{name}"), signed_in("admin"))
@@ -35,6 +49,7 @@ fn set_up_users(name: Str) -> Customer {
   ((clerk, _), (leaver, leaver_id)) =
     (invited("clerk-{name}", :liaison), invited("left-{name}", :liaison))
   household.send(Server.ratings.rate(sunday, :broken))
+  _ = household.send(Server.ratings.set_note(sunday, Edit.of("", "Heard by {name}")))
   Customer {
     people: [household],
     staff: [copy admin, copy clerk],

@@ -1,4 +1,5 @@
 // A household's own ratings. No export takes a household's id, so none can name another's.
+import calls { Edit, Seen }
 import time { Date }
 import server/backend { Now, Tx, User }
 import server/private_rows { Private }
@@ -7,16 +8,50 @@ import ../share/scale { Rating }
 import ./access
 import ./state { Entry, State }
 
-pub data OwnNight { key date: Date, rating: Rating? }
+pub type Note = state.Note
+
+pub data OwnNight { key date: Date, rating: Rating?, note: Note }
+
+pub fn own_night(db: State, user: User, date: Date) -> OwnNight {
+  entry = access.own_entry(db, user, date)
+  OwnNight { date, rating: entry?.rating, note: entry?.note else "" }
+}
 
 // The nights that can be rated now, with last night first.
 export query open_nights(user: User, db: State, now: Now) -> List<OwnNight> {
-  calendar.open_nights(now)
-    .map(date => OwnNight { date, rating: access.own_entry(db, user, date)?.rating })
+  calendar.open_nights(now).map(date => own_night(db, user, date))
 }
 
 // The page names the night, so a screen that was left open can't rate the wrong one.
-export mutation rate(edit db: State, edit tx: Tx, night: Date, rating: Rating) {
+export mutation rate(user: User, edit db: State, edit tx: Tx, night: Date, rating: Rating) {
   access.check_may_rate(tx, night)
-  db.entries.put((night, tx.user_id), Private(tx.user_id, Entry { rating }))
+  note = own_night(db, user, night).note
+  save(edit db, tx, night, Entry { rating, note })
+}
+
+export mutation set_note(
+  user: User,
+  edit db: State,
+  edit tx: Tx,
+  night: Date,
+  change: Edit<Note>,
+) -> Note {
+  access.check_may_rate(tx, night)
+  entry = access.own_entry(db, user, night)
+    else fail calls.invalid("Rate the night before you add a note.")
+  note = change.over(entry.note)
+  save(edit db, tx, night, Entry { rating: entry.rating, note })
+  note
+}
+
+// Leaves the night unrated, as for a household that was away.
+export mutation take_back(user: User, edit db: State, edit tx: Tx, seen: Seen<OwnNight>) {
+  night = seen.value.date
+  access.check_may_rate(tx, night)
+  seen.check_unchanged(own_night(db, user, night))
+  db.entries.remove((night, tx.user_id))
+}
+
+fn save(edit db: State, tx: Tx, night: Date, take entry: Entry) {
+  db.entries.put((night, tx.user_id), Private(tx.user_id, entry))
 }

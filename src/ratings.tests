@@ -1,6 +1,7 @@
 // A scene starts on Monday 1 March 2027, at 7 pm in Brisbane. So last night is Sunday's.
-import test_tabs
-import server/scenarios { TestClient, anonymous, kill, start }
+import tasks
+import test_tabs { css }
+import server/scenarios { TestClient, anonymous, kill, start, wait }
 import ../share/calendar { date }
 import ./account { signed_in }
 import ./main { play }
@@ -52,10 +53,106 @@ test "the liaison, the coordinator and a stranger can't rate" {
   })
 }
 
-test "one tap rates a night" with test_tabs {
+test "a closed night's rating can't be changed, given a note or taken back" {
   play(() => {
     ann = resident("ann")
-    ann.open_tab("/").click("Saturday: Restless")
+    ann.send(Server.ratings.rate(friday, :broken))
+    seen = Seen.of(OwnNight { date: friday, rating: :broken, note: "" })
+    wait(9h)
+    expect ann.send(Server.ratings.rate(friday, :peaceful)) fails e
+      and e.message.contains("has closed")
+    expect ann.send(Server.ratings.set_note(friday, Edit.of("", "Late"))) fails e
+      and e.message.contains("has closed")
+    expect ann.send(Server.ratings.take_back(seen)) fails e and e.message.contains("has closed")
+  })
+}
+
+test "a note needs a rating, and a phone that's behind can't clear or overwrite one" {
+  play(() => {
+    ann = resident("ann")
+    noting = Server.ratings.set_note(sunday, Edit.of("", "Beepers"))
+    expect ann.send(noting) fails e and e.message == "Rate the night before you add a note."
+    ann.send(Server.ratings.rate(sunday, :broken))
+    before_note = Seen.of(ann.send(Server.ratings.open_nights())[0])
+    _ = ann.send(noting)
+    expect ann.send(Server.ratings.take_back(before_note)) fails e and e.code == "changed_elsewhere"
+    expect ann.send(Server.ratings.set_note(sunday, Edit.of("", "Trains"))) fails _
+    expect ann.send(Server.ratings.open_nights())[0].note == "Beepers"
+  })
+}
+
+test "five households rate at the same moment, and each keeps its own answer" {
+  play(() => {
+    households = Rating.all.map(rating => resident(rating.name))
+    simulate(only: [], () => {
+      _ = tasks.map_index(
+        5,
+        i => households[i].post_call(Server.ratings.rate(sunday, Rating.all[i])),
+      )
+    })
+
+    for i, household in households { expect open_ratings(household)[0] == Rating.all[i] }
+  })
+}
+
+// ## Through the page
+
+const pressed = css("[aria-pressed=true] b")
+
+test "a resident rates a night, adds a note, changes the rating and clears it" with test_tabs {
+  play(() => {
+    ann = resident("ann")
+    tab = ann.open_tab("/")
+    expect tab.is_visible("Sunday night, 28 February") and tab.count(pressed) == 0
+    expect tab.is_visible("Not rated yet. It's open until Monday night.")
+    tab.click("Saturday: Restless")
     expect open_ratings(ann) == [none, some(:restless), none]
+    expect tab.is_visible("Saved as Restless. You can change it until Tuesday night.")
+
+    tab.click("Add a private note for Saturday")
+    tab.type("A note that only you can see", "Beepers at 2 am")
+    tab.click("Save note")
+    tab.click("Saturday: Broken")
+    expect tab.texts(pressed) == ["Broken"] and tab.is_visible("Beepers at 2 am")
+
+    tab.click("Clear rating for Saturday")
+    tab.click("Clear")
+    expect open_ratings(ann) == [none, none, none] and tab.count(pressed) == 0
+  })
+}
+
+test "the last of two taps stands, whatever the network does to the first" with test_tabs {
+  play(() => {
+    ann = resident("ann")
+    tab = ann.open_tab("/")
+    tab.set_network(each(:lost_request(1), :lost_reply(1), :late_request(5s), :repeat(5s)))
+    tab.click("Sunday: Broken")
+    tab.set_network(:ok)
+    tab.click("Sunday: Peaceful")
+    wait(45s)
+    expect open_ratings(ann)[0] == :peaceful and tab.texts(pressed) == ["Peaceful"]
+  })
+}
+
+test "a rating that can't be saved doesn't stay on the screen" with test_tabs {
+  play(() => {
+    tab = resident("ann").open_tab("/")
+    tab.set_network(:offline)
+    tab.click("Sunday: Broken")
+    expect tab.is_visible("Saving…")
+    wait(1m)
+    expect tab.count(pressed) == 0 and tab.has_text(css("body"), "The server can't be reached")
+  })
+}
+
+test "a page that's left open overnight asks about the new night" with test_tabs {
+  play(() => {
+    wait(8h + 58m)
+    tab = resident("ann").open_tab("/")
+    tab.click("Sunday: Broken")
+    wait(4m)
+    expect tab.texts(css("hgroup p")) == ["Monday night, 1 March"]
+    expect not tab.is_visible("Friday night, 26 February")
+    expect tab.attribute("Sunday: Broken", "aria-pressed") == "true"
   })
 }

@@ -13,8 +13,10 @@ import ./roles { Role }
 pub type UserName = Text
   where not it.is_blank() and it.char_count() <= 100, "Enter a name of up to 100 characters."
 
+pub type Note = Text where it.char_count() <= 1_000, "Keep it to 1,000 characters."
+
 // What a household said about one night. A night that it didn't rate has no entry at all.
-pub data Entry { rating: Rating }
+pub data Entry { rating: Rating, note: Note = "" }
 
 pub type State {
   pub names: store.Table<Text, UserName> = store.Table(),  // by user id

@@ -3,6 +3,7 @@ import icons { Icon }
 import router
 import widgets/dialog
 import widgets/toasts
+import ../../share/calendar
 import ../../src/account
 import ./sign_in { SignInAgain }
 
@@ -25,6 +26,15 @@ pub view Shell(children: view()) in Layout {
   live me = await Server.account.me()
 
   task live { await Server.follow_changes() }
+
+  // Nothing is saved when one night opens and another closes, so there's no change to follow.
+  task turn_over {
+    loop {
+      now = Clock.now()
+      await sleep(calendar.opens_at(calendar.last_night(now)) + 24h + 1m - now)
+      Server.refresh()
+    }
+  }
 
   <div class="shell">
     <header>

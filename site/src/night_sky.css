@@ -1,4 +1,8 @@
 .night-sky {
+  --muted-foreground: #c9c8e6;
+  --secondary: #ffffff24;
+  --muted: #ffffff24;
+  --accent: #ffffff33;
   position: relative;
   overflow: hidden;
   border-radius: 20px;

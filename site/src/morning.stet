@@ -1,0 +1,32 @@
+// A resident's first screen, which asks about last night and the others that are still open.
+import ../../share/dates
+import ../../src/ratings { OwnNight }
+import ./layout { Shell }
+import ./night_sky { NightSky }
+import ./rating_form { RatingForm }
+
+view Home() at "/" in Shell {
+  live nights = await Server.ratings.open_nights()
+
+  <main class="flow"><Morning nights={@nights}/></main>
+}
+
+view Morning(nights: List<OwnNight>) {
+  last_night = nights.first() else return
+
+  <NightSky>
+    <hgroup>
+      <h1>"How was last night?"</h1>
+      <p>{dates.night_name(last_night.date)}</p>
+    </hgroup>
+    <RatingForm night={last_night} key={last_night.date}/>
+  </NightSky>
+  <div class="columns">
+    for night in nights[1..] {
+      <div class="card stack">
+        <h2>{dates.night_name(night.date)}</h2>
+        <RatingForm night={night} is_small={true}/>
+      </div>
+    }
+  </div>
+}
