@@ -40,3 +40,11 @@ pub fn check_may_rate(tx: Tx, night: Date) {
     :closed => fail calls.invalid("That night has closed, so its ratings can no longer change.")
   }
 }
+
+pub fn check_keeps_log(rank: Int) {
+  claim succeeds == (rank >= Role.liaison.rank())
+
+  if not may(rank, :keep_log) {
+    fail calls.forbidden("Only the liaison can keep the mine's log.")
+  }
+}

@@ -6,12 +6,13 @@ import ./account { signed_in }
 import ./main { play }
 import ./people { invited, liaison, resident }
 import ./ratings { sunday }
+import ./activities
 
 // This fails if a user can see or change what's another's, or use what isn't for their role. It
 // finds each export by itself.
 test "each route keeps users apart" with scenarios {
   set_time_limit(5m)
-  access_test.run(play, set_up_users, [:shared("/_calls/reset/*")])
+  access_test.run(play, set_up_users, [:shared("/_calls/reset/*"), :shared("/_calls/activities/*")])
 }
 
 // Each of the tests below plays a scene twice, changing only a secret, and fails if any route then
@@ -50,10 +51,11 @@ fn set_up_users(name: Str) -> Customer {
     (invited("clerk-{name}", :liaison), invited("left-{name}", :liaison))
   household.send(Server.ratings.rate(sunday, :broken))
   _ = household.send(Server.ratings.set_note(sunday, Edit.of("", "Heard by {name}")))
+  clerk.send(Server.activities.add("Crusher {name}"))
   Customer {
     people: [household],
     staff: [copy admin, copy clerk],
-    staff_only: ["/_calls/people/*"],
+    staff_only: ["/_calls/people/*", "/_calls/activities/add", "/_calls/activities/set_retired"],
     refused: [(signed_out, "/_calls/account/me"), (clerk, "/_calls/people/*")],
     leavers: [(leaver, admin.new_call(Server.people.set_disabled(leaver_id, true)))],
   }

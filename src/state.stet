@@ -1,6 +1,7 @@
 // What the server saves, and the rules that it follows. Rows are held in memory, and each change is
 // synced to a log on disk before the reply is sent.
 import time { Date }
+import unicode
 import server/members
 import server/private_rows { Private }
 import server/saved_state
@@ -18,11 +19,19 @@ pub type Note = Text where it.char_count() <= 1_000, "Keep it to 1,000 character
 // What a household said about one night. A night that it didn't rate has no entry at all.
 pub data Entry { rating: Rating, note: Note = "" }
 
+pub type ActivityName = Text
+  where not unicode.trim(it).is_empty() and it.char_count() <= 40,
+    "Enter a name of up to 40 characters."
+
+pub data Activity { is_retired: Bool = false }
+
 pub type State {
   pub names: store.Table<Text, UserName> = store.Table(),  // by user id
 
   // By night and household. A household is one account, so its id is a user's.
   pub entries: store.Table<(Date, Text), Private<Entry>> = store.Table(),
+
+  pub activities: store.Table<Text, Activity> = store.Table(),  // by name
 }
 
 pub State is store.Tables
@@ -52,7 +61,7 @@ pub State is saved_state.Stored {
   // This runs after every change, whichever mutation, job or sign-up made it. If a rule is broken,
   // nothing is saved.
   fn rules(before: State, after: State, edit tx: saved_state.Tx) {
-    State { names, entries } = after
+    State { names, entries, activities } = after
 
     may_name = tx.role >= Role.coordinator.rank()
       or names.all_changes(before.names, (id, _, _) => id == tx.user_id)
@@ -74,5 +83,16 @@ pub State is saved_state.Stored {
     kept_open_nights =
       tx.keeps_rule("a rating only changes while its night is open", only_open_nights)
     proved require kept_open_nights
+
+    keeps_log = tx.role >= Role.liaison.rank()
+    activities_stay = activities.all_changes(
+      before.activities,
+      (_, _, activity) => keeps_log and activity is not none,
+    )
+    kept_activities = tx.keeps_rule(
+      "only a keeper of the log changes an activity, and none is removed",
+      activities_stay,
+    )
+    proved require kept_activities
   }
 }

@@ -9,6 +9,7 @@ const saturday_morning = calendar.opens_at(friday) + 3h
 fn sample_state() -> State {
   var sample = State {}
   rate(edit sample, "ann", :sleepless)
+  sample.activities.put("Crushing", Activity {})
   sample
 }
 
@@ -74,4 +75,11 @@ test "a rating only changes while its night is open" {
   expect not is_allowed("bo", now: now, current => rate(edit current, "bo", :peaceful))
   expect not is_allowed("ann", now: now, current => rate(edit current, "ann", :peaceful))
   expect not is_allowed("ann", now: now, current => current.entries.remove((friday, "ann")))
+}
+
+test "only a keeper of the log changes an activity, and none is removed" {
+  (name, retired) = (each("Crushing", "Drilling"), Activity { is_retired: true })
+  expect is_allowed("lee", role: :liaison, current => current.activities.put(name, retired))
+  expect not is_allowed("ann", current => current.activities.put(name, retired))
+  expect not is_allowed("lee", role: :liaison, current => current.activities.remove("Crushing"))
 }

@@ -3,6 +3,7 @@ import calls { CallError }
 import site
 import ./layout { Layout }
 import ./account_screen
+import ./activities_screen
 import ./morning
 import ./people_screen
 import ./reset_screens

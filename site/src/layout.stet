@@ -41,6 +41,9 @@ pub view Shell(children: view()) in Layout {
       <a class="brand" href="/"><Icon name={icons.moon_star}/>"How Was Last Night"</a>
       <nav>
         <NavLink section="" label="Last night" icon={icons.sunrise}/>
+        if @me.duties.has(:keep_log) {
+          <NavLink section="activities" label="Activities" icon={icons.pickaxe}/>
+        }
         if @me.duties.has(:manage_people) {
           <NavLink section="people" label="People" icon={icons.users}/>
         }

@@ -1,0 +1,32 @@
+// The list of the mine's activities, which the log asks about each night.
+import calls
+import unicode
+import server/backend { Tx, User }
+import ./access
+import ./state { State }
+
+pub type ActivityName = state.ActivityName
+
+pub data Activity { key name: Text, is_retired: Bool }
+
+export query list(_user: User, db: State) -> List<Activity> {
+  db.activities.all().map(row => Activity { name: row.key(), is_retired: row.value().is_retired })
+}
+
+export mutation add(edit db: State, edit tx: Tx, name: ActivityName) {
+  access.check_keeps_log(tx.role)
+  same_name =
+    db.activities.all().keys().first_where(it => unicode.name_key(it) == unicode.name_key(name))
+  if same_name is some(existing) {
+    fail calls.invalid("{existing} is already on the list.", field: "name")
+  }
+
+  db.activities.put(unicode.trim(name), state.Activity {})
+}
+
+// The log stops asking about a retired activity, but its nights stay in the findings.
+export mutation set_retired(edit db: State, edit tx: Tx, name: Text, is_retired: Bool) {
+  access.check_keeps_log(tx.role)
+  if not db.activities.has(name) { fail calls.not_found("That activity isn't on the list.") }
+  db.activities.put(name, state.Activity { is_retired })
+}

@@ -1,0 +1,38 @@
+import test_tabs { css }
+import server/scenarios
+import ./main { play }
+import ./people { liaison, resident }
+
+with scenarios
+
+test "the liaison adds activities, is told of a repeat, and retires one" with test_tabs {
+  play(() => {
+    lee = liaison()
+    tab = lee.open_tab("/activities")
+    expect tab.is_visible("There are no activities yet.")
+    tab.click("Add Train loading")
+    tab.type("Name", " Conveyor ")
+    tab.click("Add")
+    tab.type("Name", "train LOADING")
+    tab.click("Add")
+    expect tab.is_visible("Train loading is already on the list.")
+    expect tab.texts(css(".activity-name")) == ["Conveyor", "Train loading"]
+
+    tab.click("Retire Conveyor")
+    expect lee.send(Server.activities.list()).map(it => it.is_retired) == [true, false]
+    tab.click("Bring back Conveyor")
+    expect lee.send(Server.activities.list()).map(it => it.is_retired) == [false, false]
+  })
+}
+
+test "a resident can read the list, but can't change it" with test_tabs {
+  play(() => {
+    liaison().send(Server.activities.add("Crushing"))
+    ann = resident("ann")
+    tab = ann.open_tab("/activities")
+    expect tab.is_visible("Crushing") and tab.count(css("main button")) == 0
+    expect ann.send(Server.activities.add("Drilling")) fails e and e.kind is :forbidden
+    expect ann.send(Server.activities.set_retired("Crushing", true)) fails e
+      and e.kind is :forbidden
+  })
+}
