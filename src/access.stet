@@ -48,3 +48,12 @@ pub fn check_keeps_log(rank: Int) {
     fail calls.forbidden("Only the liaison can keep the mine's log.")
   }
 }
+
+pub fn check_may_log(rank: Int, night: Date, now: Moment) {
+  claim succeeds == (rank >= Role.liaison.rank() and calendar.stage(night, now) != :upcoming)
+
+  check_keeps_log(rank)
+  if calendar.stage(night, now) == :upcoming {
+    fail calls.invalid("That night isn't over yet. Log it in the morning.")
+  }
+}

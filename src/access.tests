@@ -4,6 +4,7 @@ import server/scenarios { anonymous }
 import server/two_worlds
 import ./account { signed_in }
 import ./main { play }
+import ./mine_log { liaison_with_list, log_edit, log_night }
 import ./people { invited, liaison, resident }
 import ./ratings { sunday }
 import ./activities
@@ -12,7 +13,9 @@ import ./activities
 // finds each export by itself.
 test "each route keeps users apart" with scenarios {
   set_time_limit(5m)
-  access_test.run(play, set_up_users, [:shared("/_calls/reset/*"), :shared("/_calls/activities/*")])
+  access_test.run(play_with_an_activity, set_up_users, [
+    :shared("/_calls/reset/*"), :shared("/_calls/activities/*"),
+  ])
 }
 
 // Each of the tests below plays a scene twice, changing only a secret, and fails if any route then
@@ -43,6 +46,27 @@ test "nobody else can tell whether a household has rated an open night" with sce
   })
 }
 
+test "a resident can't tell what's in the log of a night that they can still rate" with scenarios {
+  set_time_limit(5m)
+  two_worlds.run(play, worlds => {
+    (lee, ann) = (liaison_with_list(), resident("ann"))
+    ann.send(Server.ratings.rate(sunday, :broken))
+    change = log_edit(lee, sunday, :north, ["Crushing"])
+    _ = worlds.secretly(
+      owner: lee,
+      outsiders: [ann],
+      () => lee.post_call(Server.mine_log.save(sunday, change, "")),
+    )
+  })
+}
+
+fn play_with_an_activity(scene: fn()) {
+  play(() => {
+    signed_in("admin").send(Server.activities.add("Crushing"))
+    scene()
+  })
+}
+
 // This is called for each of two households, on one server.
 fn set_up_users(name: Str) -> Customer {
   (household, signed_out, admin) = (resident(name), resident("old-{name}"), signed_in("admin"))
@@ -51,11 +75,14 @@ fn set_up_users(name: Str) -> Customer {
     (invited("clerk-{name}", :liaison), invited("left-{name}", :liaison))
   household.send(Server.ratings.rate(sunday, :broken))
   _ = household.send(Server.ratings.set_note(sunday, Edit.of("", "Heard by {name}")))
-  clerk.send(Server.activities.add("Crusher {name}"))
+  log_night(clerk, sunday, :north, ["Crushing"])
   Customer {
     people: [household],
     staff: [copy admin, copy clerk],
-    staff_only: ["/_calls/people/*", "/_calls/activities/add", "/_calls/activities/set_retired"],
+    staff_only: [
+      "/_calls/people/*", "/_calls/activities/add", "/_calls/activities/set_retired",
+      "/_calls/mine_log/*",
+    ],
     refused: [(signed_out, "/_calls/account/me"), (clerk, "/_calls/people/*")],
     leavers: [(leaver, admin.new_call(Server.people.set_disabled(leaver_id, true)))],
   }

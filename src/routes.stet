@@ -5,6 +5,7 @@ import ./account
 import ./account_mail
 import ./ratings
 import ./activities
+import ./mine_log
 import ./people
 import ./reset
 import ./state { database }
@@ -20,6 +21,7 @@ pub fn config() -> http.Config {
 pub fn add(edit router: backend.Router) {
   account.add_routes(edit router)
   activities.add_routes(edit router)
+  mine_log.add_routes(edit router)
   ratings.add_routes(edit router)
   people.add_routes(edit router)
   reset.add_routes(edit router)

@@ -7,6 +7,7 @@ import server/private_rows { Private }
 import server/saved_state
 import server/store
 import ../share/calendar
+import ../share/conditions { Conditions }
 import ../share/scale { Rating }
 import ./roles { Role }
 
@@ -25,16 +26,31 @@ pub type ActivityName = Text
 
 pub data Activity { is_retired: Bool = false }
 
+// One telling of what happened on a night. `reason` says why it corrects the one before.
+pub data LogVersion {
+  conditions: Conditions,
+  remark: Note,
+  reason: Note,
+  author_id: Text,
+  written_at: Moment,
+}
+
 pub type State {
   pub names: store.Table<Text, UserName> = store.Table(),  // by user id
 
   // By night and household. A household is one account, so its id is a user's.
   pub entries: store.Table<(Date, Text), Private<Entry>> = store.Table(),
 
-  pub activities: store.Table<Text, Activity> = store.Table(),  // by name
+  pub activities: store.Table<Text, Activity> = store.Table(),    // by name
+  pub log: store.Table<(Date, Int), LogVersion> = store.Table(),  // by night and version
 }
 
 pub State is store.Tables
+
+pub fn State.latest_log(self, night: Date) -> LogVersion? {
+  for row in @log.all().under(night).reversed() { return row.value() }
+  none
+}
 
 pub const database = saved_state.Database<State>.new()
 
@@ -61,7 +77,7 @@ pub State is saved_state.Stored {
   // This runs after every change, whichever mutation, job or sign-up made it. If a rule is broken,
   // nothing is saved.
   fn rules(before: State, after: State, edit tx: saved_state.Tx) {
-    State { names, entries, activities } = after
+    State { names, entries, activities, log } = after
 
     may_name = tx.role >= Role.coordinator.rank()
       or names.all_changes(before.names, (id, _, _) => id == tx.user_id)
@@ -94,5 +110,31 @@ pub State is saved_state.Stored {
       activities_stay,
     )
     proved require kept_activities
+
+    log_stays = log.all_old_rows(before.log, _ => false)
+    kept_log = tx.keeps_rule("nothing in the log is changed or erased", log_stays)
+    proved require kept_log
+
+    is_signed = log.all_changes(before.log, (key, _, version) => {
+      keeps_log
+        and version?.author_id == tx.user_id
+        and version?.written_at == tx.now
+        and calendar.stage(key.0, tx.now) != :upcoming
+    })
+
+    kept_signed = tx.keeps_rule(
+      "only a keeper logs a night, once it's over, and under their own name",
+      is_signed,
+    )
+    proved require kept_signed
+
+    has_reasons = log.all_changes(before.log, (key, _, version) => {
+      is_correction = before.log.count_under(key.0) > 0
+      has_reason = version is some(added) and not added.reason.is_blank()
+      has_reason or not is_correction or calendar.stage(key.0, tx.now) != :closed
+    })
+
+    kept_reasons = tx.keeps_rule("correcting a closed night takes a reason", has_reasons)
+    proved require kept_reasons
   }
 }

@@ -5,16 +5,30 @@ import ../share/calendar { date }
 const friday = date("2027-03-05")
 const saturday_morning = calendar.opens_at(friday) + 3h
 
-// Ann has rated Friday night as sleepless.
+// Ann has rated Friday night as sleepless, and Lee has logged it.
 fn sample_state() -> State {
   var sample = State {}
   rate(edit sample, "ann", :sleepless)
   sample.activities.put("Crushing", Activity {})
+  sample.log.put((friday, 1), version_by("lee"))
   sample
 }
 
 fn rate(edit current: State, household: Str, rating: Rating) {
   current.entries.put((friday, household), Private(household, Entry { rating }))
+}
+
+fn version_by(
+  author_id: Str,
+  written_at: Moment = saturday_morning,
+  reason: Note = "",
+) -> LogVersion {
+  conditions = Conditions { wind: :calm, did_run: Map() }
+  LogVersion { conditions, remark: "", reason, author_id, written_at }
+}
+
+fn may_log(user_id: Str, role: Role, version: LogVersion, now: Moment = saturday_morning) -> Bool {
+  is_allowed(user_id, role: role, now: now, current => current.log.put((friday, 2), version))
 }
 
 fn is_allowed(
@@ -82,4 +96,30 @@ test "only a keeper of the log changes an activity, and none is removed" {
   expect is_allowed("lee", role: :liaison, current => current.activities.put(name, retired))
   expect not is_allowed("ann", current => current.activities.put(name, retired))
   expect not is_allowed("lee", role: :liaison, current => current.activities.remove("Crushing"))
+}
+
+test "nothing in the log is changed or erased" {
+  rewritten = version_by("lee", reason: "Tidying")
+  expect not is_allowed("lee", role: :liaison, current => current.log.put((friday, 1), rewritten))
+  expect not is_allowed("lee", role: :liaison, current => current.log.remove((friday, 1)))
+}
+
+test "only a keeper logs a night, once it's over, and under their own name" {
+  too_early = calendar.opens_at(friday) - 1ms
+  expect may_log("lee", :liaison, version_by("lee"))
+  expect not may_log("ann", :resident, version_by("ann"))
+  expect not may_log("kim", :liaison, version_by("lee"))
+  expect not may_log("lee", :liaison, version_by("lee", written_at: too_early))
+  expect not may_log("lee", :liaison, version_by("lee", written_at: too_early), now: too_early)
+}
+
+test "correcting a closed night takes a reason" {
+  closed = calendar.closes_at(friday)
+  expect may_log(
+    "lee",
+    :liaison,
+    version_by("lee", written_at: closed, reason: "Typo"),
+    now: closed,
+  )
+  expect not may_log("lee", :liaison, version_by("lee", written_at: closed), now: closed)
 }

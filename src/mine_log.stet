@@ -1,0 +1,94 @@
+// The liaison's log of each night's wind and activities. Saving adds a version, and the newest one
+// counts.
+import calls { Edit }
+import time { Date }
+import server/backend { Now, Tx, User }
+import ../share/calendar
+import ../share/conditions { Conditions, Wind }
+import ./access
+import ./state { LogVersion, Note, State }
+
+pub type Answer = ran | idle | unknown
+
+pub data ActivityAnswer { key name: Text, answer: Answer }
+
+// What the liaison fills in. `wind` is none until the night has been logged.
+pub data LogForm { wind: Wind?, activities: List<ActivityAnswer>, remark: Note }
+
+pub data LogSheet { date: Date, form: LogForm, needs_reason: Bool }
+
+export query sheet(user: User, db: State, now: Now, night: Date) -> LogSheet {
+  access.check_may_log(user.role, night, now)
+  LogSheet {
+    date: night,
+    form: current_form(db, night),
+    needs_reason: needs_reason(db, night, now),
+  }
+}
+
+export mutation save(
+  edit db: State,
+  edit tx: Tx,
+  night: Date,
+  change: Edit<LogForm>,
+  reason: Note = "",
+) -> LogForm {
+  access.check_may_log(tx.role, night, tx.now)
+  current = current_form(db, night)
+  typed = change.over(current)
+  conditions = conditions_in(typed, current)
+  if typed == current { return current }
+  if needs_reason(db, night, tx.now) and reason.is_blank() {
+    fail calls.invalid("This night has closed, so say why you're correcting it.", field: "reason")
+  }
+
+  version = LogVersion {
+    conditions,
+    remark: typed.remark,
+    reason,
+    author_id: tx.user_id,
+    written_at: tx.now,
+  }
+
+  db.log.insert((night, db.log.count_under(night) + 1), version)
+  current_form(db, night)
+}
+
+// Once a night has closed, the liaison can see its average, and so what a change would do to the
+// findings.
+fn needs_reason(db: State, night: Date, now: Moment) -> Bool {
+  db.log.count_under(night) > 0 and calendar.stage(night, now) == :closed
+}
+
+// A new form starts with nothing running. In a saved one, an activity that was added since is
+// unknown, so that correcting something else doesn't record it as idle.
+fn current_form(db: State, night: Date) -> LogForm {
+  saved = db.latest_log(night)
+  var activities = List<ActivityAnswer>()
+  for name, activity in db.activities.all().to_map() {
+    did_run = saved?.conditions.did_run.get(name)
+    if activity.is_retired and did_run is none { continue }
+    activities.push(ActivityAnswer {
+      name,
+      answer: if saved is none { :idle } else { answer_for(did_run) },
+    })
+  }
+
+  LogForm { wind: saved?.conditions.wind, activities, remark: saved?.remark else "" }
+}
+
+table answer_for(did_run: Bool?) -> Answer {
+  some(true)  => :ran
+  some(false) => :idle
+  none        => :unknown
+}
+
+fn conditions_in(typed: LogForm, offered: LogForm) -> Conditions {
+  wind = typed.wind else fail calls.invalid("Choose where the wind blew from.", field: "wind")
+  if typed.activities.map(row => row.name) != offered.activities.map(row => row.name) {
+    fail calls.invalid("Those aren't the activities on the list. Reload the page and try again.")
+  }
+
+  known = typed.activities.filter(row => row.answer != :unknown)
+  Conditions { wind, did_run: Map.of(known, row => (row.name, row.answer == :ran)) }
+}

@@ -1,0 +1,116 @@
+import tasks
+import server/scenarios { TestClient, kill, start, wait }
+import ../share/calendar { date }
+import ./account { signed_in }
+import ./activities
+import ./main { play }
+import ./people { liaison, resident }
+import ./ratings { friday, sunday }
+
+with scenarios
+
+// A liaison whose list has Crushing and Train loading.
+pub fn liaison_with_list() -> TestClient {
+  lee = liaison()
+  for name in ["Crushing", "Train loading"] { lee.send(Server.activities.add(name)) }
+  lee
+}
+
+fn form_of(keeper: TestClient, night: Date) -> LogForm {
+  keeper.send(Server.mine_log.sheet(night)).form
+}
+
+// The edit that logs this wind, with just these activities running.
+pub fn log_edit(keeper: TestClient, night: Date, wind: Wind, running: [Text]) -> Edit<LogForm> {
+  shown = form_of(keeper, night)
+  answers = shown.activities.map(row => ActivityAnswer {
+    name: row.name,
+    answer: if running.has(row.name) { :ran } else { :idle },
+  })
+
+  Edit.of(shown, LogForm { wind, activities: answers, remark: "" })
+}
+
+pub fn log_night(keeper: TestClient, night: Date, wind: Wind, running: [Text], reason: Note = "") {
+  _ = keeper.send(Server.mine_log.save(night, log_edit(keeper, night, wind, running), reason))
+}
+
+fn answers(keeper: TestClient, night: Date) -> List<Text> {
+  form_of(keeper, night).activities.map(row => "{row.name} {row.answer.name}")
+}
+
+test "a night's log lasts through a restart" {
+  play(() => {
+    lee = liaison_with_list()
+    log_night(lee, sunday, :north_west, ["Crushing"])
+    kill()
+    start([])
+    expect form_of(lee, sunday).wind == :north_west and form_of(lee, friday).wind is none
+    expect answers(lee, sunday) == ["Crushing ran", "Train loading idle"]
+  })
+}
+
+test "a resident can neither write the log nor read its form" {
+  play(() => {
+    (change, ann) = (log_edit(liaison_with_list(), sunday, :calm, []), resident("ann"))
+    expect ann.send(Server.mine_log.save(sunday, change, "")) fails e
+      and e.message == "Only the liaison can keep the mine's log."
+    expect ann.send(Server.mine_log.sheet(sunday)) fails e and e.kind is :forbidden
+  })
+}
+
+test "a log needs a wind, the listed activities and a night that's over" {
+  play(() => {
+    lee = liaison_with_list()
+    blank = form_of(lee, sunday)
+    expect lee.send(Server.mine_log.save(sunday, Edit.of(blank, blank), "")) fails e
+      and e.message == "Choose where the wind blew from."
+    made_up = LogForm {
+      wind: :calm,
+      activities: [ActivityAnswer { name: "Frogs", answer: :ran }],
+      remark: "",
+    }
+
+    expect lee.send(Server.mine_log.save(sunday, Edit.of(blank, made_up), "")) fails e
+      and e.message.contains("aren't the activities on the list")
+    expect lee.send(
+      Server.mine_log.save(date("2027-03-01"), log_edit(lee, sunday, :calm, []), "")
+    ) fails e and e.message == "That night isn't over yet. Log it in the morning."
+  })
+}
+
+test "a correction needs a reason only once the night has closed" {
+  play(() => {
+    lee = liaison_with_list()
+    log_night(lee, friday, :north, [])
+    log_night(lee, friday, :south, [])
+    wait(9h)
+    expect log_night(lee, friday, :east, [], reason: each("", " ")) fails _
+    log_night(lee, friday, :west, [], reason: "Misread the mast")
+    expect form_of(lee, friday).wind == :west
+  })
+}
+
+test "a new activity is unknown on nights already logged, and a retired one stays on them" {
+  play(() => {
+    lee = liaison_with_list()
+    log_night(lee, friday, :north, ["Crushing"])
+    lee.send(Server.activities.add("Drilling"))
+    lee.send(Server.activities.set_retired("Crushing", true))
+    expect answers(lee, friday) == ["Crushing ran", "Drilling unknown", "Train loading idle"]
+    expect answers(lee, sunday) == ["Drilling idle", "Train loading idle"]
+  })
+}
+
+test "of two people who log a night at the same moment, one is refused" {
+  play(() => {
+    (keepers, winds) = ([liaison_with_list(), signed_in("admin")], [Wind.north, Wind.south])
+    changes = winds.map(wind => log_edit(keepers[0], sunday, wind, []))
+    simulate(only: [], () => {
+      replies =
+        tasks.map_index(2, i => keepers[i].post_call(Server.mine_log.save(sunday, changes[i], "")))
+      saved = [0, 1].filter(i => replies[i].status() == 200)
+      expect saved.size == 1 and form_of(keepers[0], sunday).wind == winds[saved[0]]
+    })
+  })
+}
