@@ -20,6 +20,8 @@ h2 { font-family: var(--font-heading); font-size: 1.45rem }
 .tone-4 { --tone: #f0975a; --on-tone: #3d1a00 }
 .tone-5 { --tone: #c23a48; --on-tone: #fff }
 
+.wind-arrow { flex: none; width: 1.3em; height: 1.3em; fill: none; stroke: currentColor; stroke-width: 1.8; stroke-linecap: round; stroke-linejoin: round }
+
 /* Something that a person wrote, with its line breaks. */
 .note { padding-inline-start: 0.8rem; border-inline-start: 3px solid var(--border); white-space: pre-wrap; overflow-wrap: anywhere }
 

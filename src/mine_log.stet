@@ -17,13 +17,16 @@ pub data LogForm { wind: Wind?, activities: List<ActivityAnswer>, remark: Note }
 
 pub data LogSheet { date: Date, form: LogForm, needs_reason: Bool }
 
+pub data Desk { last_night: LogSheet }
+
+export query desk(user: User, db: State, now: Now) -> Desk {
+  access.check_keeps_log(user.role)
+  Desk { last_night: sheet_for(db, calendar.last_night(now), now) }
+}
+
 export query sheet(user: User, db: State, now: Now, night: Date) -> LogSheet {
   access.check_may_log(user.role, night, now)
-  LogSheet {
-    date: night,
-    form: current_form(db, night),
-    needs_reason: needs_reason(db, night, now),
-  }
+  sheet_for(db, night, now)
 }
 
 export mutation save(
@@ -52,6 +55,14 @@ export mutation save(
 
   db.log.insert((night, db.log.count_under(night) + 1), version)
   current_form(db, night)
+}
+
+fn sheet_for(db: State, night: Date, now: Moment) -> LogSheet {
+  LogSheet {
+    date: night,
+    form: current_form(db, night),
+    needs_reason: needs_reason(db, night, now),
+  }
 }
 
 // Once a night has closed, the liaison can see its average, and so what a change would do to the

@@ -1,4 +1,5 @@
 import tasks
+import test_tabs { css }
 import server/scenarios { TestClient, kill, start, wait }
 import ../share/calendar { date }
 import ./account { signed_in }
@@ -55,6 +56,7 @@ test "a resident can neither write the log nor read its form" {
     (change, ann) = (log_edit(liaison_with_list(), sunday, :calm, []), resident("ann"))
     expect ann.send(Server.mine_log.save(sunday, change, "")) fails e
       and e.message == "Only the liaison can keep the mine's log."
+    expect ann.send(Server.mine_log.desk()) fails e and e.kind is :forbidden
     expect ann.send(Server.mine_log.sheet(sunday)) fails e and e.kind is :forbidden
   })
 }
@@ -112,5 +114,38 @@ test "of two people who log a night at the same moment, one is refused" {
       saved = [0, 1].filter(i => replies[i].status() == 200)
       expect saved.size == 1 and form_of(keepers[0], sunday).wind == winds[saved[0]]
     })
+  })
+}
+
+// ## Through the page
+
+test "the liaison logs last night, and is asked for the wind if it's missing" with test_tabs {
+  play(() => {
+    lee = liaison_with_list()
+    tab = lee.open_tab("/")
+    expect tab.is_visible("Not logged yet") and not tab.is_visible("Sunday: Peaceful")
+    tab.click("Crushing: Ran")
+    tab.click("Train loading: Not known")
+    tab.click("Save log")
+    expect tab.is_visible("Choose where the wind blew from.")
+    tab.click("South-westerly")
+    tab.click("Save log")
+    expect tab.is_visible("Logged") and tab.is_checked("South-westerly")
+    expect form_of(lee, sunday).wind == :south_west
+    expect answers(lee, sunday) == ["Crushing ran", "Train loading unknown"]
+  })
+}
+
+test "a form that's out of date doesn't overwrite someone else's log unasked" with test_tabs {
+  play(() => {
+    lee = liaison_with_list()
+    tab = lee.open_tab("/")
+    tab.click("Calm")
+    log_night(signed_in("admin"), sunday, :east, ["Crushing"])
+    tab.click(css("form button.primary"))
+    expect form_of(lee, sunday).wind == :east
+    tab.click("Keep mine")
+    tab.click("Save correction")
+    expect form_of(lee, sunday).wind == :calm and answers(lee, sunday)[0] == "Crushing ran"
   })
 }

@@ -4,7 +4,7 @@ import site
 import ./layout { Layout }
 import ./account_screen
 import ./activities_screen
-import ./morning
+import ./home_screen
 import ./people_screen
 import ./reset_screens
 import ./welcome { Welcome }

@@ -1,17 +1,10 @@
 // A resident's first screen, which asks about last night and the others that are still open.
 import ../../share/dates
 import ../../src/ratings { OwnNight }
-import ./layout { Shell }
 import ./night_sky { NightSky }
 import ./rating_form { RatingForm }
 
-view Home() at "/" in Shell {
-  live nights = await Server.ratings.open_nights()
-
-  <main class="flow"><Morning nights={@nights}/></main>
-}
-
-view Morning(nights: List<OwnNight>) {
+pub view Morning(nights: List<OwnNight>) {
   last_night = nights.first() else return
 
   <NightSky>

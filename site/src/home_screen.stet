@@ -1,0 +1,15 @@
+// The first screen asks each person for their part of last night.
+import ../../src/account
+import ../../src/ratings
+import ./desk { Desk }
+import ./layout { Shell }
+import ./morning { Morning }
+
+view Home() at "/" in Shell {
+  live me = await Server.account.me()
+  live nights = await Server.ratings.open_nights()
+
+  <main class="flow">
+    if @me.duties.has(:rate) { <Morning nights={@nights}/> } else { <Desk/> }
+  </main>
+}

@@ -1,0 +1,101 @@
+// The form that logs a night, or corrects its log.
+import editing { Draft }
+import widgets/toasts
+import ../../share/conditions { Wind }
+import ../../share/dates
+import ../../src/mine_log { ActivityAnswer, Answer, LogSheet }
+import ./layout { Field }
+import ./wind_arrow { WindArrow }
+
+// Row by row, as they sit on a compass.
+const compass: List<Wind> = [
+  :north_west, :north, :north_east, :west, :calm, :east, :south_west, :south, :south_east,
+]
+
+table answer_label(answer: Answer) -> Str {
+  :ran     => "Ran"
+  :idle    => "Didn't run"
+  :unknown => "Not known"
+}
+
+pub view LogEditor(sheet: LogSheet) {
+  var draft = Draft.of(sheet.form)
+  live is_logged = sheet.form.wind is not none
+
+  <form
+    class="card"
+    edits={edit @draft}
+    key={sheet.date}
+    on.submit={
+      await Server.mine_log.save(sheet.date, form)
+      form.reset()
+      toasts.show("{dates.weekday(sheet.date)} night's log is saved.", kind: :success)
+    }
+  >
+    <header class="row">
+      <h2>"The mine's log"</h2>
+      if @is_logged {
+        <span class="badge success">"Logged"</span>
+      } else {
+        <span class="badge warning">"Not logged yet"</span>
+      }
+    </header>
+    <div class="questions">
+      <fieldset name="wind">
+        <legend>"The wind blew mostly from"</legend>
+        <div class="compass">
+          for wind in compass {
+            <label class="option">
+              <input type="radio" aria-label={wind.label} value={wind} checked={edit @draft.wind}/>
+              <WindArrow wind={wind}/>
+              {wind.short}
+            </label>
+          }
+        </div>
+      </fieldset>
+      <div class="stack">
+        <p class="legend">"What ran during the night"</p>
+        if @draft.activities.is_empty() {
+          <p class="empty"><a href="/activities">"Add the mine's activities first"</a></p>
+        }
+        for i, row in @draft.activities { <AnswerRow row={edit @draft.activities[i]}/> }
+      </div>
+    </div>
+    <label>
+      "Remarks (optional)"
+      <textarea value={edit @draft.remark}></textarea>
+    </label>
+    if sheet.needs_reason {
+      <Field label="Why are you correcting it?" name="reason" required autocomplete="off"/>
+    }
+    <footer>
+      <small class="muted">
+        "Residents see every version, once they can no longer rate the night."
+      </small>
+      <button class="primary">
+        if @is_logged { "Save correction" } else { "Save log" }
+      </button>
+    </footer>
+  </form>
+}
+
+view AnswerRow(edit row: Draft<ActivityAnswer>) {
+  live name = @row.name.text()
+
+  <div class="answer-row" role="radiogroup" aria-label={@name}>
+    <span>{@name}</span>
+    <div class="answers">
+      for answer in Answer.all {
+        <label class="option" class.quiet={answer != :ran}>
+          <input
+            type="radio"
+            aria-label="{@name}: {answer_label(answer)}"
+            value={answer}
+            checked={edit @row.answer}
+          />
+          {answer_label(answer)}
+        </label>
+      }
+    </div>
+  </div>
+}
