@@ -14,6 +14,9 @@ pub fn opens_at(night: Date) -> Moment { night.start_of_day() + turnover }
 
 pub fn closes_at(night: Date) -> Moment { opens_at(night) + 24h * days_to_rate }
 
+// The date of the evening through which a night can still be rated.
+pub fn last_evening_to_rate(night: Date) -> Date { time.date(closes_at(night)) }
+
 pub fn stage(night: Date, now: Moment) -> Stage {
   // The rules and the code both call this, so only these claims would notice a mistake in it.
   claim (result == :upcoming) == (now < night.start_of_day() + 18h)

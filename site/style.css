@@ -20,6 +20,20 @@ h2 { font-family: var(--font-heading); font-size: 1.45rem }
 .tone-4 { --tone: #f0975a; --on-tone: #3d1a00 }
 .tone-5 { --tone: #c23a48; --on-tone: #fff }
 
+.score {
+  display: inline-block;
+  min-width: 1.7em;
+  padding: 0.1em 0.4em;
+  border-radius: 0.45em;
+  color: var(--on-tone);
+  background: var(--tone);
+  font-weight: 700;
+  font-variant-numeric: tabular-nums;
+  text-align: center;
+}
+
+.big-score { font-size: 1.6rem }
+
 .wind-arrow { flex: none; width: 1.3em; height: 1.3em; fill: none; stroke: currentColor; stroke-width: 1.8; stroke-linecap: round; stroke-linejoin: round }
 
 /* Something that a person wrote, with its line breaks. */

@@ -5,8 +5,9 @@ import time { Date }
 import server/backend { Tx, User }
 import server/private_rows
 import ../share/calendar
+import ../share/scale { Score, min_households }
 import ./roles { Role }
-import ./state { Entry, State }
+import ./state { Entry, LogVersion, State }
 
 pub type Duty = rate | keep_log | manage_people
 
@@ -19,6 +20,8 @@ table has_duty(role: Role, duty: Duty) -> Bool {
 }
 
 pub fn may(rank: Int, duty: Duty) -> Bool { has_duty(roles.with_rank(rank), duty) }
+
+// ## Ratings
 
 // Returns none if the user didn't rate that night.
 pub fn own_entry(db: State, user: User, night: Date) -> Entry? {
@@ -39,6 +42,31 @@ pub fn check_may_rate(tx: Tx, night: Date) {
     :upcoming => fail calls.invalid("That night isn't over yet. Rate it in the morning.")
     :closed => fail calls.invalid("That night has closed, so its ratings can no longer change.")
   }
+}
+
+// This is all that anyone learns of other households' entries. It waits for the night to close,
+// since someone who watched an average move could work out each rating that moved it.
+pub fn night_average(db: State, night: Date, now: Moment) -> Score? {
+  claim (result is not none)
+    == (calendar.stage(night, now) == :closed and db.entries.count_under(night) >= 3)
+
+  if calendar.stage(night, now) != :closed { return none }
+  if db.entries.count_under(night) < min_households { return none }
+  scale.average(db.entries.all().under(night).values().map(stored => {
+    entry = stored.read(private_rows.read_as(stored.owner)) else never
+    entry.rating.score()
+  }))
+}
+
+// ## The log
+
+// Knowing what ran could sway a rating, so a resident waits until the night has closed.
+pub fn log_versions(db: State, user: User, night: Date, now: Moment) -> List<LogVersion>? {
+  claim (result is not none)
+    == (user.role >= Role.liaison.rank() or calendar.stage(night, now) == :closed)
+
+  if may(user.role, :rate) and calendar.stage(night, now) != :closed { return none }
+  db.log.all().under(night).values()
 }
 
 pub fn check_keeps_log(rank: Int) {

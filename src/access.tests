@@ -1,12 +1,13 @@
 import calls { Edit }
 import server/access_test { Customer }
-import server/scenarios { anonymous }
+import server/scenarios { anonymous, wait }
 import server/two_worlds
 import ./account { signed_in }
 import ./main { play }
 import ./mine_log { liaison_with_list, log_edit, log_night }
+import ./nights { households, rate_all }
 import ./people { invited, liaison, resident }
-import ./ratings { sunday }
+import ./ratings { friday, sunday }
 import ./activities
 
 // This fails if a user can see or change what's another's, or use what isn't for their role. It
@@ -36,13 +37,53 @@ test "only a coordinator can tell what a resident's email address is" with scena
 test "nobody else can tell whether a household has rated an open night" with scenarios {
   set_time_limit(5m)
   two_worlds.run(play, worlds => {
-    (ann, bo, cy) = (resident("ann"), resident("bo"), resident("cy"))
-    for neighbour in [copy bo, cy] { neighbour.send(Server.ratings.rate(sunday, :peaceful)) }
+    (street, lee) = (households(["ann", "bo", "cy"]), liaison_with_list())
+    rate_all(street[1..], sunday, [:peaceful, :peaceful])
+    _ = worlds.secretly(
+      owner: street[0],
+      outsiders: [copy street[1], copy lee, signed_in("admin"), anonymous()],
+      () => street[0].post_call(Server.ratings.rate(sunday, :sleepless)),
+    )
+    log_night(lee, sunday, :north, ["Crushing"])
+  })
+}
+
+test "a closed night that only two households rated gives away neither rating" with scenarios {
+  set_time_limit(5m)
+  two_worlds.run(play, worlds => {
+    (ann, bo, lee) = (resident("ann"), resident("bo"), liaison_with_list())
+    bo.send(Server.ratings.rate(friday, :peaceful))
     _ = worlds.secretly(
       owner: ann,
-      outsiders: [bo, liaison(), signed_in("admin"), anonymous()],
-      () => ann.post_call(Server.ratings.rate(sunday, :sleepless)),
+      outsiders: [bo, copy lee, signed_in("admin")],
+      () => ann.post_call(Server.ratings.rate(friday, :sleepless)),
     )
+    log_night(lee, friday, :north, ["Crushing"])
+    wait(9h)
+  })
+}
+
+// The average is 3.0 in both worlds, but in one it's from three households and in the other four.
+test "a closed night's average doesn't tell who rated, how many did, or what each said"
+    with scenarios {
+  set_time_limit(5m)
+  two_worlds.run(play, worlds => {
+    (street, lee) = (households(["ann", "bo", "cy", "di"]), liaison_with_list())
+    street[3].send(Server.ratings.rate(friday, :restless))
+    _ = worlds.secretly_either(
+      owner: street[0],
+      outsiders: [copy street[3], copy lee, signed_in("admin")],
+      () => {
+        rate_all(street, friday, [:sleepless, :peaceful])
+        street[0].post_call(Server.ratings.set_note(friday, Edit.of("", "Beepers")))
+      },
+      () => {
+        rate_all(street, friday, [:peaceful, :broken, :broken])
+        street[0].post_call(Server.ratings.set_note(friday, Edit.of("", "Frogs")))
+      },
+    )
+    log_night(lee, friday, :north, ["Crushing"])
+    wait(9h)
   })
 }
 

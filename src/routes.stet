@@ -6,6 +6,7 @@ import ./account_mail
 import ./ratings
 import ./activities
 import ./mine_log
+import ./nights
 import ./people
 import ./reset
 import ./state { database }
@@ -22,6 +23,7 @@ pub fn add(edit router: backend.Router) {
   account.add_routes(edit router)
   activities.add_routes(edit router)
   mine_log.add_routes(edit router)
+  nights.add_routes(edit router)
   ratings.add_routes(edit router)
   people.add_routes(edit router)
   reset.add_routes(edit router)

@@ -2,7 +2,6 @@
 import calls
 import editing { Draft }
 import icons { Icon }
-import time
 import widgets/dialog
 import ../../share/calendar
 import ../../share/dates
@@ -11,7 +10,7 @@ import ../../src/ratings { OwnNight }
 
 pub view RatingForm(night: OwnNight, is_small: Bool = false) {
   live weekday = dates.weekday(night.date)
-  live last_day = dates.weekday(time.date(calendar.closes_at(night.date)))
+  live last_day = dates.weekday(calendar.last_evening_to_rate(night.date))
   live being_saved = Server.ratings.rate.pending_for(night.date)?.rating
   live chosen = if @being_saved is none { night.rating } else { @being_saved }
 
