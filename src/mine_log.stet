@@ -17,11 +17,27 @@ pub data LogForm { wind: Wind?, activities: List<ActivityAnswer>, remark: Note }
 
 pub data LogSheet { date: Date, form: LogForm, needs_reason: Bool }
 
-pub data Desk { last_night: LogSheet }
+// `unlogged` has the earlier nights that still need a log, newest first.
+pub data Desk { last_night: LogSheet, unlogged: List<Date> }
+
+const nights_to_chase = 30
 
 export query desk(user: User, db: State, now: Now) -> Desk {
   access.check_keeps_log(user.role)
-  Desk { last_night: sheet_for(db, calendar.last_night(now), now) }
+  Desk {
+    last_night: sheet_for(db, calendar.last_night(now), now),
+    unlogged: unlogged_nights(db, now),
+  }
+}
+
+// A closed night from before the log began isn't a gap in it.
+fn unlogged_nights(db: State, now: Moment) -> List<Date> {
+  last_night = calendar.last_night(now)
+  began = db.log.all().limit(1).keys().first()?.0 else last_night
+  calendar.nights_back_from(last_night, nights_to_chase).filter(night => {
+    is_expected = night >= began or calendar.stage(night, now) == :open
+    night != last_night and is_expected and db.log.count_under(night) == 0
+  })
 }
 
 export query sheet(user: User, db: State, now: Now, night: Date) -> LogSheet {

@@ -149,3 +149,23 @@ test "a form that's out of date doesn't overwrite someone else's log unasked" wi
     expect form_of(lee, sunday).wind == :calm and answers(lee, sunday)[0] == "Crushing ran"
   })
 }
+
+test "the liaison is shown the gaps since the log began" with test_tabs {
+  play(() => {
+    lee = liaison_with_list()
+    tab = lee.open_tab("/")
+    expect tab.texts(css(".unlogged a"))
+      == ["Saturday night, 27 February", "Friday night, 26 February"]
+    for night in ["2027-02-24", "2027-02-26", "2027-02-27"] {
+      log_night(lee, date(night), :calm, [])
+    }
+
+    tab.reload()
+    expect tab.texts(css(".unlogged a")) == ["Thursday night, 25 February"]
+    tab.click("Thursday night, 25 February")
+    tab.click("Calm")
+    tab.click("Save log")
+    tab.click("Last night")
+    expect tab.is_visible("You're up to date.")
+  })
+}

@@ -1,9 +1,9 @@
 // What someone may know about a night: their own entry, the neighbourhood's average and the log.
-import time { Date }
+import time { Date, YearMonth }
 import server/backend { Now, User }
 import ../share/calendar { Stage }
-import ../share/conditions { Conditions }
-import ../share/scale { Score }
+import ../share/conditions { Conditions, Wind }
+import ../share/scale { Rating, Score }
 import ./access
 import ./account
 import ./ratings { OwnNight }
@@ -33,4 +33,42 @@ export query detail(user: User, db: State, now: Now, night: Date) -> NightDetail
 fn shown(db: State, version: LogVersion) -> ShownVersion {
   LogVersion { conditions, remark, reason, author_id, written_at } = version
   ShownVersion { conditions, remark, reason, author: account.name_of(db, author_id), written_at }
+}
+
+// While the log is hidden from this user, `wind` is none and `is_unlogged` is false.
+pub data NightSummary {
+  key date: Date,
+  stage: Stage,
+  own: Rating?,
+  average: Score?,
+  wind: Wind?,
+  is_unlogged: Bool,
+}
+
+// `next` is none if no night in the following month is over.
+pub data Month { month: YearMonth, next: YearMonth?, nights: List<NightSummary> }
+
+// Unless another is wanted, this is the month that last night is in.
+export query month(user: User, db: State, now: Now, wanted: YearMonth?) -> Month {
+  latest = calendar.last_night(now).year_month()
+  shown_month = wanted else latest
+  Month {
+    month: shown_month,
+    next: if shown_month < latest { shown_month.plus_months(1) } else { none },
+    nights: shown_month.first_day()
+      .through(shown_month.last_day())
+      .map(night => summary(db, user, night, now)),
+  }
+}
+
+fn summary(db: State, user: User, date: Date, now: Moment) -> NightSummary {
+  log = access.log_versions(db, user, date, now)
+  NightSummary {
+    date,
+    stage: calendar.stage(date, now),
+    own: access.own_entry(db, user, date)?.rating,
+    average: access.night_average(db, date, now),
+    wind: log?.last()?.conditions.wind,
+    is_unlogged: log is some([]),
+  }
 }

@@ -1,4 +1,4 @@
-import test_tabs { css }
+import test_tabs { BrowserTab, css }
 import server/scenarios { TestClient, wait }
 import ../share/scale { Rating }
 import ./main { play }
@@ -80,4 +80,33 @@ test "residents see a late correction, its reason and what it replaced" with tes
     expect tab.texts(css(".version .badge")) == ["Written after the night closed", "Replaced"]
     expect tab.is_visible("Misread the mast")
   })
+}
+
+test "the calendar has each night's average, wind and own rating" with test_tabs {
+  play(() => {
+    (street, lee) = (households(["ann", "bo", "cy"]), liaison_with_list())
+    rate_all(street, friday, [:peaceful, :sleepless, :sleepless])
+    rate_all(street, saturday, [:broken, :broken, :broken])
+    log_night(lee, friday, :south, [])
+    log_night(lee, friday, :north_west, [])
+    log_night(lee, saturday, :east, [])
+    wait(9h)
+
+    tab = street[0].open_tab("/nights")
+    expect tab.texts(css("h1")) == ["March 2027"] and tab.count(css("a.night")) == 1
+    tab.click("The month before")
+    expect tile(tab, "2027-02-25") == ["No log", "–"]
+    expect tile(tab, "2027-02-26") == ["NW", "3.7", "You 1"]
+    expect tile(tab, "2027-02-27") == ["Open", "You 4"]
+    expect tab.count(css("a.night.tone-4")) == 1 and tab.count(css("a.night.scored")) == 1
+    expect tile(lee.open_tab("/nights?month=2027-02"), "2027-02-27") == ["E", "Open"]
+
+    // The first of January 2027 is a Friday, so it follows four blanks.
+    tab.click("The month before")
+    expect tab.count(css(".month > span:empty")) == 4
+  })
+}
+
+fn tile(tab: BrowserTab, date: Str) -> List<Text> {
+  tab.texts(css("a[href='/nights/{date}'] :is(.wind, .average, .own)"))
 }

@@ -4,6 +4,7 @@ import site
 import ./layout { Layout }
 import ./account_screen
 import ./activities_screen
+import ./calendar_screen
 import ./home_screen
 import ./night_screen
 import ./people_screen

@@ -1,19 +1,34 @@
 // The liaison's first screen, which has last night's log.
 import ../../share/dates
-import ../../src/mine_log
+import ../../src/mine_log { Desk }
 import ./log_form { LogEditor }
 import ./night_sky { NightSky }
 
-pub view Desk() {
+pub view LiaisonDesk() {
   live desk = Server.mine_log.desk()
 
-  sheet = @desk?.last_night else return
+  Desk { last_night, unlogged } = @desk else return
 
   <NightSky>
     <hgroup>
       <h1>"What ran last night?"</h1>
-      <p>{dates.night_name(sheet.date)}</p>
+      <p>{dates.night_name(last_night.date)}</p>
     </hgroup>
   </NightSky>
-  <LogEditor sheet={sheet} key={sheet.date}/>
+  <div class="columns">
+    <div class="wide"><LogEditor sheet={last_night} key={last_night.date}/></div>
+    <div class="card stack unlogged">
+      <h2>"Earlier nights to log"</h2>
+      if unlogged.is_empty() {
+        <p class="status success">"You're up to date."</p>
+      } else {
+        <p class="muted">"A night isn't in the findings until it's logged."</p>
+        <ul class="list">
+          for night in unlogged key night {
+            <li><a href="/nights/{night}">{dates.night_name(night)}</a></li>
+          }
+        </ul>
+      }
+    </div>
+  </div>
 }

@@ -1,7 +1,7 @@
 // The first screen asks each person for their part of last night.
 import ../../src/account
 import ../../src/ratings
-import ./desk { Desk }
+import ./desk { LiaisonDesk }
 import ./layout { Shell }
 import ./morning { Morning }
 
@@ -10,6 +10,6 @@ view Home() at "/" in Shell {
   live nights = await Server.ratings.open_nights()
 
   <main class="flow">
-    if @me.duties.has(:rate) { <Morning nights={@nights}/> } else { <Desk/> }
+    if @me.duties.has(:rate) { <Morning nights={@nights}/> } else { <LiaisonDesk/> }
   </main>
 }

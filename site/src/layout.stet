@@ -40,12 +40,13 @@ pub view Shell(children: view()) in Layout {
     <header>
       <a class="brand" href="/"><Icon name={icons.moon_star}/>"How Was Last Night"</a>
       <nav>
-        <NavLink section="" label="Last night" icon={icons.sunrise}/>
+        <NavLink to="/" label="Last night" icon={icons.sunrise}/>
+        <NavLink to="/nights" label="Nights" icon={icons.calendar_days}/>
         if @me.duties.has(:keep_log) {
-          <NavLink section="activities" label="Activities" icon={icons.pickaxe}/>
+          <NavLink to="/activities" label="Activities" icon={icons.pickaxe}/>
         }
         if @me.duties.has(:manage_people) {
-          <NavLink section="people" label="People" icon={icons.users}/>
+          <NavLink to="/people" label="People" icon={icons.users}/>
         }
       </nav>
       <a class="button ghost" href="/account" aria-label="Your account">
@@ -57,10 +58,10 @@ pub view Shell(children: view()) in Layout {
   </div>
 }
 
-view NavLink(section: Str, label: Str, icon: icons.Drawing) {
-  live is_current = (router.segments().first() else "") == section
+view NavLink(to: Href, label: Str, icon: icons.Drawing) {
+  live is_current = "/{router.segments().first() else ""}" == "{to}"
 
-  <a href="/{section}" aria-current={if @is_current { "page" }}>
+  <a href={to} aria-current={if @is_current { "page" }}>
     <Icon name={icon}/>{label}
   </a>
 }
