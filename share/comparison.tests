@@ -1,0 +1,61 @@
+// A night on which the activities in `ran` ran, and those in `idle` didn't.
+pub fn night(wind: Wind, score: Score?, ran: [Text] = [], idle: [Text] = []) -> Night {
+  var did_run = Map.of(ran, name => (name, true))
+  for name in idle { did_run[name] = false }
+  Night { date: Date.from_day_number(0), conditions: Conditions { wind, did_run }, score }
+}
+
+// Westerly nights with these scores when Crushing ran, and when it didn't.
+fn crushing(running: [Score], idle: [Score]) -> List<Night> {
+  running.map(score => night(:west, score, ran: ["Crushing"]))
+    + idle.map(score => night(:west, score, idle: ["Crushing"]))
+}
+
+fn compared(nights: [Night]) -> Comparison { compare(nights, :west, "Crushing") }
+
+test "unrated, unlogged and unrecorded nights, and other winds, are on neither side" {
+  others = [
+    night(:west, none, ran: ["Crushing"]),
+    night(:west, none, idle: ["Crushing"]),
+    night(:west, 10, ran: ["Drilling"]),
+    night(:north_west, 10, ran: ["Crushing"]),
+    Night { date: Date.from_day_number(0), conditions: none, score: 10 },
+  ]
+  found = compared(crushing([40, 50, 40], [20, 10, 20, 20]) + others)
+  expect found.running.average == 43 and found.running.nights.size == 3
+  expect found.idle.average == 18 and found.idle.nights.size == 4
+  expect found.verdict == :worse(25)
+}
+
+test "an activity isn't blamed for mostly running in a bad wind" {
+  bad_wind = crushing([40, 40, 40, 40, 40, 40], [40, 40, 40])
+  good_wind = List.filled(3, night(:east, 10, ran: ["Crushing"]))
+    + List.filled(9, night(:east, 10, idle: ["Crushing"]))
+  expect compare(bad_wind + good_wind, each(:west, :east), "Crushing").verdict == :about_the_same
+}
+
+test "a verdict needs three nights on each side, and half a point between them" {
+  expect compared([]).verdict == :too_few_nights
+  expect compared(crushing([50, 50], [10, 10, 10])).verdict == :too_few_nights
+  expect compared(crushing([50, 50, 50], [10, 10])).verdict == :too_few_nights
+  expect compared(crushing([24, 24, 24], [20, 20, 20])).verdict == :about_the_same
+  expect compared(crushing([25, 25, 25], [20, 20, 20])).verdict == :worse(5)
+  expect compared(crushing([15, 15, 15], [20, 20, 20])).verdict == :better(5)
+}
+
+test "a pattern is clear only when enough nights agree" {
+  (bad, good): (List<Score>, List<Score>) = (List.filled(5, 40), List.filled(5, 20))
+  expect compared(crushing(bad, good)).is_clear and compared(crushing(good, bad)).is_clear
+  expect not compared(crushing(bad[1..], good)).is_clear
+  mixed = compared(crushing([50, 50, 50, 10, 10, 30], [20, 20, 20, 40, 20, 20]))
+  expect mixed.verdict == :worse(10) and not mixed.is_clear
+}
+
+test "an activity that comes and goes with another is pointed out, and one that always runs isn't" {
+  both = night(:west, 40, ran: ["Crushing", "Trucks", "Fans"])
+  neither = night(:west, 10, ran: ["Fans"], idle: ["Crushing", "Trucks"])
+  alone = night(:west, 40, ran: ["Crushing", "Fans"], idle: ["Trucks"])
+  usual = List.filled(4, both) + List.filled(3, neither)
+  expect compared(usual + [alone]).lookalikes == ["Trucks"]
+  expect compared(usual + [alone, alone]).lookalikes.is_empty()
+}
