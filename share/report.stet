@@ -1,0 +1,74 @@
+// All the findings for some nights, wind by wind.
+import ./comparison { Comparison, Night, RatedNight }
+import ./conditions { Wind }
+import ./scale { Score }
+
+// The nights in one wind on which exactly these activities are known to have run.
+pub data Mix { activities: List<Text>, night_count: Int, average: Score }
+
+// Both lists have the worst sleep first.
+pub data WindReport {
+  wind: Wind,
+  night_count: Int,
+  average: Score?,
+  comparisons: List<Comparison>,
+  mixes: List<Mix>,
+}
+
+// `unrated` and `unlogged` count the nights that are left out for want of a score or a log.
+pub data Report { winds: List<WindReport>, unrated: Int, unlogged: Int }
+
+pub fn of(nights: [Night]) -> Report {
+  Report {
+    winds: Wind.all.map(wind => wind_report(nights, wind)),
+    unrated: nights.count(night => night.score is none),
+    unlogged: nights.count(night => night.score is not none and night.conditions is none),
+  }
+}
+
+pub fn Report.night_count(self) -> Int { @winds.sum(it => it.night_count) }
+
+// The combinations of a wind and an activity that go with worse sleep.
+pub fn Report.worst(self) -> List<Comparison> {
+  @winds.flat_map(it => it.comparisons.filter(found => found.verdict is :worse(_))).sorted_by(rank)
+}
+
+// Clear patterns come before those that may be chance, and then the worst sleep comes first.
+fn rank(found: Comparison) -> (Int, Bool, Int) {
+  group = match found.verdict {
+    :worse(_) => 0
+    :about_the_same | :better(_) => 1
+    :too_few_nights => 2
+  }
+
+  (group, not found.is_clear, -(found.running.average else 0))
+}
+
+fn wind_report(all_nights: [Night], wind: Wind) -> WindReport {
+  nights = comparison.rated_in(all_nights, wind)
+  WindReport {
+    wind,
+    night_count: nights.size,
+    average: scale.average(nights.map(night => night.score)),
+    comparisons: comparison.recorded_activities(nights)
+      .map(activity => comparison.compare(all_nights, wind, activity))
+      .sorted_by(rank),
+    mixes: mixes(nights),
+  }
+}
+
+// A mix with too few nights goes last, so that one bad night can't top the list.
+fn mixes(nights: [RatedNight]) -> List<Mix> {
+  var scores = Map<List<Text>, List<Score>>()
+  for night in nights {
+    scores.get_or_insert(night.conditions.activities(true), []).push(night.score)
+  }
+
+  scores
+    .map((activities, its_scores) => Mix {
+      activities,
+      night_count: its_scores.size,
+      average: scale.average(its_scores) else never,
+    })
+    .sorted_by(mix => (mix.night_count < comparison.min_nights, -mix.average))
+}

@@ -1,0 +1,34 @@
+import ./comparison { night }
+
+// Nights with one wind, on which an activity gave this score when it ran, and 1.0 when it didn't.
+fn with_and_without(wind: Wind, activity: Text, score: Score, count: Size) -> List<Night> {
+  List.filled(count, night(wind, score, ran: [activity]))
+    + List.filled(count, night(wind, 10, idle: [activity]))
+}
+
+test "clear patterns lead, and then the worst sleep" {
+  nights = with_and_without(:north, "Drilling", 30, 6)
+    + with_and_without(:east, "Trains", 50, 3)
+    + with_and_without(:calm, "Crushing", 40, 5)
+    + with_and_without(:south, "Dozers", 50, 2)
+    + with_and_without(:west, "Trucks", 14, 9)
+  expect of(nights).worst().map(it => it.activity) == ["Crushing", "Drilling", "Trains"]
+}
+
+test "mixes are grouped within a wind, and one with few nights goes last" {
+  nights = List.filled(3, night(:west, 20, ran: ["Crushing"]))
+    + [night(:west, 50), night(:east, 10, ran: ["Crushing", "Trains"])]
+    + List.filled(2, night(:west, 40, ran: ["Trains", "Crushing"]))
+    + [night(:west, 50, ran: ["Crushing", "Trains"], idle: ["Dozers"])]
+  expect wind_report(nights, :west).mixes == [
+    Mix { activities: ["Crushing", "Trains"], night_count: 3, average: 43 },
+    Mix { activities: ["Crushing"], night_count: 3, average: 20 },
+    Mix { activities: [], night_count: 1, average: 50 },
+  ]
+}
+
+test "every night is either counted once or said to be left out" (nights: List<Night>) {
+  found = of(nights)
+  expect found.night_count() + found.unrated + found.unlogged == nights.size
+  expect found.winds.all(it => it.mixes.sum(mix => mix.night_count) == it.night_count)
+}

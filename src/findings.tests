@@ -1,0 +1,79 @@
+import server/scenarios { TestClient, move_clock }
+import ../share/conditions { Wind }
+import ../share/scale { Rating }
+import ./main { play }
+import ./mine_log { liaison_with_list, log_night }
+import ./nights { households, rate_all }
+import ./ratings { sunday }
+
+with scenarios
+
+// What happened on one night. The ratings are Ann's, Bo's and Cy's, and a night with no wind isn't
+// logged.
+data Story { wind: Wind?, running: List<Text>, ratings: List<Rating> }
+
+fn story(wind: Wind?, running: List<Text>, points: [Int]) -> Story {
+  Story { wind, running, ratings: points.map(it => Rating.all[it - 1]) }
+}
+
+// In a westerly, the nights with crushing average (4.0 + 4.7 + 3.7) / 3 = 4.1, and those without
+// (1.0 + 2.0 + 1.3 + 2.7) / 4 = 1.8. Each of the last four nights would change that if it counted.
+const stories: List<Story> = [
+  story(:west, ["Crushing"], [5, 4, 3]),
+  story(:west, ["Crushing", "Train loading"], [5, 5, 4]),
+  story(:west, ["Crushing"], [5, 3, 3]),
+  story(:west, [], [1, 1, 1]),
+  story(:west, ["Train loading"], [1, 2, 3]),
+  story(:west, [], [1, 1, 2]),
+  story(:west, ["Train loading"], [2, 3, 3]),
+  story(:east, ["Crushing"], [1, 1, 1]),
+  story(:west, ["Crushing"], []),
+  story(:west, ["Crushing"], [3, 1]),
+  story(none, [], [5, 5, 5]),
+]
+
+// Lives through the stories, from Sunday night on, until all have closed. Returns Ann and the
+// liaison.
+pub fn after_eleven_nights() -> (TestClient, TestClient) {
+  (street, lee) = (households(["ann", "bo", "cy"]), liaison_with_list())
+  for i, told in stories {
+    night = sunday.plus_days(i) else never
+    rate_all(street, night, told.ratings)
+    if told.wind is some(wind) { log_night(lee, night, wind, told.running) }
+    move_clock(24h)
+  }
+
+  move_clock(48h)
+  (copy street[0], lee)
+}
+
+// The worst combination's averages and counts of nights, with the activity and then without.
+fn top_figures(found: Report) -> List<Int?> {
+  worst = copy found.worst()[0]
+  [worst.running.average, worst.running.nights.size, worst.idle.average, worst.idle.nights.size]
+}
+
+test "residents and the liaison get the same findings, and a household can get its own" {
+  play(() => {
+    (ann, lee) = after_eleven_nights()
+    shared = ann.send(Server.findings.report_for(:neighbourhood, :all_time))
+    expect shared == lee.send(Server.findings.report_for(:neighbourhood, :all_time))
+    expect top_figures(shared) == [41, 3, 18, 4]
+    expect (shared.night_count(), shared.unrated, shared.unlogged) == (8, 2, 1)
+
+    own = ann.send(Server.findings.report_for(:household, :all_time))
+    expect top_figures(own) == [45, 4, 13, 4]
+    expect lee.send(Server.findings.report_for(:household, :all_time)).night_count() == 0
+  })
+}
+
+test "a period counts back from the newest closed night" {
+  play(() => {
+    (ann, _) = after_eleven_nights()
+    move_clock(24h * 19)
+    expect ann.send(Server.findings.report_for(:neighbourhood, :month)).night_count() == 8
+    move_clock(24h)
+    expect ann.send(Server.findings.report_for(:neighbourhood, :month)).night_count() == 7
+    expect ann.send(Server.findings.report_for(:neighbourhood, :quarter)).night_count() == 8
+  })
+}
