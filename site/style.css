@@ -37,6 +37,9 @@ h2 { font-family: var(--font-heading); font-size: 1.45rem }
 
 .wind-arrow { flex: none; width: 1.3em; height: 1.3em; fill: none; stroke: currentColor; stroke-width: 1.8; stroke-linecap: round; stroke-linejoin: round }
 
+.cards { display: grid; grid-template-columns: repeat(auto-fill, minmax(min(100%, 24rem), 1fr)); gap: 1rem }
+.method { display: grid; gap: 0.4rem; max-width: 48rem }
+
 /* Something that a person wrote, with its line breaks. */
 .note { padding-inline-start: 0.8rem; border-inline-start: 3px solid var(--border); white-space: pre-wrap; overflow-wrap: anywhere }
 

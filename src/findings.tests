@@ -1,9 +1,11 @@
+import test_tabs { css }
 import server/scenarios { TestClient, move_clock }
 import ../share/conditions { Wind }
 import ../share/scale { Rating }
 import ./main { play }
 import ./mine_log { liaison_with_list, log_night }
 import ./nights { households, rate_all }
+import ./people { resident }
 import ./ratings { sunday }
 
 with scenarios
@@ -17,7 +19,9 @@ fn story(wind: Wind?, running: List<Text>, points: [Int]) -> Story {
 }
 
 // In a westerly, the nights with crushing average (4.0 + 4.7 + 3.7) / 3 = 4.1, and those without
-// (1.0 + 2.0 + 1.3 + 2.7) / 4 = 1.8. Each of the last four nights would change that if it counted.
+// (1.0 + 2.0 + 1.3 + 2.7) / 4 = 1.8. With train loading it's (4.7 + 2.0 + 2.7) / 3 = 3.1, and
+// without (4.0 + 3.7 + 1.0 + 1.3) / 4 = 2.5. Each of the last four nights would change that if it
+// counted.
 const stories: List<Story> = [
   story(:west, ["Crushing"], [5, 4, 3]),
   story(:west, ["Crushing", "Train loading"], [5, 5, 4]),
@@ -75,5 +79,41 @@ test "a period counts back from the newest closed night" {
     move_clock(24h)
     expect ann.send(Server.findings.report_for(:neighbourhood, :month)).night_count() == 7
     expect ann.send(Server.findings.report_for(:neighbourhood, :quarter)).night_count() == 8
+  })
+}
+
+// ## Through the page
+
+test "a finding shows its averages, its nights and a dot for each" with test_tabs {
+  play(() => {
+    tab = after_eleven_nights().0.open_tab("/findings")
+    expect tab.texts(css(".worst h3")) == ["Crushing in a westerly", "Train loading in a westerly"]
+    expect tab.texts(css(".worst .verdict"))
+      == ["Sleep was 2.3 points worse when it ran.", "Sleep was 0.6 points worse when it ran."]
+    expect tab.texts(css(".worst .badge")) == ["Could be chance", "Could be chance"]
+    expect tab.texts(css(".worst .side small")) == ["3 nights", "4 nights", "3 nights", "4 nights"]
+    expect tab.texts(css(".worst .score")) == ["4.1", "1.8", "3.1", "2.5"]
+    expect tab.texts(css(".stats dd")) == ["8", "2", "1"]
+
+    // The scale runs from 10% to 90% of the way across.
+    expect tab.count(css(".worst article:first-child circle")) == 7
+    expect tab.attribute(
+      css(".worst article:first-child circle[data-tip='Monday night, 1 March: 4.7']"),
+      "cx",
+    ) == "84%"
+    expect tab.attribute(css(".worst article:first-child svg:first-of-type .mean"), "x1") == "72%"
+
+    tab.click("Just us")
+    expect tab.texts(css(".worst h3")) == ["Crushing in a westerly"]
+    expect tab.texts(css(".worst .score")) == ["4.5", "1.3"]
+    expect tab.texts(css(".stats dd")) == ["9", "1", "1"]
+  })
+}
+
+test "with no nights, the findings say what they're waiting for" with test_tabs {
+  play(() => {
+    tab = resident("ann").open_tab("/findings")
+    expect tab.has_text(css(".worst"), "Nothing stands out so far")
+    expect tab.texts(css(".stats dd")) == ["0", "0", "0"]
   })
 }

@@ -41,6 +41,7 @@ pub view Shell(children: view()) in Layout {
       <a class="brand" href="/"><Icon name={icons.moon_star}/>"How Was Last Night"</a>
       <nav>
         <NavLink to="/" label="Last night" icon={icons.sunrise}/>
+        <NavLink to="/findings" label="Findings" icon={icons.compass}/>
         <NavLink to="/nights" label="Nights" icon={icons.calendar_days}/>
         if @me.duties.has(:keep_log) {
           <NavLink to="/activities" label="Activities" icon={icons.pickaxe}/>

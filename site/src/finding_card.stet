@@ -1,0 +1,37 @@
+// One activity in one wind: what was found, in words and as a picture.
+import ../../share/comparison { Comparison }
+import ../../share/scale { in_points }
+import ./dot_plot { DotPlot }
+
+pub view FindingCard(found: Comparison) {
+  <article class="card stack finding">
+    <div class="heading">
+      <h3>"{found.activity} {found.wind.phrase}"</h3>
+      if found.verdict is :worse(_) | :better(_) {
+        if found.is_clear {
+          <span class="badge primary">"Clear pattern"</span>
+        } else {
+          <span class="badge">"Could be chance"</span>
+        }
+      }
+    </div>
+    <p class="verdict">
+      match found.verdict {
+        :worse(gap) => <span>
+          "Sleep was " <b class="danger">"{in_points(gap)} points worse"</b> " when it ran."
+        </span>
+        :better(gap) => <span>
+          "Sleep was " <b>"{in_points(gap)} points better"</b> " when it ran."
+        </span>
+        :about_the_same => "Sleep was about the same either way."
+        :too_few_nights => "Too few nights to say. It takes {comparison.min_nights} with and {comparison.min_nights} without."
+      }
+    </p>
+    <DotPlot found={found}/>
+    if found.verdict is :worse(_) | :better(_) and not found.lookalikes.is_empty() {
+      <p class="alert warning lookalikes">
+        "It mostly ran on the same nights as {found.lookalikes.join(" and ")}, so they can't be told apart yet."
+      </p>
+    }
+  </article>
+}

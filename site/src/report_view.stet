@@ -1,0 +1,71 @@
+// A report, whichever nights it's from.
+import widgets/tooltips
+import ../../share/calendar
+import ../../share/comparison
+import ../../share/report { Report }
+import ../../share/scale
+import ./finding_card { FindingCard }
+
+const headline_count = 4
+
+pub view ReportView(report: Report) {
+  <Worst report={report}/>
+  <Method report={report}/>
+  <tooltips.Tooltips/>
+}
+
+view Worst(report: Report) {
+  var shows_all = false
+  live worst = report.worst()
+
+  <section class="worst">
+    <hgroup>
+      <h2>"What goes with the worst sleep"</h2>
+      <p>"Each dot is a night, and the line is their average. Both rows had the same wind."</p>
+    </hgroup>
+    if @worst.is_empty() {
+      <p class="empty">
+        "Nothing stands out so far. A finding takes {comparison.min_nights} nights with an activity and {comparison.min_nights} without it, all in the same wind."
+      </p>
+    }
+    <div class="cards">
+      for i, found in @worst key "{found.wind.name} {found.activity}" {
+        if @shows_all or i < headline_count { <FindingCard found={found}/> }
+      }
+    </div>
+    if @worst.size > headline_count and not @shows_all {
+      <div>
+        <button on.click={@shows_all = true}>"Show {@worst.size - headline_count} more"</button>
+      </div>
+    }
+  </section>
+}
+
+view Method(report: Report) {
+  <section>
+    <h2>"What these findings rest on"</h2>
+    <dl class="stats">
+      <div><dt>"Nights counted"</dt><dd>"{report.night_count()}"</dd></div>
+      <div><dt>"Left out: not rated"</dt><dd>"{report.unrated}"</dd></div>
+      <div><dt>"Left out: not logged"</dt><dd>"{report.unlogged}"</dd></div>
+    </dl>
+    <ul class="method">
+      <li>
+        <b>"A blank is never a peaceful night."</b>
+        " The neighbourhood's score for a night is the average of the households that rated it, and takes at least {scale.min_households}."
+      </li>
+      <li>
+        <b>"Wind carries noise,"</b>
+        " so an activity is only compared across nights when it blew from the same direction."
+      </li>
+      <li>
+        <b>"A night counts after {calendar.days_to_rate} days,"</b>
+        " when its ratings can no longer change."
+      </li>
+      <li>
+        <b>"A clear pattern"</b>
+        " is one in which so many nights agree that luck is an unlikely reason. It shows what goes together, and doesn't prove the cause."
+      </li>
+    </ul>
+  </section>
+}
