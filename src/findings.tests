@@ -1,4 +1,4 @@
-import test_tabs { css }
+import test_tabs { css, role }
 import server/scenarios { TestClient, move_clock }
 import ../share/conditions { Wind }
 import ../share/scale { Rating }
@@ -107,6 +107,32 @@ test "a finding shows its averages, its nights and a dot for each" with test_tab
     expect tab.texts(css(".worst h3")) == ["Crushing in a westerly"]
     expect tab.texts(css(".worst .score")) == ["4.5", "1.3"]
     expect tab.texts(css(".stats dd")) == ["9", "1", "1"]
+  })
+}
+
+test "each wind has its own petal, comparisons and mixes" with test_tabs {
+  play(() => {
+    tab = after_eleven_nights().1.open_tab("/findings")
+    expect not tab.is_visible("Just us")
+    expect tab.texts(css(".wind-summary > *")) == ["Westerly nights", "7 nights, averaging 2.8"]
+    expect tab.texts(css(".by-wind td")).chunks(3).map(cells => cells.join(" | ")) == [
+      "Crushing + Train loading | only 1 | 4.7",
+      "Crushing | only 2 | 3.9",
+      "Train loading | only 2 | 2.4",
+      "Nothing on the list | only 2 | 1.2",
+    ]
+
+    // The commonest wind's petal reaches the outer ring, and it points to where the wind is from.
+    expect tab.attribute(css(".petal.tone-3 > g"), "transform") == "rotate(270)"
+    expect tab.attribute(css(".petal.tone-3 .fill"), "d")?.contains("A100") == true
+    expect tab.attribute(css(".petal.tone-1 .fill"), "d")?.contains("A34.8") == true
+
+    tab.click(role(:tab, "E"))
+    expect tab.texts(css(".wind-summary > *")) == ["Easterly nights", "1 night, averaging 1.0"]
+    expect tab.texts(css(".by-wind .side small")) == ["1 night", "0 nights", "0 nights", "1 night"]
+    expect tab.texts(css(".by-wind .verdict")).all(it => it.starts_with("Too few nights"))
+    tab.click(css(".petal .calm"))
+    expect tab.texts(css(".wind-summary > *")) == ["Calm nights", "No nights yet"]
   })
 }
 

@@ -5,11 +5,13 @@ import ../../share/comparison
 import ../../share/report { Report }
 import ../../share/scale
 import ./finding_card { FindingCard }
+import ./wind_by_wind { WindByWind }
 
 const headline_count = 4
 
 pub view ReportView(report: Report) {
   <Worst report={report}/>
+  if report.night_count() > 0 { <WindByWind report={report}/> }
   <Method report={report}/>
   <tooltips.Tooltips/>
 }
