@@ -102,9 +102,13 @@ fn is_clear(worse_side: Side, better_side: Side) -> Bool {
   lead > 0 and 12 * lead * lead >= 25 * m * n * (m + n + 1)
 }
 
-// Whether `other` ran when `activity` did, and rested when it did, on at least four nights in five.
-// The two then can't be told apart.
+// Two activities that come and go together can't be told apart, so each finding names the other.
 fn is_lookalike(nights: [RatedNight], activity: Str, other: Str) -> Bool {
+  follows(nights, activity, other) or follows(nights, other, activity)
+}
+
+// Whether `other` ran when `activity` did, and rested when it did, on at least four nights in five.
+fn follows(nights: [RatedNight], activity: Str, other: Str) -> Bool {
   [true, false].all(ran => {
     own = nights.filter(night => night.conditions.did_run.get(activity) == some(ran))
     not own.is_empty()

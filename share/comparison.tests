@@ -57,5 +57,6 @@ test "an activity that comes and goes with another is pointed out, and one that 
   alone = night(:west, 40, ran: ["Crushing", "Fans"], idle: ["Trucks"])
   usual = List.filled(4, both) + List.filled(3, neither)
   expect compared(usual + [alone]).lookalikes == ["Trucks"]
+  expect compare(usual + [alone], :west, "Trucks").lookalikes == ["Crushing"]
   expect compared(usual + [alone, alone]).lookalikes.is_empty()
 }

@@ -1,5 +1,5 @@
-import test_tabs { css, role }
-import server/scenarios { TestClient, move_clock }
+import test_tabs { css, open_tab, role }
+import server/scenarios { TestClient, anonymous, move_clock }
 import ../share/conditions { Wind }
 import ../share/scale { Rating }
 import ./main { play }
@@ -141,5 +141,19 @@ test "with no nights, the findings say what they're waiting for" with test_tabs 
     tab = resident("ann").open_tab("/findings")
     expect tab.has_text(css(".worst"), "Nothing stands out so far")
     expect tab.texts(css(".stats dd")) == ["0", "0", "0"]
+  })
+}
+
+test "a visitor can see the example, but not the real findings" with test_tabs {
+  play(() => {
+    tab = open_tab("/findings")
+    tab.click("See an example of the findings")
+    expect tab.texts(css(".worst h3"))[0] == "Crushing in a north-westerly"
+    expect tab.texts(css(".worst .badge")) == List.filled(4, "Clear pattern")
+    expect tab.texts(css(".worst .lookalikes"))[0].contains("same nights as Haul trucks")
+    tab.click("To the real ones")
+    expect tab.is_visible("Forgot your password?")
+    expect anonymous().send(Server.findings.report_for(:neighbourhood, :all_time)) fails e
+      and e.kind is :signed_out
   })
 }

@@ -5,6 +5,7 @@ import ./layout { Layout }
 import ./account_screen
 import ./activities_screen
 import ./calendar_screen
+import ./example_screen
 import ./findings_screen
 import ./home_screen
 import ./night_screen

@@ -30,7 +30,7 @@ pub view FindingCard(found: Comparison) {
     <DotPlot found={found}/>
     if found.verdict is :worse(_) | :better(_) and not found.lookalikes.is_empty() {
       <p class="alert warning lookalikes">
-        "It mostly ran on the same nights as {found.lookalikes.join(" and ")}, so they can't be told apart yet."
+        "It mostly ran on the same nights as {found.lookalikes.join(" and ")}, so it's hard to tell which matters."
       </p>
     }
   </article>

@@ -26,9 +26,12 @@ view Worst(report: Report) {
       <p>"Each dot is a night, and the line is their average. Both rows had the same wind."</p>
     </hgroup>
     if @worst.is_empty() {
-      <p class="empty">
-        "Nothing stands out so far. A finding takes {comparison.min_nights} nights with an activity and {comparison.min_nights} without it, all in the same wind."
-      </p>
+      <div class="empty">
+        <p>
+          "Nothing stands out so far. A finding takes {comparison.min_nights} nights with an activity and {comparison.min_nights} without it, all in the same wind."
+        </p>
+        <a href="/example">"See an example of the findings"</a>
+      </div>
     }
     <div class="cards">
       for i, found in @worst key "{found.wind.name} {found.activity}" {

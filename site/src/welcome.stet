@@ -18,6 +18,7 @@ pub view Welcome() {
         <li><b>"The liaison logs"</b> " the wind, and what ran at the mine."</li>
         <li><b>"Everyone sees"</b> " the same findings, and how many nights are behind each."</li>
       </ol>
+      <p><a href="/example">"See an example of the findings"</a></p>
     </NightSky>
     <SignInForm/>
   </main>

@@ -70,17 +70,12 @@ fn MixRow.new(mix: Mix) -> MixRow {
 view Mixes(shown: WindReport) {
   live columns = [
     data_table.column("running", "What ran together", cell_class: "wrap"),
-    data_table.column("night_count", "Nights"),
-    data_table.column("average", "Average"),
+    data_table.column("night_count", "Nights", width: 100),
+    data_table.column("average", "Average", width: 100),
   ]
-  live table = data_table.table(
-    shown.mixes.map(mix => MixRow(mix)),
-    row => row.running,
-    @columns,
-    is_paged: false,
-  )
+  live table = data_table.table(shown.mixes.map(mix => MixRow(mix)), row => row.running, @columns)
 
-  <data_table.Table table={@table} label="What ran together" cards={false} style.max-height="21rem">
+  <data_table.Table table={@table} label="What ran together" cards={false}>
     view cell(row, field) {
       match field {
         "average" => <ScoreChip score={row.average}/>
@@ -93,4 +88,5 @@ view Mixes(shown: WindReport) {
       }
     }
   </data_table.Table>
+  if @table.page_count > 1 { <data_table.Footer table={@table}/> }
 }
