@@ -5,6 +5,7 @@ import time { Date }
 import server/backend { Tx, User }
 import server/private_rows
 import ../share/calendar
+import ../share/conditions { Conditions }
 import ../share/scale { Score, min_households }
 import ./roles { Role }
 import ./state { Entry, LogVersion, State }
@@ -67,6 +68,11 @@ pub fn log_versions(db: State, user: User, night: Date, now: Moment) -> List<Log
 
   if may(user.role, :rate) and calendar.stage(night, now) != :closed { return none }
   db.log.all().under(night).values()
+}
+
+// What the log now says of a night, or none if it has nothing that this user may see.
+pub fn logged_conditions(db: State, user: User, night: Date, now: Moment) -> Conditions? {
+  log_versions(db, user, night, now)?.last()?.conditions
 }
 
 pub fn check_keeps_log(rank: Int) {

@@ -33,22 +33,15 @@ export query report_for(user: User, db: State, now: Now, whose: Whose, period: P
 // The closed nights that have a log or a score, oldest first. A night with neither is dropped,
 // since counting it would show that someone had rated it.
 pub fn closed_nights(db: State, user: User, now: Moment, whose: Whose) -> List<Night> {
-  recorded_dates(db)
+  db.recorded_dates()
     .filter(date => calendar.stage(date, now) == :closed)
     .map(date => Night {
       date,
-      conditions: access.log_versions(db, user, date, now)?.last()?.conditions,
+      conditions: access.logged_conditions(db, user, date, now),
       score: match whose {
         :neighbourhood => access.night_average(db, date, now)
         :household => access.own_entry(db, user, date)?.rating.score()
       },
     })
     .filter(night => night.conditions is not none or night.score is not none)
-}
-
-fn recorded_dates(db: State) -> List<Date> {
-  var dates = Set<Date>()
-  for row in db.entries.all() { dates.add(row.key().0) }
-  for row in db.log.all() { dates.add(row.key().0) }
-  dates.keys().sorted()
 }

@@ -52,6 +52,14 @@ pub fn State.latest_log(self, night: Date) -> LogVersion? {
   none
 }
 
+// The nights that have a log or anyone's entry, oldest first.
+pub fn State.recorded_dates(self) -> List<Date> {
+  var dates = Set<Date>()
+  for row in @entries.all() { dates.add(row.key().0) }
+  for row in @log.all() { dates.add(row.key().0) }
+  dates.keys().sorted()
+}
+
 pub const database = saved_state.Database<State>.new()
 
 // Users sign in with an email address that they've shown is theirs. Their session is in a cookie.

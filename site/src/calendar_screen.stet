@@ -5,6 +5,7 @@ import ../../share/dates
 import ../../share/scale
 import ../../src/account
 import ../../src/nights { NightSummary }
+import ./download_buttons { DownloadButtons }
 import ./layout { Shell }
 import ./score_chip { ScaleKey }
 import ./wind_arrow { WindArrow }
@@ -50,6 +51,7 @@ view CalendarScreen(month: YearMonth? = none) at "/nights" in Shell {
     <p class="muted">
       "A dash means that fewer than {scale.min_households} households rated the night. It's left out of the findings, and never counted as peaceful."
     </p>
+    <DownloadButtons has_diary={@me.duties.has(:rate)}/>
   </main>
 }
 

@@ -1,0 +1,34 @@
+import calls { Edit }
+import test_tabs { TestFile }
+import server/scenarios { wait }
+import ./main { play }
+import ./mine_log { liaison_with_list, log_night }
+import ./nights { households, rate_all }
+import ./ratings { friday, saturday, sunday }
+
+// The rows below the heading, without the quotes that a cell may be given.
+fn rows_of(file: TestFile) -> List<Text> {
+  file.text().lines()[1..].map(line => line.replace("\"", ""))
+}
+
+test "the spreadsheets leave an unrated night blank, and have only what their reader may see"
+    with scenarios, test_tabs {
+  play(() => {
+    (street, lee) = (households(["ann", "bo", "cy"]), liaison_with_list())
+    rate_all(street, friday, [:sleepless, :broken, :broken])
+    rate_all(street[1..], saturday, [:sleepless])
+    rate_all(street, sunday, [:peaceful, :peaceful, :peaceful])
+    _ = street[0].send(Server.ratings.set_note(friday, Edit.of("", "=Beepers")))
+    for night in [friday, saturday, sunday] { log_night(lee, night, :west, ["Crushing"]) }
+    wait(33h)
+
+    tab = street[0].open_tab("/nights")
+    tab.click("Download the neighbourhood's nights")
+    tab.click("Download your own diary")
+    files = tab.downloads()
+    expect files[0].text().contains("Wind from,Crushing,Train loading")
+    expect rows_of(files[0]) == ["2027-02-26,4.3,W,Ran,Didn't run", "2027-02-27,,W,Ran,Didn't run"]
+    expect rows_of(files[1])
+      == ["2027-02-26,Sleepless,'=Beepers,W,Ran,Didn't run", "2027-02-28,Peaceful,,,,"]
+  })
+}
