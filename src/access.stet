@@ -32,12 +32,15 @@ pub fn own_entry(db: State, user: User, night: Date) -> Entry? {
   stored.read(private_rows.read_as(user.id))
 }
 
+pub fn check_rates(rank: Int) {
+  if not may(rank, :rate) { fail calls.forbidden("Only a household can rate a night.") }
+}
+
 pub fn check_may_rate(tx: Tx, night: Date) {
   // The rules would all hold if every rating were refused, so this says exactly when one isn't.
   claim succeeds == (tx.role < Role.liaison.rank() and calendar.stage(night, tx.now) == :open)
 
-  if not may(tx.role, :rate) { fail calls.forbidden("Only a household can rate a night.") }
-
+  check_rates(tx.role)
   match calendar.stage(night, tx.now) {
     :open => {}
     :upcoming => fail calls.invalid("That night isn't over yet. Rate it in the morning.")

@@ -10,6 +10,7 @@ import ./findings
 import ./mine_log
 import ./nights
 import ./people
+import ./reminders
 import ./reset
 import ./state { database }
 
@@ -30,9 +31,12 @@ pub fn add(edit router: backend.Router) {
   nights.add_routes(edit router)
   ratings.add_routes(edit router)
   people.add_routes(edit router)
+  reminders.add_routes(edit router)
   reset.add_routes(edit router)
   backend.add_sign_out(edit router, database)
   router.background(() => account_mail.send_links(database))
+  router.background(() => reminders.queue_each_morning())
+  router.background(() => reminders.send_queued())
 }
 
 // Says who sent each request.

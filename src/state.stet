@@ -35,14 +35,17 @@ pub data LogVersion {
   written_at: Moment,
 }
 
+pub data Reminder {}
+
 pub type State {
   pub names: store.Table<Text, UserName> = store.Table(),  // by user id
 
   // By night and household. A household is one account, so its id is a user's.
   pub entries: store.Table<(Date, Text), Private<Entry>> = store.Table(),
 
-  pub activities: store.Table<Text, Activity> = store.Table(),    // by name
+  pub activities: store.Table<Text, Activity> = store.Table(),  // by name
   pub log: store.Table<(Date, Int), LogVersion> = store.Table(),  // by night and version
+  pub reminders: store.Table<Text, Reminder> = store.Table(),  // by the household that wants them
 }
 
 pub State is store.Tables
@@ -85,11 +88,14 @@ pub State is saved_state.Stored {
   // This runs after every change, whichever mutation, job or sign-up made it. If a rule is broken,
   // nothing is saved.
   fn rules(before: State, after: State, edit tx: saved_state.Tx) {
-    State { names, entries, activities, log } = after
+    State { names, entries, activities, log, reminders } = after
 
     may_name = tx.role >= Role.coordinator.rank()
       or names.all_changes(before.names, (id, _, _) => id == tx.user_id)
     tx.guard_rule("only a coordinator can set someone else's name", may_name)
+
+    only_own_reminder = reminders.all_changes(before.reminders, (id, _, _) => id == tx.user_id)
+    tx.guard_rule("only a household switches its reminders", only_own_reminder)
 
     only_own_entries = entries.all_changes(before.entries, (key, _, entry) => {
       key.1 == tx.user_id and (entry is none or entry?.owner == tx.user_id)

@@ -54,6 +54,15 @@ test "only a coordinator can set someone else's name" {
   expect is_allowed("bo", role: :coordinator, current => current.names.put("ann", "Ann"))
 }
 
+test "only a household switches its reminders" {
+  expect is_allowed("ann", current => current.reminders.put("ann", Reminder {}))
+  expect not is_allowed(
+    "bo",
+    role: each(Role.all),
+    current => current.reminders.put("ann", Reminder {}),
+  )
+}
+
 test "a household can give, change and take back its rating" {
   expect is_allowed("bo", current => rate(edit current, "bo", :peaceful))
   expect is_allowed("ann", current => rate(edit current, "ann", :peaceful))

@@ -1,6 +1,7 @@
 // A user's own account.
 import ../../src/account
 import ./layout { Field, Shell }
+import ./reminder_switch { ReminderSwitch }
 
 view AccountScreen() at "/account" in Shell {
   live me = await Server.account.me()
@@ -11,6 +12,7 @@ view AccountScreen() at "/account" in Shell {
       <hgroup><h1>"Your account"</h1><p>"{@me.name}, {@me.role.name}"</p></hgroup>
       <button on.click={Server.sign_out("/")}>"Sign out"</button>
     </header>
+    if @me.duties.has(:rate) { <ReminderSwitch/> }
     <PasswordForm/>
   </main>
 }

@@ -1,0 +1,48 @@
+import test_tabs
+import server/scenarios { Checkpoint, checkpoint, kill, last_as_reply, start, wait }
+import ../share/calendar { date }
+import ./account { signed_in }
+import ./main { play }
+import ./nights { households }
+import ./people { invited, liaison, resident }
+import ./ratings
+
+with scenarios
+
+fn mails_to(name: Str, since: Checkpoint) -> Int {
+  since.outgoing_calls("MAIL {name}@example.com").size
+}
+
+test "only a household that asked, and hasn't rated last night, is reminded" {
+  play(() => {
+    street = households(["ann", "bo", "cy", "di"])
+    (ed, ed_id) = invited("ed", :resident)
+    for household in street[..3] + [ed] { household.send(Server.reminders.set_on(true)) }
+    street[2].send(Server.reminders.set_on(false))
+    signed_in("admin").send(Server.people.set_disabled(ed_id, true))
+
+    // It's now 9 am on Tuesday in Brisbane.
+    wait(14h)
+    street[1].send(Server.ratings.rate(date("2027-03-01"), :peaceful))
+    since = checkpoint()
+    wait(2h)
+    expect ["ann", "bo", "cy", "di", "ed"].map(name => mails_to(name, since)) == [1, 0, 0, 0, 0]
+    sent = last_as_reply(since.outgoing_calls("MAIL ann@example.com")).body
+    expect sent.contains("Monday night, 1 March") and sent.contains("https://app.example/account")
+
+    kill()
+    start([])
+    wait(1h)
+    expect mails_to("ann", since) == 1
+  })
+}
+
+test "a resident switches reminders on, and the liaison can't" with test_tabs {
+  play(() => {
+    (ann, lee) = (resident("ann"), liaison())
+    ann.open_tab("/account").click("Remind us each morning")
+    expect ann.send(Server.reminders.is_on())
+    expect not lee.open_tab("/account").is_visible("Remind us each morning")
+    expect lee.send(Server.reminders.set_on(true)) fails e and e.kind is :forbidden
+  })
+}
