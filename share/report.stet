@@ -3,8 +3,9 @@ import ./comparison { Comparison, Night, RatedNight }
 import ./conditions { Wind }
 import ./scale { Score }
 
-// The nights in one wind on which exactly these activities are known to have run.
-pub data Mix { activities: List<Text>, night_count: Int, average: Score }
+// The nights in one wind on which exactly these activities ran. Nights that left an activity
+// unrecorded are kept apart from those on which it's known not to have run.
+pub data Mix { activities: List<Text>, unrecorded: List<Text>, night_count: Int, average: Score }
 
 // Both lists have the worst sleep first.
 pub data WindReport {
@@ -59,14 +60,17 @@ fn wind_report(all_nights: [Night], wind: Wind) -> WindReport {
 
 // A mix with too few nights goes last, so that one bad night can't top the list.
 fn mixes(nights: [RatedNight]) -> List<Mix> {
-  var scores = Map<List<Text>, List<Score>>()
+  all_activities = comparison.recorded_activities(nights)
+  var scores = Map<(List<Text>, List<Text>), List<Score>>()
   for night in nights {
-    scores.get_or_insert(night.conditions.activities(true), []).push(night.score)
+    unrecorded = all_activities.filter(name => not night.conditions.did_run.has(name))
+    scores.get_or_insert((night.conditions.activities(true), unrecorded), []).push(night.score)
   }
 
   scores
-    .map((activities, its_scores) => Mix {
-      activities,
+    .map((key, its_scores) => Mix {
+      activities: key.0,
+      unrecorded: key.1,
       night_count: its_scores.size,
       average: scale.average(its_scores) else never,
     })

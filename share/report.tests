@@ -16,14 +16,28 @@ test "clear patterns lead, and then the worst sleep" {
 }
 
 test "mixes are grouped within a wind, and one with few nights goes last" {
-  nights = List.filled(3, night(:west, 20, ran: ["Crushing"]))
-    + [night(:west, 50), night(:east, 10, ran: ["Crushing", "Trains"])]
+  nights = List.filled(3, night(:west, 20, ran: ["Crushing"], idle: ["Trains"]))
+    + [
+      night(:west, 50, idle: ["Crushing", "Trains"]),
+      night(:east, 10, ran: ["Crushing", "Trains"]),
+    ]
     + List.filled(2, night(:west, 40, ran: ["Trains", "Crushing"]))
-    + [night(:west, 50, ran: ["Crushing", "Trains"], idle: ["Dozers"])]
+    + [night(:west, 50, ran: ["Crushing", "Trains"])]
   expect wind_report(nights, :west).mixes == [
-    Mix { activities: ["Crushing", "Trains"], night_count: 3, average: 43 },
-    Mix { activities: ["Crushing"], night_count: 3, average: 20 },
-    Mix { activities: [], night_count: 1, average: 50 },
+    Mix { activities: ["Crushing", "Trains"], unrecorded: [], night_count: 3, average: 43 },
+    Mix { activities: ["Crushing"], unrecorded: [], night_count: 3, average: 20 },
+    Mix { activities: [], unrecorded: [], night_count: 1, average: 50 },
+  ]
+}
+
+test "a mix doesn't take an unrecorded activity for one that didn't run" {
+  nights = [
+    night(:west, 50, ran: ["Crushing"]),
+    night(:west, 20, ran: ["Crushing"], idle: ["Trains"]),
+  ]
+  expect wind_report(nights, :west).mixes == [
+    Mix { activities: ["Crushing"], unrecorded: ["Trains"], night_count: 1, average: 50 },
+    Mix { activities: ["Crushing"], unrecorded: [], night_count: 1, average: 20 },
   ]
 }
 

@@ -58,12 +58,13 @@ data MixRow { running: Text, night_count: Int, average: Score }
 MixRow is fields.Fields
 
 fn MixRow.new(mix: Mix) -> MixRow {
-  running = if mix.activities.is_empty() {
+  var running = if mix.activities.is_empty() {
     "Nothing on the list"
   } else {
     mix.activities.join(" + ")
   }
 
+  if not mix.unrecorded.is_empty() { running += " ({mix.unrecorded.join(", ")} not recorded)" }
   MixRow { running, night_count: mix.night_count, average: mix.average }
 }
 
