@@ -11,6 +11,7 @@
 
 h1 { font-size: 2.1rem }
 h2 { font-family: var(--font-heading); font-size: 1.45rem }
+form.card { max-width: none }
 .brand { font-family: var(--font-heading); font-size: 1.15rem }
 
 /* The five ratings, from cool to hot. A word or a number always goes with the colour. */

@@ -42,7 +42,7 @@ view ActivityRow(activity: Activity, may_change: Bool) {
     if may_change {
       verb = if activity.is_retired { "Bring back" } else { "Retire" }
       <button
-        class="ghost"
+        class="small"
         aria-label="{verb} {activity.name}"
         on.click={await Server.activities.set_retired(activity.name, not activity.is_retired)}
       >

@@ -31,6 +31,10 @@ view CalendarScreen(month: YearMonth? = none) at "/nights" in Shell {
           <a class="button icon" href="/nights?month={after}" aria-label="The month after">
             <Icon name={icons.chevron_right}/>
           </a>
+        } else {
+          <button class="icon" aria-label="The month after" disabled>
+            <Icon name={icons.chevron_right}/>
+          </button>
         }
       </div>
     </header>
@@ -70,7 +74,7 @@ view NightTile(night: NightSummary, shows_own: Bool) {
           <WindArrow wind={wind}/><span class="wide-only">{wind.short}</span>
         </span>
       } else if night.is_unlogged {
-        <span class="wind wide-only">"No log"</span>
+        <span class="wind"><span class="wide-only">"No log"</span></span>
       }
     </span>
     if night.average is some(average) {

@@ -23,11 +23,11 @@ pub view LiaisonDesk() {
         <p class="status success">"You're up to date."</p>
       } else {
         <p class="muted">"A night isn't in the findings until it's logged."</p>
-        <ul class="list">
+        <div class="stack">
           for night in unlogged key night {
-            <li><a href="/nights/{night}">{dates.night_name(night)}</a></li>
+            <a class="button" href="/nights/{night}">{dates.night_name(night)}</a>
           }
-        </ul>
+        </div>
       }
     </div>
   </div>

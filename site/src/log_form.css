@@ -1,9 +1,7 @@
-form { max-width: none }
 .questions { display: flex; flex-wrap: wrap; gap: 1.5rem 3rem; align-items: start }
 .questions > .stack { flex: 1 1 20rem; --gap: 0.6rem }
 fieldset { flex: 0 1 16rem; margin: 0; padding: 0; border: 0 }
 legend, .legend { margin: 0; padding: 0; font-weight: 600 }
-footer { align-items: center }
 
 .compass { display: grid; grid-template-columns: repeat(3, 5rem); gap: 0.4rem; margin-top: 0.6rem }
 .compass .option { flex-direction: column; height: 4.4rem; font-weight: 600 }
@@ -30,3 +28,8 @@ footer { align-items: center }
 .option:has(:focus-visible) { outline: 2px solid var(--ring); outline-offset: 2px }
 .option:has(:checked) { border-color: var(--primary); color: var(--primary-foreground); background: var(--primary) }
 .option.quiet:has(:checked) { border-color: var(--muted-foreground); color: inherit; background: var(--muted); font-weight: 600 }
+
+@media (max-width: 30rem) {
+  fieldset, .answers { flex-basis: 100% }
+  .compass { grid-template-columns: repeat(3, 1fr) }
+}

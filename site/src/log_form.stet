@@ -64,14 +64,12 @@ pub view LogEditor(sheet: LogSheet) {
     <label>
       "Remarks (optional)"
       <textarea value={edit @draft.remark}></textarea>
+      <small>"Residents see the log and every correction to it, once the night has closed."</small>
     </label>
     if sheet.needs_reason {
       <Field label="Why are you correcting it?" name="reason" required autocomplete="off"/>
     }
     <footer>
-      <small class="muted">
-        "Residents see every version, once they can no longer rate the night."
-      </small>
       <button class="primary">
         if @is_logged { "Save correction" } else { "Save log" }
       </button>

@@ -1,5 +1,6 @@
 // A resident's first screen, which asks about last night and the others that are still open.
 import ../../share/dates
+import ../../share/scale
 import ../../src/ratings { OwnNight }
 import ./night_sky { NightSky }
 import ./rating_form { RatingForm }
@@ -22,4 +23,8 @@ pub view Morning(nights: List<OwnNight>) {
       </div>
     }
   </div>
+  <p class="muted">
+    "Nobody else sees your answers. When a night closes, they go into the neighbourhood's average, as long as {scale.min_households} or more households rated it. "
+    <a href="/account">"Get a morning reminder"</a>
+  </p>
 }
