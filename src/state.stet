@@ -6,9 +6,9 @@ import server/members
 import server/private_rows { Private }
 import server/saved_state
 import server/store
-import ../share/calendar
 import ../share/conditions { Conditions }
 import ../share/scale { Rating }
+import ./change_rules
 import ./roles { Role }
 
 // A form shows the message that follows each `where`.
@@ -88,67 +88,56 @@ pub State is saved_state.Stored {
   // This runs after every change, whichever mutation, job or sign-up made it. If a rule is broken,
   // nothing is saved.
   fn rules(before: State, after: State, edit tx: saved_state.Tx) {
-    State { names, entries, activities, log, reminders } = after
+    // A new table won't compile until it's listed here, which is a reminder to give it a rule.
+    State { names: _, entries: _, activities: _, log: _, reminders: _ } = after
 
-    may_name = tx.role >= Role.coordinator.rank()
-      or names.all_changes(before.names, (id, _, _) => id == tx.user_id)
-    tx.guard_rule("only a coordinator can set someone else's name", may_name)
+    kept_own = tx.keeps_rule(
+      "only a household can change its rating",
+      change_rules.only_own_entries(before, after, tx),
+    )
+    proved require kept_own
 
-    only_own_reminder = reminders.all_changes(before.reminders, (id, _, _) => id == tx.user_id)
-    tx.guard_rule("only a household switches its reminders", only_own_reminder)
-
-    only_own_entries = entries.all_changes(before.entries, (key, _, entry) => {
-      key.1 == tx.user_id and (entry is none or entry?.owner == tx.user_id)
-    })
-
-    kept_own_entries = tx.keeps_rule("only a household can change its rating", only_own_entries)
-    proved require kept_own_entries
-
-    only_residents = entries.all_changes(before.entries, (_, _, _) => tx.role < Role.liaison.rank())
-    kept_residents = tx.keeps_rule("only residents rate", only_residents)
+    kept_residents =
+      tx.keeps_rule("only residents rate", change_rules.only_residents_rate(before, after, tx))
     proved require kept_residents
 
-    only_open_nights =
-      entries.all_changes(before.entries, (key, _, _) => { calendar.stage(key.0, tx.now) == :open })
-    kept_open_nights =
-      tx.keeps_rule("a rating only changes while its night is open", only_open_nights)
-    proved require kept_open_nights
-
-    keeps_log = tx.role >= Role.liaison.rank()
-    activities_stay = activities.all_changes(
-      before.activities,
-      (_, _, activity) => keeps_log and activity is not none,
+    kept_open = tx.keeps_rule(
+      "a rating only changes while its night is open",
+      change_rules.only_open_nights(before, after, tx),
     )
+    proved require kept_open
+
     kept_activities = tx.keeps_rule(
       "only a keeper of the log changes an activity, and none is removed",
-      activities_stay,
+      change_rules.activities_stay(before, after, tx),
     )
     proved require kept_activities
 
-    log_stays = log.all_old_rows(before.log, _ => false)
-    kept_log = tx.keeps_rule("nothing in the log is changed or erased", log_stays)
+    kept_log = tx.keeps_rule(
+      "nothing in the log is changed or erased",
+      change_rules.log_stays(before, after),
+    )
     proved require kept_log
-
-    is_signed = log.all_changes(before.log, (key, _, version) => {
-      keeps_log
-        and version?.author_id == tx.user_id
-        and version?.written_at == tx.now
-        and calendar.stage(key.0, tx.now) != :upcoming
-    })
 
     kept_signed = tx.keeps_rule(
       "only a keeper logs a night, once it's over, and under their own name",
-      is_signed,
+      change_rules.log_is_signed(before, after, tx),
     )
     proved require kept_signed
 
-    has_reasons = log.all_changes(before.log, (key, _, version) => {
-      is_correction = before.log.count_under(key.0) > 0
-      has_reason = version is some(added) and not added.reason.is_blank()
-      has_reason or not is_correction or calendar.stage(key.0, tx.now) != :closed
-    })
-
-    kept_reasons = tx.keeps_rule("correcting a closed night takes a reason", has_reasons)
+    kept_reasons = tx.keeps_rule(
+      "correcting a closed night takes a reason",
+      change_rules.corrections_have_reasons(before, after, tx),
+    )
     proved require kept_reasons
+
+    tx.guard_rule(
+      "only a coordinator can set someone else's name",
+      change_rules.only_own_name(before, after, tx),
+    )
+    tx.guard_rule(
+      "only a household switches its reminders",
+      change_rules.only_own_reminder(before, after, tx),
+    )
   }
 }

@@ -1,0 +1,66 @@
+// The rules that every change has to follow. `State.rules` applies them, and state.tests breaks
+// each on purpose.
+import server/saved_state { Tx }
+import ../share/calendar
+import ./roles { Role }
+import ./state { State }
+
+// ## Ratings
+
+pub fn only_own_entries(before: State, after: State, tx: Tx) -> Bool {
+  after.entries.all_changes(before.entries, ((_, household), _, entry) => {
+    household == tx.user_id and (entry is none or entry?.owner == tx.user_id)
+  })
+}
+
+pub fn only_residents_rate(before: State, after: State, tx: Tx) -> Bool {
+  after.entries.all_changes(before.entries, (_, _, _) => tx.role < Role.liaison.rank())
+}
+
+pub fn only_open_nights(before: State, after: State, tx: Tx) -> Bool {
+  after.entries.all_changes(
+    before.entries,
+    ((night, _), _, _) => calendar.stage(night, tx.now) == :open,
+  )
+}
+
+// ## The log
+
+pub fn activities_stay(before: State, after: State, tx: Tx) -> Bool {
+  after.activities.all_changes(
+    before.activities,
+    (_, _, activity) => tx.role >= Role.liaison.rank() and activity is not none,
+  )
+}
+
+pub fn log_stays(before: State, after: State) -> Bool {
+  after.log.all_old_rows(before.log, _ => false)
+}
+
+pub fn log_is_signed(before: State, after: State, tx: Tx) -> Bool {
+  after.log.all_changes(before.log, ((night, _), _, version) => {
+    tx.role >= Role.liaison.rank()
+      and version?.author_id == tx.user_id
+      and version?.written_at == tx.now
+      and calendar.stage(night, tx.now) != :upcoming
+  })
+}
+
+pub fn corrections_have_reasons(before: State, after: State, tx: Tx) -> Bool {
+  after.log.all_changes(before.log, ((night, _), _, version) => {
+    is_correction = before.log.count_under(night) > 0
+    has_reason = version is some(added) and not added.reason.is_blank()
+    has_reason or not is_correction or calendar.stage(night, tx.now) != :closed
+  })
+}
+
+// ## Accounts
+
+pub fn only_own_name(before: State, after: State, tx: Tx) -> Bool {
+  tx.role >= Role.coordinator.rank()
+    or after.names.all_changes(before.names, (id, _, _) => id == tx.user_id)
+}
+
+pub fn only_own_reminder(before: State, after: State, tx: Tx) -> Bool {
+  after.reminders.all_changes(before.reminders, (id, _, _) => id == tx.user_id)
+}
