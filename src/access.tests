@@ -1,8 +1,9 @@
 import calls { Edit }
 import server/access_test { Customer }
-import server/scenarios { anonymous, wait }
+import server/scenarios { TestClient, anonymous, wait }
 import server/two_worlds
 import ./account { signed_in }
+import ./findings { Period, Whose }
 import ./main { play }
 import ./mine_log { liaison_with_list, log_edit, log_night }
 import ./nights { households, rate_all }
@@ -55,11 +56,12 @@ test "a closed night that only two households rated gives away neither rating" w
     bo.send(Server.ratings.rate(friday, :peaceful))
     _ = worlds.secretly(
       owner: ann,
-      outsiders: [bo, copy lee, signed_in("admin")],
+      outsiders: [copy bo, copy lee, signed_in("admin")],
       () => ann.post_call(Server.ratings.rate(friday, :sleepless)),
     )
     log_night(lee, friday, :north, ["Crushing"])
     wait(9h)
+    read_findings([lee, bo])
   })
 }
 
@@ -84,6 +86,7 @@ test "a closed night's average doesn't tell who rated, how many did, or what eac
     )
     log_night(lee, friday, :north, ["Crushing"])
     wait(9h)
+    read_findings([lee, copy street[3]])
   })
 }
 
@@ -99,6 +102,15 @@ test "a resident can't tell what's in the log of a night that they can still rat
       () => lee.post_call(Server.mine_log.save(sunday, change, "")),
     )
   })
+}
+
+// There are too many choices here for two_worlds to try them all by itself.
+fn read_findings(outsiders: [TestClient]) {
+  for outsider in outsiders {
+    for whose in Whose.all {
+      for period in Period.all { _ = outsider.send(Server.findings.report_for(whose, period)) }
+    }
+  }
 }
 
 fn play_with_an_activity(scene: fn()) {
@@ -117,6 +129,8 @@ fn set_up_users(name: Str) -> Customer {
   household.send(Server.ratings.rate(sunday, :broken))
   _ = household.send(Server.ratings.set_note(sunday, Edit.of("", "Heard by {name}")))
   log_night(clerk, sunday, :north, ["Crushing"])
+  log_night(clerk, friday, :calm, [])
+  _ = household.send(Server.nights.month(sunday.year_month()))
   Customer {
     people: [household],
     staff: [copy admin, copy clerk],

@@ -71,6 +71,16 @@ test "residents and the liaison get the same findings, and a household can get i
   })
 }
 
+test "an open night isn't in the findings, even in a household's own" {
+  play(() => {
+    (street, lee) = (households(["ann", "bo", "cy"]), liaison_with_list())
+    rate_all(street, sunday, [:broken, :broken, :broken])
+    log_night(lee, sunday, :west, ["Crushing"])
+    reader = if each(true, false) { lee } else { copy street[0] }
+    expect reader.send(Server.findings.report_for(each(Whose.all), :all_time)) == report.of([])
+  })
+}
+
 test "a period counts back from the newest closed night" {
   play(() => {
     (ann, _) = after_eleven_nights()

@@ -1,4 +1,4 @@
-import test_tabs { open_tab }
+import test_tabs { css }
 import server/scenarios { TestClient, anonymous, checkpoint }
 import ./account { mailed_code, signed_in }
 import ./main { play }
@@ -54,6 +54,21 @@ test "neither a liaison nor a resident can list, invite, promote or shut out any
       and e.kind is :forbidden
     expect lee.send(Server.people.set_role(lee_id, :coordinator)) fails e and e.kind is :forbidden
     expect lee.send(Server.people.set_disabled(ann_id, true)) fails e and e.kind is :forbidden
+  })
+}
+
+test "the coordinator's table has each person's role and status" with scenarios, test_tabs {
+  play(() => {
+    (admin, _, (_, bo_id)) = (signed_in("admin"), liaison(), invited("bo", :resident))
+    admin.send(Server.people.set_disabled(bo_id, true))
+    admin.send(Server.people.invite("di", "di@example.com", :resident))
+    tab = admin.open_tab("/people")
+    expect tab.texts(css("td:nth-child(1)")) == ["bo", "Coordinator", "di", "lee"]
+    expect tab.texts(css("td:nth-child(3)")) == ["Resident", "Coordinator", "Resident", "Liaison"]
+    expect tab.texts(css("td .status")) == ["Disabled", "Active", "Invited", "Active"]
+    tab.click("Change di@example.com")
+    tab.click("Withdraw the invitation")
+    expect tab.texts(css("td:nth-child(1)")) == ["bo", "Coordinator", "lee"]
   })
 }
 

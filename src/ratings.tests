@@ -95,6 +95,16 @@ test "five households rate at the same moment, and each keeps its own answer" {
   })
 }
 
+test "a rating that's sent again isn't lost, even if the server crashes or its disk fails" {
+  play(() => {
+    ann = resident("ann")
+    same_call = ann.with_header("idempotency-key", "sunday")
+    _ = simulate(() => same_call.post_call(Server.ratings.rate(sunday, :broken)))
+    same_call.send(Server.ratings.rate(sunday, :broken))
+    expect open_ratings(ann) == [some(:broken), none, none]
+  })
+}
+
 // ## Through the page
 
 const pressed = css("[aria-pressed=true] b")
@@ -142,6 +152,20 @@ test "a rating that can't be saved doesn't stay on the screen" with test_tabs {
     expect tab.is_visible("Saving…")
     wait(1m)
     expect tab.count(pressed) == 0 and tab.has_text(css("body"), "The server can't be reached")
+  })
+}
+
+test "a tap that arrives after the night has closed is refused, with the reason" with test_tabs {
+  play(() => {
+    ann = resident("ann")
+    wait(9h - 10s)
+    tab = ann.open_tab("/")
+    tab.set_network(:offline)
+    tab.click("Friday: Broken")
+    wait(12s)
+    tab.set_network(:ok)
+    wait(15s)
+    expect tab.has_text(css("body"), "That night has closed") and tab.count(pressed) == 0
   })
 }
 
