@@ -13,6 +13,8 @@ pub table Wind | short: Str | label: Str       | phrase: Str           | bearing
   calm         | "Calm"     | "Calm"           | "on a calm night"     | none
 }
 
+expect Wind.all.filter_map(wind => wind.bearing) == List.filled_by(8, i => i * 45)
+
 // `did_run` is by an activity's name. One that's missing wasn't recorded, which isn't the same as
 // not running.
 pub data Conditions { wind: Wind, did_run: Map<Text, Bool> }

@@ -81,6 +81,27 @@ test "an open night isn't in the findings, even in a household's own" {
   })
 }
 
+test "a corrected night counts once, as it was corrected" {
+  play(() => {
+    (ann, lee) = after_eleven_nights()
+    log_night(lee, sunday, :west, [], reason: "The crusher was down")
+    log_night(lee, sunday.plus_days(7) else never, :west, ["Crushing"], reason: "Wrong wind")
+
+    // With crushing it's now (4.7 + 3.7 + 1.0) / 3, and without (4.0 + 1.0 + 2.0 + 1.3 + 2.7) / 5.
+    found = ann.send(Server.findings.report_for(:neighbourhood, :all_time))
+    expect top_figures(found) == [31, 3, 22, 5]
+  })
+}
+
+test "the counts of nights left out don't show that a lone household rated" {
+  play(() => {
+    resident("ann").send(Server.ratings.rate(sunday, :sleepless))
+    move_clock(72h)
+    expect resident("bo").send(Server.findings.report_for(:neighbourhood, :all_time))
+      == report.of([])
+  })
+}
+
 test "a period counts back from the newest closed night" {
   play(() => {
     (ann, _) = after_eleven_nights()

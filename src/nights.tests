@@ -97,6 +97,9 @@ test "the calendar has each night's average, wind and own rating" with test_tabs
     tab.click("The month before")
     expect tile(tab, "2027-02-25") == ["No log", "–"]
     expect tile(tab, "2027-02-26") == ["NW", "3.7", "You 1"]
+
+    // The arrow is drawn pointing south, as a northerly blows, and is then turned.
+    expect tab.attribute(css(".wind-arrow path"), "transform") == "rotate(315)"
     expect tile(tab, "2027-02-27") == ["Open", "You 4"]
     expect tab.count(css("a.night.tone-4")) == 1 and tab.count(css("a.night.scored")) == 1
     expect tile(lee.open_tab("/nights?month=2027-02"), "2027-02-27") == ["E", "Open"]
