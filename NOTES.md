@@ -11,7 +11,8 @@ The brief is silent on these. Each says what the app does until the owner decide
   household that complains. The coordinator is trusted to invite only real households.
 - **Is three households enough to hide one?** It's the least that is. An average still tells
   something: 5.0 means that nearly all who rated said Sleepless, and households that compare their
-  answers can narrow down the rest. So the app never says who rated a night, or how many did.
+  answers can narrow down the rest. So the app never says who rated a night, or how many did,
+  though an average such as 3.7 hints at the number.
 - **Are three days the right time to rate a night?** Longer would suit people who forget, but the
   findings wait for a night to close.
 
@@ -52,9 +53,25 @@ Findings:
    that didn't rate a night.
 10. An activity is compared only across nights with the same wind direction.
 11. A night on which an activity wasn't recorded counts neither with it nor without it.
-12. Every finding says how many nights are on each side, and none rests on fewer than three a side.
+12. Every comparison says how many nights are on each side, and gives no verdict on fewer than three
+    a side.
 
 ## Other rules
 - A night is named for its evening. It becomes "last night" at 4 am Australian Eastern Standard
   Time, which is between 2 and 5 am in every state, so there's no time zone to set.
 - The wind is one of eight directions that it blew from, or calm.
+- The scale is 1 Peaceful, 2 Noticeable, 3 Restless, 4 Broken and 5 Sleepless. Each night counts
+  once in a finding, however many households rated it. Averages are rounded to a tenth.
+- Two averages that are under half a point apart are "about the same".
+- A "clear pattern" passes the Mann-Whitney test at 2.5 standard deviations. Any other "could be
+  chance". Clear patterns are listed first, and then those with the worst sleep.
+- A finding names another activity if the two ran and rested together on four nights in five.
+- A household's own findings need no other household's ratings, but wait for a night to close too.
+- A period, such as the last 30 nights, counts back from the newest closed night.
+- Clearing a rating removes its note too. A disabled household's ratings stay in the findings.
+- A new log starts with every activity as "Didn't run". An activity that's added later is "Not
+  known" on the nights already logged. The liaison is shown the gaps in the last 30 nights.
+- Any past night can be logged. A version that's written after the night closed is marked as such.
+- A reminder is off until a household asks for it. It's sent at 10 am Australian Eastern Standard
+  Time, if last night is still unrated.
+- A sign-in lasts for a year, or until it has gone unused for 30 days.
