@@ -24,7 +24,7 @@ pub view Morning(nights: List<OwnNight>) {
     }
   </div>
   <p class="muted">
-    "Nobody else sees your answers. When a night closes, they go into the neighbourhood's average, as long as {scale.min_households} or more households rated it. "
+    "Nobody else sees your answers. When a night closes, your rating goes into the neighbourhood's average, as long as {scale.min_households} or more households rated it. "
     <a href="/account">"Get a morning reminder"</a>
   </p>
 }

@@ -2,6 +2,8 @@
   --muted-foreground: #c9c8e6;
   --secondary: #ffffff24;
   --muted: #ffffff24;
+  --card: #14163a;
+  --border: #ffffff33;
   --accent: #ffffff33;
   position: relative;
   overflow: hidden;
