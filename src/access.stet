@@ -24,9 +24,16 @@ pub fn may(rank: Int, duty: Duty) -> Bool { has_duty(roles.with_rank(rank), duty
 
 // ## Ratings
 
+// What's saved as this household's entry for a night. Only claims can call this.
+pub spec fn saved_entry(db: State, household: Text, night: Date) -> Entry? {
+  stored = try db.entries.row((night, household))
+  stored.read(private_rows.read_as(household))
+}
+
 // Returns none if the user didn't rate that night.
 pub fn own_entry(db: State, user: User, night: Date) -> Entry? {
   claim if result is not none { db.entries.row((night, user.id))?.owner == user.id }
+  claim result == saved_entry(db, user.id, night)
 
   stored = try db.entries.get((night, user.id))
   stored.read(private_rows.read_as(user.id))
@@ -36,9 +43,13 @@ pub fn check_rates(rank: Int) {
   if not may(rank, :rate) { fail calls.forbidden("Only a household can rate a night.") }
 }
 
+pub spec fn may_rate(rank: Int, night: Date, now: Moment) -> Bool {
+  rank < Role.liaison.rank() and calendar.stage(night, now) == :open
+}
+
 pub fn check_may_rate(tx: Tx, night: Date) {
   // The rules would all hold if every rating were refused, so this says exactly when one isn't.
-  claim succeeds == (tx.role < Role.liaison.rank() and calendar.stage(night, tx.now) == :open)
+  claim succeeds == may_rate(tx.role, night, tx.now)
 
   check_rates(tx.role)
   match calendar.stage(night, tx.now) {

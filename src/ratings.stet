@@ -5,7 +5,7 @@ import server/backend { Now, Tx, User }
 import server/private_rows { Private }
 import ../share/calendar
 import ../share/scale { Rating }
-import ./access
+import ./access { may_rate, saved_entry }
 import ./state { Entry, State }
 
 pub type Note = state.Note
@@ -13,17 +13,30 @@ pub type Note = state.Note
 pub data OwnNight { key date: Date, rating: Rating?, note: Note }
 
 pub fn own_night(db: State, user: User, date: Date) -> OwnNight {
+  spec saved = saved_entry(db, user.id, date)
+  claim result == OwnNight { date, rating: saved?.rating, note: saved?.note else "" }
+
   entry = access.own_entry(db, user, date)
   OwnNight { date, rating: entry?.rating, note: entry?.note else "" }
 }
 
 // The nights that can be rated now, with last night first.
 export query open_nights(user: User, db: State, now: Now) -> List<OwnNight> {
+  claim succeeds and every night in result { night == own_night(db, user, night.date) }
+
   calendar.open_nights(now).map(date => own_night(db, user, date))
 }
 
 // The page names the night, so a screen that was left open can't rate the wrong one.
 export mutation rate(user: User, edit db: State, edit tx: Tx, night: Date, rating: Rating) {
+  spec old_note = saved_entry(old db, user.id, night)?.note else ""
+  claim succeeds == may_rate(tx.role, night, tx.now)
+  claim if succeeds {
+    saved_entry(db, tx.user_id, night) == Entry { rating, note: old_note }
+  }
+
+  claim db.entries.differs_only_at(old db.entries, (night, tx.user_id))
+
   access.check_may_rate(tx, night)
   note = own_night(db, user, night).note
   save(edit db, tx, night, Entry { rating, note })
@@ -36,6 +49,14 @@ export mutation set_note(
   night: Date,
   change: Edit<Note>,
 ) -> Note {
+  claim if succeeds {
+    saved_entry(old db, user.id, night) is some(earlier)
+      and saved_entry(db, tx.user_id, night) == Entry { rating: earlier.rating, note: result }
+      and result == change.over(earlier.note)
+  }
+
+  claim db.entries.differs_only_at(old db.entries, (night, tx.user_id))
+
   access.check_may_rate(tx, night)
   entry = access.own_entry(db, user, night)
     else fail calls.invalid("Rate the night before you add a note.")
@@ -46,6 +67,10 @@ export mutation set_note(
 
 // Leaves the night unrated, as for a household that was away.
 export mutation take_back(user: User, edit db: State, edit tx: Tx, seen: Seen<OwnNight>) {
+  // The row goes, so that nothing is left to be counted as a rating.
+  claim if succeeds { db.entries.row((seen.value.date, tx.user_id)) is none }
+  claim db.entries.differs_only_at(old db.entries, (seen.value.date, tx.user_id))
+
   night = seen.value.date
   access.check_may_rate(tx, night)
   seen.check_unchanged(own_night(db, user, night))

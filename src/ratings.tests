@@ -131,6 +131,19 @@ test "a resident rates a night, adds a note, changes the rating and clears it" w
   })
 }
 
+test "each button saves its own rating, for its own night" with test_tabs {
+  play(() => {
+    ann = resident("ann")
+    tab = ann.open_tab("/")
+    for age, weekday in ["Sunday", "Saturday", "Friday"] {
+      for label in ["Sleepless", "Broken", "Restless", "Noticeable", "Peaceful"] {
+        tab.click("{weekday}: {label}")
+        expect open_ratings(ann)[age]?.name == label.lower_ascii()
+      }
+    }
+  })
+}
+
 test "the last of two taps stands, whatever the network does to the first" with test_tabs {
   play(() => {
     ann = resident("ann")
