@@ -14,7 +14,18 @@ pub const min_households = 3
 // A place on the scale, in tenths of a point, so that 10 is peaceful and 50 is sleepless.
 pub type Score = Int where 10 <= it <= 50
 
-pub fn Rating.score(self) -> Score { @points * 10 }
+pub fn Rating.score(self) -> Score {
+  // Other claims call this, so only this one would notice a slip in the table.
+  claim result == match self {
+    :peaceful => 10
+    :noticeable => 20
+    :restless => 30
+    :broken => 40
+    :sleepless => 50
+  }
+
+  @points * 10
+}
 
 // The mean, to the nearest tenth of a point. With nothing to go on there's no score at all.
 pub fn average(scores: [Score]) -> Score? {
@@ -22,6 +33,9 @@ pub fn average(scores: [Score]) -> Score? {
   claim if result is some(mean) {
     -scores.size < 2 * (mean * scores.size - scores.sum()) <= scores.size
   }
+
+  // A night never looks quieter than everyone said it was, or louder.
+  claim if result is some(mean) { scores.any(it => it <= mean) and scores.any(it => it >= mean) }
 
   if scores.is_empty() { return none }
   (2 * scores.sum() + scores.size) / (2 * scores.size)

@@ -5,6 +5,7 @@ import ./main { play }
 import ./mine_log { liaison_with_list, log_night }
 import ./people { resident }
 import ./ratings { friday, saturday, sunday }
+import ./state { put_rating }
 
 with scenarios
 
@@ -29,6 +30,18 @@ test "an average needs a closed night and three households, and leaves out those
     expect [friday, saturday, sunday].map(night => average_for(street[4], night))
       == [some(47), none, none]
   })
+}
+
+// The first 150 say Peaceful and the last 50 Sleepless, so a cap on the rows would hide the noise.
+test "every household of a large town counts in an average, and the nights either side don't" {
+  var db = State {}
+  for i in 0..200 {
+    household: Text = "household {i.zero_pad(3)}"
+    put_rating(edit db, household, saturday, if i < 150 { :peaceful } else { :sleepless })
+    for night in [friday, sunday] { put_rating(edit db, household, night, :broken) }
+  }
+
+  expect access.night_average(db, saturday, calendar.closes_at(sunday)) == 20
 }
 
 test "a resident sees the average and the log only when the night has closed" with test_tabs {

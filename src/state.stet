@@ -50,6 +50,21 @@ pub type State {
 
 pub State is store.Tables
 
+// Each household's entry for a night, with its key.
+pub fn State.entries_for(self, night: Date) -> List<((Date, Text), Private<Entry>)> {
+  // Each is a saved entry for that night, none is left out, and none comes twice.
+  claim every (key, stored) in result { key.0 == night and @entries.row(key) == stored }
+  claim every household: Text {
+    if @entries.row((night, household)) is not none {
+      result.map(row => row.0).has((night, household))
+    }
+  }
+
+  claim result.all_distinct(row => row.0) and result.size == @entries.count_under(night)
+
+  @entries.all().under(night).to_list()
+}
+
 pub fn State.latest_log(self, night: Date) -> LogVersion? {
   for row in @log.all().under(night).reversed() { return row.value() }
   none

@@ -14,8 +14,12 @@ fn sample_state() -> State {
   sample
 }
 
+pub fn put_rating(edit current: State, household: Str, night: Date, rating: Rating) {
+  current.entries.put((night, household), Private(household, Entry { rating }))
+}
+
 fn rate(edit current: State, household: Str, rating: Rating) {
-  current.entries.put((friday, household), Private(household, Entry { rating }))
+  put_rating(edit current, household, friday, rating)
 }
 
 fn version_by(
