@@ -64,7 +64,9 @@ Findings:
   once in a finding, however many households rated it. Averages are rounded to a tenth.
 - Two averages that are under half a point apart are "about the same".
 - A "clear pattern" passes the Mann-Whitney test at 2.5 standard deviations. Any other "could be
-  chance". Clear patterns are listed first, and then those with the worst sleep.
+  chance".
+- Within a wind, activities that go with worse sleep are listed first, and those with too few nights
+  last. Otherwise clear patterns come first, and then those with the worst sleep.
 - A finding names another activity if the two ran and rested together on four nights in five.
 - A household's own findings need no other household's ratings, but wait for a night to close too.
 - A period, such as the last 30 nights, counts back from the newest closed night.

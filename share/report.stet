@@ -7,7 +7,7 @@ import ./scale { Score }
 // unrecorded are kept apart from those on which it's known not to have run.
 pub data Mix { activities: List<Text>, unrecorded: List<Text>, night_count: Int, average: Score }
 
-// Both lists have the worst sleep first.
+// `may_come_before` gives the order of the comparisons. The mixes have the worst sleep first.
 pub data WindReport {
   wind: Wind,
   night_count: Int,
@@ -31,10 +31,36 @@ pub fn Report.night_count(self) -> Int { @winds.sum(it => it.night_count) }
 
 // The combinations of a wind and an activity that go with worse sleep.
 pub fn Report.worst(self) -> List<Comparison> {
-  @winds.flat_map(it => it.comparisons.filter(found => found.verdict is :worse(_))).sorted_by(rank)
+  claim is_permutation(
+    result,
+    @winds.flat_map(it => it.comparisons.filter(found => found.verdict is :worse(_))),
+  )
+  claim every i in 1..result.size { may_come_before(result[i - 1], result[i]) }
+
+  ranked(@winds.flat_map(it => it.comparisons.filter(found => found.verdict is :worse(_))))
 }
 
-// Clear patterns come before those that may be chance, and then the worst sleep comes first.
+fn ranked(take comparisons: List<Comparison>) -> List<Comparison> {
+  claim is_permutation(result, old comparisons)
+  claim every i in 1..result.size { may_come_before(result[i - 1], result[i]) }
+
+  comparisons.sorted_by(rank)
+}
+
+// Worse sleep leads, and a comparison with too few nights goes last. Otherwise clear patterns come
+// before those that may be chance, and then the worst sleep comes first.
+spec fn may_come_before(first: Comparison, second: Comparison) -> Bool {
+  if (first.verdict is :worse(_)) != (second.verdict is :worse(_)) {
+    first.verdict is :worse(_)
+  } else if (first.verdict is :too_few_nights) != (second.verdict is :too_few_nights) {
+    second.verdict is :too_few_nights
+  } else if first.is_clear != second.is_clear {
+    first.is_clear
+  } else {
+    (first.running.average else 0) >= (second.running.average else 0)
+  }
+}
+
 fn rank(found: Comparison) -> (Int, Bool, Int) {
   group = match found.verdict {
     :worse(_) => 0
@@ -46,14 +72,18 @@ fn rank(found: Comparison) -> (Int, Bool, Int) {
 }
 
 fn wind_report(all_nights: [Night], wind: Wind) -> WindReport {
+  spec found = result.comparisons
+  claim every i in 1..found.size { may_come_before(found[i - 1], found[i]) }
+
   nights = comparison.rated_in(all_nights, wind)
   WindReport {
     wind,
     night_count: nights.size,
     average: scale.average(nights.map(night => night.score)),
-    comparisons: comparison.recorded_activities(nights)
-      .map(activity => comparison.compare(all_nights, wind, activity))
-      .sorted_by(rank),
+    comparisons: ranked(
+      comparison.recorded_activities(nights)
+        .map(activity => comparison.compare(all_nights, wind, activity))
+    ),
     mixes: mixes(nights),
   }
 }

@@ -15,6 +15,20 @@ test "clear patterns lead, and then the worst sleep" {
   expect of(nights).worst().map(it => it.activity) == ["Crushing", "Drilling", "Trains"]
 }
 
+// Neither the names nor the averages are in this order.
+test "within a wind, worse sleep leads, and a comparison with too few nights goes last" {
+  nights = with_and_without(:west, "Blasting", 50, 2)
+    + with_and_without(:west, "Crushing", 14, 3)
+    + List.filled(6, night(:west, 10, ran: ["Dozers"]))
+    + List.filled(6, night(:west, 40, idle: ["Dozers"]))
+    + List.filled(3, night(:west, 45, ran: ["Fans"]))
+    + List.filled(3, night(:west, 45, idle: ["Fans"]))
+    + with_and_without(:west, "Trains", 30, 3)
+    + with_and_without(:west, "Trucks", 20, 6)
+  expect wind_report(nights, :west).comparisons.map(it => it.activity)
+    == ["Trucks", "Trains", "Dozers", "Fans", "Crushing", "Blasting"]
+}
+
 test "mixes are grouped within a wind, and one with few nights goes last" {
   nights = List.filled(3, night(:west, 20, ran: ["Crushing"], idle: ["Trains"]))
     + [

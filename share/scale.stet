@@ -35,7 +35,9 @@ pub fn average(scores: [Score]) -> Score? {
   }
 
   // A night never looks quieter than everyone said it was, or louder.
-  claim if result is some(mean) { scores.any(it => it <= mean) and scores.any(it => it >= mean) }
+  claim if result is some(mean) {
+    scores.any(it => it <= mean) and scores.any(it => it >= mean)
+  }
 
   if scores.is_empty() { return none }
   (2 * scores.sum() + scores.size) / (2 * scores.size)
