@@ -19,7 +19,11 @@ pub fn rated_in(nights: [Night], wind: Wind) -> List<RatedNight> {
     }
   }
 
-  // No such night is left out.
+  // No such night is left out, and none comes twice.
+  claim result.map(rated => rated.date)
+    == nights
+      .filter(night => night.conditions?.wind == wind and night.score is not none)
+      .map(night => night.date)
   claim result.size
     == nights.count(night => night.conditions?.wind == wind and night.score is not none)
 
@@ -153,6 +157,13 @@ pub fn compare(all_nights: [Night], wind: Wind, activity: Str) -> Comparison {
 
 // The activities that any of these nights records, in order of name.
 pub fn recorded_activities(nights: [RatedNight]) -> List<Text> {
+  claim every night in nights {
+    every name, _ in night.conditions.did_run { result.has(name) }
+  }
+
+  claim every name in result { nights.any(night => night.conditions.did_run.has(name)) }
+  claim every i in 1..result.size { result[i - 1] < result[i] }
+
   Set.of(nights.flat_map(night => night.conditions.did_run.keys())).keys().sorted()
 }
 

@@ -21,5 +21,8 @@ pub data Conditions { wind: Wind, did_run: Map<Text, Bool> }
 
 // The activities that are recorded as having run, or else as not having run, in order of name.
 pub fn Conditions.activities(self, ran: Bool) -> List<Text> {
+  claim every name: Text { result.has(name) == (@did_run.get(name) == some(ran)) }
+  claim every i in 1..result.size { result[i - 1] < result[i] }
+
   @did_run.keys().filter(name => @did_run.get(name) == ran).sorted()
 }

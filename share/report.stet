@@ -20,11 +20,34 @@ pub data WindReport {
 pub data Report { winds: List<WindReport>, unrated: Int, unlogged: Int }
 
 pub fn of(nights: [Night]) -> Report {
+  claim result.winds.map(it => it.wind) == Wind.all
+  claim every shown in result.winds { shown.is_from(nights) }
+  claim every shown in result.winds { is_in_order(shown.comparisons) }
+  claim result.unrated == nights.count(night => night.score is none)
+
+  // Every night is either counted once or said to be left out.
+  claim result.night_count() + result.unrated + result.unlogged == nights.size
+
+  winds = Wind.all.map(wind => wind_report(nights, wind))
+  prove identical(winds.map(it => it.night_count), Wind.all.map(wind => rated_count(nights, wind)))
+  prove winds.sum(it => it.night_count) == Wind.all.sum(wind => rated_count(nights, wind))
+  proof each_night_counts_once(nights)
   Report {
-    winds: Wind.all.map(wind => wind_report(nights, wind)),
+    winds,
     unrated: nights.count(night => night.score is none),
     unlogged: nights.count(night => night.score is not none and night.conditions is none),
   }
+}
+
+spec fn rated_count(nights: [Night], wind: Wind) -> Int {
+  nights.count(night => night.conditions?.wind == wind and night.score is not none)
+}
+
+proof fn each_night_counts_once(nights: [Night]) {
+  claim Wind.all.sum(wind => rated_count(nights, wind))
+      + nights.count(night => night.score is none)
+      + nights.count(night => night.score is not none and night.conditions is none)
+    == nights.size
 }
 
 pub fn Report.night_count(self) -> Int { @winds.sum(it => it.night_count) }
@@ -35,16 +58,20 @@ pub fn Report.worst(self) -> List<Comparison> {
     result,
     @winds.flat_map(it => it.comparisons.filter(found => found.verdict is :worse(_))),
   )
-  claim every i in 1..result.size { may_come_before(result[i - 1], result[i]) }
+  claim is_in_order(result)
 
   ranked(@winds.flat_map(it => it.comparisons.filter(found => found.verdict is :worse(_))))
 }
 
 fn ranked(take comparisons: List<Comparison>) -> List<Comparison> {
   claim is_permutation(result, old comparisons)
-  claim every i in 1..result.size { may_come_before(result[i - 1], result[i]) }
+  claim is_in_order(result)
 
   comparisons.sorted_by(rank)
+}
+
+spec fn is_in_order(listed: [Comparison]) -> Bool {
+  every i in 1..listed.size { may_come_before(listed[i - 1], listed[i]) }
 }
 
 // Worse sleep leads, and a comparison with too few nights goes last. Otherwise clear patterns come
@@ -71,38 +98,107 @@ fn rank(found: Comparison) -> (Int, Bool, Int) {
   (group, not found.is_clear, -(found.running.average else 0))
 }
 
+// Whether all that this says of its wind comes from the rated nights in that wind.
+pub spec fn WindReport.is_from(self, all_nights: [Night]) -> Bool {
+  nights = comparison.rated_in(all_nights, @wind)
+  names = comparison.recorded_activities(nights)
+  are_compared = every found in @comparisons {
+    found == comparison.compare(all_nights, @wind, found.activity)
+  }
+
+  @night_count == nights.size
+    and @average == scale.average(nights.map(night => night.score))
+    and is_permutation(@comparisons.map(found => found.activity), names)
+    and are_compared
+    and @mixes == group_by_mix(keyed_scores(nights, names))
+}
+
 fn wind_report(all_nights: [Night], wind: Wind) -> WindReport {
-  spec found = result.comparisons
-  claim every i in 1..found.size { may_come_before(found[i - 1], found[i]) }
+  claim result.wind == wind and result.is_from(all_nights)
+  claim result.night_count == rated_count(all_nights, wind)
+  claim is_in_order(result.comparisons)
 
   nights = comparison.rated_in(all_nights, wind)
+  names = comparison.recorded_activities(nights)
   WindReport {
     wind,
     night_count: nights.size,
     average: scale.average(nights.map(night => night.score)),
-    comparisons: ranked(
-      comparison.recorded_activities(nights)
-        .map(activity => comparison.compare(all_nights, wind, activity))
-    ),
-    mixes: mixes(nights),
+    comparisons: compare_each(all_nights, wind, names),
+    mixes: group_by_mix(keyed_scores(nights, names)),
   }
 }
 
-// A mix with too few nights goes last, so that one bad night can't top the list.
-fn mixes(nights: [RatedNight]) -> List<Mix> {
-  all_activities = comparison.recorded_activities(nights)
-  var scores = Map<(List<Text>, List<Text>), List<Score>>()
-  for night in nights {
-    unrecorded = all_activities.filter(name => not night.conditions.did_run.has(name))
-    scores.get_or_insert((night.conditions.activities(true), unrecorded), []).push(night.score)
+fn compare_each(nights: [Night], wind: Wind, activities: [Text]) -> List<Comparison> {
+  claim is_permutation(result.map(found => found.activity), activities)
+  claim every found in result { found == comparison.compare(nights, wind, found.activity) }
+  claim is_in_order(result)
+
+  unranked = activities.map(activity => comparison.compare(nights, wind, activity))
+  prove identical(unranked.map(found => found.activity), activities)
+  spec before = unranked
+  in_order = ranked(unranked)
+  proof permutation_map(in_order, before, found => found.activity)
+  in_order
+}
+
+// The activities that ran on a night, and those that it didn't record.
+type MixKey = (List<Text>, List<Text>)
+
+fn mix_key(night: RatedNight, names: [Text]) -> MixKey {
+  claim every name: Text {
+    did_run = night.conditions.did_run.get(name)
+    result.0.has(name) == (did_run == some(true))
+      and result.1.has(name) == (names.has(name) and did_run is none)
   }
 
-  scores
-    .map((key, its_scores) => Mix {
-      activities: key.0,
-      unrecorded: key.1,
-      night_count: its_scores.size,
-      average: scale.average(its_scores) else never,
-    })
-    .sorted_by(mix => (mix.night_count < comparison.min_nights, -mix.average))
+  (night.conditions.activities(true), names.filter(name => not night.conditions.did_run.has(name)))
+}
+
+fn keyed_scores(nights: [RatedNight], names: [Text]) -> List<(MixKey, Score)> {
+  claim result.size == nights.size
+  claim every i, night in nights { result[i] == (mix_key(night, names), night.score) }
+
+  nights.map(night => (mix_key(night, names), night.score))
+}
+
+// A mix with too few nights goes last, so that one bad night can't top the list.
+fn group_by_mix(nights: [(MixKey, Score)]) -> List<Mix> {
+  claim every mix in result {
+    its_nights = nights.filter(night => night.0 == (mix.activities, mix.unrecorded))
+    mix.night_count == its_nights.size
+      and mix.average == scale.average(its_nights.map(night => night.1))
+  }
+
+  claim result.sum(mix => mix.night_count) == nights.size
+  claim result.all_distinct(mix => (mix.activities, mix.unrecorded))
+  claim every i in 1..result.size {
+    (first, second) = (result[i - 1], result[i])
+    if (first.night_count < 3) == (second.night_count < 3) {
+      first.average >= second.average
+    } else {
+      second.night_count < 3
+    }
+  }
+
+  groups = nights.group_by(night => night.0)
+  unsorted = groups.map((key, its_nights) => Mix {
+    activities: key.0,
+    unrecorded: key.1,
+    night_count: its_nights.size,
+    average: scale.average(its_nights.map(night => night.1)) else never,
+  })
+
+  proof sum_by_groups(nights, night => night.0, groups, _ => 1)
+  prove groups.entry_list().sum(entry => entry.value.size) == nights.size by {
+    sum_same(groups.entry_list(), entry => entry.value.size, entry => entry.value.sum(_ => 1))
+  }
+
+  prove identical(
+    unsorted.map(mix => mix.night_count),
+    groups.entry_list().map(entry => entry.value.size),
+  )
+  prove unsorted.sum(mix => mix.night_count) == nights.size
+  prove unsorted.all_distinct(mix => (mix.activities, mix.unrecorded))
+  unsorted.sorted_by(mix => (mix.night_count < comparison.min_nights, -mix.average))
 }
