@@ -86,13 +86,17 @@ pub fn night_average(db: State, night: Date, now: Moment) -> Score? {
 pub fn log_versions(db: State, user: User, night: Date, now: Moment) -> List<LogVersion>? {
   claim (result is not none)
     == (user.role >= Role.liaison.rank() or calendar.stage(night, now) == :closed)
+  claim if result is some(versions) { identical(versions, db.log_for(night).map(row => row.1)) }
 
   if may(user.role, :rate) and calendar.stage(night, now) != :closed { return none }
-  db.log.all().under(night).values()
+  db.log_for(night).map(row => row.1)
 }
 
 // What the log now says of a night, or none if it has nothing that this user may see.
 pub fn logged_conditions(db: State, user: User, night: Date, now: Moment) -> Conditions? {
+  spec may_see = user.role >= Role.liaison.rank() or calendar.stage(night, now) == :closed
+  claim identical(result, if may_see { db.latest_log(night)?.conditions } else { none })
+
   log_versions(db, user, night, now)?.last()?.conditions
 }
 

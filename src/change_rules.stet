@@ -37,6 +37,13 @@ pub fn log_stays(before: State, after: State) -> Bool {
   after.log.all_old_rows(before.log, _ => false)
 }
 
+// One that was slipped in earlier would rewrite the history, and wouldn't be the one that counts.
+pub fn versions_go_last(before: State, after: State) -> Bool {
+  after.log.all_changes(before.log, ((night, number), _, _) => {
+    number >= before.next_version_number(night)
+  })
+}
+
 pub fn log_is_signed(before: State, after: State, tx: Tx) -> Bool {
   after.log.all_changes(before.log, ((night, _), _, version) => {
     tx.role >= Role.liaison.rank()

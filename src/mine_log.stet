@@ -52,6 +52,12 @@ export mutation save(
   change: Edit<LogForm>,
   reason: Note = "",
 ) -> LogForm {
+  // What counts afterwards is what was typed.
+  spec shown = current_form(old db, night)
+  claim if succeeds and change.over(shown) != shown {
+    db.latest_log(night) is some(version) and records(version.conditions, change.over(shown))
+  }
+
   access.check_may_log(tx.role, night, tx.now)
   current = current_form(db, night)
   typed = change.over(current)
@@ -69,7 +75,7 @@ export mutation save(
     written_at: tx.now,
   }
 
-  db.log.insert((night, db.log.count_under(night) + 1), version)
+  db.log.insert((night, db.next_version_number(night)), version)
   current_form(db, night)
 }
 
@@ -110,7 +116,18 @@ table answer_for(did_run: Bool?) -> Answer {
   none        => :unknown
 }
 
+// "Not known" is saved as no answer at all, and never as "Didn't run".
+spec fn records(conditions: Conditions, typed: LogForm) -> Bool {
+  typed.wind == conditions.wind
+    and (every name, did_run in conditions.did_run {
+      typed.activities.has(ActivityAnswer { name, answer: if did_run { :ran } else { :idle } })
+    })
+    and every row in typed.activities { row.answer == :unknown or conditions.did_run.has(row.name) }
+}
+
 fn conditions_in(typed: LogForm, offered: LogForm) -> Conditions {
+  claim if succeeds { records(result, typed) }
+
   wind = typed.wind else fail calls.invalid("Choose where the wind blew from.", field: "wind")
   if typed.activities.map(row => row.name) != offered.activities.map(row => row.name) {
     fail calls.invalid("Those aren't the activities on the list. Reload the page and try again.")

@@ -5,6 +5,7 @@ import ../share/calendar { date }
 import ./account { signed_in }
 import ./activities
 import ./main { play }
+import ./nights
 import ./people { liaison, resident }
 import ./ratings { friday, sunday }
 
@@ -90,6 +91,17 @@ test "a correction needs a reason only once the night has closed" {
     expect log_night(lee, friday, :east, [], reason: each("", " ")) fails _
     log_night(lee, friday, :west, [], reason: "Misread the mast")
     expect form_of(lee, friday).wind == :west
+  })
+}
+
+test "the newest version counts, even when there are more than nine" {
+  play(() => {
+    lee = liaison_with_list()
+    winds = Wind.all[..] + [Wind.south, Wind.east]
+    for wind in winds { log_night(lee, friday, wind, []) }
+    history = lee.send(Server.nights.detail(friday)).log else []
+    expect history.map(version => version.conditions.wind) == winds.reversed()
+    expect form_of(lee, friday).wind == :east
   })
 }
 

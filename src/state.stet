@@ -65,9 +65,41 @@ pub fn State.entries_for(self, night: Date) -> List<((Date, Text), Private<Entry
   @entries.all().under(night).to_list()
 }
 
+// Each version of a night's log, with its key, oldest first.
+pub fn State.log_for(self, night: Date) -> List<((Date, Int), LogVersion)> {
+  claim every (key, version) in result {
+    key.0 == night and identical(@log.row(key), some(version))
+  }
+
+  claim every number: Int {
+    if @log.row((night, number)) is not none { result.map(row => row.0).has((night, number)) }
+  }
+
+  claim every i in 1..result.size { result[i - 1].0.1 < result[i].0.1 }
+  claim result.size == @log.count_under(night)
+
+  @log.all().under(night).to_list()
+}
+
+// The version that counts, which is the one with the highest number.
 pub fn State.latest_log(self, night: Date) -> LogVersion? {
-  for row in @log.all().under(night).reversed() { return row.value() }
-  none
+  claim (result is none) == (@log.count_under(night) == 0)
+  claim every number: Int {
+    if @is_newest(night, number) { identical(result, @log.row((night, number))) }
+  }
+
+  @log_for(night).last()?.1
+}
+
+pub spec fn State.is_newest(self, night: Date, number: Int) -> Bool {
+  @log.row((night, number)) is not none
+    and every later: Int { later <= number or @log.row((night, later)) is none }
+}
+
+pub fn State.next_version_number(self, night: Date) -> Int {
+  claim every number: Int { number < result or @log.row((night, number)) is none }
+
+  (@log_for(night).last()?.0.1 else 0) + 1
 }
 
 // The nights that have a log or anyone's entry, oldest first.
@@ -133,6 +165,12 @@ pub State is saved_state.Stored {
       change_rules.log_stays(before, after),
     )
     proved require kept_log
+
+    kept_order = tx.keeps_rule(
+      "a version is added after all those before it",
+      change_rules.versions_go_last(before, after),
+    )
+    proved require kept_order
 
     kept_signed = tx.keeps_rule(
       "only a keeper logs a night, once it's over, and under their own name",

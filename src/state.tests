@@ -117,6 +117,11 @@ test "nothing in the log is changed or erased" {
   expect not is_allowed("lee", role: :liaison, current => current.log.remove((friday, 1)))
 }
 
+test "a version is added after all those before it" {
+  expect is_allowed("lee", role: :liaison, current => current.log.put((friday, 2), version_by("lee")))
+  expect not is_allowed("lee", role: :liaison, current => current.log.put((friday, 0), version_by("lee")))
+}
+
 test "only a keeper logs a night, once it's over, and under their own name" {
   too_early = calendar.opens_at(friday) - 1ms
   expect may_log("lee", :liaison, version_by("lee"))
