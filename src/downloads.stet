@@ -12,7 +12,7 @@ export query neighbourhood(user: User, db: State, now: Now) -> Text {
   activities = db.activities.all().keys()
   var sheet = csv.Writer.for_people(',')
   sheet.write_row(["Night", "Average (1 peaceful to 5 sleepless)", "Wind from"] + activities)
-  for night in findings.closed_nights(db, user, now, :neighbourhood) {
+  for night in findings.closed_nights(db, user, now, :neighbourhood, :all_time) {
     average = night.score.map(score => scale.in_points(score)) else ""
     sheet.write_row(["{night.date}", average] + log_cells(night.conditions, activities))
   }

@@ -18,30 +18,106 @@ table nights_in(period: Period) -> Int? {
   :month    => 30
 }
 
-export query report_for(user: User, db: State, now: Now, whose: Whose, period: Period) -> Report {
-  var nights = closed_nights(db, user, now, whose)
-  if nights_in(period) is some(count) {
-    nights.retain(
-      night => time.days_between(night.date, calendar.last_night(now))
-        < calendar.days_to_rate + count
-    )
+// Whether a closed night is recent enough for a period. One night closes each day, so the last 30
+// are those that closed less than 30 days ago.
+fn is_in(period: Period, night: Date, now: Moment) -> Bool {
+  spec closed_at = night.start_of_day() + 90h
+  claim result == match period {
+    :all_time => true
+    :year => now < closed_at + 24h * 365
+    :quarter => now < closed_at + 24h * 90
+    :month => now < closed_at + 24h * 30
   }
 
-  report.of(nights)
+  count = nights_in(period) else return true
+  now < calendar.closes_at(night) + 24h * count
+}
+
+export query report_for(user: User, db: State, now: Now, whose: Whose, period: Period) -> Report {
+  claim succeeds and result == report.of(closed_nights(db, user, now, whose, period))
+
+  report.of(closed_nights(db, user, now, whose, period))
+}
+
+// What's saved about a night: the newest version of its log, and its score if it has one.
+pub spec fn saved_night(db: State, user: User, now: Moment, whose: Whose, date: Date) -> Night {
+  Night {
+    date,
+    conditions: db.latest_log(date)?.conditions,
+    score: match whose {
+      :neighbourhood => access.night_average(db, date, now)
+      :household => access.saved_entry(db, user.id, date)?.rating.score()
+    },
+  }
 }
 
 // The closed nights that have a log or a score, oldest first. A night with neither is dropped,
 // since counting it would show that someone had rated it.
-pub fn closed_nights(db: State, user: User, now: Moment, whose: Whose) -> List<Night> {
-  db.recorded_dates()
-    .filter(date => calendar.stage(date, now) == :closed)
-    .map(date => Night {
-      date,
-      conditions: access.logged_conditions(db, user, date, now),
-      score: match whose {
-        :neighbourhood => access.night_average(db, date, now)
-        :household => access.own_entry(db, user, date)?.rating.score()
-      },
-    })
-    .filter(night => night.conditions is not none or night.score is not none)
+pub fn closed_nights(
+  db: State,
+  user: User,
+  now: Moment,
+  whose: Whose,
+  period: Period,
+) -> List<Night> {
+  claim every night in result {
+    identical(night, saved_night(db, user, now, whose, night.date)) and counts(night, period, now)
+  }
+
+  claim every date: Date {
+    if counts(saved_night(db, user, now, whose, date), period, now) {
+      result.any(night => night.date == date)
+    }
+  }
+
+  claim every i in 1..result.size { result[i - 1].date < result[i].date }
+
+  recorded = db.recorded_dates()
+  var nights = List<Night>()
+  for done, date in recorded {
+    invariant every night in nights {
+      identical(night, saved_night(db, user, now, whose, night.date)) and counts(night, period, now)
+    }
+
+    invariant every earlier in recorded[..done] {
+      if counts(saved_night(db, user, now, whose, earlier), period, now) {
+        nights.any(night => night.date == earlier)
+      }
+    }
+
+    invariant every i in 1..nights.size { nights[i - 1].date < nights[i].date }
+    invariant nights.is_empty() or (done > 0 and nights[nights.size - 1].date <= recorded[done - 1])
+
+    if calendar.stage(date, now) != :closed or not is_in(period, date, now) { continue }
+    night = night_on(db, user, now, whose, date)
+    if night.conditions is not none or night.score is not none { nights.push(night) }
+  }
+
+  prove every date: Date {
+    if counts(saved_night(db, user, now, whose, date), period, now) { recorded.has(date) }
+  }
+
+  nights
+}
+
+fn night_on(db: State, user: User, now: Moment, whose: Whose, date: Date) -> Night {
+  claim result.date == date
+  claim if calendar.stage(date, now) == :closed {
+    identical(result, saved_night(db, user, now, whose, date))
+  }
+
+  Night {
+    date,
+    conditions: access.logged_conditions(db, user, date, now),
+    score: match whose {
+      :neighbourhood => access.night_average(db, date, now)
+      :household => access.own_entry(db, user, date)?.rating.score()
+    },
+  }
+}
+
+spec fn counts(night: Night, period: Period, now: Moment) -> Bool {
+  calendar.stage(night.date, now) == :closed
+    and is_in(period, night.date, now)
+    and (night.conditions is not none or night.score is not none)
 }

@@ -1,12 +1,14 @@
 import test_tabs { css, open_tab, role }
+import server/backend { fake_user }
 import server/scenarios { TestClient, anonymous, move_clock }
-import ../share/conditions { Wind }
+import ../share/conditions { Conditions, Wind }
 import ../share/scale { Rating }
 import ./main { play }
 import ./mine_log { liaison_with_list, log_night }
 import ./nights { households, rate_all }
 import ./people { resident }
 import ./ratings { sunday }
+import ./state { put_log, put_rating }
 
 with scenarios
 
@@ -113,6 +115,22 @@ test "a period counts back from the newest closed night" {
   })
 }
 
+test "a month is 30 nights, a quarter 90 and a year 365, at any time of day" {
+  var db = State {}
+  for night in calendar.nights_back_from(sunday, 400) {
+    for name in ["ann", "bo", "cy"] { put_rating(edit db, name, night, :broken) }
+    put_log(edit db, night, Conditions { wind: :west, did_run: Map() })
+  }
+
+  now = calendar.closes_at(sunday) + each(0ms, 6h, 24h - 1ms)
+  whose = each(Whose.all)
+  counted = [Period.month, :quarter, :year, :all_time].map(period => {
+    report_for(fake_user("ann"), db, now, whose, period).night_count()
+  })
+
+  expect counted == [30, 90, 365, 400]
+}
+
 // ## Through the page
 
 test "a finding shows its averages, its nights and a dot for each" with test_tabs {
@@ -138,6 +156,18 @@ test "a finding shows its averages, its nights and a dot for each" with test_tab
     expect tab.texts(css(".worst h3")) == ["Crushing in a westerly"]
     expect tab.texts(css(".worst .score")) == ["4.5", "1.3"]
     expect tab.texts(css(".stats dd")) == ["9", "1", "1"]
+  })
+}
+
+test "the page asks for the period that's chosen" with test_tabs {
+  play(() => {
+    (ann, _) = after_eleven_nights()
+    move_clock(24h * 20)
+    tab = ann.open_tab("/findings")
+    tab.type("Period", "The last 30 nights")
+    expect tab.texts(css(".stats dd"))[0] == "7"
+    tab.type("Period", each("The last 90 nights", "The last year", "All nights"))
+    expect tab.texts(css(".stats dd"))[0] == "8"
   })
 }
 

@@ -104,6 +104,18 @@ pub fn State.next_version_number(self, night: Date) -> Int {
 
 // The nights that have a log or anyone's entry, oldest first.
 pub fn State.recorded_dates(self) -> List<Date> {
+  claim every date: Date {
+    if @entries.count_in(:under(date)) > 0 or @log.count_in(:under(date)) > 0 { result.has(date) }
+  }
+
+  claim every date: Date {
+    every household: Text {
+      if @entries.row((date, household)) is not none { result.has(date) }
+    }
+  }
+
+  claim every i in 1..result.size { result[i - 1] < result[i] }
+
   var dates = Set<Date>()
   for row in @entries.all() { dates.add(row.key().0) }
   for row in @log.all() { dates.add(row.key().0) }

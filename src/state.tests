@@ -18,6 +18,12 @@ pub fn put_rating(edit current: State, household: Str, night: Date, rating: Rati
   current.entries.put((night, household), Private(household, Entry { rating }))
 }
 
+// Adds a version to a night's log.
+pub fn put_log(edit current: State, night: Date, conditions: Conditions) {
+  number = current.log.count_under(night) + 1
+  current.log.put((night, number), LogVersion { ..version_by("lee"), conditions })
+}
+
 fn rate(edit current: State, household: Str, rating: Rating) {
   put_rating(edit current, household, friday, rating)
 }
@@ -118,8 +124,16 @@ test "nothing in the log is changed or erased" {
 }
 
 test "a version is added after all those before it" {
-  expect is_allowed("lee", role: :liaison, current => current.log.put((friday, 2), version_by("lee")))
-  expect not is_allowed("lee", role: :liaison, current => current.log.put((friday, 0), version_by("lee")))
+  expect is_allowed(
+    "lee",
+    role: :liaison,
+    current => current.log.put((friday, 2), version_by("lee")),
+  )
+  expect not is_allowed(
+    "lee",
+    role: :liaison,
+    current => current.log.put((friday, 0), version_by("lee")),
+  )
 }
 
 test "only a keeper logs a night, once it's over, and under their own name" {
