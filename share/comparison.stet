@@ -130,11 +130,31 @@ pub data Comparison {
   lookalikes: List<Text>,
 }
 
+// Whether this is a rated night in the comparison's wind, on one side of it, and is what `dot`
+// shows.
+pub spec fn Night.supports(self, found: Comparison, ran: Bool, dot: Dot) -> Bool {
+  @date == dot.date
+    and @score == dot.score
+    and @conditions is some(logged)
+    and logged.wind == found.wind
+    and logged.did_run.get(found.activity) == some(ran)
+}
+
+pub spec fn Comparison.rests_on(self, nights: [Night]) -> Bool {
+  (every dot in @running.nights {
+    any night in nights { night.supports(self, true, dot) }
+  })
+    and every dot in @idle.nights {
+      any night in nights { night.supports(self, false, dot) }
+    }
+}
+
 pub fn compare(all_nights: [Night], wind: Wind, activity: Str) -> Comparison {
   claim result.wind == wind and result.activity == activity
   claim result.running == side(rated_in(all_nights, wind), activity, true)
   claim result.idle == side(rated_in(all_nights, wind), activity, false)
   claim result.verdict == verdict(result.running, result.idle)
+  claim result.rests_on(all_nights)
 
   nights = rated_in(all_nights, wind)
   (running, idle) = (side(nights, activity, true), side(nights, activity, false))

@@ -23,6 +23,10 @@ pub fn of(nights: [Night]) -> Report {
   claim result.winds.map(it => it.wind) == Wind.all
   claim every shown in result.winds { shown.is_from(nights) }
   claim every shown in result.winds { is_in_order(shown.comparisons) }
+  claim every shown in result.winds {
+    every found in shown.comparisons { found.wind == shown.wind and found.rests_on(nights) }
+  }
+
   claim result.unrated == nights.count(night => night.score is none)
 
   // Every night is either counted once or said to be left out.
@@ -116,6 +120,7 @@ pub spec fn WindReport.is_from(self, all_nights: [Night]) -> Bool {
 fn wind_report(all_nights: [Night], wind: Wind) -> WindReport {
   claim result.wind == wind and result.is_from(all_nights)
   claim result.night_count == rated_count(all_nights, wind)
+  claim every found in result.comparisons { found.wind == wind and found.rests_on(all_nights) }
   claim is_in_order(result.comparisons)
 
   nights = comparison.rated_in(all_nights, wind)
@@ -132,6 +137,7 @@ fn wind_report(all_nights: [Night], wind: Wind) -> WindReport {
 fn compare_each(nights: [Night], wind: Wind, activities: [Text]) -> List<Comparison> {
   claim is_permutation(result.map(found => found.activity), activities)
   claim every found in result { found == comparison.compare(nights, wind, found.activity) }
+  claim every found in result { found.wind == wind and found.rests_on(nights) }
   claim is_in_order(result)
 
   unranked = activities.map(activity => comparison.compare(nights, wind, activity))

@@ -36,6 +36,20 @@ fn is_in(period: Period, night: Date, now: Moment) -> Bool {
 export query report_for(user: User, db: State, now: Now, whose: Whose, period: Period) -> Report {
   claim succeeds and result == report.of(closed_nights(db, user, now, whose, period))
 
+  // The brief's two rules, said of what's sent. Each night behind a finding was really rated, has
+  // the score that it was given, and is logged with that wind and on that side of the activity.
+  claim succeeds and every shown in result.winds {
+    every found in shown.comparisons {
+      found.wind == shown.wind
+        and (every dot in found.running.nights {
+          saved_night(db, user, now, whose, dot.date).supports(found, true, dot)
+        })
+        and (every dot in found.idle.nights {
+          saved_night(db, user, now, whose, dot.date).supports(found, false, dot)
+        })
+    }
+  }
+
   report.of(closed_nights(db, user, now, whose, period))
 }
 
