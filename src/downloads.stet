@@ -1,5 +1,6 @@
 // Spreadsheets to keep, or to take to a meeting or a regulator. Each is sent as CSV text.
 import csv
+import time { Date }
 import server/backend { Now, User }
 import ../share/conditions { Conditions }
 import ../share/scale
@@ -10,28 +11,35 @@ import ./state { State }
 // The nights that the neighbourhood's findings come from, so that anyone can check them.
 export query neighbourhood(user: User, db: State, now: Now) -> Text {
   activities = db.activities.all().keys()
-  var sheet = csv.Writer.for_people(',')
-  sheet.write_row(["Night", "Average (1 peaceful to 5 sleepless)", "Wind from"] + activities)
-  for night in findings.closed_nights(db, user, now, :neighbourhood, :all_time) {
+  rows = findings.closed_nights(db, user, now, :neighbourhood, :all_time).map(night => {
     average = night.score.map(score => scale.in_points(score)) else ""
-    sheet.write_row(["{night.date}", average] + log_cells(night.conditions, activities))
-  }
+    ["{night.date}", average] + log_cells(night.conditions, activities)
+  })
 
-  for_excel(sheet)
+  for_excel(["Night", "Average (1 peaceful to 5 sleepless)", "Wind from"] + activities, rows)
 }
 
 // The household's own ratings and notes, beside as much of the log as it may see.
 export query diary(user: User, db: State, now: Now) -> Text {
   activities = db.activities.all().keys()
-  var sheet = csv.Writer.for_people(',')
-  sheet.write_row(["Night", "Our rating", "Our note", "Wind from"] + activities)
-  for date in db.recorded_dates() {
-    entry = access.own_entry(db, user, date) else continue
+  rows = rated_dates(db, user).map(date => {
+    entry = access.own_entry(db, user, date) else never
     own: List<Text> = ["{date}", entry.rating.label, entry.note]
-    sheet.write_row(own + log_cells(access.logged_conditions(db, user, date, now), activities))
+    own + log_cells(access.logged_conditions(db, user, date, now), activities)
+  })
+
+  for_excel(["Night", "Our rating", "Our note", "Wind from"] + activities, rows)
+}
+
+// The nights that this household rated, oldest first.
+pub fn rated_dates(db: State, user: User) -> List<Date> {
+  claim every date: Date {
+    result.has(date) == (access.saved_entry(db, user.id, date) is not none)
   }
 
-  for_excel(sheet)
+  claim result.strictly_sorted((a, b) => a < b)
+
+  db.recorded_dates().filter(date => access.own_entry(db, user, date) is not none)
 }
 
 fn log_cells(conditions: Conditions?, activities: [Text]) -> List<Text> {
@@ -46,4 +54,9 @@ table answer_cell(did_run: Bool?) -> Str {
 }
 
 // Excel needs the byte-order mark to read letters outside ASCII.
-fn for_excel(take sheet: csv.Writer) -> Text { "\u{feff}{sheet.take_text()}" }
+fn for_excel(heading: [Text], rows: [List<Text>]) -> Text {
+  var sheet = csv.Writer.for_people(',')
+  sheet.write_row(heading)
+  for row in rows { sheet.write_row(row) }
+  "\u{feff}{sheet.take_text()}"
+}
