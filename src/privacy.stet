@@ -1,11 +1,14 @@
-// Proves that the queries tell a user nothing more than access.stet lets them know. Nothing calls
-// this code. Each proof makes the same call on two stores that differ only in what's hidden.
+// Proves that the queries and mutations tell a user nothing more than access.stet lets them know.
+// Nothing calls this code. Each proof makes the same call on two stores that differ only in what's
+// hidden.
+import calls { Edit, Seen }
 import time { Date, YearMonth }
 import server/backend { Now, Tx, User }
 import ../share/calendar
+import ../share/scale { Rating }
 import ./access { saved_entry }
 import ./account
-import ./activities
+import ./activities { ActivityName }
 import ./downloads
 import ./findings { Period, Whose }
 import ./mine_log { LogForm }
@@ -136,4 +139,66 @@ proof fn same_nights(one: State, other: State, user: User, now: Now, whose: Whos
   claim identical(first, second)
 
   same_members_sorted(first, second, (a, b) => a.date < b.date)
+}
+
+// Every mutation that takes the State, apart from those in people.stet.
+pub type Mutation =
+  | rate(Date, Rating)
+  | set_note(Date, Edit<Note>)
+  | take_back(Seen<OwnNight>)
+  | save_log(Date, Edit<LogForm>, Note)
+  | add_activity(ActivityName)
+  | set_retired(Text, Bool)
+  | set_reminder(Bool)
+
+// The reply is the same, and nothing hidden is copied into a table that others can read.
+pub fn mutations_hide_the_rest(
+  edit one: State,
+  edit other: State,
+  user: User,
+  edit tx: Tx,
+  asked: Mutation,
+) -> ProofOnly<Bool> fails nothing {
+  proved require look_alike(one, other, user, tx.now) and tx.role == user.role
+  claim result
+  claim identical(one.names, other.names) and identical(one.activities, other.activities)
+  claim if identical(old one.log, old other.log) { identical(one.log, other.log) }
+
+  match asked {
+    :rate(night, rating) => {
+      first = outcome(() => ratings.rate(user, edit one, edit tx, night, rating))
+      second = outcome(() => ratings.rate(user, edit other, edit tx, night, rating))
+      proof_only(identical(first, second))
+    }
+    :set_note(night, change) => {
+      first = outcome(() => ratings.set_note(user, edit one, edit tx, night, change))
+      second = outcome(() => ratings.set_note(user, edit other, edit tx, night, change))
+      proof_only(identical(first, second))
+    }
+    :take_back(seen) => {
+      first = outcome(() => ratings.take_back(user, edit one, edit tx, seen))
+      second = outcome(() => ratings.take_back(user, edit other, edit tx, seen))
+      proof_only(identical(first, second))
+    }
+    :save_log(night, change, reason) => {
+      first = outcome(() => mine_log.save(edit one, edit tx, night, change, reason: reason))
+      second = outcome(() => mine_log.save(edit other, edit tx, night, change, reason: reason))
+      proof_only(identical(first, second))
+    }
+    :add_activity(name) => {
+      first = outcome(() => activities.add(edit one, edit tx, name))
+      second = outcome(() => activities.add(edit other, edit tx, name))
+      proof_only(identical(first, second))
+    }
+    :set_retired(name, is_retired) => {
+      first = outcome(() => activities.set_retired(edit one, edit tx, name, is_retired))
+      second = outcome(() => activities.set_retired(edit other, edit tx, name, is_retired))
+      proof_only(identical(first, second))
+    }
+    :set_reminder(is_wanted) => {
+      first = outcome(() => reminders.set_on(edit one, edit tx, is_wanted))
+      second = outcome(() => reminders.set_on(edit other, edit tx, is_wanted))
+      proof_only(identical(first, second))
+    }
+  }
 }
