@@ -36,7 +36,8 @@ Ratings:
 3. A night can be rated from the next morning, for three days. Then it's closed, and its ratings
    never change.
 4. Nobody else sees a household's rating or its note. All that others learn is a night's average,
-   once the night has closed, and only if at least three households rated it.
+   five minutes after the night has closed, and only if at least three households rated it. The wait
+   lets a last-moment rating be saved first, so that nobody sees it move the average.
 
 The log:
 
@@ -69,7 +70,8 @@ Findings:
   last. Otherwise clear patterns come first, and then those with the worst sleep.
 - A finding names another activity if the two ran and rested together on four nights in five.
 - A household's own findings need no other household's ratings, but wait for a night to close too.
-- A period, such as the last 30 nights, counts back from the newest closed night.
+- A period, such as the last 30 nights, counts back from the newest night that closed at least five
+  minutes ago. A quarter is 90 nights, and a year 365.
 - Clearing a rating removes its note too. A disabled household's ratings stay in the findings.
 - A new log starts with every activity as "Didn't run". An activity that's added later is "Not
   known" on the nights already logged. The liaison is shown the gaps in the last 30 nights.

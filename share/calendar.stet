@@ -25,6 +25,21 @@ pub fn stage(night: Date, now: Moment) -> Stage {
   if now < opens_at(night) { :upcoming } else if now < closes_at(night) { :open } else { :closed }
 }
 
+// A rating that's accepted in a night's last moment is only seen once it's on the disk. So the
+// average waits a little, or someone could watch that rating move it.
+pub fn settles_at(night: Date) -> Moment { closes_at(night) + 5m }
+
+pub fn is_settled(night: Date, now: Moment) -> Bool {
+  claim result == (now >= night.start_of_day() + 90h + 5m)
+
+  // No rating that was accepted in the last five minutes can be for this night.
+  claim if result {
+    stage(night, now - 5m) == :closed and stage(night, now) == :closed
+  }
+
+  now >= settles_at(night)
+}
+
 pub fn last_night(now: Moment) -> Date { time.date(now - turnover) }
 
 // The `count` nights up to and including `last`, newest first.

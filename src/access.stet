@@ -63,16 +63,16 @@ spec fn score_in(stored: Private<Entry>) -> Score {
   (stored.read(private_rows.read_as(stored.owner)) else never).rating.score()
 }
 
-// This is all that anyone learns of other households' entries. It waits for the night to close,
+// This is all that anyone learns of other households' entries. It waits for the night to settle,
 // since someone who watched an average move could work out each rating that moved it.
 pub fn night_average(db: State, night: Date, now: Moment) -> Score? {
   claim (result is not none)
-    == (calendar.stage(night, now) == :closed and db.entries.count_under(night) >= 3)
+    == (calendar.is_settled(night, now) and db.entries.count_under(night) >= 3)
   claim if result is not none {
     result == scale.average(db.entries_for(night).map(row => score_in(row.1)))
   }
 
-  if calendar.stage(night, now) != :closed { return none }
+  if not calendar.is_settled(night, now) { return none }
   if db.entries.count_under(night) < min_households { return none }
   scale.average(db.entries_for(night).map(((_, stored)) => {
     entry = stored.read(private_rows.read_as(stored.owner)) else never

@@ -1,12 +1,12 @@
 import calls { Edit }
 import server/access_test { Customer }
-import server/scenarios { TestClient, anonymous, wait }
+import server/scenarios { TestClient, anonymous }
 import server/two_worlds
 import ./account { signed_in }
 import ./findings { Period, Whose }
 import ./main { play }
 import ./mine_log { liaison_with_list, log_edit, log_night }
-import ./nights { households, rate_all }
+import ./nights { households, rate_all, wait_until_settled }
 import ./people { invited, liaison, resident }
 import ./ratings { friday, sunday }
 import ./activities
@@ -60,7 +60,7 @@ test "a closed night that only two households rated gives away neither rating" w
       () => ann.post_call(Server.ratings.rate(friday, :sleepless)),
     )
     log_night(lee, friday, :north, ["Crushing"])
-    wait(9h)
+    wait_until_settled(friday)
     read_findings([lee, bo])
   })
 }
@@ -85,7 +85,7 @@ test "a closed night's average doesn't tell who rated, how many did, or what eac
       },
     )
     log_night(lee, friday, :north, ["Crushing"])
-    wait(9h)
+    wait_until_settled(friday)
     read_findings([lee, copy street[3]])
   })
 }

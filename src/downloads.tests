@@ -1,9 +1,9 @@
 import calls { Edit }
 import test_tabs { TestFile }
-import server/scenarios { wait }
+import server/scenarios
 import ./main { play }
 import ./mine_log { liaison_with_list, log_night }
-import ./nights { households, rate_all }
+import ./nights { households, rate_all, wait_until_settled }
 import ./ratings { friday, saturday, sunday }
 
 // The rows below the heading, without the quotes that a cell may be given.
@@ -20,7 +20,7 @@ test "the spreadsheets leave an unrated night blank, and have only what their re
     rate_all(street, sunday, [:peaceful, :peaceful, :peaceful])
     _ = street[0].send(Server.ratings.set_note(friday, Edit.of("", "=Beepers")))
     for night in [friday, saturday, sunday] { log_night(lee, night, :west, ["Crushing"]) }
-    wait(33h)
+    wait_until_settled(saturday)
 
     tab = street[0].open_tab("/nights")
     tab.click("Download the neighbourhood's nights")

@@ -18,19 +18,19 @@ table nights_in(period: Period) -> Int? {
   :month    => 30
 }
 
-// Whether a closed night is recent enough for a period. One night closes each day, so the last 30
-// are those that closed less than 30 days ago.
+// Whether a settled night is recent enough for a period. One night settles each day, so the last 30
+// are those that settled less than 30 days ago.
 fn is_in(period: Period, night: Date, now: Moment) -> Bool {
-  spec closed_at = night.start_of_day() + 90h
+  spec settled_at = night.start_of_day() + 90h + 5m
   claim result == match period {
     :all_time => true
-    :year => now < closed_at + 24h * 365
-    :quarter => now < closed_at + 24h * 90
-    :month => now < closed_at + 24h * 30
+    :year => now < settled_at + 24h * 365
+    :quarter => now < settled_at + 24h * 90
+    :month => now < settled_at + 24h * 30
   }
 
   count = nights_in(period) else return true
-  now < calendar.closes_at(night) + 24h * count
+  now < calendar.settles_at(night) + 24h * count
 }
 
 export query report_for(user: User, db: State, now: Now, whose: Whose, period: Period) -> Report {
@@ -65,8 +65,8 @@ pub spec fn saved_night(db: State, user: User, now: Moment, whose: Whose, date: 
   }
 }
 
-// The closed nights that have a log or a score, oldest first. A night with neither is dropped,
-// since counting it would show that someone had rated it.
+// The closed and settled nights that have a log or a score, oldest first. A night with neither is
+// dropped, since counting it would show that someone had rated it.
 pub fn closed_nights(
   db: State,
   user: User,
@@ -102,7 +102,7 @@ pub fn closed_nights(
     invariant every i in 1..nights.size { nights[i - 1].date < nights[i].date }
     invariant nights.is_empty() or (done > 0 and nights[nights.size - 1].date <= recorded[done - 1])
 
-    if calendar.stage(date, now) != :closed or not is_in(period, date, now) { continue }
+    if not calendar.is_settled(date, now) or not is_in(period, date, now) { continue }
     night = night_on(db, user, now, whose, date)
     if night.conditions is not none or night.score is not none { nights.push(night) }
   }
@@ -116,7 +116,7 @@ pub fn closed_nights(
 
 fn night_on(db: State, user: User, now: Moment, whose: Whose, date: Date) -> Night {
   claim result.date == date
-  claim if calendar.stage(date, now) == :closed {
+  claim if calendar.is_settled(date, now) {
     identical(result, saved_night(db, user, now, whose, date))
   }
 
@@ -131,7 +131,7 @@ fn night_on(db: State, user: User, now: Moment, whose: Whose, date: Date) -> Nig
 }
 
 spec fn counts(night: Night, period: Period, now: Moment) -> Bool {
-  calendar.stage(night.date, now) == :closed
+  calendar.is_settled(night.date, now)
     and is_in(period, night.date, now)
     and (night.conditions is not none or night.score is not none)
 }

@@ -122,7 +122,7 @@ test "a month is 30 nights, a quarter 90 and a year 365, at any time of day" {
     put_log(edit db, night, Conditions { wind: :west, did_run: Map() })
   }
 
-  now = calendar.closes_at(sunday) + each(0ms, 6h, 24h - 1ms)
+  now = calendar.settles_at(sunday) + each(0ms, 6h, 24h - 1ms)
   whose = each(Whose.all)
   counted = [Period.month, :quarter, :year, :all_time].map(period => {
     report_for(fake_user("ann"), db, now, whose, period).night_count()

@@ -17,12 +17,20 @@ pub data ShownVersion {
   written_at: Moment,
 }
 
-// `log` has the newest version first, and is none while it's hidden from this user.
-pub data NightDetail { stage: Stage, own: OwnNight, average: Score?, log: List<ShownVersion>? }
+// `log` has the newest version first, and is none while it's hidden from this user. Until
+// `is_settled`, there's no average however many households rated.
+pub data NightDetail {
+  stage: Stage,
+  is_settled: Bool,
+  own: OwnNight,
+  average: Score?,
+  log: List<ShownVersion>?,
+}
 
 export query detail(user: User, db: State, now: Now, night: Date) -> NightDetail {
   NightDetail {
     stage: calendar.stage(night, now),
+    is_settled: calendar.is_settled(night, now),
     own: ratings.own_night(db, user, night),
     average: access.night_average(db, night, now),
     log: access.log_versions(db, user, night, now)
@@ -39,6 +47,7 @@ fn shown(db: State, version: LogVersion) -> ShownVersion {
 pub data NightSummary {
   key date: Date,
   stage: Stage,
+  is_settled: Bool,
   own: Rating?,
   average: Score?,
   wind: Wind?,
@@ -66,6 +75,7 @@ fn summary(db: State, user: User, date: Date, now: Moment) -> NightSummary {
   NightSummary {
     date,
     stage: calendar.stage(date, now),
+    is_settled: calendar.is_settled(date, now),
     own: access.own_entry(db, user, date)?.rating,
     average: access.night_average(db, date, now),
     wind: log?.last()?.conditions.wind,

@@ -1,5 +1,6 @@
+import tasks
 import test_tabs { BrowserTab, css }
-import server/scenarios { TestClient, wait }
+import server/scenarios { TestClient, move_clock, wait }
 import ../share/scale { Rating }
 import ./main { play }
 import ./mine_log { liaison_with_list, log_night }
@@ -15,6 +16,8 @@ pub fn households(names: [Text]) -> List<TestClient> { names.map(name => residen
 pub fn rate_all(raters: [TestClient], night: Date, given: [Rating]) {
   for i, rating in given { raters[i].send(Server.ratings.rate(night, rating)) }
 }
+
+pub fn wait_until_settled(night: Date) { wait(calendar.settles_at(night) - Clock.now()) }
 
 fn average_for(viewer: TestClient, night: Date) -> Score? {
   viewer.send(Server.nights.detail(night)).average
@@ -41,7 +44,33 @@ test "every household of a large town counts in an average, and the nights eithe
     for night in [friday, sunday] { put_rating(edit db, household, night, :broken) }
   }
 
-  expect access.night_average(db, saturday, calendar.closes_at(sunday)) == 20
+  expect access.night_average(db, saturday, calendar.settles_at(sunday)) == 20
+}
+
+// If the average could be seen before the last rating had landed, its move would give that away.
+test "a rating that's sent as the night closes is either in every average that's shown, or in none" {
+  play(() => {
+    street = households(["ann", "bo", "cy", "di"])
+    rate_all(street, friday, [:peaceful, :peaceful, :peaceful])
+    move_clock(calendar.closes_at(friday) - Clock.now() - each(0ms, 1ms, 3ms, 10ms))
+    seen = simulate(only: [:slow], () => tasks.map_index(2, i => {
+      if i == 0 {
+        _ = street[3].post_call(Server.ratings.rate(friday, :sleepless))
+        [average_for(street[3], friday)]
+      } else {
+        List.filled_by(4, _ => {
+          wait(4ms)
+          average_for(street[0], friday)
+        })
+      }
+    }))
+
+    wait(5m)
+    was_saved = street[3].send(Server.nights.detail(friday)).own.rating is not none
+    settled = if was_saved { 20 } else { 10 }
+    expect average_for(street[0], friday) == settled
+    expect seen.all(averages => averages.all(it => it is none or it == settled))
+  })
 }
 
 test "a resident sees the average and the log only when the night has closed" with test_tabs {
@@ -54,13 +83,32 @@ test "a resident sees the average and the log only when the night has closed" wi
     expect tab.has_text(css(".history"), "You'll see the log once this night has closed")
     tab.close()
 
-    wait(9h)
+    wait_until_settled(friday)
     later = street[0].open_tab("/nights/2027-02-26")
     expect later.texts(css(".big-score")) == ["4 Broken", "2.3 Noticeable"]
     expect later.texts(css(".version .wind")) == ["North-westerly"]
     expect later.texts(css(".version dt, .version dd"))
       == ["Ran", "Crushing", "Didn't run", "Train loading"]
     expect later.count(css("main button")) == 0
+  })
+}
+
+test "a night that has just closed isn't said to have too few ratings" with test_tabs {
+  play(() => {
+    street = households(["ann", "bo", "cy"])
+    rate_all(street, friday, [:broken, :broken, :broken])
+    log_night(liaison_with_list(), friday, :west, [])
+    wait(9h + 4m)
+    tab = street[0].open_tab("/nights/2027-02-26")
+    expect tab.has_text(css(".neighbourhood"), "Its average comes in a few minutes")
+    tab.visit("/nights?month=2027-02")
+    expect tile(tab, "2027-02-26") == ["W", "Soon", "You 4"]
+    tab.visit("/findings")
+    expect tab.texts(css(".stats dd")) == ["0", "0", "0"]
+
+    wait(1m)
+    tab.reload()
+    expect tab.texts(css(".stats dd")) == ["1", "0", "0"]
   })
 }
 
@@ -103,7 +151,7 @@ test "the calendar has each night's average, wind and own rating" with test_tabs
     log_night(lee, friday, :south, [])
     log_night(lee, friday, :north_west, [])
     log_night(lee, saturday, :east, [])
-    wait(9h)
+    wait_until_settled(friday)
 
     tab = street[0].open_tab("/nights")
     expect tab.texts(css("h1")) == ["March 2027"] and tab.count(css("a.night")) == 1

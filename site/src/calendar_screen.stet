@@ -81,6 +81,8 @@ view NightTile(night: NightSummary, shows_own: Bool) {
       <b class="average">{scale.in_points(average)}</b>
     } else if night.stage == :open {
       <span class="average open">"Open"</span>
+    } else if not night.is_settled {
+      <span class="average open">"Soon"</span>
     } else {
       <span class="average">"–"</span>
     }

@@ -76,6 +76,8 @@ view Neighbourhood(night: NightDetail) {
       <p class="muted">
         "Households can rate this night until {dates.weekday(calendar.last_evening_to_rate(night.own.date))} night. Its average comes after that."
       </p>
+    } else if not night.is_settled {
+      <p class="muted">"This night has just closed. Its average comes in a few minutes."</p>
     } else {
       <p class="muted">
         "Fewer than {scale.min_households} households rated this night, so it has no average and isn't in the neighbourhood's findings."
