@@ -117,8 +117,26 @@ pub fn State.recorded_dates(self) -> List<Date> {
   claim every i in 1..result.size { result[i - 1] < result[i] }
 
   var dates = Set<Date>()
-  for row in @entries.all() { dates.add(row.key().0) }
-  for row in @log.all() { dates.add(row.key().0) }
+  rated = @entries.all().keys()
+  logged = @log.all().keys()
+  for key in rated { dates.add(key.0) }
+  for key in logged { dates.add(key.0) }
+  prove every key in rated { dates.has(key.0) }
+  prove every key in logged { dates.has(key.0) }
+  prove every date: Date {
+    if @entries.count_in(:under(date)) > 0 { dates.has(date) }
+  } by {
+    spec keys = @entries.keys_in(:under(date))
+    prove keys.size > 0 and rated.has(keys[0]) and keys[0].0 == date
+  }
+
+  prove every date: Date {
+    if @log.count_in(:under(date)) > 0 { dates.has(date) }
+  } by {
+    spec keys = @log.keys_in(:under(date))
+    prove keys.size > 0 and logged.has(keys[0]) and keys[0].0 == date
+  }
+
   dates.keys().sorted()
 }
 
