@@ -28,6 +28,13 @@ pub data NightDetail {
 }
 
 export query detail(user: User, db: State, now: Now, night: Date) -> NightDetail {
+  claim succeeds
+    and result.average == access.night_average(db, night, now)
+    and result.own == ratings.own_night(db, user, night)
+
+  // The history leaves no version out.
+  claim succeeds and if result.log is some(history) { history.size == db.log.count_under(night) }
+
   NightDetail {
     stage: calendar.stage(night, now),
     is_settled: calendar.is_settled(night, now),
@@ -59,6 +66,11 @@ pub data Month { month: YearMonth, next: YearMonth?, nights: List<NightSummary> 
 
 // Unless another is wanted, this is the month that last night is in.
 export query month(user: User, db: State, now: Now, wanted: YearMonth?) -> Month {
+  claim succeeds and every night in result.nights {
+    night.average == access.night_average(db, night.date, now)
+      and night.own == access.saved_entry(db, user.id, night.date)?.rating
+  }
+
   latest = calendar.last_night(now).year_month()
   shown_month = wanted else latest
   Month {

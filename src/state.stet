@@ -214,13 +214,16 @@ pub State is saved_state.Stored {
     )
     proved require kept_reasons
 
-    tx.guard_rule(
+    kept_names = tx.keeps_rule(
       "only a coordinator can set someone else's name",
       change_rules.only_own_name(before, after, tx),
     )
-    tx.guard_rule(
+    proved require kept_names
+
+    kept_reminders = tx.keeps_rule(
       "only a household switches its reminders",
       change_rules.only_own_reminder(before, after, tx),
     )
+    proved require kept_reminders
   }
 }
