@@ -155,6 +155,7 @@ pub fn compare(all_nights: [Night], wind: Wind, activity: Str) -> Comparison {
   claim result.idle == side(rated_in(all_nights, wind), activity, false)
   claim result.verdict == verdict(result.running, result.idle)
   claim result.rests_on(all_nights)
+  claim if result.is_clear { result.verdict is :worse(_) | :better(_) }
 
   nights = rated_in(all_nights, wind)
   (running, idle) = (side(nights, activity, true), side(nights, activity, false))

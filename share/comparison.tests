@@ -1,3 +1,5 @@
+import random
+
 // A night on which the activities in `ran` ran, and those in `idle` didn't.
 pub fn night(wind: Wind, score: Score?, ran: [Text] = [], idle: [Text] = []) -> Night {
   var did_run = Map.of(ran, name => (name, true))
@@ -59,4 +61,37 @@ test "an activity that comes and goes with another is pointed out, and one that 
   expect compared(usual + [alone]).lookalikes == ["Trucks"]
   expect compare(usual + [alone], :west, "Trucks").lookalikes == ["Crushing"]
   expect compared(usual + [alone, alone]).lookalikes.is_empty()
+}
+
+// The textbook Mann-Whitney score, from ranks in which ties share their places. It's positive if
+// `first` has the worse sleep.
+fn standard_deviations(first: [Score], second: [Score]) -> F64 {
+  all = first + second
+  rank_sum = first.sum(score => {
+    2 * all.count(it => it < score) + all.count(it => it == score) + 1
+  })
+
+  (m, n) = (F64(first.size), F64(second.size))
+  u = F64(rank_sum) / 2.0 - m * (m + 1.0) / 2.0
+  (u - m * n / 2.0) / (m * n * (m + n + 1.0) / 12.0).sqrt()
+}
+
+// The sides overlap by a drawn amount, so that some patterns are clear and some only nearly are.
+test "a clear pattern is one that the textbook test puts 2.5 deviations out" (seed: u32) {
+  var rng = random.new(seed)
+  (running_from, idle_from) = (10 + 5 * rng.below(4), 10 + 5 * rng.below(4))
+  running: List<Score> = List.filled_by(3 + rng.below(20), _ => running_from + 5 * rng.below(6))
+  idle: List<Score> = List.filled_by(3 + rng.below(20), _ => idle_from + 5 * rng.below(6))
+  found = compared(crushing(running, idle))
+  expect found.is_clear == match found.verdict {
+    :worse(_) => standard_deviations(running, idle) >= 2.5
+    :better(_) => standard_deviations(running, idle) <= -2.5
+    else => false
+  }
+}
+
+test "an unrecorded activity isn't taken to have rested along with another" {
+  both = night(:west, 40, ran: ["Crushing", "Trucks"])
+  unknown = night(:west, 10, idle: ["Crushing"])
+  expect compared(List.filled(4, both) + List.filled(4, unknown)).lookalikes.is_empty()
 }

@@ -1,7 +1,7 @@
 // Scenes get their users from `signed_in`, and from people.tests.
 import test_tabs { BrowserTab, open_tab }
 import server/scenarios {
-  Checkpoint, TestClient, anonymous, as_user, becomes_true, checkpoint, last_as_reply,
+  Checkpoint, TestClient, anonymous, as_user, becomes_true, checkpoint, last_as_reply, move_clock,
 }
 import ./main { play }
 import ./people { resident }
@@ -37,5 +37,29 @@ test "signing in takes the right password, which its owner can change" with scen
     tab.type("New password", "another-password")
     tab.click("Change password")
     expect tab.is_visible("Your password has been changed.")
+  })
+}
+
+test "a sign-in ends when it has gone unused for 30 days" with scenarios {
+  play(() => {
+    (ann, bo) = (resident("ann"), resident("bo"))
+    move_clock(24h * 29)
+    expect ann.send(Server.account.me()).name == "ann"
+    move_clock(24h * 2)
+    expect ann.send(Server.account.me()).name == "ann"
+    expect bo.send(Server.account.me()) fails e and e.kind is :signed_out
+  })
+}
+
+test "a sign-in that's in use lasts for a year" with scenarios {
+  play(() => {
+    ann = resident("ann")
+    for _ in 0..13 {
+      move_clock(24h * 28)
+      expect ann.send(Server.account.me()).name == "ann"
+    }
+
+    move_clock(24h * 2)
+    expect ann.send(Server.account.me()) fails e and e.kind is :signed_out
   })
 }

@@ -3,10 +3,11 @@ import server/backend { fake_user }
 import server/scenarios { TestClient, anonymous, move_clock }
 import ../share/conditions { Conditions, Wind }
 import ../share/scale { Rating }
+import ./account { signed_in }
 import ./main { play }
 import ./mine_log { liaison_with_list, log_night }
 import ./nights { households, rate_all }
-import ./people { resident }
+import ./people { invited, resident }
 import ./ratings { sunday }
 import ./state { put_log, put_rating }
 
@@ -95,6 +96,23 @@ test "a corrected night counts once, as it was corrected" {
   })
 }
 
+test "a household's ratings stay in the findings when it's disabled, or made the liaison" {
+  play(() => {
+    ((ann, ann_id), admin) = (invited("ann", :resident), signed_in("admin"))
+    rate_all([ann, resident("bo"), resident("cy")], sunday, [:sleepless, :peaceful, :restless])
+    log_night(liaison_with_list(), sunday, :west, [])
+    if each(true, false) {
+      admin.send(Server.people.set_disabled(ann_id, true))
+    } else {
+      admin.send(Server.people.set_role(ann_id, :liaison))
+    }
+
+    move_clock(72h)
+    found = admin.send(Server.findings.report_for(:neighbourhood, :all_time))
+    expect found.winds.filter_map(it => it.average) == [30]
+  })
+}
+
 test "the counts of nights left out don't show that a lone household rated" {
   play(() => {
     resident("ann").send(Server.ratings.rate(sunday, :sleepless))
@@ -156,6 +174,23 @@ test "a finding shows its averages, its nights and a dot for each" with test_tab
     expect tab.texts(css(".worst h3")) == ["Crushing in a westerly"]
     expect tab.texts(css(".worst .score")) == ["4.5", "1.3"]
     expect tab.texts(css(".stats dd")) == ["9", "1", "1"]
+  })
+}
+
+test "better sleep is said to be better, and isn't listed among the worst" with test_tabs {
+  play(() => {
+    (ann, lee) = (resident("ann"), liaison_with_list())
+    for i in 0..6 {
+      night = sunday.plus_days(i) else never
+      ann.send(Server.ratings.rate(night, if i < 3 { :peaceful } else { :restless }))
+      log_night(lee, night, :calm, if i < 3 { ["Crushing"] } else { [] })
+      move_clock(24h)
+    }
+
+    move_clock(48h)
+    tab = ann.open_tab("/findings?whose=household")
+    expect tab.has_text(css(".worst"), "Nothing stands out so far")
+    expect tab.texts(css(".by-wind .verdict"))[0] == "Sleep was 2.0 points better when it ran."
   })
 }
 

@@ -116,6 +116,15 @@ test "a new activity is unknown on nights already logged, and a retired one stay
   })
 }
 
+test "the gaps go back 30 nights, counting last night" {
+  play(() => {
+    lee = liaison_with_list()
+    log_night(lee, date("2026-12-01"), :calm, [])
+    gaps = lee.send(Server.mine_log.desk()).unlogged
+    expect gaps == date("2027-01-30").through(date("2027-02-27")).reversed()
+  })
+}
+
 test "of two people who log a night at the same moment, one is refused" {
   play(() => {
     (keepers, winds) = ([liaison_with_list(), signed_in("admin")], [Wind.north, Wind.south])

@@ -37,6 +37,19 @@ test "only a household that asked, and hasn't rated last night, is reminded" {
   })
 }
 
+test "a reminder comes at 10 am in Brisbane, and not to someone who has become the liaison" {
+  play(() => {
+    (ann, (bo, bo_id)) = (resident("ann"), invited("bo", :resident))
+    for household in [ann, bo] { household.send(Server.reminders.set_on(true)) }
+    signed_in("admin").send(Server.people.set_role(bo_id, :liaison))
+    since = checkpoint()
+    wait(14h + 58m)
+    expect mails_to("ann", since) == 0
+    wait(4m)
+    expect (mails_to("ann", since), mails_to("bo", since)) == (1, 0)
+  })
+}
+
 test "a resident switches reminders on, and the liaison can't" with test_tabs {
   play(() => {
     (ann, lee) = (resident("ann"), liaison())
