@@ -5,7 +5,7 @@ import server/two_worlds
 import ./account { signed_in }
 import ./findings { Period, Whose }
 import ./main { play }
-import ./mine_log { liaison_with_list, log_edit, log_night }
+import ./mine_log { liaison_with_list, log_as_unknown, log_edit, log_night }
 import ./nights { households, rate_all, wait_until_settled }
 import ./people { invited, liaison, resident }
 import ./ratings { friday, sunday }
@@ -25,13 +25,14 @@ test "each route keeps users apart" with scenarios {
 test "only a coordinator can tell what a resident's email address is" with scenarios {
   set_time_limit(5m)
   two_worlds.run(play, worlds => {
-    admin = signed_in("admin")
+    (admin, lee) = (signed_in("admin"), liaison())
     _ = worlds.secretly_either(
       owner: admin,
-      outsiders: [resident("bo"), liaison(), anonymous()],
+      outsiders: [resident("bo"), copy lee, anonymous()],
       () => admin.post_call(Server.people.invite("Ann", "ann@example.com", :resident)),
       () => admin.post_call(Server.people.invite("Ann", "amy@example.com", :resident)),
     )
+    log_night(lee, sunday, :north, [])
   })
 }
 
@@ -130,6 +131,7 @@ fn set_up_users(name: Str) -> Customer {
   _ = household.send(Server.ratings.set_note(sunday, Edit.of("", "Heard by {name}")))
   log_night(clerk, sunday, :north, ["Crushing"])
   log_night(clerk, friday, :calm, [])
+  log_as_unknown(clerk, friday)
   _ = household.send(Server.nights.month(sunday.year_month()))
   Customer {
     people: [household],

@@ -5,7 +5,7 @@ import ../share/conditions { Conditions, Wind }
 import ../share/scale { Rating }
 import ./account { signed_in }
 import ./main { play }
-import ./mine_log { liaison_with_list, log_night }
+import ./mine_log { liaison_with_list, log_as_unknown, log_night }
 import ./nights { households, rate_all }
 import ./people { invited, resident }
 import ./ratings { sunday }
@@ -93,6 +93,20 @@ test "a corrected night counts once, as it was corrected" {
     // With crushing it's now (4.7 + 3.7 + 1.0) / 3, and without (4.0 + 1.0 + 2.0 + 1.3 + 2.7) / 5.
     found = ann.send(Server.findings.report_for(:neighbourhood, :all_time))
     expect top_figures(found) == [31, 3, 22, 5]
+  })
+}
+
+// That leaves two nights with crushing, at (4.7 + 3.7) / 2, and the same four without.
+test "a night that's corrected to \"Not known\" is on neither side" {
+  play(() => {
+    (ann, lee) = after_eleven_nights()
+    log_as_unknown(lee, sunday)
+    found = ann.send(Server.findings.report_for(:neighbourhood, :all_time))
+    crushing = found.winds[Int(Wind.west)].comparisons.first_where(it => it.activity == "Crushing")
+      else never
+    expect (crushing.running.average, crushing.running.nights.size) == (some(42), 2)
+    expect (crushing.idle.average, crushing.idle.nights.size) == (some(18), 4)
+    expect crushing.verdict == :too_few_nights
   })
 }
 

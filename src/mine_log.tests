@@ -37,6 +37,14 @@ pub fn log_night(keeper: TestClient, night: Date, wind: Wind, running: [Text], r
   _ = keeper.send(Server.mine_log.save(night, log_edit(keeper, night, wind, running), reason))
 }
 
+// Corrects a night's log to say that it isn't known what ran.
+pub fn log_as_unknown(keeper: TestClient, night: Date) {
+  shown = form_of(keeper, night)
+  unknown = shown.activities.map(row => ActivityAnswer { name: row.name, answer: :unknown })
+  change = Edit.of(shown, LogForm { ..shown, activities: unknown })
+  _ = keeper.send(Server.mine_log.save(night, change, "Not sure"))
+}
+
 fn answers(keeper: TestClient, night: Date) -> List<Text> {
   form_of(keeper, night).activities.map(row => "{row.name} {row.answer.name}")
 }

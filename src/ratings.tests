@@ -95,6 +95,23 @@ test "five households rate at the same moment, and each keeps its own answer" {
   })
 }
 
+test "one phone's new rating and another's note are both kept, when they're sent together" {
+  play(() => {
+    ann = resident("ann")
+    ann.send(Server.ratings.rate(sunday, :broken))
+    simulate(only: [], () => {
+      _ = tasks.map_index(2, i => if i == 0 {
+        ann.post_call(Server.ratings.rate(sunday, :sleepless))
+      } else {
+        ann.post_call(Server.ratings.set_note(sunday, Edit.of("", "Beepers")))
+      })
+    })
+
+    expect ann.send(Server.ratings.open_nights())[0]
+      == OwnNight { date: sunday, rating: :sleepless, note: "Beepers" }
+  })
+}
+
 test "a rating that's sent again isn't lost, even if the server crashes or its disk fails" {
   play(() => {
     ann = resident("ann")
