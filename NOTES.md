@@ -68,8 +68,11 @@ Findings:
   chance".
 - Within a wind, activities that go with worse sleep are listed first, and those with too few nights
   last. Otherwise clear patterns come first, and then those with the worst sleep.
+- In the table of what ran together, the worst sleep comes first, but a mix with fewer than three
+  nights goes last.
 - A finding names another activity if the two ran and rested together on four nights in five.
-- A household's own findings need no other household's ratings, but wait for a night to close too.
+- A household's own findings need no other household's ratings, but wait for a night as long as the
+  neighbourhood's do.
 - A period, such as the last 30 nights, counts back from the newest night that closed at least five
   minutes ago. A quarter is 90 nights, and a year 365.
 - Clearing a rating removes its note too. A disabled household's ratings stay in the findings.
