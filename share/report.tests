@@ -1,3 +1,4 @@
+import random
 import ./comparison { night }
 
 // Nights with one wind, on which an activity gave this score when it ran, and 1.0 when it didn't.
@@ -59,4 +60,18 @@ test "every night is either counted once or said to be left out" (nights: List<N
   found = of(nights)
   expect found.night_count() + found.unrated + found.unlogged == nights.size
   expect found.winds.all(it => it.mixes.sum(mix => mix.night_count) == it.night_count)
+}
+
+// If the work grows too fast, this goes over a test's time limit.
+test "the findings for five years of a hundred activities come in time" {
+  var rng = random.new(1)
+  names = List.filled_by(100, i => Text("Activity {i}"))
+  nights = List.filled_by(5 * 365, i => {
+    ran = names.filter(_ => rng.below(2) == 0)
+    idle = names.filter(name => not ran.has(name))
+    score = if ran.has("Activity 7") { 40 } else { 10 + i % 5 }
+    night(Wind.all[i % 9], score, ran: ran, idle: idle)
+  })
+
+  expect of(nights).worst()[..9].all(found => found.activity == "Activity 7")
 }
