@@ -3,7 +3,7 @@
 import server/saved_state { Tx }
 import ../share/calendar
 import ./roles { Role }
-import ./state { State }
+import ./state { State, max_activities }
 
 // ## Ratings
 
@@ -31,6 +31,11 @@ pub fn activities_stay(before: State, after: State, tx: Tx) -> Bool {
     before.activities,
     (_, _, activity) => tx.role >= Role.liaison.rank() and activity is not none,
   )
+}
+
+// A list that an earlier release let past the limit can still be used.
+pub fn list_stays_short(before: State, after: State) -> Bool {
+  after.activities.size() <= max(max_activities, before.activities.size())
 }
 
 pub fn log_stays(before: State, after: State) -> Bool {

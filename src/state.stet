@@ -26,6 +26,10 @@ pub type ActivityName = Text
 
 pub data Activity { is_retired: Bool = false }
 
+// The findings look at every pair of activities, including retired ones, so a list with no limit
+// would let the liaison put them out of everyone's reach.
+pub const max_activities = 100
+
 // One telling of what happened on a night. `reason` says why it corrects the one before.
 pub data LogVersion {
   conditions: Conditions,
@@ -189,6 +193,12 @@ pub State is saved_state.Stored {
       change_rules.activities_stay(before, after, tx),
     )
     proved require kept_activities
+
+    kept_short = tx.keeps_rule(
+      "the list of activities doesn't grow past its limit",
+      change_rules.list_stays_short(before, after),
+    )
+    proved require kept_short
 
     kept_log = tx.keeps_rule(
       "nothing in the log is changed or erased",

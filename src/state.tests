@@ -117,6 +117,17 @@ test "only a keeper of the log changes an activity, and none is removed" {
   expect not is_allowed("lee", role: :liaison, current => current.activities.remove("Crushing"))
 }
 
+test "the list of activities doesn't grow past a hundred" {
+  added = each(99, 100)
+  is_kept = is_allowed("lee", role: :liaison, current => {
+    for i in 0..added {
+      current.activities.put("Pit {i}", Activity { is_retired: true })
+    }
+  })
+
+  expect is_kept == (added == 99)
+}
+
 test "nothing in the log is changed or erased" {
   rewritten = version_by("lee", reason: "Tidying")
   expect not is_allowed("lee", role: :liaison, current => current.log.put((friday, 1), rewritten))
