@@ -15,7 +15,7 @@ pub fn rated_in(nights: [Night], wind: Wind) -> List<RatedNight> {
     rated.conditions.wind == wind and any night in nights {
       night.date == rated.date
         and night.score == rated.score
-        and night.conditions == rated.conditions
+        and identical(night.conditions, some(rated.conditions))
     }
   }
 
@@ -106,18 +106,37 @@ fn is_clear(worse_side: Side, better_side: Side) -> Bool {
   lead > 0 and 12 * lead * lead >= 25 * m * n * (m + n + 1)
 }
 
-// Two activities that come and go together can't be told apart, so each finding names the other.
-fn is_lookalike(nights: [RatedNight], activity: Str, other: Str) -> Bool {
-  follows(nights, activity, other) or follows(nights, other, activity)
+// Whether an activity ran on each of some nights. Every pair of activities is looked at, so this
+// saves looking each one up by name for every pair.
+data Timetable { activity: Text, did_run: List<Bool?> }
+
+fn Timetable.new(nights: [RatedNight], activity: Str) -> Timetable {
+  Timetable { activity, did_run: nights.map(night => night.conditions.did_run.get(activity)) }
 }
 
-// Whether `other` ran when `activity` did, and rested when it did, on at least four nights in five.
-fn follows(nights: [RatedNight], activity: Str, other: Str) -> Bool {
+// Whether `other` ran when this did, and rested when it did, on at least four nights in five.
+fn Timetable.is_followed_by(self, other: Timetable) -> Bool {
   [true, false].all(ran => {
-    own = nights.filter(night => night.conditions.did_run.get(activity) == some(ran))
-    not own.is_empty()
-      and 5 * own.count(night => night.conditions.did_run.get(other) == some(ran)) >= 4 * own.size
+    var own = 0, shared = 0
+    for i, did_run in @did_run {
+      if did_run != some(ran) { continue }
+      own += 1
+      if other.did_run[i] == did_run { shared += 1 }
+    }
+
+    own > 0 and 5 * shared >= 4 * own
   })
+}
+
+// Two activities that come and go together can't be told apart, so each finding names the other.
+fn lookalikes(own: Timetable, timetables: [Timetable]) -> List<Text> {
+  var names = List<Text>()
+  for other in timetables {
+    if other.activity == own.activity { continue }
+    if own.is_followed_by(other) or other.is_followed_by(own) { names.push(other.activity) }
+  }
+
+  names
 }
 
 pub data Comparison {
@@ -149,15 +168,45 @@ pub spec fn Comparison.rests_on(self, nights: [Night]) -> Bool {
     }
 }
 
-pub fn compare(all_nights: [Night], wind: Wind, activity: Str) -> Comparison {
-  claim result.wind == wind and result.activity == activity
-  claim result.running == side(rated_in(all_nights, wind), activity, true)
-  claim result.idle == side(rated_in(all_nights, wind), activity, false)
-  claim result.verdict == verdict(result.running, result.idle)
-  claim result.rests_on(all_nights)
-  claim if result.is_clear { result.verdict is :worse(_) | :better(_) }
+// Whether its sides are exactly the rated nights in its wind, and its verdict is theirs.
+pub spec fn Comparison.is_from(self, all_nights: [Night]) -> Bool {
+  @running == side(rated_in(all_nights, @wind), @activity, true)
+    and @idle == side(rated_in(all_nights, @wind), @activity, false)
+    and @verdict == verdict(@running, @idle)
+    and (not @is_clear or @verdict is :worse(_) | :better(_))
+}
+
+// Compares each activity that this wind's rated nights record, in order of name.
+pub fn compare_all(all_nights: [Night], wind: Wind) -> List<Comparison> {
+  claim result.map(found => found.activity) == recorded_activities(rated_in(all_nights, wind))
+  claim every found in result { found.wind == wind and found.is_from(all_nights) }
+  claim every found in result { found.rests_on(all_nights) }
 
   nights = rated_in(all_nights, wind)
+  activities = recorded_activities(nights)
+  timetables = activities.map(activity => Timetable(nights, activity))
+  comparisons = activities.map(activity => compare(nights, timetables, wind, activity))
+  prove every found in comparisons { found.rests_on(all_nights) } by {
+    each_dot_is_a_night(found, true, all_nights)
+    each_dot_is_a_night(found, false, all_nights)
+  }
+
+  comparisons
+}
+
+proof fn each_dot_is_a_night(found: Comparison, ran: Bool, nights: [Night]) {
+  claim every dot in side(rated_in(nights, found.wind), found.activity, ran).nights {
+    any night in nights { night.supports(found, ran, dot) }
+  }
+}
+
+fn compare(nights: [RatedNight], timetables: [Timetable], wind: Wind, activity: Str) -> Comparison {
+  claim result.wind == wind and result.activity == activity
+  claim result.running == side(nights, activity, true)
+  claim result.idle == side(nights, activity, false)
+  claim result.verdict == verdict(result.running, result.idle)
+  claim if result.is_clear { result.verdict is :worse(_) | :better(_) }
+
   (running, idle) = (side(nights, activity, true), side(nights, activity, false))
   found = verdict(running, idle)
   Comparison {
@@ -168,8 +217,7 @@ pub fn compare(all_nights: [Night], wind: Wind, activity: Str) -> Comparison {
       :better(_) => is_clear(idle, running)
       else => false
     },
-    lookalikes: recorded_activities(nights)
-      .filter(other => other != activity and is_lookalike(nights, activity, other)),
+    lookalikes: lookalikes(Timetable(nights, activity), timetables),
     running,
     idle,
     verdict: found,
@@ -189,16 +237,11 @@ pub fn recorded_activities(nights: [RatedNight]) -> List<Text> {
 }
 
 // Adding, removing or changing nights that are unrated, or had another wind, does nothing at all to
-// a comparison.
-pub proof fn other_nights_change_nothing(
-  some_nights: [Night],
-  other_nights: [Night],
-  wind: Wind,
-  activity: Str,
-) {
+// a wind's comparisons.
+pub proof fn other_nights_change_nothing(some_nights: [Night], other_nights: [Night], wind: Wind) {
   require identical(
     some_nights.filter(night => night.conditions?.wind == wind and night.score is not none),
     other_nights.filter(night => night.conditions?.wind == wind and night.score is not none),
   )
-  claim compare(some_nights, wind, activity) == compare(other_nights, wind, activity)
+  claim compare_all(some_nights, wind) == compare_all(other_nights, wind)
 }

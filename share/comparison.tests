@@ -13,7 +13,10 @@ fn crushing(running: [Score], idle: [Score]) -> List<Night> {
     + idle.map(score => night(:west, score, idle: ["Crushing"]))
 }
 
-fn compared(nights: [Night]) -> Comparison { compare(nights, :west, "Crushing") }
+fn compared(nights: [Night], wind: Wind = :west, activity: Str = "Crushing") -> Comparison {
+  copy (compare_all(nights, wind).first_where(it => it.activity == activity)
+    else panic("not compared"))
+}
 
 test "unrated, unlogged and unrecorded nights, and other winds, are on neither side" {
   others = [
@@ -33,11 +36,11 @@ test "an activity isn't blamed for mostly running in a bad wind" {
   bad_wind = crushing([40, 40, 40, 40, 40, 40], [40, 40, 40])
   good_wind = List.filled(3, night(:east, 10, ran: ["Crushing"]))
     + List.filled(9, night(:east, 10, idle: ["Crushing"]))
-  expect compare(bad_wind + good_wind, each(:west, :east), "Crushing").verdict == :about_the_same
+  expect compared(bad_wind + good_wind, wind: each(:west, :east)).verdict == :about_the_same
 }
 
 test "a verdict needs three nights on each side, and half a point between them" {
-  expect compared([]).verdict == :too_few_nights
+  expect compare([], [], :west, "Crushing").verdict == :too_few_nights
   expect compared(crushing([50, 50], [10, 10, 10])).verdict == :too_few_nights
   expect compared(crushing([50, 50, 50], [10, 10])).verdict == :too_few_nights
   expect compared(crushing([24, 24, 24], [20, 20, 20])).verdict == :about_the_same
@@ -59,7 +62,7 @@ test "an activity that comes and goes with another is pointed out, and one that 
   alone = night(:west, 40, ran: ["Crushing", "Fans"], idle: ["Trucks"])
   usual = List.filled(4, both) + List.filled(3, neither)
   expect compared(usual + [alone]).lookalikes == ["Trucks"]
-  expect compare(usual + [alone], :west, "Trucks").lookalikes == ["Crushing"]
+  expect compared(usual + [alone], activity: "Trucks").lookalikes == ["Crushing"]
   expect compared(usual + [alone, alone]).lookalikes.is_empty()
 }
 

@@ -106,10 +106,7 @@ fn rank(found: Comparison) -> (Int, Bool, Int) {
 pub spec fn WindReport.is_from(self, all_nights: [Night]) -> Bool {
   nights = comparison.rated_in(all_nights, @wind)
   names = comparison.recorded_activities(nights)
-  are_compared = every found in @comparisons {
-    found == comparison.compare(all_nights, @wind, found.activity)
-  }
-
+  are_compared = every found in @comparisons { found.wind == @wind and found.is_from(all_nights) }
   @night_count == nights.size
     and @average == scale.average(nights.map(night => night.score))
     and is_permutation(@comparisons.map(found => found.activity), names)
@@ -129,18 +126,19 @@ fn wind_report(all_nights: [Night], wind: Wind) -> WindReport {
     wind,
     night_count: nights.size,
     average: scale.average(nights.map(night => night.score)),
-    comparisons: compare_each(all_nights, wind, names),
+    comparisons: ranked_comparisons(all_nights, wind),
     mixes: group_by_mix(keyed_scores(nights, names)),
   }
 }
 
-fn compare_each(nights: [Night], wind: Wind, activities: [Text]) -> List<Comparison> {
+fn ranked_comparisons(nights: [Night], wind: Wind) -> List<Comparison> {
+  spec activities = comparison.recorded_activities(comparison.rated_in(nights, wind))
   claim is_permutation(result.map(found => found.activity), activities)
-  claim every found in result { found == comparison.compare(nights, wind, found.activity) }
+  claim every found in result { found.is_from(nights) }
   claim every found in result { found.wind == wind and found.rests_on(nights) }
   claim is_in_order(result)
 
-  unranked = activities.map(activity => comparison.compare(nights, wind, activity))
+  unranked = comparison.compare_all(nights, wind)
   prove identical(unranked.map(found => found.activity), activities)
   spec before = unranked
   in_order = ranked(unranked)

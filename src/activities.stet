@@ -3,7 +3,7 @@ import calls
 import unicode
 import server/backend { Tx, User }
 import ./access
-import ./state { State }
+import ./state { State, max_activities }
 
 pub type ActivityName = state.ActivityName
 
@@ -19,6 +19,12 @@ export mutation add(edit db: State, edit tx: Tx, name: ActivityName) {
     db.activities.all().keys().first_where(it => unicode.name_key(it) == unicode.name_key(name))
   if same_name is some(existing) {
     fail calls.invalid("{existing} is already on the list.", field: "name")
+  }
+
+  if db.activities.size() >= max_activities {
+    fail calls.invalid(
+      "The list is full. It holds {max_activities} activities, including retired ones."
+    )
   }
 
   db.activities.put(unicode.trim(name), state.Activity {})

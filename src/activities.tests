@@ -36,3 +36,13 @@ test "a resident can read the list, but can't change it" with test_tabs {
       and e.kind is :forbidden
   })
 }
+
+test "the list takes a hundred activities and no more, even once one is retired" {
+  play(() => {
+    lee = liaison()
+    for i in 0..100 { lee.send(Server.activities.add("Pit {i}")) }
+    lee.send(Server.activities.set_retired("Pit 0", true))
+    expect lee.send(Server.activities.add("Crushing")) fails e
+      and e.message == "The list is full. It holds 100 activities, including retired ones."
+  })
+}
