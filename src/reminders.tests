@@ -1,5 +1,5 @@
 import test_tabs
-import server/scenarios { Checkpoint, checkpoint, kill, last_as_reply, start, wait }
+import server/scenarios { Checkpoint, checkpoint, kill, last_as_reply, set_peer, start, wait }
 import ../share/calendar { date }
 import ./account { signed_in }
 import ./main { play }
@@ -57,5 +57,24 @@ test "a resident switches reminders on, and the liaison can't" with test_tabs {
     expect ann.send(Server.reminders.is_on())
     expect not lee.open_tab("/account").is_visible("Remind us each morning")
     expect lee.send(Server.reminders.set_on(true)) fails e and e.kind is :forbidden
+  })
+}
+
+test "a server that comes back at 4 am sends one reminder that day, and waits until 10" {
+  play(() => {
+    resident("ann").send(Server.reminders.set_on(true))
+    set_peer("smtp", :down)
+    wait(15h + 5m)
+    kill()
+    set_peer("smtp", :ok)
+
+    // Tuesday's reminder is still waiting at 4:10 am on Thursday in Brisbane.
+    wait(42h + 5m)
+    since = checkpoint()
+    start([])
+    wait(5h)
+    expect mails_to("ann", since) == 0
+    wait(1h)
+    expect mails_to("ann", since) == 1
   })
 }
