@@ -78,3 +78,38 @@ test "a server that comes back at 4 am sends one reminder that day, and waits un
     expect mails_to("ann", since) == 1
   })
 }
+
+type Trouble = no_trouble | relay_down | server_down
+type Hours = Int where 1 <= it <= 36
+data Spell { trouble: Trouble, hours: Hours }
+
+fn live_through(spell: Spell) {
+  if spell.trouble == :relay_down { set_peer("smtp", :down, optional: true) }
+  if spell.trouble == :server_down { kill() }
+  wait(1h * spell.hours, jumps: spell.hours)
+  if spell.trouble == :relay_down { set_peer("smtp", :ok) }
+  if spell.trouble == :server_down { start([]) }
+}
+
+test "whatever goes down, a night gets at most one reminder, and none before 10 am" (
+  spells: [Spell; 3],
+) {
+  play(() => {
+    resident("ann").send(Server.reminders.set_on(true))
+    since = checkpoint()
+    wait(30m)
+    for spell in spells { live_through(spell) }
+
+    // With everything working again, the next morning's reminder has to come.
+    tonight = time.date(Clock.now())
+    wait(tonight.start_of_day() + 24h + 30m - Clock.now())
+    mails = since.outgoing_calls("MAIL ann@example.com")
+    sent_at = mails.map(mail => Moment.from_ms(since.at + mail.at - since.since))
+    nights = sent_at.map(moment => calendar.last_night(moment))
+    expect Set.of(nights).size == nights.size and nights.last() == tonight
+    for i, mail in mails {
+      expect sent_at[i] >= calendar.opens_at(nights[i]) + 6h
+      expect mail.contains(dates.night_name(nights[i]))
+    }
+  })
+}
