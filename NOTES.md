@@ -81,5 +81,6 @@ Findings:
 - The list holds up to 100 activities, including retired ones.
 - Any past night can be logged. A version that's written after the night closed is marked as such.
 - A reminder is off until a household asks for it. It's sent at 10 am Australian Eastern Standard
-  Time, if last night is still unrated.
+  Time, if last night is still unrated. One that an outage holds up until the next night is over
+  isn't sent.
 - A sign-in lasts for a year, or until it has gone unused for 30 days.

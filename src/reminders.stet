@@ -33,6 +33,10 @@ pub fn queue_each_morning() {
   })
 }
 
+// The night that a job asks about. After an outage a job is queued late, but it's still for the
+// midnight that was missed.
+fn night_for(queued_at: Moment) -> Date { calendar.last_night(time.date(queued_at).start_of_day()) }
+
 // `account_mail.send_links` logs what's wrong with the settings.
 pub fn send_queued() {
   (mailer, site_url) = account_mail.read_settings() catch _ { return }
@@ -40,16 +44,16 @@ pub fn send_queued() {
   Reminders {}.run_calls(
     database,
     :one_peer,
-    job => remind(mailer, site_url, job.value),
+    job => remind(mailer, site_url, job.value, night_for(job.added_at)),
     options: options,
   )
 }
 
 // A job may have waited, so this decides from how things stand when it's sent.
-fn remind(mailer: Mailer, site_url: Href, household: Str) {
+fn remind(mailer: Mailer, site_url: Href, household: Str, night: Date) {
   member = database.members().get(household) else return
-  night = calendar.last_night(Clock.now())
-  if member.disabled
+  if night != calendar.last_night(Clock.now())
+      or member.disabled
       or not access.may(member.role, :rate)
       or not is_due(database.state(), household, night) {
     return
