@@ -1,6 +1,8 @@
+import json
 import test_tabs { css }
 import server/scenarios
 import ./main { play }
+import ./mine_log { liaison_with_list }
 import ./people { liaison, resident }
 
 with scenarios
@@ -44,5 +46,14 @@ test "the list takes a hundred activities and no more, even once one is retired"
     lee.send(Server.activities.set_retired("Pit 0", true))
     expect lee.send(Server.activities.add("Crushing")) fails e
       and e.message == "The list is full. It holds 100 activities, including retired ones."
+  })
+}
+
+test "a name that shows as nothing, or as one that's on the list, is refused" {
+  play(() => {
+    lee = liaison_with_list()
+    name = each("Train  loading", "Train\u{a0}loading", "Crushing\u{200b}", "\u{200b}", "\u{ad}")
+    expect lee.post("/_calls/activities/add", json.fill(`{"name": ?}`, name)).status() == 400
+    expect lee.send(Server.activities.list()).size == 2
   })
 }
