@@ -1,6 +1,7 @@
 import json
 import test_tabs { css }
 import server/scenarios
+import ./account { signed_in }
 import ./main { play }
 import ./mine_log { liaison_with_list }
 import ./people { liaison, resident }
@@ -55,5 +56,37 @@ test "a name that shows as nothing, or as one that's on the list, is refused" {
     name = each("Train  loading", "Train\u{a0}loading", "Crushing\u{200b}", "\u{200b}", "\u{ad}")
     expect lee.post("/_calls/activities/add", json.fill(`{"name": ?}`, name)).status() == 400
     expect lee.send(Server.activities.list()).size == 2
+  })
+}
+
+// What a browser shows for each, between two words.
+table Stray        | typed: Str | shown: Str {
+  space            | " "        | " "
+  tab              | "\t"       | " "
+  line_break       | "\n"       | " "
+  no_break_space   | "\u{a0}"   | " "
+  zero_width_space | "\u{200b}" | ""
+  soft_hyphen      | "\u{ad}"   | ""
+  direction_mark   | "\u{200e}" | ""
+  byte_order_mark  | "\u{feff}" | ""
+}
+
+data Spelling { before: Stray?, between: [Stray; 3], after: Stray? }
+
+fn Spelling.typed(self) -> ActivityName {
+  "{@before?.typed else ""}Wash{@between.map(it => it.typed).join("")}plant{@after?.typed else ""}"
+}
+
+fn Spelling.is_two_words(self) -> Bool { @between.any(it => it.shown == " ") }
+
+test "a second name is added exactly when it reads differently" (
+  first: Spelling,
+  second: Spelling,
+) {
+  play(() => {
+    admin = signed_in("admin")
+    admin.send(Server.activities.add(first.typed()))
+    status = admin.post_call(Server.activities.add(second.typed())).status()
+    expect status == if first.is_two_words() == second.is_two_words() { 400 } else { 200 }
   })
 }
