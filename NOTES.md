@@ -78,7 +78,8 @@ Findings:
 - Clearing a rating removes its note too. A disabled household's ratings stay in the findings.
 - A new log starts with every activity as "Didn't run". An activity that's added later is "Not
   known" on the nights already logged. The liaison is shown the gaps in the last 30 nights.
-- The list holds up to 100 activities, including retired ones.
+- The list holds up to 100 activities, including retired ones. Names that differ only in case,
+  spacing or invisible characters count as the same.
 - Any past night can be logged. A version that's written after the night closed is marked as such.
 - A reminder is off until a household asks for it. It's sent at 10 am Australian Eastern Standard
   Time, if last night is still unrated. One that an outage holds up until the next night is over

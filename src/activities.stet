@@ -15,8 +15,9 @@ export query list(_user: User, db: State) -> List<Activity> {
 
 export mutation add(edit db: State, edit tx: Tx, name: ActivityName) {
   access.check_keeps_log(tx.role)
-  same_name =
-    db.activities.all().keys().first_where(it => unicode.name_key(it) == unicode.name_key(name))
+  wanted = as_read(name)
+  if wanted.is_empty() { fail calls.invalid("Enter a name.", field: "name") }
+  same_name = db.activities.all().keys().first_where(it => as_read(it) == wanted)
   if same_name is some(existing) {
     fail calls.invalid("{existing} is already on the list.", field: "name")
   }
@@ -28,6 +29,17 @@ export mutation add(edit db: State, edit tx: Tx, name: ActivityName) {
   }
 
   db.activities.put(unicode.trim(name), state.Activity {})
+}
+
+// A name without its case, its spacing or any invisible characters. Two that read the same would
+// split one activity's nights between two findings.
+fn as_read(name: Str) -> Text {
+  var visible = ""
+  for character in name.chars {
+    if not unicode.is_default_ignorable(character) { visible.push_char(character) }
+  }
+
+  unicode.name_key(unicode.words(visible).join(" "))
 }
 
 // The log stops asking about a retired activity, but its nights stay in the findings.
