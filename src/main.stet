@@ -15,11 +15,16 @@ import server/saved_state
 import ./access
 import ./people
 import ./privacy
+import ./ratings
 import ./routes
 import ./state { database }
 
 // No other code can look inside a household's entry.
 claim never uses private_rows.read_as except [access.own_entry, access.night_average]
+
+// Nor can other code make one up. It could save that as a rating that nobody gave, or compare it
+// with a saved entry, and so find the rating in five guesses.
+claim never uses private_rows.Private.new except [ratings.rate, ratings.set_note]
 
 fn main() {
   system.private_file_modes()  // so that this machine's other users can't read what it saves

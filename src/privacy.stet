@@ -164,6 +164,10 @@ pub fn mutations_hide_the_rest(
   claim identical(one.names, other.names) and identical(one.activities, other.activities)
   claim if identical(old one.log, old other.log) { identical(one.log, other.log) }
 
+  // Only the three that are for it touch an entry, so no other fills in a night that's unrated.
+  claim asked is :rate(_, _) | :set_note(_, _) | :take_back(_)
+    or identical(one.entries, old one.entries)
+
   match asked {
     :rate(night, rating) => {
       first = outcome(() => ratings.rate(user, edit one, edit tx, night, rating))
