@@ -55,7 +55,10 @@ export mutation save(
   // What counts afterwards is what was typed.
   spec shown = current_form(old db, night)
   claim if succeeds and change.over(shown) != shown {
-    db.latest_log(night) is some(version) and records(version.conditions, change.over(shown))
+    db.latest_log(night) is some(version)
+      and records(version.conditions, change.over(shown))
+      and version.remark == change.over(shown).remark
+      and version.reason == reason
   }
 
   access.check_may_log(tx.role, night, tx.now)

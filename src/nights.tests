@@ -2,6 +2,7 @@ import tasks
 import test_tabs { BrowserTab, css }
 import server/scenarios { TestClient, move_clock, wait }
 import ../share/scale { Rating }
+import ./account { signed_in }
 import ./main { play }
 import ./mine_log { liaison_with_list, log_night }
 import ./people { resident }
@@ -140,6 +141,22 @@ test "residents see a late correction, its reason and what it replaced" with tes
     expect tab.texts(css(".version .wind")) == ["Southerly", "Northerly"]
     expect tab.texts(css(".version .badge")) == ["Written after the night closed", "Replaced"]
     expect tab.is_visible("Misread the mast")
+  })
+}
+
+test "residents see each version's remarks, and who wrote it" with test_tabs {
+  play(() => {
+    desk = liaison_with_list().open_tab("/nights/2027-02-26")
+    desk.click("Calm")
+    desk.type(css("textarea"), "The crusher was down")
+    desk.click("Save log")
+    log_night(signed_in("admin"), friday, :north, [])
+    wait(9h)
+
+    tab = resident("ann").open_tab("/nights/2027-02-26")
+    expect tab.texts(css(".replaced dd")) == ["Crushing, Train loading", "The crusher was down"]
+    expect tab.texts(css(".version small")).map(line => Text(line.cut(',').0))
+      == ["Coordinator", "lee"]
   })
 }
 
