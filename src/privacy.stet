@@ -162,6 +162,7 @@ pub fn mutations_hide_the_rest(
   proved require look_alike(one, other, user, tx.now) and tx.role == user.role
   claim result
   claim identical(one.names, other.names) and identical(one.activities, other.activities)
+  claim one.reminders.row(user.id) == other.reminders.row(user.id)
   claim if identical(old one.log, old other.log) { identical(one.log, other.log) }
 
   // Only the three that are for it touch an entry, so no other fills in a night that's unrated.
