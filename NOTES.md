@@ -1,18 +1,33 @@
 # Notes
 
 ## Open questions
-The brief is silent on these. Each says what the app does until the owner decides otherwise.
+Each says what the app does until the owner decides otherwise. The first three can give away a
+household's rating, so settle them before real households join.
 
+- **May an average give a rating away?** It can. One is shown once three households have rated. If
+  there are only three, one that said Restless and sees 4.3 knows that both others said Sleepless.
+  And 1.0 or 5.0 tells everyone what nearly all who rated said. The app never says who rated, or how
+  many did, but the page promises more: "Nobody else sees your answers". Needing five households, or
+  showing only whole points, would give away less, but would leave fewer nights or blunter findings.
+- **Is the coordinator trusted?** Yes. They look after accounts, since a liaison could otherwise shut
+  out a household that complains. But by inviting two households that don't exist, and disabling
+  all the real ones but one, they can work out that one's ratings. They can keep the log too. So the
+  role mustn't go to the liaison, or to anyone from the mine. The alternative is to show residents
+  who has an account, or to have a second person approve each change.
+- **Should a closed night stay closed if the server's clock is set back?** It doesn't. It can be
+  rated again, and someone who had seen its average can work out the new rating. Saving each closing
+  would stop that, but a clock that ran fast would then close nights early and for good.
+- **May the liaison log a night after seeing its average?** Yes, and can correct it or leave it
+  unlogged, so they can steer a finding without touching a rating. The night's own screen marks a
+  late version, but the findings and the spreadsheet don't. They could mark it, or leave it out.
+- **Should "Clear pattern" allow for tied scores?** It doesn't, so it errs towards "Could be chance",
+  most of all in a household's own findings. Five sleepless nights in ten with an activity, against
+  none in thirty without, "could be chance" if the rest were peaceful, though luck does that about
+  once in 2,600 times. An exact test would call it clear.
 - **Is a household one account?** Yes. If someone could add people to a household, they could add
   themselves and alter its ratings. People who live together share a sign-in.
 - **May the liaison see a household's entries?** No. The brief only forbids altering them, but a
   liaison may work for the mine, so they see no more of the ratings than a neighbour does.
-- **Who looks after accounts?** A coordinator, and not the liaison, who could otherwise shut out a
-  household that complains. The coordinator is trusted to invite only real households.
-- **Is three households enough to hide one?** It's the least that is. An average still tells
-  something: 5.0 means that nearly all who rated said Sleepless, and households that compare their
-  answers can narrow down the rest. So the app never says who rated a night, or how many did,
-  though an average such as 3.7 hints at the number.
 - **Are three days the right time to rate a night?** Longer would suit people who forget, but the
   findings wait for a night to close.
 
@@ -70,6 +85,8 @@ Findings:
   last. Otherwise clear patterns come first, and then those with the worst sleep.
 - In the table of what ran together, the worst sleep comes first, but a mix with fewer than three
   nights goes last.
+- A row of a plot has room for 35 dots with much the same score, and more are drawn on top of those.
+  The count beside it has them all.
 - A finding names another activity if the two ran and rested together on four nights in five.
 - A household's own findings need no other household's ratings, but wait for a night as long as the
   neighbourhood's do.
@@ -80,6 +97,8 @@ Findings:
   known" on the nights already logged. The liaison is shown the gaps in the last 30 nights.
 - The list holds up to 100 activities, including retired ones. Names that differ only in case,
   spacing or invisible characters count as the same.
+- The log only asks about a retired activity on a night that already records it. To log it for
+  another, bring it back first.
 - Any past night can be logged. A version that's written after the night closed is marked as such.
 - A reminder is off until a household asks for it. It's sent at 10 am Australian Eastern Standard
   Time, if last night is still unrated. One that an outage holds up until the next night is over

@@ -15,22 +15,25 @@ Those settings add the coordinator. Sign in, invite a liaison and the households
 
 | Rule | Proved | Only tested |
 |-|-|-|
-| The liaison can't alter a rating | No mutation changes an entry, unless it's made by that household, as a resident, while the night is open | |
-| A rating is saved as it was given | A resident's rating of an open night is accepted, saved as it was sent, and read back the same. A note leaves the rating alone, and clearing removes the entry | That each button sends its own rating, that a note or a clearing is accepted, and that a rating lasts through a crash |
+| The liaison can't alter a rating | No mutation changes an entry, unless it's made by that household, as a resident, while the night is open. No code uses the library's ways to act as someone else, or to set their address or password for them | |
+| A rating is saved as it was given | A resident's rating of an open night is accepted, saved as it was sent, and read back the same. A note leaves the rating alone, and clearing removes the entry. Only rating a night and writing its note can make an entry | That each button sends its own rating, that a note or a clearing is accepted, and that a rating lasts through a crash |
 | A night's average counts everyone who rated | It's the mean of every rating of that night, to the nearest tenth. It's given exactly when the night closed at least five minutes ago and three or more households rated it | That a last-moment rating isn't seen to move it |
-| Residents can't see one another's entries | Only two functions can look inside an entry, one for users' own and one for the average. For each query and mutation that src/privacy.stet lists, the reply or refusal is the same whatever other households have entered, so long as the averages are the same | The calls for signing in and managing people, and any call that's added but not listed. Scenes are played with and without a secret, and outsiders' replies are compared |
+| Residents can't see one another's entries | Only two functions can look inside an entry, one for users' own and one for the average. For each query and mutation that src/privacy.stet lists, the reply or refusal is the same whatever other households have entered, so long as the averages are the same | The calls for signing in, managing people and following changes, and that no other call is left out. Scenes are played with and without a secret, and outsiders' replies are compared |
 | A night without a rating is never counted as peaceful, and an activity is compared only within one wind | In the findings that the server sends, each side of a comparison has exactly the period's rated nights in that wind on which the activity ran, or is recorded as not running. Its average is their mean. Each wind's average, and each mix of what ran together, comes from just its own rated nights | How the page draws them, and what the spreadsheets' cells say |
 | The findings use the right nights | They have every night that closed at least five minutes ago and has a log or a score, once, with its newest log. A period has those that got there in the last 30, 90 or 365 days. Each is counted, or said to be left out | |
-| A verdict takes three nights a side | That, and that its gap is the difference between the two averages. The comparisons and the mixes are in the order that NOTES.md gives | "Clear pattern", which is compared with the textbook test, and the warning about activities that run together |
-| The log can't be quietly rewritten | No mutation changes or erases a version, slips one in before another, or removes an activity. Only the liaison or a coordinator adds a version, under their own name, for a night that's over, and with a reason if it corrects a closed night. Once a change is saved, the wind and answers that count are the ones that were sent, and "Not known" isn't saved as "Didn't run" | That a valid log is accepted, what the form starts with, the list of gaps, and how the history is shown |
+| A verdict takes three nights a side | That, and that its gap is the difference between the two averages. The comparisons and the mixes are in the order that NOTES.md gives | "Clear pattern", which is compared with the textbook test without its correction for ties, and the warning about activities that run together |
+| The log can't be quietly rewritten | No mutation changes or erases a version, slips one in before another, or removes an activity. Only the liaison or a coordinator adds a version, under their own name, for a night that's over, and with a reason if it corrects a closed night. Once a change is saved, the wind, answers, remarks and reason that count are the ones that were sent, and "Not known" isn't saved as "Didn't run" | That a valid log is accepted, what the form starts with, the list of gaps, and how the history is shown |
 | The log can't sway a rating | For the calls that src/privacy.stet lists, a resident's reply is the same whatever the log says of a night that hasn't closed | The other calls, by a scene with and without the log |
-| Names and reminders | Only a coordinator sets someone else's name, and only a household switches its reminders | Who is reminded, and when |
+| A long list of activities can't stall the findings | No change takes the list past 100 | That five years of 100 activities are worked out in time, and that two names which read the same are refused |
+| Names and reminders | Only a coordinator sets someone else's name, and only a household switches its reminders | Who is reminded, and when, including after an outage |
 
 The proofs take Stet's store and sign-in on trust, and cover only calls that return. They say nothing of how long a reply takes, or of mail. The rules about changes are also checked on every save, but don't cover rows that are already in a backup. Signing in, managing people and all of the page are only tested.
 
+The averages are outside the proof of privacy, and where there are few households, one can give a rating away. NOTES.md asks the owner about that.
+
 Nights close by the server's clock, so setting it back would reopen one. And if saving a last-moment rating stalled for over five minutes, that night's average could be seen to move.
 
-Whoever runs the server can read its files, so that shouldn't be the mine. A coordinator is trusted too: they can disable a household or another coordinator, and by inviting households that don't exist they could sway an average or work out a real rating from it.
+Whoever runs the server can read its files, and its log shows which account rated and when, so that shouldn't be the mine. A coordinator is trusted too: they can disable a household or another coordinator, and by inviting households that don't exist they could sway an average or work out a real rating from it.
 
 ## The code
 - share/ has the calendar, the scale and the comparisons, as plain functions. Start at share/comparison.stet.
