@@ -14,6 +14,7 @@ limits src/main.stet
   nobody may use members.set_name
   nobody may use members.set_password
   nobody may use password_reset.invite_by_hand
+  nobody may use password_reset.send_codes
 
 // The sites that the page may load from or send to. It checks each address against this as it runs (stet doc NEEDS, Pages).
 limits site
