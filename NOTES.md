@@ -1,35 +1,7 @@
 # Notes
 
 ## Open questions
-Each says what the app does until the owner decides otherwise. The first three can give away a
-household's rating, so settle them before real households join.
-
-- **May an average give a rating away?** It can. One is shown once three households have rated. If
-  there are only three, one that said Restless and sees 4.3 knows that both others said Sleepless.
-  And 1.0 or 5.0 tells everyone what nearly all who rated said. The app never says who rated, or how
-  many did, but the page promises more: "Nobody else sees your answers". Needing five households, or
-  showing only whole points, would give away less, but would leave fewer nights or blunter findings.
-- **Is the coordinator trusted?** Yes. They look after accounts, since a liaison could otherwise shut
-  out a household that complains. But by inviting two households that don't exist, and disabling
-  all the real ones but one, they can work out that one's ratings. They can keep the log too. So the
-  role mustn't go to the liaison, or to anyone from the mine. The alternative is to show residents
-  who has an account, or to have a second person approve each change.
-- **Should a closed night stay closed if the server's clock is set back?** It doesn't. It can be
-  rated again, and someone who had seen its average can work out the new rating. Saving each closing
-  would stop that, but a clock that ran fast would then close nights early and for good.
-- **May the liaison log a night after seeing its average?** Yes, and can correct it or leave it
-  unlogged, so they can steer a finding without touching a rating. The night's own screen marks a
-  late version, but the findings and the spreadsheet don't. They could mark it, or leave it out.
-- **Should "Clear pattern" allow for tied scores?** It doesn't, so it errs towards "Could be chance",
-  most of all in a household's own findings. Five sleepless nights in ten with an activity, against
-  none in thirty without, "could be chance" if the rest were peaceful, though luck does that about
-  once in 2,600 times. An exact test would call it clear.
-- **Is a household one account?** Yes. If someone could add people to a household, they could add
-  themselves and alter its ratings. People who live together share a sign-in.
-- **May the liaison see a household's entries?** No. The brief only forbids altering them, but a
-  liaison may work for the mine, so they see no more of the ratings than a neighbour does.
-- **Are three days the right time to rate a night?** Longer would suit people who forget, but the
-  findings wait for a night to close.
+None.
 
 ## Rules that always hold
 Who may do what:
@@ -42,7 +14,15 @@ Who may do what:
 | Keep the log and the list of activities | no | yes | yes |
 | Invite people, give roles and disable accounts | no | no | yes |
 
-Someone who hasn't been invited sees none of it.
+Someone who hasn't been invited sees none of it. A household is one account, so people who live
+together share a sign-in. A liaison may work for the mine, so they see no more of the ratings than a
+neighbour does.
+
+Two things are trusted:
+- The coordinator. By inviting two households that don't exist, and disabling all the real ones but
+  one, they could work out that one's ratings. So the role mustn't go to the liaison, or to anyone
+  from the mine.
+- The server's clock, which says when a night closes.
 
 Ratings:
 1. Only a household can give, change or take back its rating. The liaison can't, and nor can the
@@ -50,9 +30,10 @@ Ratings:
 2. A household has at most one rating for a night.
 3. A night can be rated from the next morning, for three days. Then it's closed, and its ratings
    never change.
-4. Nobody else sees a household's rating or its note. All that others learn is a night's average,
-   five minutes after the night has closed, and only if at least three households rated it. The wait
-   lets a last-moment rating be saved first, so that nobody sees it move the average.
+4. Nobody else is shown a household's rating or its note. All that others learn is a night's
+   average, five minutes after the night has closed, and only if at least three households rated it.
+   The wait lets a last-moment rating be saved first, so that nobody sees it move the average. An
+   average can still reveal a rating, when few households rate or all agree.
 
 The log:
 

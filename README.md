@@ -2,7 +2,7 @@
 
 Households near a mine rate every night from peaceful to sleepless. The community liaison logs the wind and which activities ran. Within each wind direction, the app compares nights with and without an activity, and shows everyone which combinations go with the worst sleep, with a dot for each night behind a finding.
 
-A household can also see findings from its own ratings alone, keep private notes, download its diary and ask for a morning reminder. NOTES.md has the rules, and the questions that the brief left open.
+A household can also see findings from its own ratings alone, keep private notes, download its diary and ask for a morning reminder. NOTES.md has the rules.
 
 ## Starting it
 
@@ -29,9 +29,9 @@ Those settings add the coordinator. Sign in, invite a liaison and the households
 
 The proofs take Stet's store and sign-in on trust, and cover only calls that return. They say nothing of how long a reply takes, or of mail. The rules about changes are also checked on every save, but don't cover rows that are already in a backup. Signing in, managing people and all of the page are only tested.
 
-The averages are outside the proof of privacy, and where there are few households, one can give a rating away. NOTES.md asks the owner about that.
+The averages are outside the proof of privacy, and one can reveal a rating when few households rate or all agree.
 
-Nights close by the server's clock, so setting it back would reopen one. And if saving a last-moment rating stalled for over five minutes, that night's average could be seen to move.
+The server's clock is trusted. Nights close by it, so setting it back would reopen one. And if saving a last-moment rating stalled for over five minutes, that night's average could be seen to move.
 
 Whoever runs the server can read its files, and its log shows which account rated and when, so that shouldn't be the mine. A coordinator is trusted too: they can disable a household or another coordinator, and by inviting households that don't exist they could sway an average or work out a real rating from it.
 
