@@ -80,3 +80,13 @@ test "a coordinator can disable another, even the first, but not themselves" wit
     expect ann.send(Server.people.set_disabled(ann_id, true)) fails e and e.kind is :forbidden
   })
 }
+
+const warning = "could work out a household's ratings, so this role mustn't go to the liaison or anyone from the mine"
+
+test "the invitation form warns who mustn't be a coordinator" with scenarios, test_tabs {
+  play(() => {
+    tab = signed_in("admin").open_tab("/people")
+    tab.type("Their role", "Coordinator")
+    expect tab.has_text(css("main form"), warning)
+  })
+}

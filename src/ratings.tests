@@ -1,6 +1,6 @@
 // A scene starts on Monday 1 March 2027, at 7 pm in Brisbane. So last night is Sunday's.
 import tasks
-import test_tabs { css }
+import test_tabs { css, open_tab }
 import server/scenarios { TestClient, anonymous, kill, start, wait }
 import ../share/calendar { date }
 import ./account { signed_in }
@@ -208,5 +208,16 @@ test "a page that's left open overnight asks about the new night" with test_tabs
     expect tab.texts(css("hgroup p")) == ["Monday night, 1 March"]
     expect not tab.is_visible("Friday night, 26 February")
     expect tab.attribute("Sunday: Broken", "aria-pressed") == "true"
+  })
+}
+
+const not_shown = "Nobody else is shown your rating or note"
+const can_reveal = "can reveal a rating when few households rate or all agree"
+
+test "the welcome and rating screens say that an average can reveal a rating" with test_tabs {
+  play(() => {
+    tab = if each(true, false) { resident("ann").open_tab("/") } else { open_tab("/") }
+    expect tab.screen().contains(not_shown) and tab.screen().contains(can_reveal)
+    expect not tab.screen().contains("Nobody else sees")
   })
 }
