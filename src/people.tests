@@ -90,3 +90,18 @@ test "the invitation form warns who mustn't be a coordinator" with scenarios, te
     expect tab.has_text(css("main form"), warning)
   })
 }
+
+test "nobody is made a coordinator from the list until that warning is accepted"
+    with scenarios, test_tabs {
+  play(() => {
+    (ann, _) = invited("ann", each(:resident, :liaison))
+    tab = signed_in("admin").open_tab("/people")
+    is_accepted = each(true, false)
+    tab.click("Change ann@example.com")
+    tab.click("Make coordinator")
+    expect ann.send(Server.account.me()).role != :coordinator
+    expect tab.has_text(css("dialog"), warning)
+    tab.click(if is_accepted { "Give the role" } else { "Cancel" })
+    expect (ann.send(Server.account.me()).role == :coordinator) == is_accepted
+  })
+}

@@ -221,3 +221,27 @@ test "the welcome and rating screens say that an average can reveal a rating" wi
     expect not tab.screen().contains("Nobody else sees")
   })
 }
+
+test "every screen that asks for a rating, or shows its owner one, makes just that promise"
+    with test_tabs {
+  play(() => {
+    ann = resident("ann")
+    ann.send(Server.ratings.rate(friday, :broken))
+    wait(each(0h, 72h))
+    tab = if each(true, false) { ann.open_tab("/") } else { open_tab("/") }
+    for address in [
+      "/",
+      "/nights/{friday}",
+      "/nights/{sunday.plus_days(3) else never}",
+      "/account",
+    ] {
+      tab.visit(address)
+      screen = tab.screen()
+      if tab.count(css(".welcome, .rating-form, .own-rating .score")) > 0 {
+        expect screen.contains(not_shown) and screen.contains(can_reveal)
+      }
+
+      expect not screen.contains("Nobody else sees") and not screen.contains("Only you can see")
+    }
+  })
+}
