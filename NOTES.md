@@ -21,7 +21,7 @@ neighbour does.
 Two things are trusted:
 - The coordinator. By inviting two households that don't exist, and disabling all the real ones but
   one, they could work out that one's ratings. So the role mustn't go to the liaison, or to anyone
-  from the mine.
+  from the mine, and the page warns of that wherever it's given.
 - The server's clock, which says when a night closes.
 
 Ratings:
@@ -33,7 +33,8 @@ Ratings:
 4. Nobody else is shown a household's rating or its note. All that others learn is a night's
    average, five minutes after the night has closed, and only if at least three households rated it.
    The wait lets a last-moment rating be saved first, so that nobody sees it move the average. An
-   average can still reveal a rating, when few households rate or all agree.
+   average can still reveal a rating, when few households rate or all agree, and the welcome and
+   rating screens say so.
 
 The log:
 

@@ -3,6 +3,7 @@ import ../../share/dates
 import ../../share/scale
 import ../../src/ratings { OwnNight }
 import ./night_sky { NightSky }
+import ./privacy_promise { PrivacyPromise }
 import ./rating_form { RatingForm }
 
 pub view Morning(nights: List<OwnNight>) {
@@ -24,7 +25,9 @@ pub view Morning(nights: List<OwnNight>) {
     }
   </div>
   <p class="muted">
-    "Nobody else sees your answers. When a night closes, your rating goes into the neighbourhood's average, as long as {scale.min_households} or more households rated it. "
+    "When a night closes, your rating goes into the neighbourhood's average, as long as {scale.min_households} or more households rated it. "
+    <PrivacyPromise/>
+    " "
     <a href="/account">"Get a morning reminder"</a>
   </p>
 }

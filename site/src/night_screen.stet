@@ -10,6 +10,7 @@ import ../../src/nights { NightDetail }
 import ./layout { Shell }
 import ./log_form { LogEditor }
 import ./log_history { LogHistory }
+import ./privacy_promise { PrivacyPromise }
 import ./rating_form { RatingForm }
 import ./score_chip { ScoreChip }
 
@@ -52,12 +53,13 @@ view OwnRating(night: NightDetail) {
     <h2>"Your household"</h2>
     if night.stage == :open {
       <RatingForm night={night.own} is_small={true}/>
+      <p class="muted"><PrivacyPromise/></p>
     } else if night.own.rating is some(rating) {
       <p class="big-score">
         <span class="score tone-{rating.points}">"{rating.points}"</span>" {rating.label}"
       </p>
       if not night.own.note.is_empty() { <p class="note">{night.own.note}</p> }
-      <p class="muted">"Only you can see this."</p>
+      <p class="muted"><PrivacyPromise/></p>
     } else {
       <p class="muted">"You didn't rate this night, so your household isn't counted in it."</p>
     }

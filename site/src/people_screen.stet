@@ -1,6 +1,7 @@
 // The coordinator's list of accounts. For anyone else the query is refused.
 import icons { Icon }
 import extra/data_table
+import widgets/dialog
 import widgets/menus { MenuItem }
 import widgets/toasts
 import ../../src/people { Person }
@@ -12,6 +13,9 @@ table role_label(role: Role) -> Str {
   :liaison     => "Liaison"
   :coordinator => "Coordinator"
 }
+
+const coordinator_warning =
+  "A coordinator could work out a household's ratings, so this role mustn't go to the liaison or anyone from the mine."
 
 view PeopleScreen() at "/people" in Shell {
   live everyone = await Server.people.list()
@@ -34,7 +38,7 @@ view PeopleScreen() at "/people" in Shell {
   <main class="flow">
     <hgroup>
       <h1>"People"</h1>
-      <p>"Each household has one account. You can't see or change what it rates."</p>
+      <p>"Each household has one account. You aren't shown what it rates, and can't change it."</p>
     </hgroup>
     <div class="columns">
       <div class="wide">
@@ -65,12 +69,21 @@ view Status(person: Person) {
 }
 
 view Changes(person: Person) {
+  fn give(role: Role) {
+    if role != :coordinator
+        or await dialog.confirm(
+          "Make {person.name} a coordinator?",
+          detail: coordinator_warning,
+          accept: "Give the role",
+        ) {
+      await Server.people.set_role(person.id, role)
+    }
+  }
+
   <menus.Menu class="ghost icon" aria-label="Change {person.email}">
     view label() { <Icon name={icons.ellipsis}/> }
     for role in Role.all if role != person.role {
-      <MenuItem on.click={await Server.people.set_role(person.id, role)}>
-        "Make {role.name}"
-      </MenuItem>
+      <MenuItem on.click={await give(role)}>"Make {role.name}"</MenuItem>
     }
     <MenuItem on.click={await Server.people.set_disabled(person.id, not person.is_disabled)}>
       if person.is_disabled { "Enable" } else { "Disable" }
@@ -104,6 +117,7 @@ view InviteForm() {
     <p class="muted">
       "Residents rate nights, and a liaison keeps the mine's log. A coordinator can keep it too, and can demote or disable anyone, including you."
     </p>
+    <p class="alert warning">{coordinator_warning}</p>
     <button class="primary">"Invite"</button>
   </form>
 }

@@ -1,6 +1,7 @@
 // What a visitor sees, at any address that needs an account.
 import icons { Icon }
 import ./night_sky { NightSky }
+import ./privacy_promise { PrivacyPromise }
 import ./sign_in { SignInForm }
 
 pub view Welcome() {
@@ -13,7 +14,7 @@ pub view Welcome() {
       </p>
       <ol>
         <li>
-          <b>"You rate every night,"</b> " including the good ones. Nobody else sees your answer."
+          <b>"You rate every night,"</b> " including the good ones. " <PrivacyPromise/>
         </li>
         <li><b>"The liaison logs"</b> " the wind, and what ran at the mine."</li>
         <li><b>"Everyone sees"</b> " the same findings, and how many nights are behind each."</li>
