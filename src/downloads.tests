@@ -1,6 +1,7 @@
 import calls { Edit }
 import test_tabs { TestFile }
 import server/scenarios
+import ./findings { after_one_late_log }
 import ./main { play }
 import ./mine_log { liaison_with_list, log_night }
 import ./nights { households, rate_all, wait_until_settled }
@@ -30,5 +31,20 @@ test "the spreadsheets leave an unrated night blank, and have only what their re
     expect rows_of(files[0]) == ["2027-02-26,4.3,W,Ran,Didn't run", "2027-02-27,,W,Ran,Didn't run"]
     expect rows_of(files[1])
       == ["2027-02-26,Sleepless,'=Beepers,W,Ran,Didn't run", "2027-02-28,Peaceful,,,,"]
+  })
+}
+
+test "the neighbourhood's spreadsheet marks a night that was logged late" with scenarios {
+  play(() => {
+    lines = after_one_late_log().0.send(Server.downloads.neighbourhood()).replace("\"", "").lines()
+    expect lines[0].ends_with("Wind from,Logged late,Crushing,Train loading")
+    expect lines[1..] == [
+      "2027-02-28,4.0,W,Yes,Ran,Didn't run",
+      "2027-03-01,4.0,W,,Ran,Didn't run",
+      "2027-03-02,4.0,W,,Ran,Didn't run",
+      "2027-03-03,2.0,W,,Didn't run,Didn't run",
+      "2027-03-04,2.0,W,,Didn't run,Didn't run",
+      "2027-03-05,2.0,W,,Didn't run,Didn't run",
+    ]
   })
 }

@@ -1,3 +1,4 @@
+import calls { Edit }
 import test_tabs { css, open_tab, role }
 import server/backend { fake_user }
 import server/scenarios { TestClient, anonymous, move_clock }
@@ -5,7 +6,7 @@ import ../share/conditions { Conditions, Wind }
 import ../share/scale { Rating }
 import ./account { signed_in }
 import ./main { play }
-import ./mine_log { liaison_with_list, log_as_unknown, log_night }
+import ./mine_log { LogForm, liaison_with_list, log_as_unknown, log_night }
 import ./nights { households, rate_all }
 import ./people { invited, resident }
 import ./ratings { sunday }
@@ -51,6 +52,27 @@ pub fn after_eleven_nights() -> (TestClient, TestClient) {
   }
 
   move_clock(48h)
+  (copy street[0], lee)
+}
+
+// Six westerly nights from Sunday on, which average 4.0 for three with crushing and then 2.0 for
+// three without. The first is logged after it has closed, and the second is corrected while it's
+// open. Returns Ann and the liaison.
+pub fn after_one_late_log() -> (TestClient, TestClient) {
+  (street, lee) = (households(["ann", "bo", "cy"]), liaison_with_list())
+  for i in 0..6 {
+    night = sunday.plus_days(i) else never
+    rate_all(street, night, List.filled(3, if i < 3 { Rating.broken } else { :noticeable }))
+    if i == 1 { log_night(lee, night, :south, []) }
+    if i > 0 {
+      log_night(lee, night, :west, if i < 3 { ["Crushing"] } else { [] })
+    }
+
+    move_clock(24h)
+  }
+
+  move_clock(48h)
+  log_night(lee, sunday, :west, ["Crushing"])
   (copy street[0], lee)
 }
 
@@ -188,6 +210,37 @@ test "a finding shows its averages, its nights and a dot for each" with test_tab
     expect tab.texts(css(".worst h3")) == ["Crushing in a westerly"]
     expect tab.texts(css(".worst .score")) == ["4.5", "1.3"]
     expect tab.texts(css(".stats dd")) == ["9", "1", "1"]
+  })
+}
+
+test "the findings say how many of their nights were logged late" with test_tabs {
+  play(() => {
+    (ann, lee) = after_one_late_log()
+    tab = ann.open_tab("/findings?whose={each(Whose.all).name}")
+    crushing = ".by-wind article:first-child"
+    expect tab.texts(css(".worst .verdict")) == ["Sleep was 2.0 points worse when it ran."]
+    expect tab.texts(css(".worst .side small")) == ["3 nights", "3 nights"]
+    expect tab.texts(css(".worst .late-count")) == ["1 of these nights was logged late."]
+    expect tab.texts(css(".stats .logged-late dd")) == ["1"]
+
+    (third, sixth) = (sunday.plus_days(2) else never, sunday.plus_days(5) else never)
+    shown = lee.send(Server.mine_log.sheet(third)).form
+    remarked = Edit.of(shown, LogForm { ..shown, remark: "Belt squeal" })
+    _ = lee.send(Server.mine_log.save(third, remarked, "Left it out"))
+    tab.reload()
+    expect tab.texts(css(".stats .logged-late dd")) == ["1"]
+
+    log_night(lee, sixth, :east, [], reason: "Misread the mast")
+    tab.reload()
+    expect tab.texts(css(".stats .logged-late dd")) == ["2"]
+    expect tab.texts(css("{crushing} h3")) == ["Crushing in a westerly"]
+    expect tab.texts(css("{crushing} .side small")) == ["3 nights", "2 nights"]
+    expect tab.has_text(css("{crushing} .verdict"), "Too few nights")
+    expect tab.texts(css("{crushing} .late-count")) == ["1 of these nights was logged late."]
+
+    log_night(lee, sixth, :west, [], reason: "It was right before")
+    tab.reload()
+    expect tab.texts(css(".stats .logged-late dd")) == ["1"]
   })
 }
 
