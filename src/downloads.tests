@@ -1,11 +1,14 @@
 import calls { Edit }
 import test_tabs { TestFile }
+import server/backend { fake_user }
 import server/scenarios
+import ../share/calendar
 import ./findings { after_one_late_log }
 import ./main { play }
 import ./mine_log { liaison_with_list, log_night }
 import ./nights { households, rate_all, wait_until_settled }
 import ./ratings { friday, saturday, sunday }
+import ./state { put_log, put_rating }
 
 // The rows below the heading, without the quotes that a cell may be given.
 fn rows_of(file: TestFile) -> List<Text> {
@@ -47,4 +50,29 @@ test "the neighbourhood's spreadsheet marks a night that was logged late" with s
       "2027-03-05,2.0,W,,Didn't run,Didn't run",
     ]
   })
+}
+
+// One version of a log. There are few enough kinds that a correction often puts one back.
+data Telling { is_calm: Bool, crushing: Bool? }
+
+fn Telling.conditions(self) -> Conditions {
+  var did_run = Map<Text, Bool>()
+  if @crushing is some(ran) { did_run["Crushing"] = ran }
+  Conditions { wind: if @is_calm { :calm } else { :west }, did_run }
+}
+
+// The versions are written a millisecond before the night closes, and then just as it does.
+test "a night is marked exactly when its log no longer says what it did at closing" (
+  in_time: [Telling?; 2],
+  afterwards: [Telling?; 2],
+) {
+  (early, late) = (in_time.filter_map(it => it), afterwards.filter_map(it => it))
+  closing = calendar.closes_at(friday)
+  var db = State {}
+  for name in ["ann", "bo", "cy"] { put_rating(edit db, name, friday, :broken) }
+  for told in early { put_log(edit db, friday, told.conditions(), closing - 1ms) }
+  for told in late { put_log(edit db, friday, told.conditions(), closing) }
+
+  cells = neighbourhood(fake_user("ann"), db, closing + 1h).lines()[1].split(',').list()
+  expect cells[3..] == [if (early + late).last() != early.last() { "Yes" } else { "" }]
 }

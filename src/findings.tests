@@ -173,7 +173,7 @@ test "a month is 30 nights, a quarter 90 and a year 365, at any time of day" {
   var db = State {}
   for night in calendar.nights_back_from(sunday, 400) {
     for name in ["ann", "bo", "cy"] { put_rating(edit db, name, night, :broken) }
-    put_log(edit db, night, Conditions { wind: :west, did_run: Map() })
+    put_log(edit db, night, Conditions { wind: :west, did_run: Map() }, calendar.opens_at(night))
   }
 
   now = calendar.settles_at(sunday) + each(0ms, 6h, 24h - 1ms)

@@ -19,9 +19,9 @@ pub fn put_rating(edit current: State, household: Str, night: Date, rating: Rati
 }
 
 // Adds a version to a night's log.
-pub fn put_log(edit current: State, night: Date, conditions: Conditions) {
+pub fn put_log(edit current: State, night: Date, conditions: Conditions, written_at: Moment) {
   number = current.log.count_under(night) + 1
-  current.log.put((night, number), LogVersion { ..version_by("lee"), conditions })
+  current.log.put((night, number), LogVersion { ..version_by("lee"), conditions, written_at })
 }
 
 fn rate(edit current: State, household: Str, rating: Rating) {
