@@ -53,6 +53,9 @@ Findings:
 11. A night on which an activity wasn't recorded counts neither with it nor without it.
 12. Every comparison says how many nights are on each side, and gives no verdict on fewer than three
     a side.
+13. A closed night is "logged late" if it had no log when it closed, or if the wind or answers that
+    count now differ from those that counted then. It still counts. Every such night behind a
+    finding is marked, and no other is.
 
 ## Other rules
 - A night is named for its evening. It becomes "last night" at 4 am Australian Eastern Standard
@@ -82,6 +85,10 @@ Findings:
 - The log only asks about a retired activity on a night that already records it. To log it for
   another, bring it back first.
 - Any past night can be logged. A version that's written after the night closed is marked as such.
+- Each comparison says how many of its nights were logged late, if any, and "What these findings
+  rest on" gives that number for all the nights counted. The neighbourhood's spreadsheet has "Yes"
+  under "Logged late" for each, even one that's left out as unrated. A night that still has no log
+  isn't marked.
 - A reminder is off until a household asks for it. It's sent at 10 am Australian Eastern Standard
   Time, if last night is still unrated. One that an outage holds up until the next night is over
   isn't sent.

@@ -4,10 +4,10 @@ import ./conditions { Conditions, Wind }
 import ./scale { Score }
 
 // `conditions` is none if the night wasn't logged, and `score` if it has no rating.
-pub data Night { date: Date, conditions: Conditions?, score: Score? }
+pub data Night { date: Date, conditions: Conditions?, score: Score?, is_logged_late: Bool }
 
 // A night that can be compared with others, since it's both logged and rated.
-pub data RatedNight { date: Date, conditions: Conditions, score: Score }
+pub data RatedNight { date: Date, conditions: Conditions, score: Score, is_logged_late: Bool }
 
 pub fn rated_in(nights: [Night], wind: Wind) -> List<RatedNight> {
   // Each one is a real night with that wind, and has the score that it was given.
@@ -15,6 +15,7 @@ pub fn rated_in(nights: [Night], wind: Wind) -> List<RatedNight> {
     rated.conditions.wind == wind and any night in nights {
       night.date == rated.date
         and night.score == rated.score
+        and night.is_logged_late == rated.is_logged_late
         and identical(night.conditions, some(rated.conditions))
     }
   }
@@ -33,10 +34,11 @@ pub fn rated_in(nights: [Night], wind: Wind) -> List<RatedNight> {
       date: night.date,
       conditions: night.conditions else never,
       score: night.score else never,
+      is_logged_late: night.is_logged_late,
     })
 }
 
-pub data Dot { key date: Date, score: Score }
+pub data Dot { key date: Date, score: Score, is_logged_late: Bool }
 
 // The nights on one side of a comparison. `average` is none if there aren't any.
 pub data Side { nights: List<Dot>, average: Score? }
@@ -46,13 +48,18 @@ pub fn side(nights: [RatedNight], activity: Str, ran: Bool) -> Side {
   claim result.nights
     == nights
       .filter(night => night.conditions.did_run.get(activity) == some(ran))
-      .map(night => Dot { date: night.date, score: night.score })
+      .map(night => Dot {
+        date: night.date,
+        score: night.score,
+        is_logged_late: night.is_logged_late,
+      })
+
   claim result.average == scale.average(result.nights.map(dot => dot.score))
 
   var dots = List<Dot>()
   for night in nights {
     if night.conditions.did_run.get(activity) == some(ran) {
-      dots.push(Dot { date: night.date, score: night.score })
+      dots.push(Dot { date: night.date, score: night.score, is_logged_late: night.is_logged_late })
     }
   }
 
@@ -149,11 +156,17 @@ pub data Comparison {
   lookalikes: List<Text>,
 }
 
+// How many of its nights were logged late.
+pub fn Comparison.late_count(self) -> Int {
+  @running.nights.count(dot => dot.is_logged_late) + @idle.nights.count(dot => dot.is_logged_late)
+}
+
 // Whether this is a rated night in the comparison's wind, on one side of it, and is what `dot`
 // shows.
 pub spec fn Night.supports(self, found: Comparison, ran: Bool, dot: Dot) -> Bool {
   @date == dot.date
     and @score == dot.score
+    and @is_logged_late == dot.is_logged_late
     and @conditions is some(logged)
     and logged.wind == found.wind
     and logged.did_run.get(found.activity) == some(ran)

@@ -4,7 +4,12 @@ import random
 pub fn night(wind: Wind, score: Score?, ran: [Text] = [], idle: [Text] = []) -> Night {
   var did_run = Map.of(ran, name => (name, true))
   for name in idle { did_run[name] = false }
-  Night { date: Date.from_day_number(0), conditions: Conditions { wind, did_run }, score }
+  Night {
+    date: Date.from_day_number(0),
+    conditions: Conditions { wind, did_run },
+    score,
+    is_logged_late: false,
+  }
 }
 
 // Westerly nights with these scores when Crushing ran, and when it didn't.
@@ -24,7 +29,7 @@ test "unrated, unlogged and unrecorded nights, and other winds, are on neither s
     night(:west, none, idle: ["Crushing"]),
     night(:west, 10, ran: ["Drilling"]),
     night(:north_west, 10, ran: ["Crushing"]),
-    Night { date: Date.from_day_number(0), conditions: none, score: 10 },
+    Night { date: Date.from_day_number(0), conditions: none, score: 10, is_logged_late: false },
   ]
   found = compared(crushing([40, 50, 40], [20, 10, 20, 20]) + others)
   expect found.running.average == 43 and found.running.nights.size == 3

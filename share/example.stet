@@ -37,6 +37,7 @@ pub fn nights() -> List<Night> {
       date: first.plus_days(i) else never,
       conditions,
       score: if rng.below(15) > 0 { score } else { none },
+      is_logged_late: false,
     }
   })
 }

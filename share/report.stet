@@ -17,7 +17,8 @@ pub data WindReport {
 }
 
 // `unrated` and `unlogged` count the nights that are left out for want of a score or a log.
-pub data Report { winds: List<WindReport>, unrated: Int, unlogged: Int }
+// `logged_late` counts only nights that aren't left out.
+pub data Report { winds: List<WindReport>, unrated: Int, unlogged: Int, logged_late: Int }
 
 pub fn of(nights: [Night]) -> Report {
   claim result.winds.map(it => it.wind) == Wind.all
@@ -28,6 +29,10 @@ pub fn of(nights: [Night]) -> Report {
   }
 
   claim result.unrated == nights.count(night => night.score is none)
+  claim result.logged_late
+    == nights
+      .filter(night => night.score is not none and night.conditions is not none)
+      .count(night => night.is_logged_late)
 
   // Every night is either counted once or said to be left out.
   claim result.night_count() + result.unrated + result.unlogged == nights.size
@@ -40,6 +45,9 @@ pub fn of(nights: [Night]) -> Report {
     winds,
     unrated: nights.count(night => night.score is none),
     unlogged: nights.count(night => night.score is not none and night.conditions is none),
+    logged_late: nights.count(night => {
+      night.is_logged_late and night.score is not none and night.conditions is not none
+    }),
   }
 }
 

@@ -13,10 +13,13 @@ export query neighbourhood(user: User, db: State, now: Now) -> Text {
   activities = db.activities.all().keys()
   rows = findings.closed_nights(db, user, now, :neighbourhood, :all_time).map(night => {
     average = night.score.map(score => scale.in_points(score)) else ""
-    ["{night.date}", average] + log_cells(night.conditions, activities)
+    late: Text = if night.is_logged_late { "Yes" } else { "" }
+    ["{night.date}", average, wind_cell(night.conditions), late]
+      + answer_cells(night.conditions, activities)
   })
 
-  for_excel(["Night", "Average (1 peaceful to 5 sleepless)", "Wind from"] + activities, rows)
+  heading: List<Text> = ["Night", "Average (1 peaceful to 5 sleepless)", "Wind from", "Logged late"]
+  for_excel(heading + activities, rows)
 }
 
 // The household's own ratings and notes, beside as much of the log as it may see.
@@ -24,8 +27,9 @@ export query diary(user: User, db: State, now: Now) -> Text {
   activities = db.activities.all().keys()
   rows = rated_dates(db, user).map(date => {
     entry = access.own_entry(db, user, date) else never
+    conditions = access.logged_conditions(db, user, date, now)
     own: List<Text> = ["{date}", entry.rating.label, entry.note]
-    own + log_cells(access.logged_conditions(db, user, date, now), activities)
+    own + [wind_cell(conditions)] + answer_cells(conditions, activities)
   })
 
   for_excel(["Night", "Our rating", "Our note", "Wind from"] + activities, rows)
@@ -42,9 +46,10 @@ pub fn rated_dates(db: State, user: User) -> List<Date> {
   db.recorded_dates().filter(date => access.own_entry(db, user, date) is not none)
 }
 
-fn log_cells(conditions: Conditions?, activities: [Text]) -> List<Text> {
-  wind: Text = conditions?.wind.short else ""
-  [wind] + activities.map(name => Text(answer_cell(conditions?.did_run.get(name))))
+fn wind_cell(conditions: Conditions?) -> Text { conditions?.wind.short else "" }
+
+fn answer_cells(conditions: Conditions?, activities: [Text]) -> List<Text> {
+  activities.map(name => Text(answer_cell(conditions?.did_run.get(name))))
 }
 
 table answer_cell(did_run: Bool?) -> Str {

@@ -30,8 +30,9 @@ test "the spreadsheets leave an unrated night blank, and have only what their re
     tab.click("Download the neighbourhood's nights")
     tab.click("Download your own diary")
     files = tab.downloads()
-    expect files[0].text().contains("Wind from,Crushing,Train loading")
-    expect rows_of(files[0]) == ["2027-02-26,4.3,W,Ran,Didn't run", "2027-02-27,,W,Ran,Didn't run"]
+    expect files[0].text().contains("Wind from,Logged late,Crushing,Train loading")
+    expect rows_of(files[0])
+      == ["2027-02-26,4.3,W,,Ran,Didn't run", "2027-02-27,,W,,Ran,Didn't run"]
     expect rows_of(files[1])
       == ["2027-02-26,Sleepless,'=Beepers,W,Ran,Didn't run", "2027-02-28,Peaceful,,,,"]
   })

@@ -38,6 +38,7 @@ export query report_for(user: User, db: State, now: Now, whose: Whose, period: P
 
   // The brief's two rules, said of what's sent. Each night behind a finding was really rated, has
   // the score that it was given, and is logged with that wind and on that side of the activity.
+  // It's marked as logged late exactly if it was.
   claim succeeds and every shown in result.winds {
     every found in shown.comparisons {
       found.wind == shown.wind
@@ -62,6 +63,7 @@ pub spec fn saved_night(db: State, user: User, now: Moment, whose: Whose, date: 
       :neighbourhood => access.night_average(db, date, now)
       :household => access.saved_entry(db, user.id, date)?.rating.score()
     },
+    is_logged_late: db.is_logged_late(date),
   }
 }
 
@@ -127,6 +129,7 @@ fn night_on(db: State, user: User, now: Moment, whose: Whose, date: Date) -> Nig
       :neighbourhood => access.night_average(db, date, now)
       :household => access.own_entry(db, user, date)?.rating.score()
     },
+    is_logged_late: db.is_logged_late(date),
   }
 }
 

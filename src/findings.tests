@@ -118,6 +118,23 @@ test "a corrected night counts once, as it was corrected" {
   })
 }
 
+// The fourth story is a night without crushing, the ninth has no rating and the last has no log.
+test "late logs are counted on both sides, and only among the nights that count" {
+  play(() => {
+    (ann, lee) = after_eleven_nights()
+    log_night(lee, sunday, :west, ["Crushing", "Train loading"], reason: "Missed a train")
+    for i in [3, 8] {
+      log_night(lee, sunday.plus_days(i) else never, :west, ["Train loading"], reason: "Likewise")
+    }
+
+    found = ann.send(Server.findings.report_for(:neighbourhood, :all_time))
+    expect top_figures(found) == [41, 3, 18, 4]
+    expect (found.worst()[0].late_count(), found.logged_late) == (2, 2)
+    move_clock(24h * 20)
+    expect ann.send(Server.findings.report_for(:neighbourhood, :month)).logged_late == 1
+  })
+}
+
 // That leaves two nights with crushing, at (4.7 + 3.7) / 2, and the same four without.
 test "a night that's corrected to \"Not known\" is on neither side" {
   play(() => {
@@ -196,7 +213,8 @@ test "a finding shows its averages, its nights and a dot for each" with test_tab
     expect tab.texts(css(".worst .badge")) == ["Could be chance", "Could be chance"]
     expect tab.texts(css(".worst .side small")) == ["3 nights", "4 nights", "3 nights", "4 nights"]
     expect tab.texts(css(".worst .score")) == ["4.1", "1.8", "3.1", "2.5"]
-    expect tab.texts(css(".stats dd")) == ["8", "2", "1"]
+    expect tab.texts(css(".stats dd")) == ["8", "2", "1", "0"]
+    expect tab.count(css(".late-count")) == 0
 
     // The scale runs from 10% to 90% of the way across.
     expect tab.count(css(".worst article:first-child circle")) == 7
@@ -209,7 +227,7 @@ test "a finding shows its averages, its nights and a dot for each" with test_tab
     tab.click("Just us")
     expect tab.texts(css(".worst h3")) == ["Crushing in a westerly"]
     expect tab.texts(css(".worst .score")) == ["4.5", "1.3"]
-    expect tab.texts(css(".stats dd")) == ["9", "1", "1"]
+    expect tab.texts(css(".stats dd")) == ["9", "1", "1", "0"]
   })
 }
 
@@ -303,7 +321,7 @@ test "with no nights, the findings say what they're waiting for" with test_tabs 
   play(() => {
     tab = resident("ann").open_tab("/findings")
     expect tab.has_text(css(".worst"), "Nothing stands out so far")
-    expect tab.texts(css(".stats dd")) == ["0", "0", "0"]
+    expect tab.texts(css(".stats dd")) == ["0", "0", "0", "0"]
   })
 }
 

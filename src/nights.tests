@@ -105,11 +105,11 @@ test "a night that has just closed isn't said to have too few ratings" with test
     tab.visit("/nights?month=2027-02")
     expect tile(tab, "2027-02-26") == ["W", "Soon", "You 4"]
     tab.visit("/findings")
-    expect tab.texts(css(".stats dd")) == ["0", "0", "0"]
+    expect tab.texts(css(".stats dd")) == ["0", "0", "0", "0"]
 
     wait(1m)
     tab.reload()
-    expect tab.texts(css(".stats dd")) == ["1", "0", "0"]
+    expect tab.texts(css(".stats dd")) == ["1", "0", "0", "0"]
   })
 }
 

@@ -6,6 +6,7 @@ import server/members
 import server/private_rows { Private }
 import server/saved_state
 import server/store
+import ../share/calendar
 import ../share/conditions { Conditions }
 import ../share/scale { Rating }
 import ./change_rules
@@ -98,6 +99,35 @@ pub fn State.latest_log(self, night: Date) -> LogVersion? {
 pub spec fn State.is_newest(self, night: Date, number: Int) -> Bool {
   @log.row((night, number)) is not none
     and every later: Int { later <= number or @log.row((night, later)) is none }
+}
+
+// Whether the wind and answers that count were given after the night closed, when the liaison could
+// see its average. A night that still has no log isn't logged at all, late or otherwise.
+pub fn State.is_logged_late(self, night: Date) -> Bool {
+  claim if every number: Int { not @was_in_time(night, number) } {
+    result == (@latest_log(night) is not none)
+  }
+
+  claim every number: Int {
+    if @counted_at_closing(night, number) {
+      result == (@latest_log(night)?.conditions != @log.row((night, number))?.conditions)
+    }
+  }
+
+  versions = @log_for(night)
+  at_closing = versions.last_where(row => calendar.stage(night, row.1.written_at) != :closed)
+  prove every number: Int { if @counted_at_closing(night, number) { at_closing?.0.1 == number } }
+  prove identical(@latest_log(night), versions.last()?.1)
+  versions.last()?.1.conditions != at_closing?.1.conditions
+}
+
+spec fn State.was_in_time(self, night: Date, number: Int) -> Bool {
+  @log.row((night, number)) is some(version) and version.written_at < calendar.closes_at(night)
+}
+
+spec fn State.counted_at_closing(self, night: Date, number: Int) -> Bool {
+  @was_in_time(night, number)
+    and every later: Int { later <= number or not @was_in_time(night, later) }
 }
 
 pub fn State.next_version_number(self, night: Date) -> Int {

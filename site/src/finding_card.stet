@@ -28,6 +28,12 @@ pub view FindingCard(found: Comparison) {
       }
     </p>
     <DotPlot found={found}/>
+    late_count = found.late_count()
+    if late_count > 0 {
+      <p class="status warning late-count">
+        "{late_count} of these nights {if late_count == 1 { "was" } else { "were" }} logged late."
+      </p>
+    }
     if found.verdict is :worse(_) | :better(_) and not found.lookalikes.is_empty() {
       <p class="alert warning lookalikes">
         "It mostly ran on the same nights as {found.lookalikes.join(" and ")}, so it's hard to tell which matters."

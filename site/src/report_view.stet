@@ -53,6 +53,7 @@ view Method(report: Report) {
       <div><dt>"Nights counted"</dt><dd>"{report.night_count()}"</dd></div>
       <div><dt>"Left out: not rated"</dt><dd>"{report.unrated}"</dd></div>
       <div><dt>"Left out: not logged"</dt><dd>"{report.unlogged}"</dd></div>
+      <div class="logged-late"><dt>"Counted, but logged late"</dt><dd>"{report.logged_late}"</dd></div>
     </dl>
     <ul class="method">
       <li>
@@ -66,6 +67,10 @@ view Method(report: Report) {
       <li>
         <b>"A night counts after {calendar.days_to_rate} days,"</b>
         " when its ratings can no longer change."
+      </li>
+      <li>
+        <b>"A night is logged late"</b>
+        " if its wind or activities were entered or changed after it closed, when its average could be seen. It still counts."
       </li>
       <li>
         <b>"A clear pattern"</b>
