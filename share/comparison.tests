@@ -61,6 +61,19 @@ test "a pattern is clear only when enough nights agree" {
   expect mixed.verdict == :worse(10) and not mixed.is_clear
 }
 
+test "tied scores don't hide a strong pattern" {
+  found = compared(crushing(List.filled(5, 50) + List.filled(5, 10), List.filled(30, 10)))
+  expect found.verdict == :worse(20) and found.is_clear
+  expect compared(crushing(List.filled(4, 40), List.filled(4, 20))).is_clear
+  expect not compared(crushing(List.filled(3, 40), List.filled(4, 20))).is_clear
+}
+
+test "one odd night on either side doesn't make a pattern" {
+  one_bad = compared(crushing([50, 10, 10], List.filled(30, 10)))
+  one_good = compared(crushing(List.filled(30, 50), [10, 50, 50]))
+  expect [one_bad, one_good].all(found => found.verdict == :worse(13) and not found.is_clear)
+}
+
 test "an activity that comes and goes with another is pointed out, and one that always runs isn't" {
   both = night(:west, 40, ran: ["Crushing", "Trucks", "Fans"])
   neither = night(:west, 10, ran: ["Fans"], idle: ["Crushing", "Trucks"])
