@@ -85,29 +85,56 @@ test "an activity that comes and goes with another is pointed out, and one that 
 }
 
 // The textbook Mann-Whitney score, from ranks in which ties share their places. It's positive if
-// `first` has the worse sleep.
+// `first` has the worse sleep. The variance comes from the ranks themselves, which allows for ties.
 fn standard_deviations(first: [Score], second: [Score]) -> F64 {
   all = first + second
-  rank_sum = first.sum(score => {
-    2 * all.count(it => it < score) + all.count(it => it == score) + 1
-  })
 
-  (m, n) = (F64(first.size), F64(second.size))
-  u = F64(rank_sum) / 2.0 - m * (m + 1.0) / 2.0
-  (u - m * n / 2.0) / (m * n * (m + n + 1.0) / 12.0).sqrt()
+  // Each is twice the distance from the middle rank, which keeps it whole.
+  ranks = all.map(score => all.count(it => it < score) - all.count(it => it > score))
+  excess = F64(ranks[..first.size].sum())
+  spread = F64(first.size * second.size * ranks.sum(rank => rank * rank))
+  distance = (excess * excess * F64(all.size * (all.size - 1)) / spread).sqrt()
+  if excess < 0.0 { -distance } else { distance }
 }
 
-// The sides overlap by a drawn amount, so that some patterns are clear and some only nearly are.
-test "a clear pattern is one that the textbook test puts 2.5 deviations out" (seed: u32) {
+test "the textbook test gives the figures that were worked out by hand" {
+  found = [
+    standard_deviations(List.filled(5, 50) + List.filled(5, 10), List.filled(30, 10)),
+    standard_deviations(List.filled(4, 40), List.filled(4, 20)),
+    standard_deviations(List.filled(3, 40), List.filled(4, 20)),
+    standard_deviations([50, 10, 10], List.filled(30, 10)),
+  ]
+  expect found.map(it => it.to_fixed(2)) == ["4.09", "2.65", "2.45", "3.16"]
+}
+
+fn should_be_clear(worse: [Score], better: [Score]) -> Bool {
+  standard_deviations(worse, better) >= 2.5
+    and worse.count(score => better.any(other => score > other)) >= 3
+    and better.count(score => worse.any(other => score < other)) >= 3
+}
+
+// A side has anything from one score, as a household's often does, to scores that hardly repeat.
+fn drawn_side(edit rng: random.Rng) -> List<Score> {
+  (usual, odd_one_in) = (10 + 10 * rng.below(5), 1 + rng.below(8))
+  step = [1, 5, 10, 40][rng.below(4)]
+  List.filled_by(3 + rng.below(30), _ => {
+    if rng.below(odd_one_in) == 0 { 10 + step * rng.below(40 / step + 1) } else { usual }
+  })
+}
+
+test "a clear pattern is 2.5 deviations out, and has three nights that stand out on each side" (
+  seed: u32,
+) {
   var rng = random.new(seed)
-  (running_from, idle_from) = (10 + 5 * rng.below(4), 10 + 5 * rng.below(4))
-  running: List<Score> = List.filled_by(3 + rng.below(20), _ => running_from + 5 * rng.below(6))
-  idle: List<Score> = List.filled_by(3 + rng.below(20), _ => idle_from + 5 * rng.below(6))
-  found = compared(crushing(running, idle))
-  expect found.is_clear == match found.verdict {
-    :worse(_) => standard_deviations(running, idle) >= 2.5
-    :better(_) => standard_deviations(running, idle) <= -2.5
-    else => false
+  for _ in 0..20 {
+    running = drawn_side(edit rng)
+    idle = drawn_side(edit rng)
+    found = compared(crushing(running, idle))
+    expect found.is_clear == match found.verdict {
+      :worse(_) => should_be_clear(running, idle)
+      :better(_) => should_be_clear(idle, running)
+      else => false
+    }
   }
 }
 
