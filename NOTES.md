@@ -64,8 +64,10 @@ Findings:
 - The scale is 1 Peaceful, 2 Noticeable, 3 Restless, 4 Broken and 5 Sleepless. Each night counts
   once in a finding, however many households rated it. Averages are rounded to a tenth.
 - Two averages that are under half a point apart are "about the same".
-- A "clear pattern" passes the Mann-Whitney test at 2.5 standard deviations. Any other "could be
-  chance".
+- A "clear pattern" passes the Mann-Whitney test at 2.5 standard deviations, with the usual
+  correction for ties and none for continuity. Three of the worse side's nights must also be worse
+  than the other side's best, and three of the better side's better than the other's worst. Any
+  other "could be chance".
 - Within a wind, activities that go with worse sleep are listed first, and those with too few nights
   last. Otherwise clear patterns come first, and then those with the worst sleep.
 - In the table of what ran together, the worst sleep comes first, but a mix with fewer than three

@@ -101,16 +101,35 @@ pub fn verdict(running: Side, idle: Side) -> Verdict {
 }
 
 // Whether the nights lean the way of the verdict too steadily for chance. With dozens of
-// comparisons on one screen, some averages will differ by luck alone. This is the Mann-Whitney
-// test at 2.5 standard deviations, which luck passes about one time in 80 or less.
+// comparisons on one screen, some averages will differ by luck alone.
 fn is_clear(worse_side: Side, better_side: Side) -> Bool {
-  lead = worse_side.nights.sum(dot => {
-    better_side.nights.count(other => other.score < dot.score)
-      - better_side.nights.count(other => other.score > dot.score)
+  // One odd night can pass the test, if all the others are tied. So can two.
+  claim if result {
+    worse_side.nights.count(dot => better_side.nights.any(it => it.score < dot.score)) >= 3
+      and better_side.nights.count(dot => worse_side.nights.any(it => it.score > dot.score)) >= 3
+  }
+
+  best = better_side.nights.map(dot => dot.score).min() else return false
+  worst = worse_side.nights.map(dot => dot.score).max() else return false
+  worse_side.nights.count(dot => dot.score > best) >= min_nights
+    and better_side.nights.count(dot => dot.score < worst) >= min_nights
+    and passes_rank_test(worse_side.nights, better_side.nights)
+}
+
+// The Mann-Whitney test at 2.5 standard deviations, corrected for ties but not for continuity.
+// It's squared and multiplied out to stay exact, which takes it past an Int within five years.
+fn passes_rank_test(worse: [Dot], better: [Dot]) -> Bool {
+  lead: i128 = worse.sum(dot => {
+    better.count(other => other.score < dot.score) - better.count(other => other.score > dot.score)
   })
 
-  (m, n) = (worse_side.nights.size, better_side.nights.size)
-  lead > 0 and 12 * lead * lead >= 25 * m * n * (m + n + 1)
+  var tied = Map<Score, i128>()
+  for dot in worse + better { tied.get_or_insert(dot.score, 0) += 1 }
+
+  (m, n) = (i128(worse.size), i128(better.size))
+  total = m + n
+  untied = total * total * total - tied.values().sum(count => count * count * count)
+  lead > 0 and 12 * lead * lead * total * (total - 1) >= 25 * m * n * untied
 }
 
 // Whether an activity ran on each of some nights. Every pair of activities is looked at, so this

@@ -56,7 +56,7 @@ test "a verdict needs three nights on each side, and half a point between them" 
 test "a pattern is clear only when enough nights agree" {
   (bad, good): (List<Score>, List<Score>) = (List.filled(5, 40), List.filled(5, 20))
   expect compared(crushing(bad, good)).is_clear and compared(crushing(good, bad)).is_clear
-  expect not compared(crushing(bad[1..], good)).is_clear
+  expect not compared(crushing([40, 41, 42, 43], [20, 21, 22, 23, 24])).is_clear
   mixed = compared(crushing([50, 50, 50, 10, 10, 30], [20, 20, 20, 40, 20, 20]))
   expect mixed.verdict == :worse(10) and not mixed.is_clear
 }
@@ -136,6 +136,23 @@ test "a clear pattern is 2.5 deviations out, and has three nights that stand out
       else => false
     }
   }
+}
+
+test "allowing for ties never unclears a pattern that's clear without it" (seed: u32) {
+  var rng = random.new(seed)
+  for _ in 0..20 {
+    running = drawn_side(edit rng)
+    idle = drawn_side(edit rng)
+    (m, n) = (running.size, idle.size)
+    lead = running.sum(score => idle.count(it => it < score) - idle.count(it => it > score))
+    found = compared(crushing(running, idle))
+    leans_that_way = if lead > 0 { found.verdict is :worse(_) } else { found.verdict is :better(_) }
+    if leans_that_way and 12 * lead * lead >= 25 * m * n * (m + n + 1) { expect found.is_clear }
+  }
+}
+
+test "ten years of nights in one wind can be compared" {
+  expect compared(crushing(List.filled(5 * 365, 50), List.filled(5 * 365, 10))).is_clear
 }
 
 test "an unrecorded activity isn't taken to have rested along with another" {
