@@ -1,5 +1,5 @@
 import tasks
-import test_tabs { css }
+import test_tabs { BrowserTab, css }
 import server/scenarios { TestClient, kill, start, wait }
 import ../share/calendar { date }
 import ./account { signed_in }
@@ -10,6 +10,8 @@ import ./people { liaison, resident }
 import ./ratings { friday, sunday }
 
 with scenarios
+
+const monday = date("2027-03-01")
 
 // A liaison whose list has Crushing and Train loading.
 pub fn liaison_with_list() -> TestClient {
@@ -197,4 +199,63 @@ test "the liaison is shown the gaps since the log began" with test_tabs {
     tab.click("Last night")
     expect tab.is_visible("You're up to date.")
   })
+}
+
+// Opens the desk at 3:55 am on Tuesday, when last night is still Sunday's.
+fn desk_before_four(keeper: TestClient) -> BrowserTab {
+  wait(calendar.opens_at(monday) - 5m - Clock.now())
+  keeper.open_tab("/")
+}
+
+test "a half-filled log stays on its night past 4 am, and the next follows it" with test_tabs {
+  play(() => {
+    lee = liaison_with_list()
+    tab = desk_before_four(lee)
+    tab.click("Westerly")
+    tab.click("Crushing: Ran")
+    wait(10m)
+    expect tab.texts(css("hgroup p")) == ["Sunday night, 28 February"]
+    expect tab.is_checked("Westerly") and tab.is_checked("Crushing: Ran")
+
+    tab.click("Save log")
+    expect tab.is_visible("Sunday night's log is saved.")
+    expect form_of(lee, sunday).wind == :west and form_of(lee, monday).wind is none
+    expect answers(lee, sunday) == ["Crushing ran", "Train loading idle"]
+    expect tab.texts(css("hgroup p")) == ["Monday night, 1 March"]
+    expect tab.count(css(".compass :checked")) == 0 and tab.is_checked("Crushing: Didn't run")
+  })
+}
+
+test "a log that wasn't touched moves on at 4 am" with test_tabs {
+  play(() => {
+    tab = desk_before_four(liaison_with_list())
+    wait(10m)
+    expect tab.texts(css("hgroup > *")) == ["What ran last night?", "Monday night, 1 March"]
+  })
+}
+
+test "an activity that's retired while it's being logged is left out, and the rest is saved"
+    with test_tabs {
+  play(() => {
+    lee = liaison_with_list()
+    tab = lee.open_tab(each("/", "/nights/2027-02-28"))
+    for choice in ["Westerly", "Crushing: Ran", "Train loading: Ran"] { tab.click(choice) }
+    tab.type(css("textarea"), "Belt squeal")
+    signed_in("admin").send(Server.activities.set_retired("Crushing", true))
+    wait(5s)
+    save_keeping_mine(tab)
+    expect form_of(lee, sunday) == LogForm {
+      wind: :west,
+      activities: [ActivityAnswer { name: "Train loading", answer: :ran }],
+      remark: "Belt squeal",
+    }
+  })
+}
+
+// The first press is stopped if someone else has changed the form.
+fn save_keeping_mine(tab: BrowserTab) {
+  tab.click(css("form button.primary"))
+  if tab.count(css(".toast", showing: "log is saved")) > 0 { return }
+  while tab.count(css("button", text: "Keep mine")) > 0 { tab.click("Keep mine") }
+  tab.click(css("form button.primary"))
 }
