@@ -259,3 +259,68 @@ fn save_keeping_mine(tab: BrowserTab) {
   while tab.count(css("button", text: "Keep mine")) > 0 { tab.click("Keep mine") }
   tab.click(css("form button.primary"))
 }
+
+type Chore = drilling | crushing | train_loading
+
+table Chore.title(self) -> Text {
+  :drilling      => "Drilling"
+  :crushing      => "Crushing"
+  :train_loading => "Train loading"
+}
+
+// What the liaison does to the form, and what happens around it meanwhile.
+type Happening = mark(Chore, Answer) | retire(Chore) | put_on_list(Chore) | ten_minutes_pass
+
+table button_for(answer: Answer) -> Str {
+  :ran     => "Ran"
+  :idle    => "Didn't run"
+  :unknown => "Not known"
+}
+
+test "whatever happens while a log is filled in, what was entered is saved for its night" (
+  happenings: [Happening; 6],
+) with test_tabs {
+  set_time_limit(2m)
+  play(() => {
+    (lee, admin) = (liaison_with_list(), signed_in("admin"))
+    tab = desk_before_four(lee)
+    tab.click("Westerly")
+    tab.type(css("textarea"), "Belt squeal")
+    var marked = Map<Text, Answer>()
+    for happening in happenings {
+      listed = admin.send(Server.activities.list())
+      match happening {
+        :mark(chore, answer) => if listed.any(
+          it => it.name == chore.title() and not it.is_retired
+        ) {
+          tab.click("{chore.title()}: {button_for(answer)}")
+          marked[chore.title()] = answer
+        }
+        :retire(chore) => if listed.any(it => it.name == chore.title()) {
+          admin.send(Server.activities.set_retired(chore.title(), true))
+        }
+        :put_on_list(chore) => if listed.any(it => it.name == chore.title()) {
+          admin.send(Server.activities.set_retired(chore.title(), false))
+        } else {
+          admin.send(Server.activities.add(chore.title()))
+        }
+        :ten_minutes_pass => wait(10m)
+      }
+
+      wait(5s)
+    }
+
+    listed = admin.send(Server.activities.list())
+    lost = listed.filter(it => it.is_retired and (marked.get(it.name) else :idle) != :idle)
+    expect tab.texts(css(".left-out")).sorted()
+      == lost.map(it => "{it.name} was retired, so it's left out of this log.")
+    save_keeping_mine(tab)
+    expect form_of(lee, sunday) == LogForm {
+      wind: :west,
+      activities: listed
+        .filter(it => not it.is_retired)
+        .map(it => ActivityAnswer { name: it.name, answer: marked.get(it.name) else :idle }),
+      remark: "Belt squeal",
+    }
+  })
+}
