@@ -86,6 +86,8 @@ Findings:
   spacing or invisible characters count as the same.
 - The log only asks about a retired activity on a night that already records it. To log it for
   another, bring it back first.
+- At 4 am the liaison's form moves on to the new night, unless it has unsaved changes. Then it stays
+  on its own night until it's saved or discarded.
 - Any past night can be logged. A version that's written after the night closed is marked as such.
 - Each comparison says how many of its nights were logged late, if any, and "What these findings
   rest on" gives that number for all the nights counted. The neighbourhood's spreadsheet has "Yes"

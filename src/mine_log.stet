@@ -18,16 +18,13 @@ pub data LogForm { wind: Wind?, activities: List<ActivityAnswer>, remark: Note }
 pub data LogSheet { date: Date, form: LogForm, needs_reason: Bool }
 
 // `unlogged` has the earlier nights that still need a log, newest first.
-pub data Desk { last_night: LogSheet, unlogged: List<Date> }
+pub data Desk { last_night: Date, unlogged: List<Date> }
 
 const nights_to_chase = 30
 
 export query desk(user: User, db: State, now: Now) -> Desk {
   access.check_keeps_log(user.role)
-  Desk {
-    last_night: sheet_for(db, calendar.last_night(now), now),
-    unlogged: unlogged_nights(db, now),
-  }
+  Desk { last_night: calendar.last_night(now), unlogged: unlogged_nights(db, now) }
 }
 
 // A closed night from before the log began isn't a gap in it.
@@ -42,7 +39,11 @@ fn unlogged_nights(db: State, now: Moment) -> List<Date> {
 
 export query sheet(user: User, db: State, now: Now, night: Date) -> LogSheet {
   access.check_may_log(user.role, night, now)
-  sheet_for(db, night, now)
+  LogSheet {
+    date: night,
+    form: current_form(db, night),
+    needs_reason: needs_reason(db, night, now),
+  }
 }
 
 export mutation save(
@@ -80,14 +81,6 @@ export mutation save(
 
   db.log.insert((night, db.next_version_number(night)), version)
   current_form(db, night)
-}
-
-fn sheet_for(db: State, night: Date, now: Moment) -> LogSheet {
-  LogSheet {
-    date: night,
-    form: current_form(db, night),
-    needs_reason: needs_reason(db, night, now),
-  }
 }
 
 // Once a night has closed, the liaison can see its average, and so what a change would do to the

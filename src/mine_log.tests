@@ -1,6 +1,6 @@
 import tasks
 import test_tabs { BrowserTab, css }
-import server/scenarios { TestClient, kill, start, wait }
+import server/scenarios { TestClient, becomes_true, kill, start, wait }
 import ../share/calendar { date }
 import ./account { signed_in }
 import ./activities
@@ -223,6 +223,46 @@ test "a half-filled log stays on its night past 4 am, and the next follows it" w
     expect answers(lee, sunday) == ["Crushing ran", "Train loading idle"]
     expect tab.texts(css("hgroup p")) == ["Monday night, 1 March"]
     expect tab.count(css(".compass :checked")) == 0 and tab.is_checked("Crushing: Didn't run")
+  })
+}
+
+test "a log that's kept past 4 am says which night it's for, until it's discarded" with test_tabs {
+  play(() => {
+    lee = liaison_with_list()
+    if each(false, true) { log_night(lee, sunday, :east, []) }
+    saved = form_of(lee, sunday)
+    tab = desk_before_four(lee)
+    tab.click("Westerly")
+    tab.set_network(each(:ok, :offline))
+    wait(10m)
+    tab.set_network(:ok)
+    wait(2m)
+    expect tab.texts(css("h1")) == ["What ran on Sunday night?"] and tab.is_checked("Westerly")
+    expect tab.is_visible("Save or discard this log to move on to Monday night, 1 March.")
+    expect tab.texts(css(".unlogged a")) == ["Saturday night, 27 February"]
+
+    tab.click("Discard changes")
+    expect tab.texts(css("hgroup > *")) == ["What ran last night?", "Monday night, 1 March"]
+    expect tab.count(css(".compass :checked")) == 0 and form_of(lee, sunday) == saved
+  })
+}
+
+test "a log whose save is slow or refused after 4 am isn't lost" with test_tabs {
+  play(() => {
+    lee = liaison_with_list()
+    tab = desk_before_four(lee)
+    tab.click("Crushing: Ran")
+    wait(10m)
+    tab.click("Save log")
+    expect tab.is_visible("Choose where the wind blew from.")
+    tab.click("Westerly")
+    tab.set_network(each(:lost_request(1), :lost_reply(1), :late_request(5s)))
+    tab.click("Save log")
+    tab.set_network(:ok)
+    expect becomes_true(45s, () => tab.is_visible("Sunday night's log is saved."))
+    wait(45s)
+    expect tab.texts(css("hgroup p")) == ["Monday night, 1 March"]
+    expect answers(lee, sunday)[0] == "Crushing ran" and form_of(lee, monday).wind is none
   })
 }
 

@@ -1,5 +1,7 @@
 // The form that logs a night, or corrects its log.
 import editing { Draft }
+import form_state
+import time { Date }
 import widgets/toasts
 import ../../share/conditions { Wind }
 import ../../share/dates
@@ -18,11 +20,20 @@ table answer_label(answer: Answer) -> Str {
   :unknown => "Not known"
 }
 
-pub view LogEditor(sheet: LogSheet) {
+pub view LogEditor(date: Date) {
+  live sheet = Server.mine_log.sheet(date)
+
+  if @sheet is some(sheet) { <SheetEditor sheet={sheet}/> }
+}
+
+pub live has_unsaved_log = form_state.is_dirty("log")
+
+view SheetEditor(sheet: LogSheet) {
   var draft = Draft.of(sheet.form)
   live is_logged = sheet.form.wind is not none
 
   <form
+    id="log"
     class="card"
     edits={edit @draft}
     key={sheet.date}
@@ -73,6 +84,7 @@ pub view LogEditor(sheet: LogSheet) {
       <button class="primary">
         if @is_logged { "Save correction" } else { "Save log" }
       </button>
+      if @has_unsaved_log { <button type="button" on.click={form.reset()}>"Discard changes"</button> }
     </footer>
   </form>
 }

@@ -5,7 +5,6 @@ import ../../share/calendar
 import ../../share/dates
 import ../../share/scale
 import ../../src/account
-import ../../src/mine_log
 import ../../src/nights { NightDetail }
 import ./layout { Shell }
 import ./log_form { LogEditor }
@@ -42,7 +41,7 @@ view NightScreen(date: Date) at "/nights/{date}" in Shell {
         if @me.duties.has(:rate) { <OwnRating night={@night}/> }
         <Neighbourhood night={@night}/>
       </div>
-      if @me.duties.has(:keep_log) { <NightLogEditor date={date}/> }
+      if @me.duties.has(:keep_log) { <LogEditor date={date}/> }
       <LogHistory date={date} versions={@night.log}/>
     }
   </main>
@@ -86,10 +85,4 @@ view Neighbourhood(night: NightDetail) {
       </p>
     }
   </div>
-}
-
-view NightLogEditor(date: Date) {
-  live sheet = Server.mine_log.sheet(date)
-
-  if @sheet is some(sheet) { <LogEditor sheet={sheet}/> }
 }
