@@ -85,7 +85,9 @@ Findings:
 - The list holds up to 100 activities, including retired ones. Names that differ only in case,
   spacing or invisible characters count as the same.
 - The log only asks about a retired activity on a night that already records it. To log it for
-  another, bring it back first.
+  another, bring it back first. If one is retired after it has been answered in an open form, the
+  form says that it's left out, and keeps the rest. As after anyone else's change, the next Save is
+  stopped once, so that it can be checked. If the activity is brought back, so is its answer.
 - At 4 am the liaison's form moves on to the new night, unless it has unsaved changes. Then it stays
   on its own night until it's saved or discarded.
 - Any past night can be logged. A version that's written after the night closed is marked as such.

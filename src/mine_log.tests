@@ -283,12 +283,90 @@ test "an activity that's retired while it's being logged is left out, and the re
     tab.type(css("textarea"), "Belt squeal")
     signed_in("admin").send(Server.activities.set_retired("Crushing", true))
     wait(5s)
+    expect tab.is_visible("Crushing was retired, so it's left out of this log.")
     save_keeping_mine(tab)
     expect form_of(lee, sunday) == LogForm {
       wind: :west,
       activities: [ActivityAnswer { name: "Train loading", answer: :ran }],
       remark: "Belt squeal",
     }
+  })
+}
+
+test "an activity that's retired and brought back keeps the answer that it was given"
+    with test_tabs {
+  play(() => {
+    lee = liaison_with_list()
+    tab = lee.open_tab("/")
+    for choice in ["Westerly", "Crushing: Ran"] { tab.click(choice) }
+    for is_retired in [true, false] {
+      lee.send(Server.activities.set_retired("Crushing", is_retired))
+      wait(5s)
+    }
+
+    expect tab.is_checked("Crushing: Ran") and tab.count(css(".left-out")) == 0
+    save_keeping_mine(tab)
+    expect answers(lee, sunday) == ["Crushing ran", "Train loading idle"]
+  })
+}
+
+test "leaving out a retired activity doesn't overwrite someone else's log unasked" with test_tabs {
+  play(() => {
+    (lee, admin) = (liaison_with_list(), signed_in("admin"))
+    tab = lee.open_tab("/")
+    for choice in ["Westerly", "Crushing: Ran"] { tab.click(choice) }
+    admin.send(Server.activities.set_retired("Crushing", true))
+    log_night(admin, sunday, :east, ["Train loading"])
+    wait(5s)
+    tab.click("Save correction")
+    expect form_of(lee, sunday).wind == :east
+    tab.click("Keep mine")
+    tab.click("Save correction")
+    expect form_of(lee, sunday).wind == :west and answers(lee, sunday) == ["Train loading ran"]
+  })
+}
+
+test "a retirement that the page hasn't heard of yet is told of when the log is saved"
+    with test_tabs {
+  play(() => {
+    lee = liaison_with_list()
+    tab = lee.open_tab("/")
+    for choice in ["Westerly", "Crushing: Ran", "Train loading: Ran"] { tab.click(choice) }
+    tab.set_network(:offline)
+    tab.click("Save log")
+    lee.send(Server.activities.set_retired("Crushing", true))
+    tab.set_network(:ok)
+    wait(45s)
+    expect tab.is_visible("Crushing was retired, so it's left out of this log.")
+    expect form_of(lee, sunday).wind is none
+    save_keeping_mine(tab)
+    expect form_of(lee, sunday).wind == :west and answers(lee, sunday) == ["Train loading ran"]
+  })
+}
+
+test "a correction leaves out a retired activity only if the night didn't record it"
+    with test_tabs {
+  play(() => {
+    lee = liaison_with_list()
+    log_night(lee, sunday, :west, [])
+    lee.send(Server.activities.add("Drilling"))
+    tab = lee.open_tab("/")
+    for choice in ["Crushing: Ran", "Drilling: Ran", "Train loading: Not known"] {
+      tab.click(choice)
+    }
+
+    for name in ["Crushing", "Drilling", "Train loading"] {
+      lee.send(Server.activities.set_retired(name, true))
+    }
+
+    wait(5s)
+    expect tab.texts(css(".left-out")) == ["Drilling was retired, so it's left out of this log."]
+    is_saved = each(true, false)
+    if is_saved { save_keeping_mine(tab) } else { tab.click("Discard changes") }
+    wait(5s)
+    expect tab.count(css(".left-out")) == 0 and not tab.is_visible("Discard changes")
+    expect answers(lee, sunday).join(", ")
+      == if is_saved { "Crushing ran" } else { "Crushing idle, Train loading idle" }
   })
 }
 

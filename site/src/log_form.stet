@@ -32,6 +32,26 @@ view SheetEditor(sheet: LogSheet) {
   var draft = Draft.of(sheet.form)
   live is_logged = sheet.form.wind is not none
 
+  // The answers that were given for activities that have since been retired, by name.
+  var left_out = Map<Text, Answer>()
+
+  // The draft would keep a row that has been answered, and the server would refuse it. The answer
+  // is set aside, so that it doesn't turn into "Didn't run" if the activity is brought back.
+  task follow_the_list {
+    restart on @draft, sheet.form
+
+    await next_draw()  // By then the draft has dropped any retired row that wasn't answered.
+    for i in reverse 0..@draft.activities.size {
+      row = @draft.activities[i].value() else never
+      if not sheet.form.activities.any(it => it.name == row.name) {
+        @left_out[row.name] = row.answer
+        _ = @draft.activities.remove(i)
+      } else if @left_out.swap_remove(row.name) is some(answer) {
+        @draft.activities[i].answer.set(answer)
+      }
+    }
+  }
+
   <form
     id="log"
     class="card"
@@ -39,6 +59,7 @@ view SheetEditor(sheet: LogSheet) {
     key={sheet.date}
     on.submit={
       await Server.mine_log.save(sheet.date, form)
+      @left_out.clear()
       form.reset()
       toasts.show("{dates.weekday(sheet.date)} night's log is saved.", kind: :success)
     }
@@ -70,6 +91,11 @@ view SheetEditor(sheet: LogSheet) {
           <p class="empty"><a href="/activities">"Add the mine's activities first"</a></p>
         }
         for i, row in @draft.activities { <AnswerRow row={edit @draft.activities[i]}/> }
+        for name, _ in @left_out {
+          <p class="alert warning left-out" role="status">
+            "{name} was retired, so it's left out of this log."
+          </p>
+        }
       </div>
     </div>
     <label>
@@ -84,7 +110,7 @@ view SheetEditor(sheet: LogSheet) {
       <button class="primary">
         if @is_logged { "Save correction" } else { "Save log" }
       </button>
-      if @has_unsaved_log { <button type="button" on.click={form.reset()}>"Discard changes"</button> }
+      if @has_unsaved_log { <button type="button" on.click={@left_out.clear(); form.reset()}>"Discard changes"</button> }
     </footer>
   </form>
 }
