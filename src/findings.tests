@@ -1,10 +1,10 @@
 import calls { Edit }
-import test_tabs { css, open_tab, role }
+import test_tabs { css, open_blank_tab, open_tab, role }
 import server/backend { fake_user }
 import server/scenarios { TestClient, anonymous, move_clock }
 import ../share/conditions { Conditions, Wind }
 import ../share/scale { Rating }
-import ./account { signed_in }
+import ./account { sign_in_by_form, signed_in }
 import ./main { play }
 import ./mine_log { LogForm, liaison_with_list, log_as_unknown, log_night }
 import ./nights { households, rate_all }
@@ -259,6 +259,32 @@ test "the findings say how many of their nights were logged late" with test_tabs
     log_night(lee, sixth, :west, [], reason: "It was right before")
     tab.reload()
     expect tab.texts(css(".stats .logged-late dd")) == ["1"]
+  })
+}
+
+test "on a phone, a finding's nights can be listed and opened with no pointer" with test_tabs {
+  play(() => {
+    (_, tab) = (after_one_late_log(), open_blank_tab())
+    tab.add_touch_screen()
+    tab.resize(360, 740)
+    tab.visit("/findings")
+    sign_in_by_form(tab, "ann", "a-password")
+    by_touch = each(true, false)
+    opener = css(".worst summary", text: "List the 6 nights")
+    if by_touch { tab.tap(opener) } else { tab.press_in(opener, "enter") }
+    expect tab.texts(css(".worst li")).map(row => row.words().list().join(" ")) == [
+      "With Sunday night, 28 February 2027 Logged late 4.0",
+      "With Monday night, 1 March 2027 4.0",
+      "With Tuesday night, 2 March 2027 4.0",
+      "Without Wednesday night, 3 March 2027 2.0",
+      "Without Thursday night, 4 March 2027 2.0",
+      "Without Friday night, 5 March 2027 2.0",
+    ]
+    expect not tab.overflows_horizontally(css("html"))
+
+    link = "Sunday night, 28 February 2027"
+    if by_touch { tab.tap(link) } else { tab.press_in(link, "enter") }
+    expect tab.address() == "/nights/2027-02-28"
   })
 }
 
