@@ -288,6 +288,32 @@ test "on a phone, a finding's nights can be listed and opened with no pointer" w
   })
 }
 
+test "every comparison lists just the nights that it was sent, in every wind" with test_tabs {
+  play(() => {
+    (ann, lee) = after_eleven_nights()
+    log_night(lee, sunday.plus_days(3) else never, :west, ["Train loading"], reason: "Missed one")
+    whose = each(Whose.all)
+    tab = ann.open_tab("/findings?whose={whose.name}")
+    for shown in ann.send(Server.findings.report_for(whose, :all_time)).winds {
+      tab.click(role(:tab, shown.wind.short))
+      for i, found in shown.comparisons {
+        card = ".by-wind article:nth-child({i + 1})"
+        tab.press_in(css("{card} summary"), "enter")
+        dots = found.running.nights + found.idle.nights
+        expect tab.texts(css("{card} li b"))
+          == found.running.nights.map(_ => Text("With"))
+            + found.idle.nights.map(_ => Text("Without"))
+        expect tab.texts(css("{card} li .score")) == dots.map(dot => scale.in_points(dot.score))
+        for j, dot in dots {
+          row = "{card} li:nth-child({j + 1})"
+          expect tab.attribute(css("{row} a"), "href") == "/nights/{dot.date}"
+          expect tab.has_text(css(row), "Logged late") == dot.is_logged_late
+        }
+      }
+    }
+  })
+}
+
 test "better sleep is said to be better, and isn't listed among the worst" with test_tabs {
   play(() => {
     (ann, lee) = (resident("ann"), liaison_with_list())
