@@ -74,6 +74,9 @@ Findings:
   nights goes last.
 - A row of a plot has room for 35 dots with much the same score, and more are drawn on top of those.
   The count beside it has them all.
+- Each comparison opens a list of its nights, those with the activity first, and oldest first on
+  each side. A row has the side, the date, the score and any "Logged late" mark, and links to the
+  night. The example's made-up nights have no links.
 - A finding names another activity if the two ran and rested together on four nights in five.
 - A household's own findings need no other household's ratings, but wait for a night as long as the
   neighbourhood's do.

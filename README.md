@@ -39,7 +39,7 @@ Whoever runs the server can read its files, and its log shows which account rate
 ## The code
 - share/ has the calendar, the scale and the comparisons, as plain functions. Start at share/comparison.stet.
 - src/ is the server. state.stet has the saved data, change_rules.stet the rules that every change follows, and access.stet who may see and do what. privacy.stet proves that replies give nothing else away.
-- site/ is the page. It uses Stet's look, data tables, tabs, menus, dialog, toasts, tooltips and icons. The dot plots and the wind rose are drawn by hand, since there's no part for charts. The month is a grid of links and not a data table, since its cells aren't rows to sort or filter.
+- site/ is the page. It uses Stet's look, data tables, tabs, menus, dialog, toasts, tooltips and icons. The dot plots and the wind rose are drawn by hand, since there's no part for charts. The month is a grid of links and not a data table, since its cells aren't rows to sort or filter. Nor is a comparison's list of nights, which is a plain list of links that has to fit in a card on a phone, with no header or pages.
 - proofs/ has the proofs that took a long search. Commit what `stet prove` adds to it.
 - After changing a saved type, run `stet accept`, and commit what it writes.
 

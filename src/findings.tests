@@ -384,6 +384,8 @@ test "a visitor can see the example, but not the real findings" with test_tabs {
     expect tab.texts(css(".worst h3"))[0] == "Crushing in a north-westerly"
     expect tab.texts(css(".worst .badge")) == List.filled(4, "Clear pattern")
     expect tab.texts(css(".worst .lookalikes"))[0].contains("same nights as Haul trucks")
+    tab.click(css(".worst article:first-child summary"))
+    expect tab.count(css(".worst li")) > 0 and tab.count(css(".worst li a")) == 0
     tab.click("To the real ones")
     expect tab.is_visible("Forgot your password?")
     expect anonymous().send(Server.findings.report_for(:neighbourhood, :all_time)) fails e

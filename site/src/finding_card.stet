@@ -2,8 +2,9 @@
 import ../../share/comparison { Comparison }
 import ../../share/scale { in_points }
 import ./dot_plot { DotPlot }
+import ./night_list { NightList }
 
-pub view FindingCard(found: Comparison) {
+pub view FindingCard(found: Comparison, is_made_up: Bool) {
   <article class="card stack finding">
     <div class="heading">
       <h3>"{found.activity} {found.wind.phrase}"</h3>
@@ -39,5 +40,6 @@ pub view FindingCard(found: Comparison) {
         "It mostly ran on the same nights as {found.lookalikes.join(" and ")}, so it's hard to tell which matters."
       </p>
     }
+    <NightList found={found} is_made_up={is_made_up}/>
   </article>
 }

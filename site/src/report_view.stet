@@ -9,14 +9,14 @@ import ./wind_by_wind { WindByWind }
 
 const headline_count = 4
 
-pub view ReportView(report: Report) {
-  <Worst report={report}/>
-  if report.night_count() > 0 { <WindByWind report={report}/> }
+pub view ReportView(report: Report, is_made_up: Bool = false) {
+  <Worst report={report} is_made_up={is_made_up}/>
+  if report.night_count() > 0 { <WindByWind report={report} is_made_up={is_made_up}/> }
   <Method report={report}/>
   <tooltips.Tooltips/>
 }
 
-view Worst(report: Report) {
+view Worst(report: Report, is_made_up: Bool) {
   var shows_all = false
   live worst = report.worst()
 
@@ -35,7 +35,7 @@ view Worst(report: Report) {
     }
     <div class="cards">
       for i, found in @worst key "{found.wind.name} {found.activity}" {
-        if @shows_all or i < headline_count { <FindingCard found={found}/> }
+        if @shows_all or i < headline_count { <FindingCard found={found} is_made_up={is_made_up}/> }
       }
     </div>
     if @worst.size > headline_count and not @shows_all {

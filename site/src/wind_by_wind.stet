@@ -10,7 +10,7 @@ import ./finding_card { FindingCard }
 import ./score_chip { ScaleKey, ScoreChip }
 import ./wind_rose { WindRose }
 
-pub view WindByWind(report: Report) {
+pub view WindByWind(report: Report, is_made_up: Bool) {
   var picked: Wind? = none
   live commonest = report.winds.max_by(it => it.night_count)?.wind else :calm
   live wind = @picked else (report.worst().first()?.wind else @commonest)
@@ -46,8 +46,8 @@ pub view WindByWind(report: Report) {
           if shown.night_count > 0 { <Mixes shown={shown} key={shown.wind}/> }
         </div>
       </div>
-      <div class="cards">
-        for found in shown.comparisons key found.activity { <FindingCard found={found}/> }
+      <div class="cards" key={shown.wind}>
+        for found in shown.comparisons key found.activity { <FindingCard found={found} is_made_up={is_made_up}/> }
       </div>
     </tabs.Panel>
   </section>
