@@ -9,8 +9,9 @@ import ./main { play }
 import ./mine_log { LogForm, liaison_with_list, log_as_unknown, log_night }
 import ./nights { households, rate_all }
 import ./people { invited, resident }
-import ./ratings { sunday }
+import ./ratings { saturday, sunday }
 import ./state { put_log, put_rating }
+import ./activities
 
 with scenarios
 
@@ -366,6 +367,22 @@ test "each wind has its own petal, comparisons and mixes" with test_tabs {
     expect tab.texts(css(".by-wind .verdict")).all(it => it.starts_with("Too few nights"))
     tab.click(css(".petal .calm"))
     expect tab.texts(css(".wind-summary > *")) == ["Calm nights", "No nights yet"]
+  })
+}
+
+test "an activity with a plus in its name isn't taken for two that ran together" with test_tabs {
+  play(() => {
+    (street, lee) = (households(["ann", "bo", "cy"]), liaison_with_list())
+    lee.send(Server.activities.add("Crushing + Train loading"))
+    rate_all(street, saturday, [:broken, :broken, :broken])
+    log_night(lee, saturday, :west, ["Crushing", "Train loading"])
+    rate_all(street, sunday, [:peaceful, :peaceful, :peaceful])
+    log_night(lee, sunday, :west, ["Crushing + Train loading"])
+    move_clock(72h)
+
+    tab = street[0].open_tab("/findings")
+    expect tab.texts(css(".by-wind td")).chunks(3).map(cells => cells.join(" | "))
+      == ["Crushing + Train loading | only 1 | 4.0", "\"Crushing + Train loading\" | only 1 | 1.0"]
   })
 }
 
