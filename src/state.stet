@@ -116,7 +116,10 @@ pub fn State.is_logged_late(self, night: Date) -> Bool {
 
   versions = @log_for(night)
   at_closing = versions.last_where(row => calendar.stage(night, row.1.written_at) != :closed)
-  prove every number: Int { if @counted_at_closing(night, number) { at_closing?.0.1 == number } }
+  prove every number: Int {
+    if @counted_at_closing(night, number) { at_closing?.0.1 == number }
+  }
+
   prove identical(@latest_log(night), versions.last()?.1)
   versions.last()?.1.conditions != at_closing?.1.conditions
 }

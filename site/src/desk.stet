@@ -25,7 +25,11 @@ view OpenDesk(desk: Desk) {
   <NightSky>
     <hgroup>
       <h1>
-        if @night == desk.last_night { "What ran last night?" } else { "What ran on {dates.weekday(@night)} night?" }
+        if @night == desk.last_night {
+          "What ran last night?"
+        } else {
+          "What ran on {dates.weekday(@night)} night?"
+        }
       </h1>
       <p>{dates.night_name(@night)}</p>
     </hgroup>

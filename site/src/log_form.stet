@@ -110,7 +110,17 @@ view SheetEditor(sheet: LogSheet) {
       <button class="primary">
         if @is_logged { "Save correction" } else { "Save log" }
       </button>
-      if @has_unsaved_log { <button type="button" on.click={@left_out.clear(); form.reset()}>"Discard changes"</button> }
+      if @has_unsaved_log {
+        <button
+          type="button"
+          on.click={
+            @left_out.clear()
+            form.reset()
+          }
+        >
+          "Discard changes"
+        </button>
+      }
     </footer>
   </form>
 }

@@ -14,8 +14,7 @@ table role_label(role: Role) -> Str {
   :coordinator => "Coordinator"
 }
 
-const coordinator_warning =
-  "A coordinator could work out a household's ratings, so this role mustn't go to the liaison or anyone from the mine."
+const coordinator_warning = "A coordinator could work out a household's ratings, so this role mustn't go to the liaison or anyone from the mine."
 
 view PeopleScreen() at "/people" in Shell {
   live everyone = await Server.people.list()

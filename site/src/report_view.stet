@@ -53,7 +53,9 @@ view Method(report: Report) {
       <div><dt>"Nights counted"</dt><dd>"{report.night_count()}"</dd></div>
       <div><dt>"Left out: not rated"</dt><dd>"{report.unrated}"</dd></div>
       <div><dt>"Left out: not logged"</dt><dd>"{report.unlogged}"</dd></div>
-      <div class="logged-late"><dt>"Counted, but logged late"</dt><dd>"{report.logged_late}"</dd></div>
+      <div class="logged-late">
+        <dt>"Counted, but logged late"</dt><dd>"{report.logged_late}"</dd>
+      </div>
     </dl>
     <ul class="method">
       <li>

@@ -47,7 +47,9 @@ pub view WindByWind(report: Report, is_made_up: Bool) {
         </div>
       </div>
       <div class="cards" key={shown.wind}>
-        for found in shown.comparisons key found.activity { <FindingCard found={found} is_made_up={is_made_up}/> }
+        for found in shown.comparisons key found.activity {
+          <FindingCard found={found} is_made_up={is_made_up}/>
+        }
       </div>
     </tabs.Panel>
   </section>
