@@ -71,7 +71,8 @@ Findings:
 - Within a wind, activities that go with worse sleep are listed first, and those with too few nights
   last. Otherwise clear patterns come first, and then those with the worst sleep.
 - In the table of what ran together, the worst sleep comes first, but a mix with fewer than three
-  nights goes last.
+  nights goes last. No two rows read the same. So a name is in quotation marks if it has a "+", or
+  could otherwise be taken for the row's own words or punctuation, as "Nothing on the list" could.
 - A row of a plot has room for 35 dots with much the same score, and more are drawn on top of those.
   The count beside it has them all.
 - Each comparison opens a list of its nights, those with the activity first, and oldest first on

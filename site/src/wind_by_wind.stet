@@ -59,15 +59,31 @@ data MixRow { running: Text, night_count: Int, average: Score }
 
 MixRow is fields.Fields
 
+const nothing_ran = "Nothing on the list"
+
+// No two mixes read the same, so `running` is also the row's key.
 fn MixRow.new(mix: Mix) -> MixRow {
-  var running = if mix.activities.is_empty() {
-    "Nothing on the list"
+  var running: Text = if mix.activities.is_empty() {
+    nothing_ran
   } else {
-    mix.activities.join(" + ")
+    mix.activities.map(name => quoted_if_unclear(name)).join(" + ")
   }
 
-  if not mix.unrecorded.is_empty() { running += " ({mix.unrecorded.join(", ")} not recorded)" }
+  if not mix.unrecorded.is_empty() {
+    names = mix.unrecorded.map(name => quoted_if_unclear(name, marks: [",", "("]))
+    running += " ({names.join(", ")} not recorded)"
+  }
+
   MixRow { running, night_count: mix.night_count, average: mix.average }
+}
+
+// Quotes a name that could be taken for two, or for the row's own words. `marks` are any others
+// that mean something where it's going.
+fn quoted_if_unclear(name: Str, marks: List<Text> = []) -> Text {
+  is_unclear = name == nothing_ran
+    or ["+", "\"", "not recorded"].any(mark => name.contains(mark))
+    or marks.any(mark => name.contains(mark))
+  if is_unclear { "\"{name.replace("\"", "\"\"")}\"" } else { name }
 }
 
 view Mixes(shown: WindReport) {

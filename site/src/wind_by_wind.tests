@@ -26,3 +26,15 @@ test "no two mixes read the same, whatever their activities are called" {
     }
   }
 }
+
+test "a name is quoted if it has a plus, but not if it's plain enough" {
+  mix = Mix {
+    activities: ["Drill, blast (north)", "Pump+fan"],
+    unrecorded: ["Dozers", "Pit 1 + 2"],
+    night_count: 1,
+    average: 10,
+  }
+
+  expect MixRow(mix).running
+    == `Drill, blast (north) + "Pump+fan" (Dozers, "Pit 1 + 2" not recorded)`
+}
