@@ -370,6 +370,35 @@ test "each wind has its own petal, comparisons and mixes" with test_tabs {
   })
 }
 
+test "a finding names every activity that comes and goes with its own" with test_tabs {
+  play(() => {
+    (street, lee) = (households(["ann", "bo", "cy"]), liaison_with_list())
+    lee.send(Server.activities.add("Haul trucks"))
+    for i in 0..7 {
+      night = sunday.plus_days(i) else never
+      rate_all(street, night, List.filled(3, if i < 4 { Rating.broken } else { :peaceful }))
+      log_night(
+        lee,
+        night,
+        :calm,
+        if i < 4 { ["Crushing", "Haul trucks", "Train loading"] } else { [] },
+      )
+      move_clock(24h)
+    }
+
+    move_clock(48h)
+    worst = street[0].send(Server.findings.report_for(:neighbourhood, :all_time)).worst()
+    expect worst.map(found => "{found.activity}: {found.lookalikes.join(", ")}") == [
+      "Crushing: Haul trucks, Train loading",
+      "Haul trucks: Crushing, Train loading",
+      "Train loading: Crushing, Haul trucks",
+    ]
+    expect street[0].open_tab("/findings")
+      .texts(css(".worst .lookalikes"))[0]
+      .contains("same nights as Haul trucks and Train loading,")
+  })
+}
+
 test "an activity with a plus in its name isn't taken for two that ran together" with test_tabs {
   play(() => {
     (street, lee) = (households(["ann", "bo", "cy"]), liaison_with_list())
