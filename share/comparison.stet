@@ -140,6 +140,10 @@ fn Timetable.new(nights: [RatedNight], activity: Str) -> Timetable {
   Timetable { activity, did_run: nights.map(night => night.conditions.did_run.get(activity)) }
 }
 
+fn timetables_for(nights: [RatedNight]) -> List<Timetable> {
+  recorded_activities(nights).map(activity => Timetable(nights, activity))
+}
+
 // Whether `other` ran when this did, and rested when it did, on at least four nights in five.
 fn Timetable.is_followed_by(self, other: Timetable) -> Bool {
   [true, false].all(ran => {
@@ -156,6 +160,13 @@ fn Timetable.is_followed_by(self, other: Timetable) -> Bool {
 
 // Two activities that come and go together can't be told apart, so each finding names the other.
 fn lookalikes(own: Timetable, timetables: [Timetable]) -> List<Text> {
+  claim result
+    == timetables
+      .filter(other => {
+        other.activity != own.activity and (own.is_followed_by(other) or other.is_followed_by(own))
+      })
+      .map(other => other.activity)
+
   var names = List<Text>()
   for other in timetables {
     if other.activity == own.activity { continue }
@@ -200,12 +211,25 @@ pub spec fn Comparison.rests_on(self, nights: [Night]) -> Bool {
     }
 }
 
-// Whether its sides are exactly the rated nights in its wind, and its verdict is theirs.
+// Whether its sides are exactly the rated nights in its wind, its verdict and "Clear pattern" are
+// theirs, and its warning comes from the same nights.
 pub spec fn Comparison.is_from(self, all_nights: [Night]) -> Bool {
-  @running == side(rated_in(all_nights, @wind), @activity, true)
-    and @idle == side(rated_in(all_nights, @wind), @activity, false)
+  opaque
+
+  nights = rated_in(all_nights, @wind)
+  @running == side(nights, @activity, true)
+    and @idle == side(nights, @activity, false)
     and @verdict == verdict(@running, @idle)
-    and (not @is_clear or @verdict is :worse(_) | :better(_))
+    and @is_clear == @sides_are_clear()
+    and @lookalikes == lookalikes(Timetable(nights, @activity), timetables_for(nights))
+}
+
+spec fn Comparison.sides_are_clear(self) -> Bool {
+  match @verdict {
+    :worse(_) => is_clear(@running, @idle)
+    :better(_) => is_clear(@idle, @running)
+    else => false
+  }
 }
 
 // Compares each activity that this wind's rated nights record, in order of name.
@@ -215,9 +239,8 @@ pub fn compare_all(all_nights: [Night], wind: Wind) -> List<Comparison> {
   claim every found in result { found.rests_on(all_nights) }
 
   nights = rated_in(all_nights, wind)
-  activities = recorded_activities(nights)
-  timetables = activities.map(activity => Timetable(nights, activity))
-  comparisons = activities.map(activity => compare(nights, timetables, wind, activity))
+  timetables = timetables_for(nights)
+  comparisons = timetables.map(own => compare(nights, timetables, wind, own.activity))
   prove every found in comparisons { found.rests_on(all_nights) } by {
     each_dot_is_a_night(found, true, all_nights)
     each_dot_is_a_night(found, false, all_nights)
@@ -237,7 +260,8 @@ fn compare(nights: [RatedNight], timetables: [Timetable], wind: Wind, activity: 
   claim result.running == side(nights, activity, true)
   claim result.idle == side(nights, activity, false)
   claim result.verdict == verdict(result.running, result.idle)
-  claim if result.is_clear { result.verdict is :worse(_) | :better(_) }
+  claim result.is_clear == result.sides_are_clear()
+  claim result.lookalikes == lookalikes(Timetable(nights, activity), timetables)
 
   (running, idle) = (side(nights, activity, true), side(nights, activity, false))
   found = verdict(running, idle)
