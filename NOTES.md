@@ -98,7 +98,7 @@ Findings:
 - Each comparison says how many of its nights were logged late, if any, and "What these findings
   rest on" gives that number for all the nights counted. The neighbourhood's spreadsheet has "Yes"
   under "Logged late" for each, even one that's left out as unrated. A night that still has no log
-  isn't marked.
+  isn't marked. One that a correction took out of a comparison isn't in that comparison's number.
 - A reminder is off until a household asks for it. It's sent at 10 am Australian Eastern Standard
   Time, if last night is still unrated. One that an outage holds up until the next night is over
   isn't sent.

@@ -23,7 +23,7 @@ Those settings add the coordinator. A coordinator could work out a household's r
 | The findings use the right nights | They have every night that closed at least five minutes ago and has a log or a score, once, with its newest log. A period has those that got there in the last 30, 90 or 365 days. Each is counted, or said to be left out | |
 | A verdict takes three nights a side | That, and that its gap is the difference between the two averages. The comparisons and the mixes are in the order that NOTES.md gives | |
 | "Clear pattern" and the warning about activities that run together belong to their finding | Each is sent just as it was worked out from its wind's rated nights. A clear pattern has three nights on each side that stand out from the other. The warning names every other activity that's judged to come and go with its own, and no more | The Mann-Whitney sum, which is compared with the textbook's, that allowing for ties never unclears a pattern, and the judging of four nights in five |
-| A late log can't steer a finding unseen | Each night behind a finding is sent with a mark exactly when its first log came after it closed, or its wind or answers differ from those that counted then. The total is the number of counted nights with that mark | Each comparison's count, how the page shows the marks, and the spreadsheet's column |
+| A night that was logged late is marked | Each night behind a finding is sent with a mark exactly when its first log came after it closed, or its wind or answers differ from those that counted then. The total is the number of counted nights with that mark | Each comparison's count, how the page shows the marks, and the spreadsheet's column |
 | The log can't be quietly rewritten | No mutation changes or erases a version, slips one in before another, or removes an activity. Only the liaison or a coordinator adds a version, under their own name, for a night that's over, and with a reason if it corrects a closed night. Once a change is saved, the wind, answers, remarks and reason that count are the ones that were sent, and "Not known" isn't saved as "Didn't run" | That a valid log is accepted, what the form starts with, the list of gaps, and how the history is shown |
 | The log can't sway a rating | For the calls that src/privacy.stet lists, a resident's reply is the same whatever the log says of a night that hasn't closed | The other calls, by a scene with and without the log |
 | A long list of activities can't stall the findings | No change takes the list past 100 | That five years of 100 activities are worked out in time, and that two names which read the same are refused |

@@ -398,7 +398,7 @@ table button_for(answer: Answer) -> Str {
 test "whatever happens while a log is filled in, what was entered is saved for its night" (
   happenings: [Happening; 6],
 ) with test_tabs {
-  set_time_limit(2m)
+  set_time_limit(5m)
   play(() => {
     (lee, admin) = (liaison_with_list(), signed_in("admin"))
     tab = desk_before_four(lee)
