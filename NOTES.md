@@ -10,9 +10,10 @@ Who may do what:
 |-|-|-|-|
 | Rate nights, and read their own entries | yes | no | no |
 | Read or change another household's entries | no | no | no |
-| See the findings, and closed nights' averages and logs | yes | yes | yes |
+| See the findings, and closed nights' averages and logs, for the neighbourhood and any area | yes | yes | yes |
 | Keep the log and the list of activities | no | yes | yes |
 | Invite people, give roles and disable accounts | no | no | yes |
+| Add and rename areas, place households, and see another household's area | no | no | yes |
 
 Someone who hasn't been invited sees none of it. A household is one account, so people who live
 together share a sign-in. A liaison may work for the mine, so they see no more of the ratings than a
@@ -31,10 +32,10 @@ Ratings:
 3. A night can be rated from the next morning, for three days. Then it's closed, and its ratings
    never change.
 4. Nobody else is shown a household's rating or its note. All that others learn is a night's
-   average, five minutes after the night has closed, and only if at least three households rated it.
-   The wait lets a last-moment rating be saved first, so that nobody sees it move the average. An
-   average can still reveal a rating, when few households rate or all agree, and the welcome and
-   rating screens say so.
+   averages, for the neighbourhood and for each area. They come five minutes after the night has
+   closed, and each takes at least three households. The wait lets a last-moment rating be saved
+   first, so that nobody sees it move an average. An average can still reveal a rating, when few
+   households rate or all agree, and the welcome and rating screens say so.
 
 The log:
 
@@ -56,6 +57,20 @@ Findings:
 13. A closed night is "logged late" if it had no log when it closed, or if the wind or answers that
     count now differ from those that counted then. It still counts. Every such night behind a
     finding is marked, and no other is.
+
+Areas:
+
+14. There are at most ten, and none is ever deleted. A household is in one or none.
+15. A placing counts from the first night that isn't over yet, and never for an earlier one.
+16. An area's average is the mean of the night's ratings from the households that were in it for
+    that night. An area's findings use only those averages, and never the neighbourhood's.
+17. No average of a night, alone or subtracted from the others, is that of just one or two
+    households. So if just one or two rated the night and are in no area with three ratings, one
+    area's average is withheld: the one with the most ratings, or of those, the one added last.
+18. A withheld average looks the same to everyone as one with too few ratings. The page gives both
+    reasons, and never says which applies.
+19. Once a night's averages have come, none appears, vanishes or changes, whatever is done to areas
+    or accounts.
 
 ## Other rules
 - A night is named for its evening. It becomes "last night" at 4 am Australian Eastern Standard
@@ -99,6 +114,21 @@ Findings:
   rest on" gives that number for all the nights counted. The neighbourhood's spreadsheet has "Yes"
   under "Logged late" for each, even one that's left out as unrated. A night that still has no log
   isn't marked. One that a correction took out of a comparison isn't in that comparison's number.
+- Areas are listed in the order they were added. Their names follow the rules for activities' names,
+  but can be changed, even just in case or spacing. A new name shows for past nights too.
+- People shows each area's active households, which are the residents who have accepted their
+  invitation and aren't disabled, and warns if there are fewer than three.
+- Only a resident can be placed. A household that's disabled or given another role keeps its
+  placing, which shows again if it's made a resident again. Inviting someone again sets their area
+  to the one on the form, or to none, as it does their name and role.
+- A household is told the area that it's in from tonight, on its first screen and its account's.
+  Once there's an area, every household's rating screens say that a rating also goes into the
+  average of any area that it was in for that night, since an open night may be from before a move.
+- In an area's findings, a logged night with no average is under "Left out: no average". A night
+  with neither a log nor an average for that area isn't counted anywhere.
+- The neighbourhood's findings have a line for each area, which gives the first finding under its
+  "What goes with the worst sleep" for the same period, if that's a clear pattern.
+- The neighbourhood's spreadsheet has a column for each area, after its own average.
 - A reminder is off until a household asks for it. It's sent at 10 am Australian Eastern Standard
   Time, if last night is still unrated. One that an outage holds up until the next night is over
   isn't sent.
