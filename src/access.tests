@@ -3,6 +3,7 @@ import server/access_test { Customer }
 import server/scenarios { TestClient, anonymous }
 import server/two_worlds
 import ./account { signed_in }
+import ./areas { add_west_and_east, east }
 import ./findings { Period, Whose }
 import ./main { play }
 import ./mine_log { liaison_with_list, log_as_unknown, log_edit, log_night }
@@ -15,7 +16,7 @@ import ./activities
 // finds each export by itself.
 test "each route keeps users apart" with scenarios {
   set_time_limit(5m)
-  access_test.run(play_with_an_activity, set_up_users, [
+  access_test.run(play_with_shared_lists, set_up_users, [
     :shared("/_calls/reset/*"), :shared("/_calls/activities/*"),
   ])
 }
@@ -102,6 +103,7 @@ test "a resident can't tell what's in the log of a night that they can still rat
       outsiders: [ann],
       () => lee.post_call(Server.mine_log.save(sunday, change, "")),
     )
+    _ = ann.post_call(Server.areas.rename(east, Edit.of("East", "Creek Road")))
   })
 }
 
@@ -114,9 +116,9 @@ fn read_findings(outsiders: [TestClient]) {
   }
 }
 
-fn play_with_an_activity(scene: fn()) {
+fn play_with_shared_lists(scene: fn()) {
   play(() => {
-    signed_in("admin").send(Server.activities.add("Crushing"))
+    add_west_and_east().send(Server.activities.add("Crushing"))
     scene()
   })
 }
@@ -133,14 +135,20 @@ fn set_up_users(name: Str) -> Customer {
   log_night(clerk, friday, :calm, [])
   log_as_unknown(clerk, friday)
   _ = household.send(Server.nights.month(sunday.year_month()))
+  _ = admin.send(Server.areas.rename(east, Edit.of("East", "East")))
   Customer {
     people: [household],
     staff: [copy admin, copy clerk],
     staff_only: [
       "/_calls/people/*", "/_calls/activities/add", "/_calls/activities/set_retired",
-      "/_calls/mine_log/*",
+      "/_calls/mine_log/*", "/_calls/areas/add", "/_calls/areas/rename",
     ],
-    refused: [(signed_out, "/_calls/account/me"), (clerk, "/_calls/people/*")],
+    refused: [
+      (signed_out, "/_calls/account/me"),
+      (clerk, "/_calls/people/*"),
+      (clerk, "/_calls/areas/add"),
+      (clerk, "/_calls/areas/rename"),
+    ],
     leavers: [(leaver, admin.new_call(Server.people.set_disabled(leaver_id, true)))],
   }
 }

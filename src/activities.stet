@@ -33,7 +33,7 @@ export mutation add(edit db: State, edit tx: Tx, name: ActivityName) {
 
 // A name without its case, its spacing or any invisible characters. Two that read the same would
 // split one activity's nights between two findings.
-fn as_read(name: Str) -> Text {
+pub fn as_read(name: Str) -> Text {
   var visible = ""
   for character in name.chars {
     if not unicode.is_default_ignorable(character) { visible.push_char(character) }

@@ -76,3 +76,12 @@ pub fn only_own_name(before: State, after: State, tx: Tx) -> Bool {
 pub fn only_own_reminder(before: State, after: State, tx: Tx) -> Bool {
   after.reminders.all_changes(before.reminders, (id, _, _) => id == tx.user_id)
 }
+
+// ## Areas
+
+pub fn areas_stay(before: State, after: State, tx: Tx) -> Bool {
+  after.areas.all_changes(
+    before.areas,
+    (_, _, area) => tx.role >= Role.coordinator.rank() and area is not none,
+  )
+}

@@ -3,12 +3,14 @@
 // hidden.
 import calls { Edit, Seen }
 import time { Date, YearMonth }
-import server/backend { Now, Tx, User }
+import server/backend { Now, Staff, Tx, User }
+import ../share/area { AreaId }
 import ../share/calendar
 import ../share/scale { Rating }
 import ./access { saved_entry }
 import ./account
 import ./activities { ActivityName }
+import ./areas { AreaName }
 import ./downloads
 import ./findings { Period, Whose }
 import ./mine_log { LogForm }
@@ -24,6 +26,7 @@ import ./state { Note, State }
 spec fn look_alike(one: State, other: State, user: User, now: Moment) -> Bool {
   identical(one.names, other.names)
     and identical(one.activities, other.activities)
+    and identical(one.areas, other.areas)
     and one.reminders.row(user.id) == other.reminders.row(user.id)
     and (user.role < Role.liaison.rank() or identical(one.log, other.log))
     and every night: Date {
@@ -45,6 +48,7 @@ fn outcome<T, E>(call: fn() -> T fails E) -> Outcome<T, E> {
 pub type Query =
   | me
   | activities
+  | areas
   | reminder
   | open_nights
   | night(Date)
@@ -74,6 +78,11 @@ pub fn queries_hide_the_rest(
     :activities => {
       first = outcome(() => activities.list(user, one))
       second = outcome(() => activities.list(user, other))
+      proof_only(identical(first, second))
+    }
+    :areas => {
+      first = outcome(() => areas.list(user, one))
+      second = outcome(() => areas.list(user, other))
       proof_only(identical(first, second))
     }
     :reminder => {
@@ -150,6 +159,8 @@ pub type Mutation =
   | add_activity(ActivityName)
   | set_retired(Text, Bool)
   | set_reminder(Bool)
+  | add_area(Staff, AreaName)
+  | rename_area(Staff, AreaId, Edit<AreaName>)
 
 // The reply is the same, and nothing hidden is copied into a table that others can read.
 pub fn mutations_hide_the_rest(
@@ -162,6 +173,7 @@ pub fn mutations_hide_the_rest(
   proved require look_alike(one, other, user, tx.now) and tx.role == user.role
   claim result
   claim identical(one.names, other.names) and identical(one.activities, other.activities)
+  claim identical(one.areas, other.areas)
   claim one.reminders.row(user.id) == other.reminders.row(user.id)
   claim if identical(old one.log, old other.log) { identical(one.log, other.log) }
 
@@ -203,6 +215,16 @@ pub fn mutations_hide_the_rest(
     :set_reminder(is_wanted) => {
       first = outcome(() => reminders.set_on(edit one, edit tx, is_wanted))
       second = outcome(() => reminders.set_on(edit other, edit tx, is_wanted))
+      proof_only(identical(first, second))
+    }
+    :add_area(staff, name) => {
+      first = outcome(() => areas.add(staff, edit one, name))
+      second = outcome(() => areas.add(staff, edit other, name))
+      proof_only(identical(first, second))
+    }
+    :rename_area(staff, id, change) => {
+      first = outcome(() => areas.rename(staff, edit one, id, change))
+      second = outcome(() => areas.rename(staff, edit other, id, change))
       proof_only(identical(first, second))
     }
   }

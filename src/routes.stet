@@ -5,6 +5,7 @@ import ./account
 import ./account_mail
 import ./ratings
 import ./activities
+import ./areas
 import ./downloads
 import ./findings
 import ./mine_log
@@ -24,6 +25,7 @@ pub fn config() -> http.Config {
 pub fn add(edit router: backend.Router) {
   account.add_routes(edit router)
   activities.add_routes(edit router)
+  areas.add_routes(edit router)
   downloads.add_routes(edit router)
   findings.add_routes(edit router)
   mine_log.add_routes(edit router)

@@ -6,6 +6,7 @@ import server/members
 import server/private_rows { Private }
 import server/saved_state
 import server/store
+import ../share/area { AreaId }
 import ../share/calendar
 import ../share/conditions { Conditions }
 import ../share/scale { Rating }
@@ -42,6 +43,8 @@ pub data LogVersion {
 
 pub data Reminder {}
 
+pub data Area { name: ActivityName }
+
 pub type State {
   pub names: store.Table<Text, UserName> = store.Table(),  // by user id
 
@@ -51,6 +54,7 @@ pub type State {
   pub activities: store.Table<Text, Activity> = store.Table(),  // by name
   pub log: store.Table<(Date, Int), LogVersion> = store.Table(),  // by night and version
   pub reminders: store.Table<Text, Reminder> = store.Table(),  // by the household that wants them
+  pub areas: store.Table<AreaId, Area> = store.Table(),
 }
 
 pub State is store.Tables
@@ -203,7 +207,7 @@ pub State is saved_state.Stored {
   // nothing is saved.
   fn rules(before: State, after: State, edit tx: saved_state.Tx) {
     // A new table won't compile until it's listed here, which is a reminder to give it a rule.
-    State { names: _, entries: _, activities: _, log: _, reminders: _ } = after
+    State { names: _, entries: _, activities: _, log: _, reminders: _, areas: _ } = after
 
     kept_own = tx.keeps_rule(
       "only a household can change its rating",
@@ -268,5 +272,11 @@ pub State is saved_state.Stored {
       change_rules.only_own_reminder(before, after, tx),
     )
     proved require kept_reminders
+
+    kept_areas = tx.keeps_rule(
+      "only a coordinator adds or renames an area, and none is removed",
+      change_rules.areas_stay(before, after, tx),
+    )
+    proved require kept_areas
   }
 }

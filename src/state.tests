@@ -5,12 +5,13 @@ import ../share/calendar { date }
 const friday = date("2027-03-05")
 const saturday_morning = calendar.opens_at(friday) + 3h
 
-// Ann has rated Friday night as sleepless, and Lee has logged it.
+// Ann has rated Friday night as sleepless, and Lee has logged it. There's one area.
 fn sample_state() -> State {
   var sample = State {}
   rate(edit sample, "ann", :sleepless)
   sample.activities.put("Crushing", Activity {})
   sample.log.put((friday, 1), version_by("lee"))
+  sample.areas.put(1, Area { name: "West" })
   sample
 }
 
@@ -165,4 +166,11 @@ test "correcting a closed night takes a reason" {
     now: closed,
   )
   expect not may_log("lee", :liaison, version_by("lee", written_at: closed), now: closed)
+}
+
+test "only a coordinator adds or renames an area, and none is removed" {
+  (id, role): (AreaId, Role) = (each(1, 2), each(Role.all))
+  expect is_allowed("bo", role: role, current => current.areas.put(id, Area { name: "East" }))
+    == (role == :coordinator)
+  expect not is_allowed("bo", role: role, current => current.areas.remove(1))
 }

@@ -4,8 +4,10 @@ import extra/data_table
 import widgets/dialog
 import widgets/menus { MenuItem }
 import widgets/toasts
+import ../../src/areas
 import ../../src/people { Person }
 import ../../src/roles { Role }
+import ./area_list { AreaList }
 import ./layout { Field, Shell }
 
 table role_label(role: Role) -> Str {
@@ -18,6 +20,7 @@ const coordinator_warning = "A coordinator could work out a household's ratings,
 
 view PeopleScreen() at "/people" in Shell {
   live everyone = await Server.people.list()
+  live listed = await Server.areas.list()
   live columns = [
     data_table.column("name", "Name"),
     data_table.column("email", "Email"),
@@ -54,6 +57,7 @@ view PeopleScreen() at "/people" in Shell {
       </div>
       <InviteForm/>
     </div>
+    <AreaList listed={@listed}/>
   </main>
 }
 

@@ -1,0 +1,42 @@
+// The list of areas. people.stet puts households in them.
+import calls { Edit }
+import unicode
+import server/backend { Staff, User }
+import ../share/area { AreaId, max_areas }
+import ./activities { as_read }
+import ./state { State }
+
+pub type AreaName = state.ActivityName
+
+pub data Area { key id: AreaId, name: AreaName }
+
+// In the order they were added.
+pub fn all(db: State) -> List<Area> {
+  db.areas.all().to_list().map(((id, saved)) => Area { id, name: saved.name })
+}
+
+export query list(_user: User, db: State) -> List<Area> { all(db) }
+
+export mutation add(_: Staff, edit db: State, name: AreaName) {
+  checked = checked_name(name, all(db))
+  id = AreaId.of(db.areas.size() + 1)
+    else fail calls.invalid("There can't be more than {max_areas} areas.")
+  db.areas.insert(id, state.Area { name: checked })
+}
+
+export mutation rename(_: Staff, edit db: State, id: AreaId, change: Edit<AreaName>) -> AreaName {
+  saved = db.areas.get(id) else fail calls.not_found("There's no such area.")
+  name = checked_name(change.over(saved.name), all(db).filter(other => other.id != id))
+  db.areas.put(id, state.Area { name })
+  name
+}
+
+fn checked_name(name: AreaName, others: [Area]) -> AreaName {
+  wanted = as_read(name)
+  if wanted.is_empty() { fail calls.invalid("Enter a name.", field: "name") }
+  if others.first_where(other => as_read(other.name) == wanted) is some(existing) {
+    fail calls.invalid("There's already an area called {existing.name}.", field: "name")
+  }
+
+  unicode.trim(name)
+}
