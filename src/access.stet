@@ -2,7 +2,8 @@
 // test the user themselves.
 import calls
 import time { Date }
-import server/backend { Tx, User }
+import server/backend { Staff, Tx, User }
+import server/members { Member }
 import server/private_rows { Private }
 import ../share/calendar
 import ../share/conditions { Conditions }
@@ -114,5 +115,25 @@ pub fn check_may_log(rank: Int, night: Date, now: Moment) {
   check_keeps_log(rank)
   if calendar.stage(night, now) == :upcoming {
     fail calls.invalid("That night isn't over yet. Log it in the morning.")
+  }
+}
+
+// ## Areas
+
+// Someone who no longer rates keeps their placing, but isn't a household, and so has no area.
+fn area_name(db: State, id: Str, rank: Int) -> Text? {
+  if not may(rank, :rate) { return none }
+  db.areas.get(try db.current_area(id))?.name
+}
+
+pub fn own_area(db: State, user: User) -> Text? { area_name(db, user.id, user.role) }
+
+pub fn area_of(db: State, _: Staff, member: Member) -> Text? {
+  area_name(db, member.id, member.role)
+}
+
+pub fn check_can_have_area(rank: Int) {
+  if not may(rank, :rate) {
+    fail calls.invalid("Only a household can be in an area.", field: "area")
   }
 }

@@ -3,7 +3,7 @@ import server/access_test { Customer }
 import server/scenarios { TestClient, anonymous }
 import server/two_worlds
 import ./account { signed_in }
-import ./areas { add_west_and_east, east }
+import ./areas { add_west_and_east, east, west }
 import ./findings { Period, Whose }
 import ./main { play }
 import ./mine_log { liaison_with_list, log_as_unknown, log_edit, log_night }
@@ -32,6 +32,20 @@ test "only a coordinator can tell what a resident's email address is" with scena
       outsiders: [resident("bo"), copy lee, anonymous()],
       () => admin.post_call(Server.people.invite("Ann", "ann@example.com", :resident)),
       () => admin.post_call(Server.people.invite("Ann", "amy@example.com", :resident)),
+    )
+    log_night(lee, sunday, :north, [])
+  })
+}
+
+test "only a coordinator can tell which area another household is in" with scenarios {
+  set_time_limit(5m)
+  two_worlds.run(play, worlds => {
+    (admin, lee, (_, ann_id)) = (add_west_and_east(), liaison(), invited("ann", :resident))
+    _ = worlds.secretly_either(
+      owner: admin,
+      outsiders: [invited("bo", :resident, area: east).0, copy lee, anonymous()],
+      () => admin.post_call(Server.people.set_area(ann_id, east)),
+      () => admin.post_call(Server.people.set_area(ann_id, west)),
     )
     log_night(lee, sunday, :north, [])
   })
@@ -89,6 +103,7 @@ test "a closed night's average doesn't tell who rated, how many did, or what eac
     log_night(lee, friday, :north, ["Crushing"])
     wait_until_settled(friday)
     read_findings([lee, copy street[3]])
+    _ = add_west_and_east().send(Server.areas.rename(east, Edit.of("East", "Creek Road")))
   })
 }
 
@@ -103,7 +118,6 @@ test "a resident can't tell what's in the log of a night that they can still rat
       outsiders: [ann],
       () => lee.post_call(Server.mine_log.save(sunday, change, "")),
     )
-    _ = ann.post_call(Server.areas.rename(east, Edit.of("East", "Creek Road")))
   })
 }
 

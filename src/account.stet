@@ -7,7 +7,7 @@ import ./state { database, State }
 
 pub type UserName = state.UserName
 
-pub data Me { name: Text, role: Role, duties: List<Duty> }
+pub data Me { name: Text, role: Role, duties: List<Duty>, area: Text? }
 
 pub fn name_of(db: State, user_id: Str) -> Text { db.names.get(user_id) else "" }
 
@@ -16,6 +16,7 @@ export query me(user: User, db: State) -> Me {
     name: name_of(db, user.id),
     role: roles.with_rank(user.role),
     duties: Duty.all.filter(duty => access.may(user.role, duty)),
+    area: access.own_area(db, user),
   }
 }
 

@@ -1,10 +1,10 @@
-// The list of areas. people.stet puts households in them.
+// The list of areas, and placing a household in one.
 import calls { Edit }
 import unicode
 import server/backend { Staff, User }
 import ../share/area { AreaId, max_areas }
 import ./activities { as_read }
-import ./state { State }
+import ./state { Placing, State }
 
 pub type AreaName = state.ActivityName
 
@@ -39,4 +39,14 @@ fn checked_name(name: AreaName, others: [Area]) -> AreaName {
   }
 
   unicode.trim(name)
+}
+
+// With no `area`, this takes the household out of the one that it's in.
+pub fn place(edit db: State, household: Text, area: AreaId?, now: Moment) {
+  claim if succeeds { db.current_area(household) == area }
+  claim db.placings.differs_only_at(old db.placings, household)
+
+  if area is some(id) and not db.areas.has(id) { fail calls.not_found("There's no such area.") }
+  if db.current_area(household) == area { return }
+  db.placings.put(household, db.placings_of(household) + [Placing { area, placed_at: now }])
 }

@@ -1,10 +1,11 @@
 import json
 import tasks
 import test_tabs { css }
-import server/scenarios { TestClient }
-import ./account { signed_in }
+import server/scenarios { TestClient, anonymous, checkpoint }
+import ./account { mailed_code, signed_in }
 import ./main { play }
-import ./people { invited }
+import ./people { id_of, invited }
+import ./reset
 
 with scenarios
 
@@ -100,5 +101,94 @@ test "of two coordinators who want the same name or the last place at once, one 
 
     expect statuses.sorted() == [200, 400]
     expect names(both[0]).size == taken + 1
+  })
+}
+
+// ## Placing households
+
+test "a household that's invited into an area is told so when it signs in" with test_tabs {
+  play(() => {
+    (office, since) = (add_west_and_east().open_tab("/people"), checkpoint())
+    area = each("East", "None")
+    office.type("Name or household", "ann")
+    office.type("Their email", "ann@example.com")
+    office.type("Their area", area)
+    office.click("Invite")
+    anonymous().send(Server.reset.set_password(mailed_code("ann", since), "a-password"))
+
+    told = signed_in("ann").open_tab(each("/", "/account")).texts(css(".own-area"))
+    expect told == if area == "East" { ["Your household is in East."] } else { [] }
+  })
+}
+
+test "a coordinator puts a household in an area, moves it and takes it out" with test_tabs {
+  play(() => {
+    (admin, (ann, _)) = (add_west_and_east(), invited("ann", :resident))
+    tab = admin.open_tab("/people")
+    expect tab.has_text(css(".areas"), "nights from before there were areas have no area averages")
+    for (item, area) in [
+      ("Put in East", "East"), ("Put in West", "West"), ("Take out of West", ""),
+    ] {
+      tab.click("Change ann@example.com")
+      tab.click(item)
+      expect tab.texts(css("td:nth-child(4)")) == [area, ""]
+      expect (ann.send(Server.account.me()).area else "") == area
+    }
+  })
+}
+
+test "People counts each area's active households, and warns of fewer than three" with test_tabs {
+  play(() => {
+    admin = add_west_and_east()
+    for name in ["ann", "bo", "cy"] { _ = invited(name, :resident, area: west) }
+    for name in ["di", "ed", "flo", "gus"] { _ = invited(name, :resident, area: east) }
+    admin.send(Server.people.invite("hal", "hal@example.com", :resident, east))
+    admin.send(Server.people.set_disabled(id_of(admin, "di"), true))
+    admin.send(Server.people.set_role(id_of(admin, "ed"), :liaison))
+
+    tab = admin.open_tab("/people")
+    expect tab.texts(css(".households")) == ["3 active households", "2 active households"]
+    expect tab.count(css(".areas li:first-child .warning")) == 0
+    expect tab.texts(css(".areas li:last-child .warning"))
+      == ["Too few for an average, which takes 3."]
+
+    admin.send(Server.people.set_role(id_of(admin, "ed"), :resident))
+    tab.reload()
+    expect tab.count(css(".areas .warning")) == 0
+  })
+}
+
+test "neither a liaison nor a resident can place a household, even their own" {
+  play(() => {
+    (admin, (_, ann_id)) = (add_west_and_east(), invited("ann", :resident, area: west))
+    (lee, lee_id) = invited("lee", each(:liaison, :resident))
+    expect lee.send(Server.people.set_area(each(ann_id, lee_id), each(some(east), none))) fails e
+      and e.kind is :forbidden
+    expect admin.send(Server.people.list()).filter_map(it => it.area) == ["West"]
+  })
+}
+
+test "only a household is placed, and only in an area that exists" {
+  play(() => {
+    admin = add_west_and_east()
+    ((_, ann_id), (_, lee_id)) = (invited("ann", :resident), invited("lee", :liaison))
+    expect admin.send(Server.people.set_area(lee_id, east)) fails e and e.kind is :invalid
+    expect admin.send(Server.people.set_area("nobody", east)) fails e and e.kind is :not_found
+    expect admin.send(Server.people.set_area(ann_id, 3)) fails e and e.kind is :not_found
+    expect admin.send(Server.people.invite("cy", "cy@example.com", :liaison, east)) fails e
+      and e.message == "Only a household can be in an area."
+    expect admin.send(Server.people.invite("cy", "cy@example.com", :resident, 3)) fails e
+      and e.kind is :not_found
+    expect admin.send(Server.people.list()).map(it => it.area) == [none, none, none]
+  })
+}
+
+test "inviting someone again sets the area that's given, or none" {
+  play(() => {
+    admin = add_west_and_east()
+    for (area, name) in [(some(east), some("East")), (some(west), some("West")), (none, none)] {
+      admin.send(Server.people.invite("cy", "cy@example.com", :resident, area))
+      expect admin.send(Server.people.list()).first_where(it => it.name == "cy")?.area == name
+    }
   })
 }

@@ -3,7 +3,7 @@
 import server/saved_state { Tx }
 import ../share/calendar
 import ./roles { Role }
-import ./state { State, max_activities }
+import ./state { Placing, State, max_activities }
 
 // ## Ratings
 
@@ -84,4 +84,15 @@ pub fn areas_stay(before: State, after: State, tx: Tx) -> Bool {
     before.areas,
     (_, _, area) => tx.role >= Role.coordinator.rank() and area is not none,
   )
+}
+
+// One that was changed, erased or backdated could move an average that had already been seen.
+pub fn placings_start_now(before: State, after: State, tx: Tx) -> Bool {
+  after.placings.all_changes(before.placings, (household, _, _) => {
+    area = after.current_area(household)
+    tx.role >= Role.coordinator.rank()
+      and after.placings_of(household)
+        == before.placings_of(household) + [Placing { area, placed_at: tx.now }]
+      and (area is not some(id) or after.areas.has(id))
+  })
 }

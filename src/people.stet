@@ -3,13 +3,17 @@
 //
 // Nothing here sets a password or an address, since whoever can do that can sign in as anyone, and
 // read what's private to them. People choose their own passwords, by a link that's mailed to them.
+import calls
 import fields
 import server/backend { After, Staff, Tx }
 import server/members
 import server/password_reset
+import ../share/area { AreaId }
+import ./access
 import ./account
 import ./account { UserName }
 import ./account_mail
+import ./areas
 import ./roles
 import ./roles { Role }
 import ./state { database, State }
@@ -31,6 +35,7 @@ pub data Person {
   name: Text,
   email: Text,
   role: Role,
+  area: Text?,
   is_invited: Bool,
   is_disabled: Bool,
   may_change: Bool,
@@ -44,6 +49,7 @@ export query list(staff: Staff) -> List<Person> {
     name: account.name_of(database.state(), member.id),
     email: member.name,
     role: roles.with_rank(member.role),
+    area: access.area_of(database.state(), staff, member),
     is_invited: member.invited,
     is_disabled: member.disabled,
     may_change: member.id != staff.id,
@@ -53,18 +59,26 @@ export query list(staff: Staff) -> List<Person> {
 // Adds a member, and mails them a link. Until they've used it, inviting them again sends a new one.
 // Checking the mail settings needs a port, which a transaction can't use. So this returns `After`,
 // and Invitation's `save` is the transaction.
-export mutation invite(_: Staff, name: UserName, email: Text, role: Role) -> After<Invitation, ()> {
+export mutation invite(
+  _: Staff,
+  name: UserName,
+  email: Text,
+  role: Role,
+  area: AreaId? = none,
+) -> After<Invitation, ()> {
   account_mail.check_can_send()
-  After(Invitation { name, email, role })
+  if area is not none { access.check_can_have_area(role.rank()) }
+  After(Invitation { name, email, role, area })
 }
 
-data Invitation { name: UserName, email: Text, role: Role }
+data Invitation { name: UserName, email: Text, role: Role, area: AreaId? }
 
 Invitation is backend.Change {
   fn save(self, staff: Staff, edit db: State, edit tx: Tx) {
     member = password_reset.invite(edit tx, @email, members.as_staff(staff), database)
     members.set_role(edit tx, member.id, @role.rank(), members.as_staff(staff), database)
     db.names.put(member.id, @name)
+    areas.place(edit db, member.id, @area, tx.now)
   }
 }
 
@@ -76,6 +90,12 @@ export mutation withdraw(staff: Staff, edit db: State, edit tx: Tx, id: Text) {
 
 export mutation set_role(staff: Staff, edit _db: State, edit tx: Tx, id: Text, role: Role) {
   members.set_role(edit tx, id, role.rank(), members.as_staff(staff), database)
+}
+
+export mutation set_area(_: Staff, edit db: State, edit tx: Tx, id: Text, area: AreaId?) {
+  member = tx.members.get(id) else fail calls.not_found()
+  access.check_can_have_area(member.role)
+  areas.place(edit db, id, area, tx.now)
 }
 
 // For someone who has left. They're signed out and can't sign in, and their rows stay.

@@ -7,9 +7,9 @@ import ./reset
 import ./roles { Role }
 
 // Returns someone whom the coordinator has invited, and their account's id.
-pub fn invited(name: Str, role: Role) -> (TestClient, Text) {
+pub fn invited(name: Str, role: Role, area: AreaId? = none) -> (TestClient, Text) {
   (admin, since) = (signed_in("admin"), checkpoint())
-  admin.send(Server.people.invite(name, "{name}@example.com", role))
+  admin.send(Server.people.invite(name, "{name}@example.com", role, area))
   anonymous().send(Server.reset.set_password(mailed_code(name, since), "a-password"))
   (signed_in(name), id_of(admin, name))
 }
@@ -18,7 +18,7 @@ pub fn resident(name: Str) -> TestClient { invited(name, :resident).0 }
 
 pub fn liaison() -> TestClient { invited("lee", :liaison).0 }
 
-fn id_of(staff: TestClient, name: Str) -> Text {
+pub fn id_of(staff: TestClient, name: Str) -> Text {
   everyone = staff.send(Server.people.list())
   copy (everyone.first_where(it => it.email == "{name}@example.com") else panic("not listed")).id
 }

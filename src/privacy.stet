@@ -21,12 +21,13 @@ import ./roles { Role }
 import ./state { Note, State }
 
 // Other households' entries may differ in any way that leaves the nights' averages alone, and so in
-// any way at all for a night that has none. For a resident, so may the log of a night that hasn't
-// closed.
+// any way at all for a night that has none. So may their placings. For a resident, so may the log
+// of a night that hasn't closed.
 spec fn look_alike(one: State, other: State, user: User, now: Moment) -> Bool {
   identical(one.names, other.names)
     and identical(one.activities, other.activities)
     and identical(one.areas, other.areas)
+    and one.current_area(user.id) == other.current_area(user.id)
     and one.reminders.row(user.id) == other.reminders.row(user.id)
     and (user.role < Role.liaison.rank() or identical(one.log, other.log))
     and every night: Date {
@@ -173,7 +174,7 @@ pub fn mutations_hide_the_rest(
   proved require look_alike(one, other, user, tx.now) and tx.role == user.role
   claim result
   claim identical(one.names, other.names) and identical(one.activities, other.activities)
-  claim identical(one.areas, other.areas)
+  claim identical(one.areas, other.areas) and identical(one.placings, old one.placings)
   claim one.reminders.row(user.id) == other.reminders.row(user.id)
   claim if identical(old one.log, old other.log) { identical(one.log, other.log) }
 

@@ -13,7 +13,7 @@ const proved_calls: List<Text> = [
 // Signing in, managing people and following changes, which README.md says are only tested.
 const tested_calls: List<Text> = [
   "account/change_password", "account/sign_in", "live", "people/invite", "people/list",
-  "people/set_disabled", "people/set_role", "people/withdraw", "reset/send_link",
+  "people/set_area", "people/set_disabled", "people/set_role", "people/withdraw", "reset/send_link",
   "reset/set_password", "session", "sign_out",
 ]
 

@@ -45,6 +45,9 @@ pub data Reminder {}
 
 pub data Area { name: ActivityName }
 
+// A household's move into an area, or out of any. It counts for the nights that weren't yet over.
+pub data Placing { area: AreaId?, placed_at: Moment }
+
 pub type State {
   pub names: store.Table<Text, UserName> = store.Table(),  // by user id
 
@@ -55,6 +58,7 @@ pub type State {
   pub log: store.Table<(Date, Int), LogVersion> = store.Table(),  // by night and version
   pub reminders: store.Table<Text, Reminder> = store.Table(),  // by the household that wants them
   pub areas: store.Table<AreaId, Area> = store.Table(),
+  pub placings: store.Table<Text, List<Placing>> = store.Table(),  // by household, oldest first
 }
 
 pub State is store.Tables
@@ -181,6 +185,11 @@ pub fn State.recorded_dates(self) -> List<Date> {
   dates.keys().sorted()
 }
 
+pub fn State.placings_of(self, household: Str) -> List<Placing> { @placings.get(household) else [] }
+
+// The area that a household is in from tonight on.
+pub fn State.current_area(self, household: Str) -> AreaId? { @placings_of(household).last()?.area }
+
 pub const database = saved_state.Database<State>.new()
 
 // Users sign in with an email address that they've shown is theirs. Their session is in a cookie.
@@ -207,7 +216,8 @@ pub State is saved_state.Stored {
   // nothing is saved.
   fn rules(before: State, after: State, edit tx: saved_state.Tx) {
     // A new table won't compile until it's listed here, which is a reminder to give it a rule.
-    State { names: _, entries: _, activities: _, log: _, reminders: _, areas: _ } = after
+    State { names: _, entries: _, activities: _, log: _, reminders: _, areas: _, placings: _ } =
+      after
 
     kept_own = tx.keeps_rule(
       "only a household can change its rating",
@@ -278,5 +288,11 @@ pub State is saved_state.Stored {
       change_rules.areas_stay(before, after, tx),
     )
     proved require kept_areas
+
+    kept_placings = tx.keeps_rule(
+      "only a coordinator places a household, from now on, and in an area that exists",
+      change_rules.placings_start_now(before, after, tx),
+    )
+    proved require kept_placings
   }
 }

@@ -5,13 +5,14 @@ import ../share/calendar { date }
 const friday = date("2027-03-05")
 const saturday_morning = calendar.opens_at(friday) + 3h
 
-// Ann has rated Friday night as sleepless, and Lee has logged it. There's one area.
+// Ann has rated Friday night as sleepless, and Lee has logged it. She's in the only area.
 fn sample_state() -> State {
   var sample = State {}
   rate(edit sample, "ann", :sleepless)
   sample.activities.put("Crushing", Activity {})
   sample.log.put((friday, 1), version_by("lee"))
   sample.areas.put(1, Area { name: "West" })
+  put_placing(edit sample, "ann", 1, saturday_morning - 24h)
   sample
 }
 
@@ -23,6 +24,10 @@ pub fn put_rating(edit current: State, household: Str, night: Date, rating: Rati
 pub fn put_log(edit current: State, night: Date, conditions: Conditions, written_at: Moment) {
   number = current.log.count_under(night) + 1
   current.log.put((night, number), LogVersion { ..version_by("lee"), conditions, written_at })
+}
+
+pub fn put_placing(edit current: State, household: Str, area: AreaId?, placed_at: Moment) {
+  current.placings.put(household, current.placings_of(household) + [Placing { area, placed_at }])
 }
 
 fn rate(edit current: State, household: Str, rating: Rating) {
@@ -173,4 +178,21 @@ test "only a coordinator adds or renames an area, and none is removed" {
   expect is_allowed("bo", role: role, current => current.areas.put(id, Area { name: "East" }))
     == (role == :coordinator)
   expect not is_allowed("bo", role: role, current => current.areas.remove(1))
+}
+
+fn may_place(role: Role, household: Str, area: AreaId?, at: Moment = saturday_morning) -> Bool {
+  is_allowed("ann", role: role, current => put_placing(edit current, household, area, at))
+}
+
+test "only a coordinator places a household, from now on, and in an area that exists" {
+  (household, role) = (each("ann", "bo"), each(Role.all))
+  expect may_place(role, household, each(some(1), none)) == (role == :coordinator)
+  expect not may_place(role, household, 2)
+  expect not may_place(role, household, 1, at: saturday_morning + each(-1ms, 1ms))
+}
+
+test "an earlier placing is never changed or erased" {
+  replaced: List<Placing> = each([], [Placing { area: none, placed_at: saturday_morning }])
+  expect not is_allowed("bo", role: :coordinator, current => current.placings.put("ann", replaced))
+  expect not is_allowed("bo", role: :coordinator, current => current.placings.remove("ann"))
 }

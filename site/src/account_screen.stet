@@ -12,6 +12,9 @@ view AccountScreen() at "/account" in Shell {
       <hgroup><h1>"Your account"</h1><p>"{@me.name}, {@me.role.name}"</p></hgroup>
       <button on.click={Server.sign_out("/")}>"Sign out"</button>
     </header>
+    if @me.area is some(name) {
+      <p class="own-area">"Your household is in " <b>{name}</b> "."</p>
+    }
     if @me.duties.has(:rate) { <ReminderSwitch/> }
     <PasswordForm/>
   </main>

@@ -1,20 +1,26 @@
 // The coordinator's list of areas, on the People screen.
 import editing { Draft }
 import ../../share/area { max_areas }
+import ../../share/scale { min_households }
 import ../../src/areas { Area }
+import ../../src/people { Person }
 import ./layout { Field }
 
-pub view AreaList(listed: List<Area>) {
+pub view AreaList(listed: List<Area>, everyone: List<Person>) {
   <section class="areas">
     <hgroup>
       <h2>"Areas"</h2>
-      <p>"The homes on one side of the mine can have averages and findings of their own."</p>
+      <p>
+        "The homes on one side of the mine can have averages and findings of their own. Putting a household in an area, moving it or taking it out counts from the first night that isn't over yet. So nights from before there were areas have no area averages."
+      </p>
     </hgroup>
     <div class="columns">
       <div class="wide">
         if listed.is_empty() { <p class="empty">"There are no areas yet."</p> }
         <ul class="list">
-          for area in listed { <AreaRow area={area}/> }
+          for area in listed {
+            <AreaRow area={area} households={everyone.count(it => is_active_in(it, area))}/>
+          }
         </ul>
       </div>
       <NewAreaForm/>
@@ -22,14 +28,28 @@ pub view AreaList(listed: List<Area>) {
   </section>
 }
 
-view AreaRow(area: Area) {
+fn is_active_in(person: Person, area: Area) -> Bool {
+  person.area == area.name and not person.is_invited and not person.is_disabled
+}
+
+view AreaRow(area: Area, households: Int) {
   var is_renaming = false
 
   <li>
     if @is_renaming {
       <RenameForm area={area} on.close={@is_renaming = false}/>
     } else {
-      <div><span class="area-name">{area.name}</span></div>
+      <div>
+        <span class="area-name">{area.name}</span>
+        <small class="households">
+          {households.with_noun("active household", "active households")}
+        </small>
+        if households < min_households {
+          <small class="status warning">
+            "Too few for an average, which takes {min_households}."
+          </small>
+        }
+      </div>
       <button class="small" aria-label="Rename {area.name}" on.click={@is_renaming = true}>
         "Rename"
       </button>

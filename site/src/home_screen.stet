@@ -10,6 +10,6 @@ view Home() at "/" in Shell {
   live nights = await Server.ratings.open_nights()
 
   <main class="flow">
-    if @me.duties.has(:rate) { <Morning nights={@nights}/> } else { <LiaisonDesk/> }
+    if @me.duties.has(:rate) { <Morning nights={@nights} area={@me.area}/> } else { <LiaisonDesk/> }
   </main>
 }

@@ -6,7 +6,7 @@ import ./night_sky { NightSky }
 import ./privacy_promise { PrivacyPromise }
 import ./rating_form { RatingForm }
 
-pub view Morning(nights: List<OwnNight>) {
+pub view Morning(nights: List<OwnNight>, area: Text?) {
   last_night = nights.first() else return
 
   <NightSky>
@@ -24,6 +24,9 @@ pub view Morning(nights: List<OwnNight>) {
       </div>
     }
   </div>
+  if area is some(name) {
+    <p class="own-area">"Your household is in " <b>{name}</b> "."</p>
+  }
   <p class="muted">
     "When a night closes, your rating goes into the neighbourhood's average, as long as {scale.min_households} or more households rated it. "
     <PrivacyPromise/>

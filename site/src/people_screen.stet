@@ -4,7 +4,7 @@ import extra/data_table
 import widgets/dialog
 import widgets/menus { MenuItem }
 import widgets/toasts
-import ../../src/areas
+import ../../src/areas { Area }
 import ../../src/people { Person }
 import ../../src/roles { Role }
 import ./area_list { AreaList }
@@ -25,6 +25,7 @@ view PeopleScreen() at "/people" in Shell {
     data_table.column("name", "Name"),
     data_table.column("email", "Email"),
     data_table.column("role", "Role"),
+    data_table.column("area", "Area", hidden: @listed.is_empty()),
     data_table.column("status", "Status", has_data: false),
     data_table.actions_column("Changes"),
   ]
@@ -49,15 +50,15 @@ view PeopleScreen() at "/people" in Shell {
             match field {
               "role" => "{role_label(person.role)}"
               "status" => <Status person={person}/>
-              "actions" => if person.may_change { <Changes person={person}/> }
+              "actions" => if person.may_change { <Changes person={person} listed={@listed}/> }
               else => "{@table.cell_text(person, field)}"
             }
           }
         </data_table.Table>
       </div>
-      <InviteForm/>
+      <InviteForm listed={@listed}/>
     </div>
-    <AreaList listed={@listed}/>
+    <AreaList listed={@listed} everyone={@everyone}/>
   </main>
 }
 
@@ -71,7 +72,7 @@ view Status(person: Person) {
   }
 }
 
-view Changes(person: Person) {
+view Changes(person: Person, listed: List<Area>) {
   fn give(role: Role) {
     if role != :coordinator
         or await dialog.confirm(
@@ -85,6 +86,18 @@ view Changes(person: Person) {
 
   <menus.Menu class="ghost icon" aria-label="Change {person.email}">
     view label() { <Icon name={icons.ellipsis}/> }
+    if person.role == :resident {
+      for area in listed if area.name != person.area {
+        <MenuItem on.click={await Server.people.set_area(person.id, area.id)}>
+          "Put in {area.name}"
+        </MenuItem>
+      }
+      if person.area is some(name) {
+        <MenuItem on.click={await Server.people.set_area(person.id, none)}>
+          "Take out of {name}"
+        </MenuItem>
+      }
+    }
     for role in Role.all if role != person.role {
       <MenuItem on.click={await give(role)}>"Make {role.name}"</MenuItem>
     }
@@ -99,7 +112,7 @@ view Changes(person: Person) {
   </menus.Menu>
 }
 
-view InviteForm() {
+view InviteForm(listed: List<Area>) {
   <form
     class="card"
     on.submit={
@@ -117,6 +130,15 @@ view InviteForm() {
         for role in Role.all { <option value={role}>{role_label(role)}</option> }
       </select>
     </label>
+    if not listed.is_empty() {
+      <label>
+        "Their area"
+        <select name="area">
+          <option value="">"None"</option>
+          for area in listed { <option value={area.id}>{area.name}</option> }
+        </select>
+      </label>
+    }
     <p class="muted">
       "Residents rate nights, and a liaison keeps the mine's log. A coordinator can keep it too, and can demote or disable anyone, including you."
     </p>
