@@ -5,6 +5,7 @@ import time { Date }
 import server/backend { Staff, Tx, User }
 import server/members { Member }
 import server/private_rows { Private }
+import ../share/area { AreaId, Given }
 import ../share/calendar
 import ../share/conditions { Conditions }
 import ../share/scale { Score, min_households }
@@ -64,8 +65,9 @@ spec fn score_in(stored: Private<Entry>) -> Score {
   (stored.read(private_rows.read_as(stored.owner)) else never).rating.score()
 }
 
-// This is all that anyone learns of other households' entries. It waits for the night to settle,
-// since someone who watched an average move could work out each rating that moved it.
+// This and `area_averages` are all that anyone learns of other households' entries. It waits for the
+// night to settle, since someone who watched an average move could work out each rating that moved
+// it.
 pub fn night_average(db: State, night: Date, now: Moment) -> Score? {
   claim (result is not none)
     == (calendar.is_settled(night, now) and db.entries.count_under(night) >= 3)
@@ -78,6 +80,15 @@ pub fn night_average(db: State, night: Date, now: Moment) -> Score? {
   scale.average(db.entries_for(night).map(((_, stored)) => {
     entry = stored.read(private_rows.read_as(stored.owner)) else never
     entry.rating.score()
+  }))
+}
+
+// Each area that has an average for a night. They come when the neighbourhood's does.
+pub fn area_averages(db: State, night: Date, now: Moment) -> Map<AreaId, Score> {
+  if not calendar.is_settled(night, now) { return Map() }
+  area.averages(db.entries_for(night).map((((_, household), stored)) => {
+    entry = stored.read(private_rows.read_as(stored.owner)) else never
+    Given { area: db.area_on(household, night), score: entry.rating.score() }
   }))
 }
 

@@ -19,6 +19,12 @@ pub fn add_west_and_east() -> TestClient {
   admin
 }
 
+// Invites households that are named for their area, as in "east1" and "east2".
+pub fn households_in(area: AreaId?, count: Size) -> List<TestClient> {
+  prefix = if area is some(id) { ["west", "east"][id - 1] } else { "other" }
+  List.filled_by(count, i => invited("{prefix}{i + 1}", :resident, area: area).0)
+}
+
 fn names(reader: TestClient) -> List<Text> {
   reader.send(Server.areas.list()).map(area => Text(area.name))
 }

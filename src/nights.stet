@@ -1,11 +1,13 @@
-// What someone may know about a night: their own entry, the neighbourhood's average and the log.
+// What someone may know about a night: their own entry, the averages and the log.
 import time { Date, YearMonth }
 import server/backend { Now, User }
+import ../share/area { AreaId }
 import ../share/calendar { Stage }
 import ../share/conditions { Conditions, Wind }
 import ../share/scale { Rating, Score }
 import ./access
 import ./account
+import ./areas
 import ./ratings { OwnNight }
 import ./state { LogVersion, State }
 
@@ -17,6 +19,8 @@ pub data ShownVersion {
   written_at: Moment,
 }
 
+pub data AreaAverage { key id: AreaId, name: Text, average: Score? }
+
 // `log` has the newest version first, and is none while it's hidden from this user. Until
 // `is_settled`, there's no average however many households rated.
 pub data NightDetail {
@@ -24,6 +28,7 @@ pub data NightDetail {
   is_settled: Bool,
   own: OwnNight,
   average: Score?,
+  areas: List<AreaAverage>,
   log: List<ShownVersion>?,
 }
 
@@ -35,11 +40,14 @@ export query detail(user: User, db: State, now: Now, night: Date) -> NightDetail
   // The history leaves no version out.
   claim succeeds and if result.log is some(history) { history.size == db.log.count_under(night) }
 
+  by_area = access.area_averages(db, night, now)
   NightDetail {
     stage: calendar.stage(night, now),
     is_settled: calendar.is_settled(night, now),
     own: ratings.own_night(db, user, night),
     average: access.night_average(db, night, now),
+    areas: areas.all(db)
+      .map(it => AreaAverage { id: it.id, name: it.name, average: by_area.get(it.id) }),
     log: access.log_versions(db, user, night, now)
       .map(versions => versions.reversed().map(it => shown(db, it))),
   }

@@ -1,13 +1,16 @@
+import calls { Edit }
 import tasks
 import test_tabs { BrowserTab, css }
-import server/scenarios { TestClient, move_clock, wait }
+import server/scenarios { TestClient, kill, move_clock, start, wait }
+import ../share/calendar { date }
 import ../share/scale { Rating }
 import ./account { signed_in }
+import ./areas { add_west_and_east, east, households_in, west }
 import ./main { play }
 import ./mine_log { liaison_with_list, log_night }
-import ./people { resident }
+import ./people { id_of, liaison, resident }
 import ./ratings { friday, saturday, sunday }
-import ./state { put_rating }
+import ./state { put_placing, put_rating }
 
 with scenarios
 
@@ -16,6 +19,10 @@ pub fn households(names: [Text]) -> List<TestClient> { names.map(name => residen
 // The first household gives the first rating, and so on. Any that are left over don't rate.
 pub fn rate_all(raters: [TestClient], night: Date, given: [Rating]) {
   for i, rating in given { raters[i].send(Server.ratings.rate(night, rating)) }
+}
+
+pub fn rate_points(raters: [TestClient], night: Date, points: [Int]) {
+  rate_all(raters, night, points.map(it => Rating.all[it - 1]))
 }
 
 pub fn wait_until_settled(night: Date) { wait(calendar.settles_at(night) - Clock.now()) }
@@ -190,4 +197,124 @@ test "the calendar has each night's average, wind and own rating" with test_tabs
 
 fn tile(tab: BrowserTab, date: Str) -> List<Text> {
   tab.texts(css("a[href='/nights/{date}'] :is(.wind, .average, .own)"))
+}
+
+// ## Areas
+
+// The first night that isn't over when a scene starts, and so the first that a placing counts for.
+pub const monday = date("2027-03-01")
+
+// The neighbourhood's average, and then each area's.
+pub fn all_averages(viewer: TestClient, night: Date) -> List<Score?> {
+  sent = viewer.send(Server.nights.detail(night))
+  [sent.average] + sent.areas.map(area => area.average)
+}
+
+// Four households in West, three in East and three in neither rate Monday night, as far as they're
+// given points for it. Returns the coordinator.
+pub fn rate_monday(in_west: [Int], in_east: [Int], outside: [Int] = []) -> TestClient {
+  admin = add_west_and_east()
+  streets = [households_in(west, 4), households_in(east, 3), households_in(none, 3)]
+  move_clock(24h)
+  for i, points in [in_west, in_east, outside] { rate_points(streets[i], monday, points) }
+  admin
+}
+
+fn area_rows(tab: BrowserTab) -> List<Text> { tab.texts(css(".area-averages li > *")) }
+
+test "the areas' averages come with the neighbourhood's, five minutes after closing"
+    with test_tabs {
+  play(() => {
+    admin = rate_monday([1, 1, 2, 2], [5, 5, 4])
+    move_clock(calendar.closes_at(monday) + 4m - Clock.now())
+    expect all_averages(admin, monday) == [none, none, none]
+    tab = signed_in("east1").open_tab("/nights/{monday}")
+    expect area_rows(tab) == ["West", "No average yet", "East", "No average yet"]
+
+    wait_until_settled(monday)
+    expect all_averages(admin, monday) == [29, 15, 47]
+    tab.reload()
+    expect area_rows(tab) == ["West", "1.5 Noticeable", "East", "4.7 Sleepless"]
+  })
+}
+
+test "a withheld average looks the same as one with too few ratings, to everyone" with test_tabs {
+  play(() => {
+    admin = rate_monday([1, 1, 2, 2], [5, 5])
+    wait_until_settled(monday)
+    for viewer in [admin, liaison(), signed_in("west1")] {
+      expect all_averages(viewer, monday) == [some(27), none, none]
+      tab = viewer.open_tab("/nights/{monday}")
+      expect area_rows(tab) == ["West", "No average", "East", "No average"]
+      expect tab.has_text(
+        css(".area-averages"),
+        "fewer than 3 of its households rated it, or if it's withheld",
+      )
+    }
+  })
+}
+
+test "one household with no area withholds the largest area's average, but three don't" {
+  play(() => {
+    outside = each(1, 3)
+    admin = rate_monday([1, 1, 2, 2], [5, 5, 4], outside: List.filled(outside, 1))
+    wait_until_settled(monday)
+    expect all_averages(admin, monday)
+      == if outside == 1 { [some(26), none, some(47)] } else { [some(23), some(15), some(47)] }
+  })
+}
+
+test "nothing that's done to areas or accounts changes a night's averages" {
+  play(() => {
+    admin = rate_monday([1, 1, 2], [5, 5, 4], outside: [3])
+    wait_until_settled(monday)
+    expect all_averages(admin, monday) == [some(30), some(13), none]
+
+    _ = admin.send(Server.areas.rename(east, Edit.of("East", "Creek Road")))
+    admin.send(Server.areas.add("North"))
+    admin.send(Server.people.set_area(id_of(admin, "other1"), 3))
+    admin.send(Server.people.set_disabled(id_of(admin, "west1"), true))
+    admin.send(Server.people.set_role(id_of(admin, "west2"), :liaison))
+    admin.send(Server.people.set_area(id_of(admin, "west3"), east))
+    kill()
+    start([])
+    expect all_averages(admin, monday) == [some(30), some(13), none, none]
+  })
+}
+
+test "a move counts from the first night that isn't over, and not for one that's still open" {
+  play(() => {
+    (admin, in_west, in_east) =
+      (add_west_and_east(), households_in(west, 3), households_in(east, 4))
+    (ann, tuesday) = (id_of(admin, "east1"), date("2027-03-02"))
+    move_clock(tuesday.start_of_day() + 2h - Clock.now())  // noon in Brisbane
+    admin.send(Server.people.set_area(ann, none))
+    wait(1m)
+    admin.send(Server.people.set_area(ann, west))
+    move_clock(24h)
+    for night in [monday, tuesday] {
+      rate_points(in_east, night, [5, 3, 3, 3])
+      rate_points(in_west, night, [1, 1, 1])
+    }
+
+    wait_until_settled(tuesday)
+    expect all_averages(admin, monday) == [24, 10, 35]
+    expect all_averages(admin, tuesday) == [24, 20, 30]
+  })
+}
+
+test "a placing counts for a night until 4 am, to the millisecond" {
+  var db = State {}
+  late_by = each(-1ms, 0ms)
+  put_placing(edit db, "ann", west, calendar.opens_at(friday) + late_by)
+  expect db.area_on("ann", friday) == if late_by < 0ms { some(west) } else { none }
+  expect db.area_on("ann", saturday) == west and db.area_on("bo", saturday) is none
+}
+
+test "until there's an area, a household's screens say nothing of them" with test_tabs {
+  play(() => {
+    tab = resident("ann")
+      .open_tab(each("/nights/2027-02-25", "/nights/2027-02-28", "/", "/findings"))
+    expect not tab.screen().lower_ascii().contains("area")
+  })
 }

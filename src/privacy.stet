@@ -34,6 +34,7 @@ spec fn look_alike(one: State, other: State, user: User, now: Moment) -> Bool {
       is_closed = calendar.stage(night, now) == :closed
       saved_entry(one, user.id, night) == saved_entry(other, user.id, night)
         and access.night_average(one, night, now) == access.night_average(other, night, now)
+        and access.area_averages(one, night, now) == access.area_averages(other, night, now)
         and (not is_closed or identical(one.log_for(night), other.log_for(night)))
     }
 }

@@ -190,6 +190,12 @@ pub fn State.placings_of(self, household: Str) -> List<Placing> { @placings.get(
 // The area that a household is in from tonight on.
 pub fn State.current_area(self, household: Str) -> AreaId? { @placings_of(household).last()?.area }
 
+// The area that a household was in for a night.
+pub fn State.area_on(self, household: Str, night: Date) -> AreaId? {
+  @placings_of(household)
+    .last_where(placing => calendar.stage(night, placing.placed_at) == :upcoming)?.area
+}
+
 pub const database = saved_state.Database<State>.new()
 
 // Users sign in with an email address that they've shown is theirs. Their session is in a cookie.

@@ -1,4 +1,4 @@
-// One night: the household's own rating, the neighbourhood's average and the mine's log.
+// One night: the household's own rating, the averages and the mine's log.
 import icons { Icon }
 import time { Date }
 import ../../share/calendar
@@ -9,6 +9,7 @@ import ../../src/nights { NightDetail }
 import ./layout { Shell }
 import ./log_form { LogEditor }
 import ./log_history { LogHistory }
+import ./no_average { WhyNoAverage }
 import ./privacy_promise { PrivacyPromise }
 import ./rating_form { RatingForm }
 import ./score_chip { ScoreChip }
@@ -40,6 +41,7 @@ view NightScreen(date: Date) at "/nights/{date}" in Shell {
       <div class="columns">
         if @me.duties.has(:rate) { <OwnRating night={@night}/> }
         <Neighbourhood night={@night}/>
+        if not @night.areas.is_empty() { <Areas night={@night}/> }
       </div>
       if @me.duties.has(:keep_log) { <LogEditor date={date}/> }
       <LogHistory date={date} versions={@night.log}/>
@@ -83,6 +85,29 @@ view Neighbourhood(night: NightDetail) {
       <p class="muted">
         "Fewer than {scale.min_households} households rated this night, so it has no average and isn't in the neighbourhood's findings."
       </p>
+    }
+  </div>
+}
+
+view Areas(night: NightDetail) {
+  <div class="card stack area-averages">
+    <h2>"Each area"</h2>
+    <ul class="list">
+      for area in night.areas {
+        <li>
+          <div class="area-name">{area.name}</div>
+          if area.average is some(average) {
+            <span><ScoreChip score={average}/>" {scale.nearest(average).label}"</span>
+          } else {
+            <span class="muted">if night.is_settled { "No average" } else { "No average yet" }</span>
+          }
+        </li>
+      }
+    </ul>
+    if not night.is_settled {
+      <p class="muted">"An area's average comes when the neighbourhood's does."</p>
+    } else if night.areas.any(area => area.average is none) {
+      <p class="muted"><WhyNoAverage/></p>
     }
   </div>
 }
