@@ -3,22 +3,28 @@ import csv
 import time { Date }
 import server/backend { Now, User }
 import ../share/conditions { Conditions }
-import ../share/scale
+import ../share/scale { Score }
 import ./access
+import ./areas
 import ./findings
 import ./state { State }
 
 // The nights that the neighbourhood's findings come from, so that anyone can check them.
 export query neighbourhood(user: User, db: State, now: Now) -> Text {
   activities = db.activities.all().keys()
+  listed = areas.all(db)
   rows = findings.closed_nights(db, user, now, :neighbourhood, :all_time).map(night => {
-    average = night.score.map(score => scale.in_points(score)) else ""
+    by_area = access.area_averages(db, night.date, now)
     late: Text = if night.is_logged_late { "Yes" } else { "" }
-    ["{night.date}", average, wind_cell(night.conditions), late]
+    ["{night.date}", score_cell(night.score)]
+      + listed.map(area => score_cell(by_area.get(area.id)))
+      + [wind_cell(night.conditions), late]
       + answer_cells(night.conditions, activities)
   })
 
-  heading: List<Text> = ["Night", "Average (1 peaceful to 5 sleepless)", "Wind from", "Logged late"]
+  heading: List<Text> = ["Night", "Average (1 peaceful to 5 sleepless)"]
+    + listed.map(area => Text("Average: {area.name}"))
+    + ["Wind from", "Logged late"]
   for_excel(heading + activities, rows)
 }
 
@@ -45,6 +51,8 @@ pub fn rated_dates(db: State, user: User) -> List<Date> {
 
   db.recorded_dates().filter(date => access.own_entry(db, user, date) is not none)
 }
+
+fn score_cell(score: Score?) -> Text { score.map(it => scale.in_points(it)) else "" }
 
 fn wind_cell(conditions: Conditions?) -> Text { conditions?.wind.short else "" }
 

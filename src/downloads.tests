@@ -6,7 +6,7 @@ import ../share/calendar
 import ./findings { after_one_late_log }
 import ./main { play }
 import ./mine_log { liaison_with_list, log_night }
-import ./nights { households, rate_all, wait_until_settled }
+import ./nights { households, monday, rate_all, rate_monday, wait_until_settled }
 import ./ratings { friday, saturday, sunday }
 import ./state { put_log, put_rating }
 
@@ -49,6 +49,22 @@ test "the neighbourhood's spreadsheet marks a night that was logged late" with s
       "2027-03-03,2.0,W,,Didn't run,Didn't run",
       "2027-03-04,2.0,W,,Didn't run,Didn't run",
       "2027-03-05,2.0,W,,Didn't run,Didn't run",
+    ]
+  })
+}
+
+test "the neighbourhood's spreadsheet has a column for each area, which is blank with no average"
+    with scenarios {
+  play(() => {
+    (in_east, outside, cells): (List<Int>, List<Int>, Text) =
+      each(([5, 5, 4], [], "2.9,1.5,4.7"), ([5, 5], [], "2.7,,"), ([5, 5, 4], [1], "2.6,,4.7"))
+    _ = rate_monday([1, 1, 2, 2], in_east, outside: outside)
+    lee = liaison_with_list()
+    log_night(lee, monday, :west, ["Crushing"])
+    wait_until_settled(monday)
+    expect lee.send(Server.downloads.neighbourhood()).replace("\"", "").lines() == [
+      "Night,Average (1 peaceful to 5 sleepless),Average: West,Average: East,Wind from,Logged late,Crushing,Train loading",
+      "2027-03-01,{cells},W,,Ran,Didn't run",
     ]
   })
 }
