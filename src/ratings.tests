@@ -4,8 +4,9 @@ import test_tabs { css, open_tab }
 import server/scenarios { TestClient, anonymous, kill, start, wait }
 import ../share/calendar { date }
 import ./account { signed_in }
+import ./areas { add_west_and_east, east }
 import ./main { play }
-import ./people { liaison, resident }
+import ./people { invited, liaison, resident }
 
 with scenarios
 
@@ -243,5 +244,19 @@ test "every screen that asks for a rating, or shows its owner one, makes just th
 
       expect not screen.contains("Nobody else sees") and not screen.contains("Only you can see")
     }
+  })
+}
+
+test "the rating screens say that an area's average can reveal a rating, even after a move"
+    with test_tabs {
+  play(() => {
+    (admin, (ann, ann_id)) = (add_west_and_east(), invited("ann", :resident, area: east))
+    wait(24h)
+    if each(true, false) { admin.send(Server.people.set_area(ann_id, none)) }
+    screen = ann.open_tab(each("/", "/nights/2027-03-01")).screen()
+    expect screen.contains(not_shown) and screen.contains(can_reveal)
+    expect screen.contains(
+      "your rating also goes into that area's average, which can reveal a rating as the neighbourhood's can"
+    )
   })
 }

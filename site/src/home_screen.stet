@@ -1,5 +1,6 @@
 // The first screen asks each person for their part of last night.
 import ../../src/account
+import ../../src/areas
 import ../../src/ratings
 import ./desk { LiaisonDesk }
 import ./layout { Shell }
@@ -8,8 +9,9 @@ import ./morning { Morning }
 view Home() at "/" in Shell {
   live me = await Server.account.me()
   live nights = await Server.ratings.open_nights()
+  live listed = await Server.areas.list()
 
   <main class="flow">
-    if @me.duties.has(:rate) { <Morning nights={@nights} area={@me.area}/> } else { <LiaisonDesk/> }
+    if @me.duties.has(:rate) { <Morning nights={@nights} area={@me.area} has_areas={not @listed.is_empty()}/> } else { <LiaisonDesk/> }
   </main>
 }

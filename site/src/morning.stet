@@ -6,7 +6,7 @@ import ./night_sky { NightSky }
 import ./privacy_promise { PrivacyPromise }
 import ./rating_form { RatingForm }
 
-pub view Morning(nights: List<OwnNight>, area: Text?) {
+pub view Morning(nights: List<OwnNight>, area: Text?, has_areas: Bool) {
   last_night = nights.first() else return
 
   <NightSky>
@@ -29,7 +29,7 @@ pub view Morning(nights: List<OwnNight>, area: Text?) {
   }
   <p class="muted">
     "When a night closes, your rating goes into the neighbourhood's average, as long as {scale.min_households} or more households rated it. "
-    <PrivacyPromise/>
+    <PrivacyPromise has_areas={has_areas}/>
     " "
     <a href="/account">"Get a morning reminder"</a>
   </p>

@@ -54,13 +54,13 @@ view OwnRating(night: NightDetail) {
     <h2>"Your household"</h2>
     if night.stage == :open {
       <RatingForm night={night.own} is_small={true}/>
-      <p class="muted"><PrivacyPromise/></p>
+      <p class="muted"><PrivacyPromise has_areas={not night.areas.is_empty()}/></p>
     } else if night.own.rating is some(rating) {
       <p class="big-score">
         <span class="score tone-{rating.points}">"{rating.points}"</span>" {rating.label}"
       </p>
       if not night.own.note.is_empty() { <p class="note">{night.own.note}</p> }
-      <p class="muted"><PrivacyPromise/></p>
+      <p class="muted"><PrivacyPromise has_areas={not night.areas.is_empty()}/></p>
     } else {
       <p class="muted">"You didn't rate this night, so your household isn't counted in it."</p>
     }
