@@ -65,9 +65,9 @@ spec fn score_in(stored: Private<Entry>) -> Score {
   (stored.read(private_rows.read_as(stored.owner)) else never).rating.score()
 }
 
-// This and `area_averages` are all that anyone learns of other households' entries. It waits for the
-// night to settle, since someone who watched an average move could work out each rating that moved
-// it.
+// This and `area_averages` are all that anyone learns of other households' entries. It waits for
+// the night to settle, since someone who watched an average move could work out each rating that
+// moved it.
 pub fn night_average(db: State, night: Date, now: Moment) -> Score? {
   claim (result is not none)
     == (calendar.is_settled(night, now) and db.entries.count_under(night) >= 3)

@@ -1,13 +1,14 @@
 import calls { Edit }
 import server/access_test { Customer }
-import server/scenarios { TestClient, anonymous }
+import server/scenarios { TestClient, anonymous, move_clock }
 import server/two_worlds
+import ../share/area { AreaId }
 import ./account { signed_in }
-import ./areas { add_west_and_east, east, west }
-import ./findings { Period, Whose }
+import ./areas { add_west_and_east, east, households_in, west }
+import ./findings { Period, Whose, without_areas }
 import ./main { play }
 import ./mine_log { liaison_with_list, log_as_unknown, log_edit, log_night }
-import ./nights { households, rate_all, wait_until_settled }
+import ./nights { households, monday, rate_all, wait_until_settled }
 import ./people { invited, liaison, resident }
 import ./ratings { friday, sunday }
 import ./activities
@@ -107,6 +108,28 @@ test "a closed night's average doesn't tell who rated, how many did, or what eac
   })
 }
 
+// West's average is withheld in one world, and has too few ratings in the other. The
+// neighbourhood's is 3.0 in both.
+test "nobody can tell a withheld average from one with too few ratings" with scenarios {
+  set_time_limit(5m)
+  two_worlds.run(play, worlds => {
+    (admin, lee) = (add_west_and_east(), liaison_with_list())
+    (in_west, other) = (households_in(west, 3), resident("ann"))
+    move_clock(24h)
+    other.send(Server.ratings.rate(monday, :restless))
+    rate_all(in_west[1..], monday, [:sleepless, :peaceful])
+    _ = worlds.secretly(
+      owner: in_west[0],
+      outsiders: [copy in_west[1], copy other, copy lee, copy admin],
+      () => in_west[0].post_call(Server.ratings.rate(monday, :restless)),
+    )
+    log_night(lee, monday, :north, ["Crushing"])
+    wait_until_settled(monday)
+    read_findings([lee, other], areas: [west, east])
+    _ = admin.send(Server.areas.rename(east, Edit.of("East", "Creek Road")))
+  })
+}
+
 test "a resident can't tell what's in the log of a night that they can still rate" with scenarios {
   set_time_limit(5m)
   two_worlds.run(play, worlds => {
@@ -122,9 +145,9 @@ test "a resident can't tell what's in the log of a night that they can still rat
 }
 
 // There are too many choices here for two_worlds to try them all by itself.
-fn read_findings(outsiders: [TestClient]) {
+fn read_findings(outsiders: [TestClient], areas: [AreaId] = []) {
   for outsider in outsiders {
-    for whose in Whose.all {
+    for whose in without_areas + areas.map(id => Whose.area(id)) {
       for period in Period.all { _ = outsider.send(Server.findings.report_for(whose, period)) }
     }
   }

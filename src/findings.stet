@@ -1,13 +1,15 @@
-// The findings, for the whole neighbourhood or from a household's own ratings.
+// The findings, for the whole neighbourhood, for one area, or from a household's own ratings.
+import calls
 import time { Date }
 import server/backend { Now, User }
+import ../share/area { AreaId }
 import ../share/calendar
 import ../share/comparison { Night }
 import ../share/report { Report }
 import ./access
 import ./state { State }
 
-pub type Whose = neighbourhood | household
+pub type Whose = neighbourhood | area(id: AreaId) | household
 
 pub type Period = all_time | year | quarter | month
 
@@ -34,12 +36,15 @@ fn is_in(period: Period, night: Date, now: Moment) -> Bool {
 }
 
 export query report_for(user: User, db: State, now: Now, whose: Whose, period: Period) -> Report {
-  claim succeeds and result == report.of(closed_nights(db, user, now, whose, period))
+  claim fails == (whose is :area(id) and not db.areas.has(id))
+  claim if succeeds {
+    result == report.of(closed_nights(db, user, now, whose, period))
+  }
 
   // The brief's two rules, said of what's sent. Each night behind a finding was really rated, has
   // the score that it was given, and is logged with that wind and on that side of the activity.
   // It's marked as logged late exactly if it was.
-  claim succeeds and every shown in result.winds {
+  claim fails or every shown in result.winds {
     every found in shown.comparisons {
       found.wind == shown.wind
         and (every dot in found.running.nights {
@@ -51,6 +56,7 @@ export query report_for(user: User, db: State, now: Now, whose: Whose, period: P
     }
   }
 
+  if whose is :area(id) and not db.areas.has(id) { fail calls.not_found("There's no such area.") }
   report.of(closed_nights(db, user, now, whose, period))
 }
 
@@ -61,6 +67,7 @@ pub spec fn saved_night(db: State, user: User, now: Moment, whose: Whose, date: 
     conditions: db.latest_log(date)?.conditions,
     score: match whose {
       :neighbourhood => access.night_average(db, date, now)
+      :area(id) => access.area_averages(db, date, now).get(id)
       :household => access.saved_entry(db, user.id, date)?.rating.score()
     },
     is_logged_late: db.is_logged_late(date),
@@ -127,6 +134,7 @@ fn night_on(db: State, user: User, now: Moment, whose: Whose, date: Date) -> Nig
     conditions: access.logged_conditions(db, user, date, now),
     score: match whose {
       :neighbourhood => access.night_average(db, date, now)
+      :area(id) => access.area_averages(db, date, now).get(id)
       :household => access.own_entry(db, user, date)?.rating.score()
     },
     is_logged_late: db.is_logged_late(date),

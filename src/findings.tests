@@ -2,18 +2,22 @@ import calls { Edit }
 import test_tabs { css, open_blank_tab, open_tab, role }
 import server/backend { fake_user }
 import server/scenarios { TestClient, anonymous, move_clock }
+import ../share/comparison { Comparison }
 import ../share/conditions { Conditions, Wind }
 import ../share/scale { Rating }
 import ./account { sign_in_by_form, signed_in }
+import ./areas { add_west_and_east, east, households_in, west }
 import ./main { play }
 import ./mine_log { LogForm, liaison_with_list, log_as_unknown, log_night }
-import ./nights { households, rate_all }
+import ./nights { households, monday, rate_all, rate_monday, rate_points, wait_until_settled }
 import ./people { invited, resident }
 import ./ratings { saturday, sunday }
-import ./state { put_log, put_rating }
+import ./state { put_log, put_placing, put_rating }
 import ./activities
 
 with scenarios
+
+pub const without_areas: List<Whose> = [:neighbourhood, :household]
 
 // What happened on one night. The ratings are Ann's, Bo's and Cy's, and a night with no wind isn't
 // logged.
@@ -103,7 +107,7 @@ test "an open night isn't in the findings, even in a household's own" {
     rate_all(street, sunday, [:broken, :broken, :broken])
     log_night(lee, sunday, :west, ["Crushing"])
     reader = if each(true, false) { lee } else { copy street[0] }
-    expect reader.send(Server.findings.report_for(each(Whose.all), :all_time)) == report.of([])
+    expect reader.send(Server.findings.report_for(each(without_areas), :all_time)) == report.of([])
   })
 }
 
@@ -189,13 +193,15 @@ test "a period counts back from the newest closed night" {
 
 test "a month is 30 nights, a quarter 90 and a year 365, at any time of day" {
   var db = State {}
+  db.areas.put(west, state.Area { name: "West" })
+  for name in ["ann", "bo", "cy"] { put_placing(edit db, name, west, Moment.from_ms(0)) }
   for night in calendar.nights_back_from(sunday, 400) {
     for name in ["ann", "bo", "cy"] { put_rating(edit db, name, night, :broken) }
     put_log(edit db, night, Conditions { wind: :west, did_run: Map() }, calendar.opens_at(night))
   }
 
   now = calendar.settles_at(sunday) + each(0ms, 6h, 24h - 1ms)
-  whose = each(Whose.all)
+  whose = each(without_areas + [:area(west)])
   counted = [Period.month, :quarter, :year, :all_time].map(period => {
     report_for(fake_user("ann"), db, now, whose, period).night_count()
   })
@@ -235,7 +241,7 @@ test "a finding shows its averages, its nights and a dot for each" with test_tab
 test "the findings say how many of their nights were logged late" with test_tabs {
   play(() => {
     (ann, lee) = after_one_late_log()
-    tab = ann.open_tab("/findings?whose={each(Whose.all).name}")
+    tab = ann.open_tab("/findings?whose={each("neighbourhood", "household")}")
     crushing = ".by-wind article:first-child"
     expect tab.texts(css(".worst .verdict")) == ["Sleep was 2.0 points worse when it ran."]
     expect tab.texts(css(".worst .side small")) == ["3 nights", "3 nights"]
@@ -293,8 +299,8 @@ test "every comparison lists just the nights that it was sent, in every wind" wi
   play(() => {
     (ann, lee) = after_eleven_nights()
     log_night(lee, sunday.plus_days(3) else never, :west, ["Train loading"], reason: "Missed one")
-    whose = each(Whose.all)
-    tab = ann.open_tab("/findings?whose={whose.name}")
+    (whose, name) = each((Whose.neighbourhood, "neighbourhood"), (Whose.household, "household"))
+    tab = ann.open_tab("/findings?whose={name}")
     for shown in ann.send(Server.findings.report_for(whose, :all_time)).winds {
       tab.click(role(:tab, shown.wind.short))
       for i, found in shown.comparisons {
@@ -436,5 +442,110 @@ test "a visitor can see the example, but not the real findings" with test_tabs {
     expect tab.is_visible("Forgot your password?")
     expect anonymous().send(Server.findings.report_for(:neighbourhood, :all_time)) fails e
       and e.kind is :signed_out
+  })
+}
+
+// ## Areas
+
+// Eight westerly nights from Monday on, with crushing on the first four. East's three households
+// rate those 4 and the rest 3, and West's six always rate 2. The first night is logged after it has
+// closed. Returns the liaison.
+fn after_east_was_bothered() -> TestClient {
+  (_, lee) = (add_west_and_east(), liaison_with_list())
+  (in_west, in_east) = (households_in(west, 6), households_in(east, 3))
+  for i in 0..8 {
+    move_clock(24h)
+    night = monday.plus_days(i) else never
+    rate_points(in_west, night, List.filled(6, 2))
+    rate_points(in_east, night, List.filled(3, if i < 4 { 4 } else { 3 }))
+    if i > 0 {
+      log_night(lee, night, :west, if i < 4 { ["Crushing"] } else { [] })
+    }
+  }
+
+  move_clock(72h)
+  log_night(lee, monday, :west, ["Crushing"])
+  lee
+}
+
+fn westerly_crushing(found: Report) -> Comparison {
+  copy found.winds[Int(Wind.west)].comparisons.first_where(it => it.activity == "Crushing")
+    else never
+}
+
+test "an area's findings show what the neighbourhood's hide, and everyone gets the same" {
+  play(() => {
+    lee = after_east_was_bothered()
+    found = [Whose.neighbourhood, :area(west), :area(east)].map(whose => {
+      westerly_crushing(lee.send(Server.findings.report_for(whose, :all_time)))
+    })
+
+    expect found.map(it => [it.running.average, it.idle.average]) == [[27, 23], [20, 20], [40, 30]]
+    expect found.map(it => it.verdict) == [:about_the_same, :about_the_same, :worse(10)]
+    expect found.map(it => it.is_clear) == [false, false, true]
+
+    asking = Server.findings.report_for(:area(east), :all_time)
+    for name in ["east1", "west1", "admin"] {
+      expect signed_in(name).send(asking) == lee.send(asking)
+    }
+
+    expect lee.send(Server.findings.report_for(:area(3), :all_time)) fails e
+      and e.kind is :not_found
+  })
+}
+
+test "anyone can choose an area and a period, and the address keeps them" with test_tabs {
+  play(() => {
+    _ = after_east_was_bothered()
+    tab = signed_in(each("west1", "lee")).open_tab("/findings")
+    tab.type("Area", "East")
+    tab.type("Period", "The last 30 nights")
+    expect tab.address() == "/findings?area=2&period=month"
+    tab.reload()
+    expect tab.texts(css("h1")) == ["Findings for East"]
+    expect tab.texts(css(".worst .verdict")) == ["Sleep was 1.0 points worse when it ran."]
+    expect tab.texts(css(".worst .heading .badge")) == ["Clear pattern"]
+    expect tab.texts(css(".worst .side small")) == ["4 nights", "4 nights"]
+    expect tab.texts(css(".worst .late-count")) == ["1 of these nights was logged late."]
+    tab.click(css(".worst summary"))
+    expect tab.has_text(css(".worst li:first-child"), "Logged late")
+    expect tab.count(css(".worst li .badge")) == 1
+
+    tab.type("Area", "Whole neighbourhood")
+    expect tab.address() == "/findings?period=month"
+    expect tab.has_text(css(".worst"), "Nothing stands out so far")
+    expect tab.texts(css(".stats dt"))[1] == "Left out: not rated"
+  })
+}
+
+test "a household can go between an area's findings and its own" with test_tabs {
+  play(() => {
+    _ = after_east_was_bothered()
+    tab = signed_in("west1").open_tab("/findings?area=2")
+    expect tab.count(css("[aria-pressed=true]")) == 0
+    tab.click("Just us")
+    expect tab.address() == "/findings?whose=household"
+    expect tab.texts(css(".wind-summary p")) == ["8 nights, averaging 2.0"]
+    tab.type("Area", "East")
+    expect tab.address() == "/findings?area=2"
+    expect tab.texts(css(".wind-summary p")) == ["8 nights, averaging 3.5"]
+  })
+}
+
+// East has too few ratings, and West's average is withheld.
+test "a logged night with no average is left out of an area's findings, whatever the reason"
+    with test_tabs {
+  play(() => {
+    _ = rate_monday([1, 1, 2, 2], [5, 5])
+    lee = liaison_with_list()
+    log_night(lee, monday, :west, ["Crushing"])
+    wait_until_settled(monday)
+    tab = lee.open_tab("/findings?area={each(west, east)}")
+    expect tab.texts(css(".stats dt"))[1] == "Left out: no average"
+    expect tab.texts(css(".stats dd")) == ["0", "1", "0", "0"]
+    expect tab.has_text(
+      css(".method"),
+      "fewer than 3 of its households rated it, or if it's withheld",
+    )
   })
 }

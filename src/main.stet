@@ -20,7 +20,11 @@ import ./routes
 import ./state { database }
 
 // No other code can look inside a household's entry.
-claim never uses private_rows.read_as except [access.own_entry, access.night_average, access.area_averages]
+claim never uses private_rows.read_as except [
+  access.own_entry,
+  access.night_average,
+  access.area_averages,
+]
 
 // Nor can other code make one up. It could save that as a rating that nobody gave, or compare it
 // with a saved entry, and so find the rating in five guesses.

@@ -1,5 +1,7 @@
 // Which activities go with the worst sleep, and in which wind.
+import ../../share/area { AreaId }
 import ../../src/account
+import ../../src/areas
 import ../../src/findings { Period, Whose }
 import ./layout { Shell }
 import ./report_view { ReportView }
@@ -11,22 +13,45 @@ table period_label(period: Period) -> Str {
   :month    => "The last 30 nights"
 }
 
+// An address can't hold a `Whose`, so it has one of these, and an area that overrides it.
+type Ratings = neighbourhood | household
+
+table chosen(whose: Ratings, area: AreaId?) -> Whose {
+  _              | some(id) => :area(id)
+  :neighbourhood | none     => :neighbourhood
+  :household     | none     => :household
+}
+
 view FindingsScreen(
-  edit whose: Whose = :neighbourhood,
+  edit whose: Ratings = :neighbourhood,
+  edit area: AreaId? = none,
   edit period: Period = :all_time,
 ) at "/findings" in Shell {
   live me = await Server.account.me()
-  live report = await Server.findings.report_for(@whose, @period)
+  live listed = await Server.areas.list()
+  live report = await Server.findings.report_for(chosen(@whose, @area), @period)
+  live shown = chosen(@whose, @area)
+  live heading = if @listed.first_where(it => it.id == @area) is some(found) {
+    "Findings for {found.name}"
+  } else {
+    "Findings"
+  }
 
-  <title>"Findings"</title>
+  fn show(ratings: Ratings, id: AreaId? = none) {
+    @whose = ratings
+    @area = id
+  }
+
+  <title>{@heading}</title>
   <main class="flow">
     <header>
       <hgroup>
-        <h1>"Findings"</h1>
+        <h1>{@heading}</h1>
         <p>
           "From {@report.night_count().with_noun("night", "nights")} "
-          match @whose {
+          match @shown {
             :neighbourhood => "that the neighbourhood rated. Residents and the liaison see the same."
+            :area(_) => "with an average for this area. Residents and the liaison see the same."
             :household => "that your household rated. Only you can see this."
           }
         </p>
@@ -34,13 +59,21 @@ view FindingsScreen(
       <div class="row">
         if @me.duties.has(:rate) {
           <div class="segmented" role="group" aria-label="Whose ratings">
-            <button aria-pressed={@whose == :neighbourhood} on.click={@whose = :neighbourhood}>
+            <button aria-pressed={@shown == :neighbourhood} on.click={show(:neighbourhood)}>
               "Neighbourhood"
             </button>
-            <button aria-pressed={@whose == :household} on.click={@whose = :household}>
+            <button aria-pressed={@shown == :household} on.click={show(:household)}>
               "Just us"
             </button>
           </div>
+        }
+        if not @listed.is_empty() {
+          <select aria-label="Area" value={@area} on.change={show(:neighbourhood, id: value)}>
+            <option value="">
+              if @shown == :household { "Choose an area" } else { "Whole neighbourhood" }
+            </option>
+            for choice in @listed { <option value={choice.id}>{choice.name}</option> }
+          </select>
         }
         <select aria-label="Period" value={edit @period}>
           for choice in Period.all {
@@ -49,6 +82,6 @@ view FindingsScreen(
         </select>
       </div>
     </header>
-    <ReportView report={@report}/>
+    <ReportView report={@report} is_for_area={@shown is :area(_)}/>
   </main>
 }

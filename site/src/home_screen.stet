@@ -12,6 +12,10 @@ view Home() at "/" in Shell {
   live listed = await Server.areas.list()
 
   <main class="flow">
-    if @me.duties.has(:rate) { <Morning nights={@nights} area={@me.area} has_areas={not @listed.is_empty()}/> } else { <LiaisonDesk/> }
+    if @me.duties.has(:rate) {
+      <Morning nights={@nights} area={@me.area} has_areas={not @listed.is_empty()}/>
+    } else {
+      <LiaisonDesk/>
+    }
   </main>
 }

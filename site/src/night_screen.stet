@@ -99,7 +99,9 @@ view Areas(night: NightDetail) {
           if area.average is some(average) {
             <span><ScoreChip score={average}/>" {scale.nearest(average).label}"</span>
           } else {
-            <span class="muted">if night.is_settled { "No average" } else { "No average yet" }</span>
+            <span class="muted">
+              if night.is_settled { "No average" } else { "No average yet" }
+            </span>
           }
         </li>
       }

@@ -5,14 +5,15 @@ import ../../share/comparison
 import ../../share/report { Report }
 import ../../share/scale
 import ./finding_card { FindingCard }
+import ./no_average { WhyNoAverage }
 import ./wind_by_wind { WindByWind }
 
 const headline_count = 4
 
-pub view ReportView(report: Report, is_made_up: Bool = false) {
+pub view ReportView(report: Report, is_made_up: Bool = false, is_for_area: Bool = false) {
   <Worst report={report} is_made_up={is_made_up}/>
   if report.night_count() > 0 { <WindByWind report={report} is_made_up={is_made_up}/> }
-  <Method report={report}/>
+  <Method report={report} is_for_area={is_for_area}/>
   <tooltips.Tooltips/>
 }
 
@@ -46,12 +47,17 @@ view Worst(report: Report, is_made_up: Bool) {
   </section>
 }
 
-view Method(report: Report) {
+view Method(report: Report, is_for_area: Bool) {
   <section>
     <h2>"What these findings rest on"</h2>
     <dl class="stats">
       <div><dt>"Nights counted"</dt><dd>"{report.night_count()}"</dd></div>
-      <div><dt>"Left out: not rated"</dt><dd>"{report.unrated}"</dd></div>
+      <div>
+        <dt>
+          if is_for_area { "Left out: no average" } else { "Left out: not rated" }
+        </dt>
+        <dd>"{report.unrated}"</dd>
+      </div>
       <div><dt>"Left out: not logged"</dt><dd>"{report.unlogged}"</dd></div>
       <div class="logged-late">
         <dt>"Counted, but logged late"</dt><dd>"{report.logged_late}"</dd>
@@ -60,7 +66,12 @@ view Method(report: Report) {
     <ul class="method">
       <li>
         <b>"A blank is never a peaceful night."</b>
-        " The neighbourhood's score for a night is the average of the households that rated it, and takes at least {scale.min_households}."
+        if is_for_area {
+          " An area's score for a night is the average of the households that were in it then, and rated it. "
+          <WhyNoAverage/>
+        } else {
+          " The neighbourhood's score for a night is the average of the households that rated it, and takes at least {scale.min_households}."
+        }
       </li>
       <li>
         <b>"Wind carries noise,"</b>
