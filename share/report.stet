@@ -75,6 +75,23 @@ pub fn Report.worst(self) -> List<Comparison> {
   ranked(@winds.flat_map(it => it.comparisons.filter(found => found.verdict is :worse(_))))
 }
 
+// A clear pattern of worse sleep, in brief. `gap` is in tenths of a point.
+pub data Headline { wind: Wind, activity: Text, gap: Size, nights_with: Size, nights_without: Size }
+
+// The first of the worst combinations, if it's a clear pattern.
+pub fn Report.headline(self) -> Headline? {
+  found = try @worst().first()
+  :worse(gap) = found.verdict else never
+  if not found.is_clear { return none }
+  Headline {
+    wind: found.wind,
+    activity: found.activity,
+    gap,
+    nights_with: found.running.nights.size,
+    nights_without: found.idle.nights.size,
+  }
+}
+
 fn ranked(take comparisons: List<Comparison>) -> List<Comparison> {
   claim is_permutation(result, old comparisons)
   claim is_in_order(result)

@@ -5,7 +5,7 @@ import server/backend { Now, User }
 import ../share/area { AreaId }
 import ../share/calendar
 import ../share/comparison { Night }
-import ../share/report { Report }
+import ../share/report { Headline, Report }
 import ./access
 import ./state { State }
 
@@ -58,6 +58,15 @@ export query report_for(user: User, db: State, now: Now, whose: Whose, period: P
 
   if whose is :area(id) and not db.areas.has(id) { fail calls.not_found("There's no such area.") }
   report.of(closed_nights(db, user, now, whose, period))
+}
+
+pub data AreaLine { area: AreaId, headline: Headline? }
+
+export query area_lines(user: User, db: State, now: Now, period: Period) -> List<AreaLine> {
+  db.areas.all().keys().map(id => AreaLine {
+    area: id,
+    headline: report.of(closed_nights(db, user, now, :area(id), period)).headline(),
+  })
 }
 
 // What's saved about a night: the newest version of its log, and its score if it has one.

@@ -549,3 +549,25 @@ test "a logged night with no average is left out of an area's findings, whatever
     )
   })
 }
+
+test "the neighbourhood's findings have a line for each area, for the same period" with test_tabs {
+  play(() => {
+    _ = after_east_was_bothered()
+    move_clock(24h * 24)
+    tab = signed_in("west1").open_tab("/findings?period=quarter")
+    expect tab.texts(css(".area-lines a")) == ["West", "East"]
+    expect tab.texts(css(".area-lines p")) == [
+      "No clear pattern of worse sleep yet.",
+      "Clear pattern Crushing in a westerly: 1.0 points worse, from 4 nights with it and 4 without.",
+    ]
+
+    // The last 30 nights have only two with crushing.
+    tab.type("Period", "The last 30 nights")
+    expect tab.texts(css(".area-lines p")) == List.filled(2, "No clear pattern of worse sleep yet.")
+    tab.click(css(".area-lines a", text: "East"))
+    expect tab.texts(css("h1")) == ["Findings for East"]
+    expect tab.texts(css(".stats dd"))[0] == "6" and tab.count(css(".area-lines")) == 0
+    tab.click("Just us")
+    expect tab.count(css(".area-lines")) == 0
+  })
+}

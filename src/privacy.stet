@@ -56,6 +56,7 @@ pub type Query =
   | night(Date)
   | month(YearMonth?)
   | findings(Whose, Period)
+  | area_lines(Period)
   | neighbourhood_sheet
   | diary
   | desk
@@ -111,6 +112,11 @@ pub fn queries_hide_the_rest(
       proof same_nights(one, other, user, now, whose, period)
       first = outcome(() => findings.report_for(user, one, now, whose, period))
       second = outcome(() => findings.report_for(user, other, now, whose, period))
+      proof_only(identical(first, second))
+    }
+    :area_lines(period) => {
+      first = outcome(() => findings.area_lines(user, one, now, period))
+      second = outcome(() => findings.area_lines(user, other, now, period))
       proof_only(identical(first, second))
     }
     :neighbourhood_sheet => {

@@ -3,6 +3,7 @@ import ../../share/area { AreaId }
 import ../../src/account
 import ../../src/areas
 import ../../src/findings { Period, Whose }
+import ./area_lines { AreaLines }
 import ./layout { Shell }
 import ./report_view { ReportView }
 
@@ -82,6 +83,9 @@ view FindingsScreen(
         </select>
       </div>
     </header>
+    if @shown == :neighbourhood and not @listed.is_empty() {
+      <AreaLines listed={@listed} period={@period}/>
+    }
     <ReportView report={@report} is_for_area={@shown is :area(_)}/>
   </main>
 }
