@@ -280,6 +280,22 @@ fn compare(nights: [RatedNight], timetables: [Timetable], wind: Wind, activity: 
   }
 }
 
+// An activity that goes with worse sleep, without the parts of its comparison that are slow to work
+// out.
+pub data Suspect { wind: Wind, activity: Text, running: Side, idle: Side, gap: Size }
+
+pub fn Suspect.is_clear(self) -> Bool { is_clear(@running, @idle) }
+
+// In order of name.
+pub fn suspects(all_nights: [Night], wind: Wind) -> List<Suspect> {
+  nights = rated_in(all_nights, wind)
+  recorded_activities(nights).filter_map(activity => {
+    (running, idle) = (side(nights, activity, true), side(nights, activity, false))
+    :worse(gap) = verdict(running, idle) else return none
+    some(Suspect { wind, activity, running, idle, gap })
+  })
+}
+
 // The activities that any of these nights records, in order of name.
 pub fn recorded_activities(nights: [RatedNight]) -> List<Text> {
   claim every night in nights {

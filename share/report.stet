@@ -78,15 +78,16 @@ pub fn Report.worst(self) -> List<Comparison> {
 // A clear pattern of worse sleep, in brief. `gap` is in tenths of a point.
 pub data Headline { wind: Wind, activity: Text, gap: Size, nights_with: Size, nights_without: Size }
 
-// The first of the worst combinations, if it's a clear pattern.
-pub fn Report.headline(self) -> Headline? {
-  found = try @worst().first()
-  :worse(gap) = found.verdict else never
-  if not found.is_clear { return none }
+// The first of these nights' worst combinations, if it's a clear pattern. Every area needs one, so
+// this doesn't make the whole report.
+pub fn headline(nights: [Night]) -> Headline? {
+  suspects = Wind.all.flat_map(wind => comparison.suspects(nights, wind))
+  worst_first = suspects.sorted_by(it => -(it.running.average else 0))
+  found = try worst_first.first_where(it => it.is_clear())
   Headline {
     wind: found.wind,
     activity: found.activity,
-    gap,
+    gap: found.gap,
     nights_with: found.running.nights.size,
     nights_without: found.idle.nights.size,
   }

@@ -75,3 +75,49 @@ test "the findings for five years of a hundred activities come in time" {
 
   expect of(nights).worst()[..9].all(found => found.activity == "Activity 7")
 }
+
+// What a reader would take from the top of the whole report.
+fn read_off(nights: [Night]) -> Headline? {
+  worst = of(nights).worst()
+  first = try worst.first()
+  :worse(gap) = first.verdict else never
+  if not first.is_clear { return none }
+  Headline {
+    wind: first.wind,
+    activity: first.activity,
+    gap,
+    nights_with: first.running.nights.size,
+    nights_without: first.idle.nights.size,
+  }
+}
+
+test "a headline is the worst clear pattern, and of equals, the one that's listed first" {
+  by_chance = with_and_without(:north, "Trains", 50, 3)
+  expect headline(by_chance) is none and headline([]) is none
+
+  nights = by_chance
+    + with_and_without(:north, "Dozers", 30, 9)
+    + with_and_without(:west, "Blasting", 40, 6)
+    + with_and_without(:east, "Fans", 40, 6)
+    + with_and_without(:east, "Crushing", 40, 5)
+    + [night(:east, 10, idle: ["Crushing"])]
+  expect headline(nights)
+    == Headline { wind: :east, activity: "Crushing", gap: 30, nights_with: 5, nights_without: 6 }
+  expect headline(nights) == read_off(nights)
+}
+
+// Nights in one wind that record one activity. There are few kinds, so that findings often tie.
+data Spell { is_calm: Bool, is_crushing: Bool, with_it: Level, without_it: Level, count: SpellSize }
+type Level = Int where 1 <= it <= 3
+type SpellSize = Int where 2 <= it <= 6
+
+test "a headline is what heads the whole report" (spells: [Spell?; 5], others: List<Night>) {
+  nights = others + spells.filter_map(it => it).flat_map(spell => {
+    wind = if spell.is_calm { Wind.calm } else { :west }
+    activity: Text = if spell.is_crushing { "Crushing" } else { "Trains" }
+    List.filled(spell.count, night(wind, 10 + spell.with_it * 10, ran: [activity]))
+      + List.filled(spell.count + 1, night(wind, spell.without_it * 10, idle: [activity]))
+  })
+
+  expect headline(nights) == read_off(nights)
+}

@@ -5,7 +5,7 @@ import server/backend { Now, User }
 import ../share/conditions { Conditions }
 import ../share/scale { Score }
 import ./access
-import ./areas
+import ./areas { Area }
 import ./findings
 import ./state { State }
 
@@ -14,10 +14,9 @@ export query neighbourhood(user: User, db: State, now: Now) -> Text {
   activities = db.activities.all().keys()
   listed = areas.all(db)
   rows = findings.closed_nights(db, user, now, :neighbourhood, :all_time).map(night => {
-    by_area = access.area_averages(db, night.date, now)
     late: Text = if night.is_logged_late { "Yes" } else { "" }
     ["{night.date}", score_cell(night.score)]
-      + listed.map(area => score_cell(by_area.get(area.id)))
+      + area_cells(db, listed, night.date, now)
       + [wind_cell(night.conditions), late]
       + answer_cells(night.conditions, activities)
   })
@@ -53,6 +52,12 @@ pub fn rated_dates(db: State, user: User) -> List<Date> {
 }
 
 fn score_cell(score: Score?) -> Text { score.map(it => scale.in_points(it)) else "" }
+
+fn area_cells(db: State, listed: [Area], night: Date, now: Moment) -> List<Text> {
+  if listed.is_empty() { return [] }
+  by_area = access.area_averages(db, night, now)
+  listed.map(area => score_cell(by_area.get(area.id)))
+}
 
 fn wind_cell(conditions: Conditions?) -> Text { conditions?.wind.short else "" }
 

@@ -63,10 +63,15 @@ export query report_for(user: User, db: State, now: Now, whose: Whose, period: P
 pub data AreaLine { area: AreaId, headline: Headline? }
 
 export query area_lines(user: User, db: State, now: Now, period: Period) -> List<AreaLine> {
-  db.areas.all().keys().map(id => AreaLine {
-    area: id,
-    headline: report.of(closed_nights(db, user, now, :area(id), period)).headline(),
-  })
+  var nights = closed_nights(db, user, now, :neighbourhood, period)
+  averages = nights.map(night => access.area_averages(db, night.date, now))
+  var lines = List<AreaLine>()
+  for id in db.areas.all().keys() {
+    for i in 0..nights.size { nights[i].score = averages[i].get(id) }
+    lines.push(AreaLine { area: id, headline: report.headline(nights) })
+  }
+
+  lines
 }
 
 // What's saved about a night: the newest version of its log, and its score if it has one.

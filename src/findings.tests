@@ -1,4 +1,5 @@
 import calls { Edit }
+import random
 import test_tabs { css, open_blank_tab, open_tab, role }
 import server/backend { fake_user }
 import server/scenarios { TestClient, anonymous, move_clock }
@@ -570,4 +571,29 @@ test "the neighbourhood's findings have a line for each area, for the same perio
     tab.click("Just us")
     expect tab.count(css(".area-lines")) == 0
   })
+}
+
+// Crushing bothers just the seventh area. If the work grows too fast, this goes over its time
+// limit.
+test "the lines for ten areas, five years and a hundred activities come in time" {
+  set_time_limit(60s)
+  var db = State {}, rng = random.new(1)
+  homes = List.filled_by(30, i => (Text("home {i}"), area.all_ids[i % 10]))
+  for id in area.all_ids { db.areas.put(id, state.Area { name: "Road {id}" }) }
+  for (home, id) in homes { put_placing(edit db, home, id, Moment.from_ms(0)) }
+  names = List.filled_by(99, i => Text("Pit {i}")) + ["Crushing"]
+  for night in calendar.nights_back_from(sunday, 5 * 365) {
+    did_run = Map.of(names, name => (name, rng.below(2) == 0))
+    for (home, id) in homes {
+      is_bothered = id == 7 and did_run.get("Crushing") == true
+      put_rating(edit db, home, night, if is_bothered { :sleepless } else { :peaceful })
+    }
+
+    put_log(edit db, night, Conditions { wind: :west, did_run }, calendar.opens_at(night))
+  }
+
+  lines = area_lines(fake_user("ann"), db, calendar.settles_at(sunday), :all_time)
+  expect lines.map(line => line.area) == area.all_ids
+  expect lines.filter_map(line => line.headline.map(it => (line.area, it.activity, it.gap)))
+    == [(7, "Crushing", 40)]
 }
