@@ -2,19 +2,22 @@ import calls { Edit }
 import random
 import test_tabs { css, open_blank_tab, open_tab, role }
 import server/backend { fake_user }
-import server/scenarios { TestClient, anonymous, move_clock }
+import server/scenarios { TestClient, anonymous, move_clock, start }
 import ../share/comparison { Comparison }
 import ../share/conditions { Conditions, Wind }
 import ../share/scale { Rating }
 import ./account { sign_in_by_form, signed_in }
 import ./areas { add_west_and_east, east, households_in, west }
-import ./main { play }
+import ./main { play, play_with }
 import ./mine_log { LogForm, liaison_with_list, log_as_unknown, log_night }
-import ./nights { households, monday, rate_all, rate_monday, rate_points, wait_until_settled }
-import ./people { invited, resident }
+import ./nights {
+  all_averages, households, monday, rate_all, rate_monday, rate_points, wait_until_settled,
+}
+import ./people { id_of, invited, resident }
 import ./ratings { saturday, sunday }
 import ./state { put_log, put_placing, put_rating }
 import ./activities
+import ./downloads
 
 with scenarios
 
@@ -570,6 +573,51 @@ test "the neighbourhood's findings have a line for each area, for the same perio
     expect tab.texts(css(".stats dd"))[0] == "6" and tab.count(css(".area-lines")) == 0
     tab.click("Just us")
     expect tab.count(css(".area-lines")) == 0
+  })
+}
+
+// The last version without areas saved these after `after_one_late_log`, on 9 March.
+const old_store_0: [u8] = embed "before_areas/state.0"
+const old_store_1: [u8] = embed "before_areas/state.1"
+const old_repeats: [u8] = embed "before_areas/state.repeats"
+
+test "a store from before areas opens as it was, and its areas' averages begin with tonight" {
+  files: [(Str, [u8])] = [
+    ("data/state.0", old_store_0),
+    ("data/state.1", old_store_1),
+    ("data/state.repeats", old_repeats),
+  ]
+  play_with(files, false, () => {
+    move_clock(24h * 8 + 1h)
+    start([])
+    (admin, names) = (signed_in("admin"), ["ann", "bo", "cy"])
+    found = admin.send(Server.findings.report_for(:neighbourhood, :all_time))
+    expect top_figures(found) == [40, 3, 20, 3]
+    expect (found.night_count(), found.unrated, found.unlogged, found.logged_late) == (6, 0, 0, 1)
+    expect admin.send(Server.downloads.neighbourhood()).lines() == [
+      "Night,Average (1 peaceful to 5 sleepless),Wind from,Logged late,Crushing,Train loading",
+      "2027-02-28,4.0,W,Yes,Ran,Didn't run",
+      "2027-03-01,4.0,W,,Ran,Didn't run",
+      "2027-03-02,4.0,W,,Ran,Didn't run",
+      "2027-03-03,2.0,W,,Didn't run,Didn't run",
+      "2027-03-04,2.0,W,,Didn't run,Didn't run",
+      "2027-03-05,2.0,W,,Didn't run,Didn't run",
+    ]
+
+    admin.send(Server.areas.add("East"))
+    for name in names { admin.send(Server.people.set_area(id_of(admin, name), 1)) }
+    in_east = admin.send(Server.findings.report_for(:area(1), :all_time))
+    expect (in_east.night_count(), in_east.unrated, in_east.unlogged) == (0, 6, 0)
+    expect admin.send(Server.findings.report_for(:neighbourhood, :all_time)) == found
+
+    (street, last_night) = (names.map(name => signed_in(name)), calendar.last_night(Clock.now()))
+    tonight = last_night.plus_days(1) else never
+    rate_points(street, last_night, [3, 3, 3])
+    move_clock(24h)
+    rate_points(street, tonight, [4, 4, 5])
+    wait_until_settled(tonight)
+    expect all_averages(admin, last_night) == [some(30), none]
+    expect all_averages(admin, tonight) == [43, 43]
   })
 }
 

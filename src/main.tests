@@ -3,7 +3,10 @@ import server/scenarios
 import ./people { resident }  // so that stet eval has it
 
 // Starts the server and runs a scene. Put any settings that the server needs here, as in "LIMIT=5".
-pub fn play(scene: fn()) {
+pub fn play(scene: fn()) { play_with([], true, scene) }
+
+// The server's disk starts with `files`.
+pub fn play_with(files: [(Str, [u8])], is_started: Bool, scene: fn()) {
   settings: [Str] = [
     "ADMIN_EMAIL=admin@example.com",
     "ADMIN_PASSWORD=a-password",
@@ -12,5 +15,5 @@ pub fn play(scene: fn()) {
     "SITE_URL=https://app.example",
   ]
 
-  scenarios.run(main, settings: settings, scene)
+  scenarios.run(main, autostart: is_started, settings: settings, files: files, scene)
 }
