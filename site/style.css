@@ -34,7 +34,7 @@ form.card { max-width: none }
 }
 
 .scale-key { --gap: 0.4rem 1.1rem; font-size: 0.9rem }
-.area-name { overflow-wrap: anywhere }
+.area-name, .own-area { white-space: normal; overflow-wrap: anywhere }
 .big-score { font-size: 1.6rem }
 
 .wind-arrow { flex: none; width: 1.3em; height: 1.3em; fill: none; stroke: currentColor; stroke-width: 1.8; stroke-linecap: round; stroke-linejoin: round }

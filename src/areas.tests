@@ -32,7 +32,7 @@ fn names(reader: TestClient) -> List<Text> {
 test "a coordinator adds areas, which stay in that order, and renames one" with test_tabs {
   play(() => {
     tab = signed_in("admin").open_tab("/people")
-    expect tab.is_visible("There are no areas yet.")
+    expect tab.is_visible("There are no areas yet.") and not tab.has_text(css("thead"), "Area")
     for name in [" West ", "East", "west"] {
       tab.type("Area's name", name)
       tab.click("Add area")
@@ -40,6 +40,7 @@ test "a coordinator adds areas, which stay in that order, and renames one" with 
 
     expect tab.is_visible("There's already an area called West.")
     expect tab.texts(css(".area-name")) == ["West", "East"]
+    expect tab.has_text(css("thead"), "Area")
 
     tab.click("Rename East")
     tab.type("New name", "WEST")
@@ -196,5 +197,24 @@ test "inviting someone again sets the area that's given, or none" {
       admin.send(Server.people.invite("cy", "cy@example.com", :resident, area))
       expect admin.send(Server.people.list()).first_where(it => it.name == "cy")?.area == name
     }
+  })
+}
+
+test "ten areas with the longest names fit on a phone" with test_tabs {
+  play(() => {
+    admin = signed_in("admin")
+    for i in 0..10 { admin.send(Server.areas.add("{i}{"W".repeat(39)}")) }
+    (ann, _) = invited("ann", :resident, area: 1)
+    (tab, office) = (ann.open_tab("/"), admin.open_tab("/people"))
+    tab.resize(360, 740)
+    for address in ["/", "/account", "/findings", "/findings?area=1", "/nights/2027-02-25"] {
+      tab.visit(address)
+      expect tab.screen().contains("0WWW") and not tab.overflows_horizontally(css("html"))
+    }
+
+    office.resize(360, 740)
+    office.click("Change ann@example.com")
+    expect not office.overflows_horizontally(css("html"))
+    expect not office.overflows_horizontally(css("[role=menu]"))
   })
 }

@@ -45,9 +45,7 @@ view AreaRow(area: Area, households: Int) {
           {households.with_noun("active household", "active households")}
         </small>
         if households < min_households {
-          <small class="status warning">
-            "Too few for an average, which takes {min_households}."
-          </small>
+          <div class="warning">"Too few for an average, which takes {min_households}."</div>
         }
       </div>
       <button class="small" aria-label="Rename {area.name}" on.click={@is_renaming = true}>

@@ -41,8 +41,8 @@ view NightScreen(date: Date) at "/nights/{date}" in Shell {
       <div class="columns">
         if @me.duties.has(:rate) { <OwnRating night={@night}/> }
         <Neighbourhood night={@night}/>
-        if not @night.areas.is_empty() { <Areas night={@night}/> }
       </div>
+      if not @night.areas.is_empty() { <Areas night={@night}/> }
       if @me.duties.has(:keep_log) { <LogEditor date={date}/> }
       <LogHistory date={date} versions={@night.log}/>
     }

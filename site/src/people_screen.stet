@@ -24,9 +24,9 @@ view PeopleScreen() at "/people" in Shell {
   live columns = [
     data_table.column("name", "Name"),
     data_table.column("email", "Email"),
-    data_table.column("role", "Role"),
-    data_table.column("area", "Area", hidden: @listed.is_empty()),
-    data_table.column("status", "Status", has_data: false),
+    data_table.column("role", "Role", width: 120),
+    data_table.column("area", "Area", hidden: @listed.is_empty(), width: 120, cell_class: "wrap"),
+    data_table.column("status", "Status", width: 110, has_data: false),
     data_table.actions_column("Changes"),
   ]
   live table = data_table.table(
@@ -89,12 +89,12 @@ view Changes(person: Person, listed: List<Area>) {
     if person.role == :resident {
       for area in listed if area.name != person.area {
         <MenuItem on.click={await Server.people.set_area(person.id, area.id)}>
-          "Put in {area.name}"
+          <span class="area-name">"Put in {area.name}"</span>
         </MenuItem>
       }
       if person.area is some(name) {
         <MenuItem on.click={await Server.people.set_area(person.id, none)}>
-          "Take out of {name}"
+          <span class="area-name">"Take out of {name}"</span>
         </MenuItem>
       }
     }

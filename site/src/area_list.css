@@ -1,0 +1,2 @@
+.card { align-self: start }
+.warning { font-size: 0.92rem }
