@@ -16,6 +16,9 @@ limits src/main.stet
   nobody may use password_reset.invite_by_hand
   nobody may use password_reset.send_codes
 
+  // This would let a route off the proof that a closed night's averages never change.
+  nobody may use saved_state.Tx.skip_proof
+
 // The sites that the page may load from or send to. It checks each address against this as it runs (stet doc NEEDS, Pages).
 limits site
   may connect to self

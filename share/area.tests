@@ -15,7 +15,7 @@ test "an area's average is the mean of its own ratings, and takes three" {
   expect averages_of([[1, 1, 2, 2], [5, 5, 4]]) == [some(15), some(47)]
   expect averages_of([[1, 1, 2, 2], [5, 5], [3]]) == [some(15), none, none]
   expect averages_of([[1, 1], []]) == [none, none]
-  expect averages([]).size == 0
+  expect averages([]) == Averages {}
 }
 
 test "the largest area is withheld when one or two households would be left over" {

@@ -286,8 +286,18 @@ pub data Suspect { wind: Wind, activity: Text, running: Side, idle: Side, gap: S
 
 pub fn Suspect.is_clear(self) -> Bool { is_clear(@running, @idle) }
 
+// Whether its sides are exactly the rated nights in its wind, and its gap is theirs.
+pub spec fn Suspect.is_from(self, all_nights: [Night]) -> Bool {
+  nights = rated_in(all_nights, @wind)
+  @running == side(nights, @activity, true)
+    and @idle == side(nights, @activity, false)
+    and verdict(@running, @idle) == :worse(@gap)
+}
+
 // In order of name.
 pub fn suspects(all_nights: [Night], wind: Wind) -> List<Suspect> {
+  claim every found in result { found.wind == wind and found.is_from(all_nights) }
+
   nights = rated_in(all_nights, wind)
   recorded_activities(nights).filter_map(activity => {
     (running, idle) = (side(nights, activity, true), side(nights, activity, false))

@@ -5,7 +5,7 @@ import time { Date }
 import server/backend { Staff, Tx, User }
 import server/members { Member }
 import server/private_rows { Private }
-import ../share/area { AreaId, Given }
+import ../share/area { AreaId, Averages, Given }
 import ../share/calendar
 import ../share/conditions { Conditions }
 import ../share/scale { Score, min_households }
@@ -83,13 +83,35 @@ pub fn night_average(db: State, night: Date, now: Moment) -> Score? {
   }))
 }
 
-// Each area that has an average for a night. They come when the neighbourhood's does.
-pub fn area_averages(db: State, night: Date, now: Moment) -> Map<AreaId, Score> {
-  if not calendar.is_settled(night, now) { return Map() }
-  area.averages(db.entries_for(night).map((((_, household), stored)) => {
+// Every rating of a night, with the area that its household was in for that night.
+pub spec fn saved_ratings(db: State, night: Date) -> [Given] {
+  db.entries_for(night)
+    .map(row => Given { area: db.area_on(row.0.1, night), score: score_in(row.1) })
+}
+
+// The areas' averages come when the neighbourhood's does.
+pub fn area_averages(db: State, night: Date, now: Moment) -> Averages {
+  claim every id: AreaId {
+    result.get(id) is none
+      or (calendar.is_settled(night, now) and db.entries.count_under(night) >= 3)
+  }
+
+  claim if calendar.is_settled(night, now) {
+    every id: AreaId { result.get(id) == area.due_to(saved_ratings(db, night), id) }
+  }
+
+  if not calendar.is_settled(night, now) { return Averages {} }
+  ratings = db.entries_for(night).map((((_, household), stored)) => {
     entry = stored.read(private_rows.read_as(stored.owner)) else never
     Given { area: db.area_on(household, night), score: entry.rating.score() }
-  }))
+  })
+
+  prove identical(ratings, saved_ratings(db, night))
+  area.averages(ratings)
+}
+
+pub fn area_average(db: State, night: Date, now: Moment, id: AreaId) -> Score? {
+  area_averages(db, night, now).get(id)
 }
 
 // ## The log

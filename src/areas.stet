@@ -1,8 +1,10 @@
 // The list of areas, and placing a household in one.
 import calls { Edit }
+import time { Date }
 import unicode
 import server/backend { Staff, User }
 import ../share/area { AreaId, max_areas }
+import ../share/calendar
 import ./activities { as_read }
 import ./state { Placing, State }
 
@@ -44,6 +46,13 @@ fn checked_name(name: AreaName, others: [Area]) -> AreaName {
 // With no `area`, this takes the household out of the one that it's in.
 pub fn place(edit db: State, household: Text, area: AreaId?, now: Moment) {
   claim if succeeds { db.current_area(household) == area }
+  claim every night: Date {
+    is_over = calendar.stage(night, now) != :upcoming
+    if is_over {
+      db.area_on(household, night) == (old db).area_on(household, night)
+    }
+  }
+
   claim db.placings.differs_only_at(old db.placings, household)
 
   if area is some(id) and not db.areas.has(id) { fail calls.not_found("There's no such area.") }

@@ -1,7 +1,10 @@
 // The rules that every change has to follow. `State.rules` applies them, and state.tests breaks
 // each on purpose.
+import time { Date }
 import server/saved_state { Tx }
+import ../share/area { AreaId }
 import ../share/calendar
+import ./access
 import ./roles { Role }
 import ./state { Placing, State, max_activities }
 
@@ -95,4 +98,57 @@ pub fn placings_start_now(before: State, after: State, tx: Tx) -> Bool {
         == before.placings_of(household) + [Placing { area, placed_at: tx.now }]
       and (area is not some(id) or after.areas.has(id))
   })
+}
+
+// Whether a change leaves alone who rated each closed night, what they said and where they were.
+pub spec fn closed_nights_stay(before: State, after: State, now: Moment) -> Bool {
+  every night: Date {
+    every household: Text {
+      if calendar.stage(night, now) == :closed {
+        after.entries.row((night, household)) == before.entries.row((night, household))
+          and after.area_on(household, night) == before.area_on(household, night)
+      }
+    }
+  }
+}
+
+// So once a night's averages have come, no change makes one appear, vanish or move, and nor does
+// time.
+pub proof fn averages_stay(before: State, after: State, now: Moment, night: Date, later: Moment) {
+  require closed_nights_stay(before, after, now), calendar.is_settled(night, now), later >= now
+  require before.entries_for(night) returns _, after.entries_for(night) returns _
+  require before.entries.count_under(night) returns _, after.entries.count_under(night) returns _
+  claim if access.night_average(before, night, now) returns seen
+      and access.night_average(after, night, later) returns shown {
+    shown == seen
+  }
+
+  claim every id: AreaId {
+    access.area_averages(after, night, later).get(id)
+      == access.area_averages(before, night, now).get(id)
+  }
+
+  same_entries(before, after, night)
+  prove identical(access.saved_ratings(after, night), access.saved_ratings(before, night))
+}
+
+proof fn same_entries(one: State, other: State, night: Date) {
+  require one.entries_for(night) returns _, other.entries_for(night) returns _
+  require every household: Text {
+    one.entries.row((night, household)) == other.entries.row((night, household))
+  }
+
+  spec first = one.entries_for(night)
+  spec second = other.entries_for(night)
+  claim identical(first, second)
+
+  prove every row in first {
+    second.map(it => it.0).has((night, row.0.1)) and second.has(row)
+  }
+
+  prove every row in second {
+    first.map(it => it.0).has((night, row.0.1)) and first.has(row)
+  }
+
+  same_members_sorted(first, second, (a, b) => a.0.1 < b.0.1)
 }

@@ -2,7 +2,7 @@
 import calls
 import time { Date }
 import server/backend { Now, User }
-import ../share/area { AreaId }
+import ../share/area { AreaId, Averages }
 import ../share/calendar
 import ../share/comparison { Night }
 import ../share/report { Headline, Report }
@@ -63,10 +63,18 @@ export query report_for(user: User, db: State, now: Now, whose: Whose, period: P
 pub data AreaLine { area: AreaId, headline: Headline? }
 
 export query area_lines(user: User, db: State, now: Now, period: Period) -> List<AreaLine> {
-  var nights = closed_nights(db, user, now, :neighbourhood, period)
+  claim succeeds and result.map(line => line.area) == db.areas.all().keys()
+
+  // A night that has any area's average has the neighbourhood's, so these are read once for all.
+  nights = closed_nights(db, user, now, :neighbourhood, period)
   averages = nights.map(night => access.area_averages(db, night.date, now))
+  lines_for(db.areas.all().keys(), nights, averages)
+}
+
+// `averages` has each night's.
+fn lines_for(ids: [AreaId], take nights: List<Night>, averages: [Averages]) -> List<AreaLine> {
   var lines = List<AreaLine>()
-  for id in db.areas.all().keys() {
+  for id in ids {
     for i in 0..nights.size { nights[i].score = averages[i].get(id) }
     lines.push(AreaLine { area: id, headline: report.headline(nights) })
   }
@@ -81,7 +89,7 @@ pub spec fn saved_night(db: State, user: User, now: Moment, whose: Whose, date: 
     conditions: db.latest_log(date)?.conditions,
     score: match whose {
       :neighbourhood => access.night_average(db, date, now)
-      :area(id) => access.area_averages(db, date, now).get(id)
+      :area(id) => access.area_average(db, date, now, id)
       :household => access.saved_entry(db, user.id, date)?.rating.score()
     },
     is_logged_late: db.is_logged_late(date),
@@ -148,7 +156,7 @@ fn night_on(db: State, user: User, now: Moment, whose: Whose, date: Date) -> Nig
     conditions: access.logged_conditions(db, user, date, now),
     score: match whose {
       :neighbourhood => access.night_average(db, date, now)
-      :area(id) => access.area_averages(db, date, now).get(id)
+      :area(id) => access.area_average(db, date, now, id)
       :household => access.own_entry(db, user, date)?.rating.score()
     },
     is_logged_late: db.is_logged_late(date),

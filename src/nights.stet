@@ -37,6 +37,11 @@ export query detail(user: User, db: State, now: Now, night: Date) -> NightDetail
     and result.average == access.night_average(db, night, now)
     and result.own == ratings.own_night(db, user, night)
 
+  claim succeeds and result.areas.map(it => it.id) == db.areas.all().keys()
+  claim succeeds and every shown in result.areas {
+    shown.average == access.area_averages(db, night, now).get(shown.id)
+  }
+
   // The history leaves no version out.
   claim succeeds and if result.log is some(history) { history.size == db.log.count_under(night) }
 

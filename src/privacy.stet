@@ -35,6 +35,9 @@ spec fn look_alike(one: State, other: State, user: User, now: Moment) -> Bool {
       saved_entry(one, user.id, night) == saved_entry(other, user.id, night)
         and access.night_average(one, night, now) == access.night_average(other, night, now)
         and access.area_averages(one, night, now) == access.area_averages(other, night, now)
+        and (every id: AreaId {
+          access.area_average(one, night, now, id) == access.area_average(other, night, now, id)
+        })
         and (not is_closed or identical(one.log_for(night), other.log_for(night)))
     }
 }
@@ -115,6 +118,7 @@ pub fn queries_hide_the_rest(
       proof_only(identical(first, second))
     }
     :area_lines(period) => {
+      proof same_nights(one, other, user, now, :neighbourhood, period)
       first = outcome(() => findings.area_lines(user, one, now, period))
       second = outcome(() => findings.area_lines(user, other, now, period))
       proof_only(identical(first, second))

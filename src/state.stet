@@ -74,6 +74,7 @@ pub fn State.entries_for(self, night: Date) -> List<((Date, Text), Private<Entry
   }
 
   claim result.all_distinct(row => row.0) and result.size == @entries.count_under(night)
+  claim every i in 1..result.size { result[i - 1].0.1 < result[i].0.1 }
 
   @entries.all().under(night).to_list()
 }
@@ -192,6 +193,16 @@ pub fn State.current_area(self, household: Str) -> AreaId? { @placings_of(househ
 
 // The area that a household was in for a night.
 pub fn State.area_on(self, household: Str, night: Date) -> AreaId? {
+  spec placings = @placings_of(household)
+  spec ends_at = night.start_of_day() + 18h
+  claim if every placing in placings { placing.placed_at >= ends_at } { result is none }
+  claim every i, placing in placings {
+    if placing.placed_at < ends_at
+        and every later in placings[i + 1..] { later.placed_at >= ends_at } {
+      result == placing.area
+    }
+  }
+
   @placings_of(household)
     .last_where(placing => calendar.stage(night, placing.placed_at) == :upcoming)?.area
 }
@@ -300,5 +311,10 @@ pub State is saved_state.Stored {
       change_rules.placings_start_now(before, after, tx),
     )
     proved require kept_placings
+
+    // The rules above see to this, so it needs no guard of its own.
+    if not tx.skips_proof {
+      proved require change_rules.closed_nights_stay(before, after, tx.now)
+    }
   }
 }
