@@ -102,7 +102,7 @@ pub fn verdict(running: Side, idle: Side) -> Verdict {
 
 // Whether the nights lean the way of the verdict too steadily for chance. With dozens of
 // comparisons on one screen, some averages will differ by luck alone.
-fn is_clear(worse_side: Side, better_side: Side) -> Bool {
+pub fn is_clear(worse_side: Side, better_side: Side) -> Bool {
   // One odd night can pass the test, if all the others are tied. So can two.
   claim if result {
     worse_side.nights.count(dot => better_side.nights.any(it => it.score < dot.score)) >= 3

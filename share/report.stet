@@ -78,12 +78,28 @@ pub fn Report.worst(self) -> List<Comparison> {
 // A clear pattern of worse sleep, in brief. `gap` is in tenths of a point.
 pub data Headline { wind: Wind, activity: Text, gap: Size, nights_with: Size, nights_without: Size }
 
+// Whether these nights give its activity a clear pattern of worse sleep in its wind, with just
+// these figures.
+pub spec fn Headline.is_from(self, all_nights: [Night]) -> Bool {
+  opaque
+
+  nights = comparison.rated_in(all_nights, @wind)
+  running = comparison.side(nights, @activity, true)
+  idle = comparison.side(nights, @activity, false)
+  comparison.verdict(running, idle) == :worse(@gap)
+    and comparison.is_clear(running, idle)
+    and (@nights_with, @nights_without) == (running.nights.size, idle.nights.size)
+}
+
 // The first of these nights' worst combinations, if it's a clear pattern. Every area needs one, so
 // this doesn't make the whole report.
 pub fn headline(nights: [Night]) -> Headline? {
+  claim if result is some(shown) { shown.is_from(nights) }
+
   suspects = Wind.all.flat_map(wind => comparison.suspects(nights, wind))
   worst_first = suspects.sorted_by(it => -(it.running.average else 0))
   found = try worst_first.first_where(it => it.is_clear())
+  prove found.is_from(nights)
   Headline {
     wind: found.wind,
     activity: found.activity,

@@ -77,8 +77,8 @@ test "the findings for five years of a hundred activities come in time" {
 }
 
 // What a reader would take from the top of the whole report.
-fn read_off(nights: [Night]) -> Headline? {
-  worst = of(nights).worst()
+pub fn read_off(whole: Report) -> Headline? {
+  worst = whole.worst()
   first = try worst.first()
   :worse(gap) = first.verdict else never
   if not first.is_clear { return none }
@@ -103,7 +103,7 @@ test "a headline is the worst clear pattern, and of equals, the one that's liste
     + [night(:east, 10, idle: ["Crushing"])]
   expect headline(nights)
     == Headline { wind: :east, activity: "Crushing", gap: 30, nights_with: 5, nights_without: 6 }
-  expect headline(nights) == read_off(nights)
+  expect headline(nights) == read_off(of(nights))
 }
 
 // Nights in one wind that record one activity. There are few kinds, so that findings often tie.
@@ -119,5 +119,5 @@ test "a headline is what heads the whole report" (spells: [Spell?; 5], others: L
       + List.filled(spell.count + 1, night(wind, spell.without_it * 10, idle: [activity]))
   })
 
-  expect headline(nights) == read_off(nights)
+  expect headline(nights) == read_off(of(nights))
 }

@@ -65,21 +65,28 @@ pub data AreaLine { area: AreaId, headline: Headline? }
 export query area_lines(user: User, db: State, now: Now, period: Period) -> List<AreaLine> {
   claim succeeds and result.map(line => line.area) == db.areas.all().keys()
 
+  // A line's pattern comes from the period's nights, with its own area's averages as the scores.
+  spec closed = closed_nights(db, user, now, :neighbourhood, period)
+  spec given = closed.map(night => access.area_averages(db, night.date, now))
+  claim succeeds and every line in result {
+    if line.headline is some(shown) { shown.is_from(scored_for(line.area, closed, given)) }
+  }
+
   // A night that has any area's average has the neighbourhood's, so these are read once for all.
   nights = closed_nights(db, user, now, :neighbourhood, period)
   averages = nights.map(night => access.area_averages(db, night.date, now))
-  lines_for(db.areas.all().keys(), nights, averages)
+  db.areas.all().keys().map(id => {
+    AreaLine { area: id, headline: report.headline(scored_for(id, nights, averages)) }
+  })
 }
 
 // `averages` has each night's.
-fn lines_for(ids: [AreaId], take nights: List<Night>, averages: [Averages]) -> List<AreaLine> {
-  var lines = List<AreaLine>()
-  for id in ids {
-    for i in 0..nights.size { nights[i].score = averages[i].get(id) }
-    lines.push(AreaLine { area: id, headline: report.headline(nights) })
-  }
+fn scored_for(id: AreaId, nights: [Night], averages: [Averages]) -> List<Night> {
+  require averages.size == nights.size
+  claim result.size == nights.size
+  claim every i, night in nights { result[i] == Night { ..night, score: averages[i].get(id) } }
 
-  lines
+  List.filled_by(nights.size, i => Night { ..nights[i], score: averages[i].get(id) })
 }
 
 // What's saved about a night: the newest version of its log, and its score if it has one.

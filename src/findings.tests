@@ -5,6 +5,7 @@ import server/backend { fake_user }
 import server/scenarios { TestClient, anonymous, move_clock, start }
 import ../share/comparison { Comparison }
 import ../share/conditions { Conditions, Wind }
+import ../share/report { read_off }
 import ../share/scale { Rating }
 import ./account { sign_in_by_form, signed_in }
 import ./areas { add_west_and_east, east, households_in, west }
@@ -618,6 +619,38 @@ test "a store from before areas opens as it was, and its areas' averages begin w
     wait_until_settled(tonight)
     expect all_averages(admin, last_night) == [some(30), none]
     expect all_averages(admin, tonight) == [43, 43]
+  })
+}
+
+// Seven households rate most of 60 nights, and are sometimes moved. Some nights have no log, and
+// some averages are withheld.
+test "each area's line is what heads that area's own findings" (seed: u32, period: Period) {
+  var db = State {}, rng = random.new(seed)
+  for id in [west, east] { db.areas.put(id, state.Area { name: "Road {id}" }) }
+  for i, night in calendar.nights_back_from(sunday, 60).reversed() {
+    did_run = Map.of(["Crushing", "Trains"], name => (Text(name), rng.below(2) == 0))
+    for home in 0..7 {
+      usual = if home < 3 { west } else { east }
+      if i % 20 == 0 {
+        placed = if rng.below(15) > 0 { some(usual) } else { none }
+        put_placing(edit db, "{home}", placed, night.start_of_day())
+      }
+
+      noise = if did_run.get(if home < 3 { "Trains" } else { "Crushing" }) == true { 2 } else { 0 }
+      if rng.below(20) > 0 {
+        put_rating(edit db, "{home}", night, Rating.all[noise + rng.below(3)])
+      }
+    }
+
+    wind = if rng.below(3) == 0 { Wind.calm } else { :west }
+    if rng.below(10) > 0 {
+      put_log(edit db, night, Conditions { wind, did_run }, calendar.opens_at(night))
+    }
+  }
+
+  (user, now) = (fake_user("ann"), calendar.settles_at(saturday))
+  expect area_lines(user, db, now, period) == [west, east].map(id => {
+    AreaLine { area: id, headline: read_off(report_for(user, db, now, :area(id), period)) }
   })
 }
 
