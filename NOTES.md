@@ -21,8 +21,9 @@ neighbour does.
 
 Two things are trusted:
 - The coordinator. By inviting two households that don't exist, and disabling all the real ones but
-  one, they could work out that one's ratings. So the role mustn't go to the liaison, or to anyone
-  from the mine, and the page warns of that wherever it's given.
+  one, they could work out that one's ratings. Putting the three in an area would do it too. So the
+  role mustn't go to the liaison, or to anyone from the mine, and the page warns of that wherever
+  it's given.
 - The server's clock, which says when a night closes.
 
 Ratings:

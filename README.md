@@ -2,14 +2,14 @@
 
 Households near a mine rate every night from peaceful to sleepless. The community liaison logs the wind and which activities ran. Within each wind direction, the app compares nights with and without an activity, and shows everyone which combinations go with the worst sleep, with a dot for each night behind a finding.
 
-A household can also see findings from its own ratings alone, keep private notes, download its diary and ask for a morning reminder. NOTES.md has the rules.
+Wind carries the noise to one side of the mine, so a coordinator can put households in up to ten areas, and each area gets averages and findings of its own. A household can also see findings from its own ratings alone, keep private notes, download its diary and ask for a morning reminder. NOTES.md has the rules.
 
 ## Starting it
 
     ADMIN_EMAIL=you@example.com ADMIN_PASSWORD=… stet run --watch    # serves http://127.0.0.1:8081
     stet prove --thorough && stet test --thorough --scripts          # all of the checks
 
-Those settings add the coordinator. A coordinator could work out a household's ratings, so that mustn't be the liaison or anyone from the mine. Sign in, invite a liaison and the households under People, and add the mine's activities. With no mail settings, `stet run` prints each invitation. Real findings take a few weeks of nights, so /example shows some from made-up ones. The tests and `--watch` need Node 22.15 or later.
+Those settings add the coordinator. A coordinator could work out a household's ratings, so that mustn't be the liaison or anyone from the mine. Sign in, invite a liaison and the households under People, and add the mine's activities. Add any areas there first, since a household only counts in one from the night that it's placed. With no mail settings, `stet run` prints each invitation. Real findings take a few weeks of nights, so /example shows some from made-up ones. The tests and `--watch` need Node 22.15 or later.
 
 ## What's proved, and what's only tested
 
@@ -18,8 +18,13 @@ Those settings add the coordinator. A coordinator could work out a household's r
 | The liaison can't alter a rating | No mutation changes an entry, unless it's made by that household, as a resident, while the night is open. No code uses the library's ways to act as someone else, or to set their address or password for them | |
 | A rating is saved as it was given | A resident's rating of an open night is accepted, saved as it was sent, and read back the same. A note leaves the rating alone, and clearing removes the entry. Only rating a night and writing its note can make an entry | That each button sends its own rating, that a note or a clearing is accepted, and that a rating lasts through a crash |
 | A night's average counts everyone who rated | It's the mean of every rating of that night, to the nearest tenth. It's given exactly when the night closed at least five minutes ago and three or more households rated it | That a last-moment rating isn't seen to move it |
-| Residents can't see one another's entries | Only two functions can look inside an entry, one for users' own and one for the average. For each query and mutation that src/privacy.stet lists, the reply or refusal is the same whatever other households have entered, so long as the averages are the same | The calls for signing in, managing people and following changes, and that no other call is left out. Scenes are played with and without a secret, and outsiders' replies are compared |
-| A night without a rating is never counted as peaceful, and an activity is compared only within one wind | In the findings that the server sends, each side of a comparison has exactly the period's rated nights in that wind on which the activity ran, or is recorded as not running. Its average is their mean. Each wind's average, and each mix of what ran together, comes from just its own rated nights | How the page draws them, and what the spreadsheets' cells say |
+| An area's average counts just its own households | It's the mean of that night's ratings from the households whose last placing before the night ended was in that area. It's given exactly when the night closed at least five minutes ago, three of them rated it, and it isn't the one that NOTES.md says is withheld. A night's screen and an area's findings are sent those averages | The spreadsheet's columns, and that the page shows a withheld average as it does any other that's missing |
+| No average singles out one or two households | Each is of at least three. Whichever of a night's area averages are subtracted from the neighbourhood's, the households that are left are none, or at least three | |
+| A night's averages never change | No mutation changes who rated a closed night, what they said or which area they were in for it. So each of its averages is the same, or still missing, at any later time. No area is removed | That they last through a restart, and that a store from before areas opens as it was |
+| Only a coordinator changes areas | No mutation adds or renames an area, or places a household, unless a coordinator makes it. A placing is never changed, erased or backdated, and is in an area that exists. There are at most ten | That a valid change is accepted, the rules for names, that only a resident is placed, and the counts and warnings in People |
+| An area's line is a real pattern | Every area has a line. A pattern that it gives is a clear one of worse sleep in the period's nights, with that area's averages as the scores, and has that gap and those numbers of nights | That it's the first in the area's findings, that none is missed, and that ten areas and five years are worked out in time |
+| Residents can't see one another's entries or areas | Only three functions can look inside an entry: one for users' own, one for the neighbourhood's average and one for the areas'. For each query and mutation that src/privacy.stet lists, the reply or refusal is the same whatever other households have entered, and wherever they're placed, so long as the averages are the same | The calls for signing in, managing people and following changes, and that no other call is left out. Scenes are played with and without a secret, and outsiders' replies are compared |
+| A night without a rating is never counted as peaceful, and an activity is compared only within one wind | In the findings that the server sends, for the neighbourhood, an area or a household, each side of a comparison has exactly the period's rated nights in that wind on which the activity ran, or is recorded as not running. Its average is their mean. Each wind's average, and each mix of what ran together, comes from just its own rated nights | How the page draws them, and what the spreadsheets' cells say |
 | The findings use the right nights | They have every night that closed at least five minutes ago and has a log or a score, once, with its newest log. A period has those that got there in the last 30, 90 or 365 days. Each is counted, or said to be left out | |
 | A verdict takes three nights a side | That, and that its gap is the difference between the two averages. The comparisons and the mixes are in the order that NOTES.md gives | |
 | "Clear pattern" and the warning about activities that run together belong to their finding | Each is sent just as it was worked out from its wind's rated nights. A clear pattern has three nights on each side that stand out from the other. The warning names every other activity that's judged to come and go with its own, and no more | The Mann-Whitney sum, which is compared with the textbook's, that allowing for ties never unclears a pattern, and the judging of four nights in five |
@@ -31,16 +36,17 @@ Those settings add the coordinator. A coordinator could work out a household's r
 
 The proofs take Stet's store and sign-in on trust, and cover only calls that return. They say nothing of how long a reply takes, or of mail. The rules about changes are also checked on every save, but don't cover rows that are already in a backup. Signing in, managing people and all of the page are only tested.
 
-The averages are outside the proof of privacy, and one can reveal a rating when few households rate or all agree.
+The averages are outside the proof of privacy, and one can reveal a rating when few households rate or all agree. That goes for an area's as for the neighbourhood's. Area averages can also show whether a household rated: if an area of three has one, all three did.
 
 The server's clock is trusted. Nights close by it, so setting it back would reopen one. And if saving a last-moment rating stalled for over five minutes, that night's average could be seen to move.
 
-Whoever runs the server can read its files, and its log shows which account rated and when, so that shouldn't be the mine. A coordinator is trusted too: they can disable a household or another coordinator, and by inviting households that don't exist they could sway an average or work out a real rating from it.
+Whoever runs the server can read its files, and its log shows which account rated and when, so that shouldn't be the mine. A coordinator is trusted too: they can disable a household or another coordinator, they choose who shares an area, and by inviting households that don't exist they could sway an average or work out a real rating from it.
 
 ## The code
-- share/ has the calendar, the scale and the comparisons, as plain functions. Start at share/comparison.stet.
+- share/ has the calendar, the scale, the areas' averages and the comparisons, as plain functions. Start at share/comparison.stet.
 - src/ is the server. state.stet has the saved data, change_rules.stet the rules that every change follows, and access.stet who may see and do what. privacy.stet proves that replies give nothing else away.
-- site/ is the page. It uses Stet's look, data tables, tabs, menus, dialog, toasts, tooltips and icons. The dot plots and the wind rose are drawn by hand, since there's no part for charts. The month is a grid of links and not a data table, since its cells aren't rows to sort or filter. Nor is a comparison's list of nights, which is a plain list of links that has to fit in a card on a phone, with no header or pages.
+- site/ is the page. It uses Stet's look, data tables, tabs, menus, dialog, toasts, tooltips and icons. The dot plots and the wind rose are drawn by hand, since there's no part for charts. The month is a grid of links and not a data table, since its cells aren't rows to sort or filter. Nor is a comparison's list of nights, which is a plain list of links that has to fit in a card on a phone, with no header or pages. The areas are plain lists too, since there are at most ten, in a fixed order.
+- src/before_areas/ is a small store that the last version without areas saved, which a test opens.
 - proofs/ has the proofs that took a long search. Commit what `stet prove` adds to it.
 - After changing a saved type, run `stet accept`, and commit what it writes.
 
