@@ -9,7 +9,7 @@ Wind carries the noise to one side of the mine, so a coordinator can put househo
     ADMIN_EMAIL=you@example.com ADMIN_PASSWORD=… stet run --watch    # serves http://127.0.0.1:8081
     stet prove --thorough && stet test --thorough --scripts          # all of the checks
 
-Those settings add the coordinator. A coordinator could work out a household's ratings, so that mustn't be the liaison or anyone from the mine. Sign in, invite a liaison and the households under People, and add the mine's activities. Add any areas there first, since a household only counts in one from the night that it's placed. With no mail settings, `stet run` prints each invitation. Real findings take a few weeks of nights, so /example shows some from made-up ones. The tests and `--watch` need Node 22.15 or later.
+Those settings add the coordinator. A coordinator could work out a household's ratings, so that mustn't be the liaison or anyone from the mine. Sign in, invite a liaison and the households under People, and add the mine's activities. Set up any areas early, also under People, since a placing never counts for a night that's over. With no mail settings, `stet run` prints each invitation. Real findings take a few weeks of nights, so /example shows some from made-up ones. The tests and `--watch` need Node 22.15 or later.
 
 ## What's proved, and what's only tested
 
