@@ -1,7 +1,10 @@
 # Notes
 
 ## Open questions
-None.
+- How much should each wind count in an activity's one figure? The ticket's cases fit several
+  answers. For now it counts once for each night that the activity ran in it, so the figure is what
+  an average night of that activity cost. Counting each wind equally would let three nights in a
+  rare wind weigh as much as a hundred in the usual one.
 
 ## Rules that always hold
 Who may do what:
@@ -51,10 +54,12 @@ Findings:
 
 9. A night without a rating is never counted as peaceful, or as anything else. Nor is a household
    that didn't rate a night.
-10. An activity is compared only across nights with the same wind direction.
+10. An activity is compared only across nights with the same wind direction. So its one figure for
+    a period is an average of its gaps within each wind, and never pools the winds' nights.
 11. A night on which an activity wasn't recorded counts neither with it nor without it.
 12. Every comparison says how many nights are on each side, and gives no verdict on fewer than three
-    a side.
+    a side. An activity's figure rests on just its comparisons that have a verdict, and its row
+    counts exactly their nights.
 13. A closed night is "logged late" if it had no log when it closed, or if the wind or answers that
     count now differ from those that counted then. It still counts. Every such night behind a
     finding is marked, and no other is.
@@ -86,6 +91,15 @@ Areas:
   other "could be chance".
 - Within a wind, activities that go with worse sleep are listed first, and those with too few nights
   last. Otherwise clear patterns come first, and then those with the worst sleep.
+- "Activity by activity" has a row for each activity in "Wind by wind", and is left out if there's
+  none. It's worked out from those comparisons alone, so it shows nothing more of anyone's entries.
+- A row's figure is the mean of the gaps between the averages that its comparisons show, including
+  any that are "about the same". Each counts once for each of its nights with the activity. The
+  figure is rounded to a tenth, with halves away from zero, before it's judged or put in order.
+- A row says "Too few nights", and gives no numbers, unless some one wind has three nights with the
+  activity and three without. It never has dots, "Clear pattern" or another activity's name.
+- The rows go: worse, largest first; about the same; better, smallest first; too few nights. Ties
+  are in the order of the list of activities, and all that are about the same are tied.
 - In the table of what ran together, the worst sleep comes first, but a mix with fewer than three
   nights goes last. No two rows read the same. So a name is in quotation marks if it has a "+", or
   could otherwise be taken for the row's own words or punctuation, as "Nothing on the list" could.
@@ -94,7 +108,7 @@ Areas:
 - Each comparison opens a list of its nights, those with the activity first, and oldest first on
   each side. A row has the side, the date, the score and any "Logged late" mark, and links to the
   night. The example's made-up nights have no links.
-- A finding names another activity if the two ran and rested together on four nights in five.
+- A comparison names another activity if the two ran and rested together on four nights in five.
 - A household's own findings need no other household's ratings, but wait for a night as long as the
   neighbourhood's do.
 - A period, such as the last 30 nights, counts back from the newest night that closed at least five
@@ -111,14 +125,17 @@ Areas:
 - At 4 am the liaison's form moves on to the new night, unless it has unsaved changes. Then it stays
   on its own night until it's saved or discarded.
 - Any past night can be logged. A version that's written after the night closed is marked as such.
-- Each comparison says how many of its nights were logged late, if any, and "What these findings
-  rest on" gives that number for all the nights counted. The neighbourhood's spreadsheet has "Yes"
-  under "Logged late" for each, even one that's left out as unrated. A night that still has no log
-  isn't marked. One that a correction took out of a comparison isn't in that comparison's number.
+- Each comparison, and each activity's row, says how many of its nights were logged late, if any,
+  and "What these findings rest on" gives that number for all the nights counted. The
+  neighbourhood's spreadsheet has "Yes" under "Logged late" for each, even one that's left out as
+  unrated. A night that still has no log isn't marked. One that a correction took out of a
+  comparison isn't in that comparison's number.
 - Areas are listed in the order they were added. Their names follow the rules for activities' names,
   but can be changed, even just in case or spacing. A new name shows for past nights too.
 - People shows each area's active households, which are the residents who have accepted their
-  invitation and aren't disabled, and warns if there are fewer than three.
+  invitation and aren't disabled, and warns if there are fewer than three. Once there's an area, it
+  also says how many have none, even if that's 0. If it's one or two, it warns that this can cost
+  the largest area its averages.
 - Only a resident can be placed. A household that's disabled or given another role keeps its
   placing, which shows again if it's made a resident again. Inviting someone again sets their area
   to the one on the form, or to none, as it does their name and role.
@@ -129,6 +146,8 @@ Areas:
   with neither a log nor an average for that area isn't counted anywhere.
 - The neighbourhood's findings have a line for each area, which gives the first finding under its
   "What goes with the worst sleep" for the same period, if that's a clear pattern.
+- Once there's an area, the neighbourhood's "Nothing stands out so far" says that it speaks of the
+  neighbourhood as a whole. An area's and a household's don't.
 - The neighbourhood's spreadsheet has a column for each area, after its own average.
 - A reminder is off until a household asks for it. It's sent at 10 am Australian Eastern Standard
   Time, if last night is still unrated. One that an outage holds up until the next night is over
