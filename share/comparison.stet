@@ -90,7 +90,11 @@ pub fn verdict(running: Side, idle: Side) -> Verdict {
 
   if running.nights.size < min_nights or idle.nights.size < min_nights { return :too_few_nights }
   (some(with_it), some(without_it)) = (running.average, idle.average) else return :too_few_nights
-  gap: Int = with_it - without_it
+  verdict_on(with_it - without_it)
+}
+
+// `gap` is how much worse sleep was when the activity ran, so it's negative if sleep was better.
+pub fn verdict_on(gap: Int) -> Verdict {
   if gap >= min_gap {
     :worse(gap)
   } else if gap <= -min_gap {
