@@ -1,4 +1,5 @@
 // One figure for each activity, which sums up its comparisons in all the winds.
+import fields
 import ./comparison { Comparison, Verdict }
 import ./report { Report }
 
@@ -10,6 +11,8 @@ pub data Figure {
   nights_without: Int,
   logged_late: Int,
 }
+
+pub Figure is fields.Fields
 
 pub fn all_in(whole: Report) -> List<Figure> {
   compared = whole.winds.flat_map(it => it.comparisons)

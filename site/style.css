@@ -42,6 +42,10 @@ form.card { max-width: none }
 .cards { display: grid; grid-template-columns: repeat(auto-fill, minmax(min(100%, 24rem), 1fr)); gap: 1rem }
 .method { display: grid; gap: 0.4rem; max-width: 48rem }
 
+/* These override the data table's least widths, so that its three columns fit on a phone. */
+.by-activity th, .by-activity td { min-width: 0; white-space: normal }
+.by-activity td:first-child { width: 36%; overflow-wrap: anywhere }
+
 /* Something that a person wrote, with its line breaks. */
 .note { padding-inline-start: 0.8rem; border-inline-start: 3px solid var(--border); white-space: pre-wrap; overflow-wrap: anywhere }
 

@@ -1,6 +1,6 @@
 import calls { Edit }
 import random
-import test_tabs { css, open_blank_tab, open_tab, role }
+import test_tabs { BrowserTab, css, open_blank_tab, open_tab, role }
 import server/backend { fake_user }
 import server/scenarios { TestClient, anonymous, move_clock, start }
 import ../share/comparison { Comparison }
@@ -677,4 +677,196 @@ test "the lines for ten areas, five years and a hundred activities come in time"
   expect lines.map(line => line.area) == area.all_ids
   expect lines.filter_map(line => line.headline.map(it => (line.area, it.activity, it.gap)))
     == [(7, "Crushing", 40)]
+}
+
+// ## Activity by activity
+
+fn activity_rows(tab: BrowserTab) -> List<Text> {
+  tab.texts(css(".by-activity td")).chunks(3).map(cells => Text(cells.join(" | ").trim()))
+}
+
+// Three households and the liaison, whose list has Crushing and Train loading.
+data Street { homes: List<TestClient>, lee: TestClient }
+
+fn Street.new(more_activities: [Text]) -> Street {
+  (homes, lee) = (households(["ann", "bo", "cy"]), liaison_with_list())
+  for name in more_activities { lee.send(Server.activities.add(name)) }
+  Street { homes, lee }
+}
+
+// Rates and logs last night, and moves on a day.
+fn Street.live_through(self, wind: Wind, running: [Text], points: [Int]) {
+  night = calendar.last_night(Clock.now())
+  rate_points(@homes, night, points)
+  log_night(@lee, night, wind, running)
+  move_clock(24h)
+}
+
+// Six westerly nights, which score 4.0 for three with crushing and 2.0 for three without. Blasting
+// ran on two of the first and one of the others, and train loading never did.
+fn after_six_westerlies() -> Street {
+  street = Street(["Blasting"])
+  for _ in 0..2 {
+    street.live_through(:west, ["Crushing", "Blasting"], [4, 4, 4])
+  }
+
+  street.live_through(:west, ["Crushing"], [4, 4, 4])
+  street.live_through(:west, ["Blasting"], [2, 2, 2])
+  for _ in 0..2 { street.live_through(:west, [], [2, 2, 2]) }
+  street
+}
+
+test "with one wind, an activity's row says what its comparison does" with test_tabs {
+  play(() => {
+    street = after_six_westerlies()
+    move_clock(48h)
+    tab = street.homes[0].open_tab("/findings")
+    expect activity_rows(tab) == [
+      "Crushing | 2.0 points worse | 3 with, 3 without",
+      "Blasting | 0.6 points worse | 3 with, 3 without",
+      "Train loading | Too few nights |",
+    ]
+    expect tab.texts(css(".worst .verdict"))[1] == "Sleep was 0.6 points worse when it ran."
+    expect tab.texts(css(".worst .score"))[2..] == ["3.3", "2.7"]
+    expect tab.texts(css("h2"))[1..3] == ["Activity by activity", "Wind by wind"]
+  })
+}
+
+test "an activity's row sums up its winds" with test_tabs {
+  play(() => {
+    street = after_six_westerlies()
+    for _ in 0..3 { street.live_through(:calm, ["Crushing"], [3, 3, 3]) }
+    for _ in 0..3 { street.live_through(:calm, [], [2, 2, 2]) }
+    move_clock(48h)
+
+    // Blasting never ran on a calm night, so those say nothing of it.
+    expect activity_rows(street.lee.open_tab("/findings")) == [
+      "Crushing | 1.5 points worse | 6 with, 6 without",
+      "Blasting | 0.6 points worse | 3 with, 3 without",
+      "Train loading | Too few nights |",
+    ]
+  })
+}
+
+test "the rows go from worse to better, with no dots and no \"Clear pattern\"" with test_tabs {
+  play(() => {
+    street = Street(["Haul trucks", "Blasting", "Drilling"])
+    ran_on: List<(Text, List<Int>)> = [
+      ("Crushing", [1, 2, 3, 4]),
+      ("Haul trucks", [1, 2, 3, 5]),
+      ("Blasting", [1, 2, 5, 6]),
+      ("Train loading", [4, 6, 7, 8]),
+      ("Drilling", [1, 2]),
+    ]
+    for night in 1..=8 {
+      running = ran_on.filter(it => it.1.has(night)).map(it => it.0)
+      street.live_through(:west, running, List.filled(3, if night <= 4 { 4 } else { 2 }))
+    }
+
+    move_clock(48h)
+    tab = street.lee.open_tab("/findings")
+    expect activity_rows(tab) == [
+      "Crushing | 2.0 points worse | 4 with, 4 without",
+      "Haul trucks | 1.0 points worse | 4 with, 4 without",
+      "Blasting | About the same | 4 with, 4 without",
+      "Train loading | 1.0 points better | 4 with, 4 without",
+      "Drilling | Too few nights |",
+    ]
+    expect tab.has_text(css(".worst"), "Clear pattern")
+    expect not tab.has_text(css(".by-activity"), "Clear pattern")
+    expect tab.count(css(".by-activity circle")) == 0
+  })
+}
+
+test "a night that has no average, has \"Not known\" or is still open isn't in a row"
+    with test_tabs {
+  play(() => {
+    street = after_six_westerlies()
+    street.live_through(:west, ["Crushing"], [1, 1])
+    unknown = calendar.last_night(Clock.now())
+    street.live_through(:west, [], [5, 5, 5])
+    log_as_unknown(street.lee, unknown)
+    move_clock(24h)
+    street.live_through(:west, ["Crushing"], [1, 1, 1])
+
+    tab = signed_in(each("lee", "ann")).open_tab("/findings")
+    expect tab.texts(css(".stats dd")) == ["7", "1", "0", "0"]
+    expect activity_rows(tab)[0] == "Crushing | 2.0 points worse | 3 with, 3 without"
+  })
+}
+
+test "the rows follow the period, and whose ratings are chosen" with test_tabs {
+  play(() => {
+    _ = after_east_was_bothered()
+    move_clock(24h * 24)
+    tab = signed_in("west1").open_tab("/findings")
+    nights = "4 with, 4 without 1 logged late"
+    expect activity_rows(tab)[0] == "Crushing | About the same | {nights}"
+    tab.type("Area", "East")
+    expect activity_rows(tab)[0] == "Crushing | 1.0 points worse | {nights}"
+    tab.click("Just us")
+    expect activity_rows(tab)[0] == "Crushing | About the same | {nights}"
+    tab.type("Area", "West")
+    expect activity_rows(tab)[0] == "Crushing | About the same | {nights}"
+    expect activity_rows(signed_in("east1").open_tab("/findings?whose=household"))[0]
+      == "Crushing | 1.0 points worse | {nights}"
+
+    // The last 30 nights begin with the third of the eight.
+    tab.type("Area", "East")
+    tab.type("Period", "The last 30 nights")
+    expect tab.texts(css(".stats dd"))[0] == "6"
+    expect activity_rows(tab) == ["Crushing | Too few nights |", "Train loading | Too few nights |"]
+  })
+}
+
+test "the table is left out if no night counts, or none that counts records an activity"
+    with test_tabs {
+  play(() => {
+    (_, street) = (add_west_and_east(), Street([]))
+    street.live_through(:west, ["Crushing"], [4, 4, 4])
+    tab = street.lee.open_tab("/findings")
+    expect not tab.is_visible("Activity by activity")
+
+    move_clock(48h)
+    tab.reload()
+    expect tab.is_visible("Activity by activity")
+    tab.type("Area", "East")
+    expect not tab.is_visible("Activity by activity")
+
+    log_as_unknown(street.lee, sunday)
+    tab.visit("/findings")
+    expect tab.is_visible("Wind by wind") and not tab.is_visible("Activity by activity")
+  })
+}
+
+// Crushing's gaps are 2.0 in the north-westerly, -0.3 when calm, -0.1 in the easterly and 0.1 in
+// the southerly, so its figure is (29 * 2.0 - 17 * 0.3 - 7 * 0.1 + 14 * 0.1) / 88.
+test "a visitor sees the table in the example, and it fits on a phone" with test_tabs {
+  play(() => {
+    tab = open_tab("/example")
+    tab.resize(each(320, 360, 1280), 740)
+    expect activity_rows(tab) == [
+      "Crushing | 0.6 points worse | 88 with, 71 without",
+      "Train loading | 0.5 points worse | 78 with, 81 without",
+      "Drilling | About the same | 61 with, 106 without",
+      "Haul trucks | About the same | 85 with, 74 without",
+    ]
+    expect not tab.overflows_horizontally(css("html"))
+    expect not tab.overflows_horizontally(css(".by-activity .figures"))
+  })
+}
+
+test "a row with the longest name fits on a phone" with test_tabs {
+  play(() => {
+    name: Text = "W".repeat(40)
+    street = Street([name])
+    for _ in 0..3 { street.live_through(:west, [name], [4, 4, 4]) }
+    for _ in 0..3 { street.live_through(:west, [], [2, 2, 2]) }
+    move_clock(48h)
+    tab = street.lee.open_tab("/findings")
+    tab.resize(320, 740)
+    expect activity_rows(tab)[0] == "{name} | 2.0 points worse | 3 with, 3 without"
+    expect not tab.overflows_horizontally(css("html"))
+    expect not tab.overflows_horizontally(css(".by-activity .figures"))
+  })
 }

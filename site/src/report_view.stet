@@ -4,6 +4,7 @@ import ../../share/calendar
 import ../../share/comparison
 import ../../share/report { Report }
 import ../../share/scale
+import ./activity_table { ActivityTable }
 import ./finding_card { FindingCard }
 import ./no_average { WhyNoAverage }
 import ./wind_by_wind { WindByWind }
@@ -12,6 +13,7 @@ const headline_count = 4
 
 pub view ReportView(report: Report, is_made_up: Bool = false, is_for_area: Bool = false) {
   <Worst report={report} is_made_up={is_made_up}/>
+  <ActivityTable report={report}/>
   if report.night_count() > 0 { <WindByWind report={report} is_made_up={is_made_up}/> }
   <Method report={report} is_for_area={is_for_area}/>
   <tooltips.Tooltips/>

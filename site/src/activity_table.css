@@ -1,0 +1,2 @@
+.count { white-space: nowrap }
+small { display: block }

@@ -1,0 +1,56 @@
+// One figure for each activity, over all the winds.
+import extra/data_table
+import ../../share/comparison { min_nights }
+import ../../share/figure { Figure }
+import ../../share/report { Report }
+import ../../share/scale { in_points }
+
+pub view ActivityTable(report: Report) {
+  live figures = figure.all_in(report)
+  live columns = [
+    data_table.column("activity", "Activity", sortable: false, cell_class: "wrap"),
+    data_table.column("sleep", "Sleep when it ran", cell_class: "wrap", has_data: false),
+    data_table.column("nights", "Nights", cell_class: "wrap", has_data: false),
+  ]
+  live table = data_table.table(@figures, row => row.activity, @columns)
+
+  if @figures.is_empty() { return }
+
+  <section class="by-activity">
+    <hgroup>
+      <h2>"Activity by activity"</h2>
+      <p>
+        "A figure averages the winds that have at least {min_nights} nights with the activity and {min_nights} without, by how often it ran in each. It can include the effect of another that ran on the same nights."
+      </p>
+    </hgroup>
+    <data_table.Table table={@table} label="Activity by activity" cards={false} class="figures">
+      view cell(row, field) {
+        match field {
+          "sleep" => <Sleep row={row}/>
+          "nights" => if row.verdict != :too_few_nights { <Nights row={row}/> }
+          else => "{row.activity}"
+        }
+      }
+    </data_table.Table>
+    if @table.page_count > 1 { <data_table.Footer table={@table}/> }
+  </section>
+}
+
+view Sleep(row: Figure) {
+  match row.verdict {
+    :worse(gap) => <b class="danger">"{in_points(gap)} points worse"</b>
+    :better(gap) => <b>"{in_points(gap)} points better"</b>
+    :about_the_same => "About the same"
+    :too_few_nights => <span class="muted">"Too few nights"</span>
+  }
+}
+
+view Nights(row: Figure) {
+  <span class="count">"{row.nights_with} with,"</span>
+  " "
+  <span class="count">"{row.nights_without} without"</span>
+  if row.logged_late > 0 {
+    " "
+    <small class="warning">"{row.logged_late} logged late"</small>
+  }
+}
