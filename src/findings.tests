@@ -577,6 +577,24 @@ test "the neighbourhood's findings have a line for each area, for the same perio
   })
 }
 
+test "once there's an area, the neighbourhood's \"Nothing stands out\" says that it's for the whole"
+    with test_tabs {
+  play(() => {
+    plain = "Nothing stands out so far. A finding"
+    expect signed_in("admin").open_tab("/findings").has_text(css(".worst"), plain)
+
+    _ = after_east_was_bothered()
+    tab = signed_in("west1").open_tab("/findings")
+    expect tab.has_text(css(".area-lines"), "Clear pattern")
+    expect tab.has_text(
+      css(".worst"),
+      "Nothing stands out so far for the neighbourhood as a whole. A finding",
+    )
+    tab.visit(each("/findings?area={west}", "/findings?whose=household"))
+    expect tab.has_text(css(".worst"), plain)
+  })
+}
+
 // The last version without areas saved these after `after_one_late_log`, on 9 March.
 const old_store_0: [u8] = embed "before_areas/state.0"
 const old_store_1: [u8] = embed "before_areas/state.1"

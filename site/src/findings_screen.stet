@@ -32,6 +32,7 @@ view FindingsScreen(
   live listed = await Server.areas.list()
   live report = await Server.findings.report_for(chosen(@whose, @area), @period)
   live shown = chosen(@whose, @area)
+  live has_area_lines = @shown == :neighbourhood and not @listed.is_empty()
   live heading = if @listed.first_where(it => it.id == @area) is some(found) {
     "Findings for {found.name}"
   } else {
@@ -83,9 +84,7 @@ view FindingsScreen(
         </select>
       </div>
     </header>
-    if @shown == :neighbourhood and not @listed.is_empty() {
-      <AreaLines listed={@listed} period={@period}/>
-    }
-    <ReportView report={@report} is_for_area={@shown is :area(_)}/>
+    if @has_area_lines { <AreaLines listed={@listed} period={@period}/> }
+    <ReportView report={@report} is_for_area={@shown is :area(_)} is_under_areas={@has_area_lines}/>
   </main>
 }

@@ -11,15 +11,21 @@ import ./wind_by_wind { WindByWind }
 
 const headline_count = 4
 
-pub view ReportView(report: Report, is_made_up: Bool = false, is_for_area: Bool = false) {
-  <Worst report={report} is_made_up={is_made_up}/>
+// `is_under_areas` says that it's the neighbourhood's, and comes after a line for each area.
+pub view ReportView(
+  report: Report,
+  is_made_up: Bool = false,
+  is_for_area: Bool = false,
+  is_under_areas: Bool = false,
+) {
+  <Worst report={report} is_made_up={is_made_up} is_under_areas={is_under_areas}/>
   <ActivityTable report={report}/>
   if report.night_count() > 0 { <WindByWind report={report} is_made_up={is_made_up}/> }
   <Method report={report} is_for_area={is_for_area}/>
   <tooltips.Tooltips/>
 }
 
-view Worst(report: Report, is_made_up: Bool) {
+view Worst(report: Report, is_made_up: Bool, is_under_areas: Bool) {
   var shows_all = false
   live worst = report.worst()
 
@@ -31,7 +37,9 @@ view Worst(report: Report, is_made_up: Bool) {
     if @worst.is_empty() {
       <div class="empty">
         <p>
-          "Nothing stands out so far. A finding takes {comparison.min_nights} nights with an activity and {comparison.min_nights} without it, all in the same wind."
+          "Nothing stands out so far"
+          if is_under_areas { " for the neighbourhood as a whole" }
+          ". A finding takes {comparison.min_nights} nights with an activity and {comparison.min_nights} without it, all in the same wind."
         </p>
         <a href="/example">"See an example of the findings"</a>
       </div>
