@@ -165,6 +165,38 @@ test "People counts each area's active households, and warns of fewer than three
   })
 }
 
+test "People counts the active households with no area, and warns of one or two" with test_tabs {
+  play(() => {
+    (admin, _) = (signed_in("admin"), households_in(none, 2))
+    tab = admin.open_tab("/people")
+    expect tab.count(css(".unplaced")) == 0
+
+    _ = (add_west_and_east(), households_in(east, 4), invited("lee", :liaison))
+    admin.send(Server.people.set_disabled(invited("di", :resident).1, true))
+    since = checkpoint()
+    admin.send(Server.people.invite("hal", "hal@example.com", :resident))
+    tab.reload()
+    expect tab.texts(css(".unplaced p:first-child")) == ["2 active households have no area."]
+    expect tab.has_text(css(".unplaced .warning"), "cost the largest area nearly all its averages")
+
+    anonymous().send(Server.reset.set_password(mailed_code("hal", since), "a-password"))
+    tab.reload()
+    expect tab.texts(css(".unplaced p")) == ["3 active households have no area."]
+
+    for name in ["other1", "other2"] {
+      admin.send(Server.people.set_area(id_of(admin, name), west))
+    }
+
+    tab.reload()
+    expect tab.texts(css(".unplaced p:first-child")) == ["1 active household has no area."]
+    expect tab.count(css(".unplaced .warning")) == 1
+
+    tab.click("Change hal@example.com")
+    tab.click("Put in West")
+    expect tab.texts(css(".unplaced p")) == ["0 active households have no area."]
+  })
+}
+
 test "neither a liaison nor a resident can place a household, even their own" {
   play(() => {
     (admin, (_, ann_id)) = (add_west_and_east(), invited("ann", :resident, area: west))

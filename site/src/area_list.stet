@@ -19,17 +19,32 @@ pub view AreaList(listed: List<Area>, everyone: List<Person>) {
         if listed.is_empty() { <p class="empty">"There are no areas yet."</p> }
         <ul class="list">
           for area in listed {
-            <AreaRow area={area} households={everyone.count(it => is_active_in(it, area))}/>
+            <AreaRow area={area} households={active_in(everyone, area.name)}/>
           }
         </ul>
+        if not listed.is_empty() { <Unplaced households={active_in(everyone, none)}/> }
       </div>
       <NewAreaForm/>
     </div>
   </section>
 }
 
-fn is_active_in(person: Person, area: Area) -> Bool {
-  person.area == area.name and not person.is_invited and not person.is_disabled
+// How many active households are in the area with this name, or in none.
+fn active_in(everyone: [Person], area: Text?) -> Int {
+  everyone.count(it => {
+    it.role == :resident and it.area == area and not it.is_invited and not it.is_disabled
+  })
+}
+
+view Unplaced(households: Int) {
+  <div class="unplaced stack">
+    <p>"{households.with_noun("active household has", "active households have")} no area."</p>
+    if 0 < households < min_households {
+      <p class="alert warning">
+        "This can cost the largest area nearly all its averages. When just one or two households are left over on a night, that area's average is withheld, so that nobody can work out what they said."
+      </p>
+    }
+  </div>
 }
 
 view AreaRow(area: Area, households: Int) {
