@@ -1,6 +1,6 @@
 # How Was Last Night
 
-Households near a mine rate every night from peaceful to sleepless. The community liaison logs the wind and which activities ran. Within each wind direction, the app compares nights with and without an activity, and shows everyone which combinations go with the worst sleep, with a dot for each night behind a finding.
+Households near a mine rate every night from peaceful to sleepless. The community liaison logs the wind and which activities ran. Within each wind direction, the app compares nights with and without an activity, and shows everyone which combinations go with the worst sleep, with a dot for each night behind a finding. A table sums those comparisons up as one figure for each activity.
 
 Wind carries the noise to one side of the mine, so a coordinator can put households in up to ten areas, and each area gets averages and findings of its own. A household can also see findings from its own ratings alone, keep private notes, download its diary and ask for a morning reminder. NOTES.md has the rules.
 
@@ -27,6 +27,7 @@ Those settings add the coordinator. A coordinator could work out a household's r
 | A night without a rating is never counted as peaceful, and an activity is compared only within one wind | In the findings that the server sends, for the neighbourhood, an area or a household, each side of a comparison has exactly the period's rated nights in that wind on which the activity ran, or is recorded as not running. Its average is their mean. Each wind's average, and each mix of what ran together, comes from just its own rated nights | How the page draws them, and what the spreadsheets' cells say |
 | The findings use the right nights | They have every night that closed at least five minutes ago and has a log or a score, once, with its newest log. A period has those that got there in the last 30, 90 or 365 days. Each is counted, or said to be left out | |
 | A verdict takes three nights a side | That, and that its gap is the difference between the two averages. The comparisons and the mixes are in the order that NOTES.md gives | |
+| An activity's figure rests on just the nights that its row counts | Each activity in "Wind by wind" has one row, and no other has any. Its figure and its counts, including that of late logs, come from the same nights: those behind its comparisons in the winds with three a side. With no such wind it has no figure. The figure is the mean of those winds' gaps, weighted by the nights that it ran, to the nearest tenth, and is "about the same" just if that's under half a point. It's never further to the worse or the better than it is in some one wind. The rows are in the order that NOTES.md gives | How the page shows the table, that it follows the period and whose ratings are chosen, and that it fits on a phone |
 | "Clear pattern" and the warning about activities that run together belong to their finding | Each is sent just as it was worked out from its wind's rated nights. A clear pattern has three nights on each side that stand out from the other. The warning names every other activity that's judged to come and go with its own, and no more | The Mann-Whitney sum, which is compared with the textbook's, that allowing for ties never unclears a pattern, and the judging of four nights in five |
 | A night that was logged late is marked | Each night behind a finding is sent with a mark exactly when its first log came after it closed, or its wind or answers differ from those that counted then. The total is the number of counted nights with that mark | Each comparison's count, how the page shows the marks, and the spreadsheet's column |
 | The log can't be quietly rewritten | No mutation changes or erases a version, slips one in before another, or removes an activity. Only the liaison or a coordinator adds a version, under their own name, for a night that's over, and with a reason if it corrects a closed night. Once a change is saved, the wind, answers, remarks and reason that count are the ones that were sent, and "Not known" isn't saved as "Didn't run" | That a valid log is accepted, what the form starts with, the list of gaps, and how the history is shown |
@@ -43,7 +44,7 @@ The server's clock is trusted. Nights close by it, so setting it back would reop
 Whoever runs the server can read its files, and its log shows which account rated and when, so that shouldn't be the mine. A coordinator is trusted too: they can disable a household or another coordinator, they choose who shares an area, and by inviting households that don't exist they could sway an average or work out a real rating from it.
 
 ## The code
-- share/ has the calendar, the scale, the areas' averages and the comparisons, as plain functions. Start at share/comparison.stet.
+- share/ has the calendar, the scale, the areas' averages and the comparisons, as plain functions. Start at share/comparison.stet. The page works out each activity's figure with share/figure.stet, from the findings that it's sent, so that table needs nothing more from the server.
 - src/ is the server. state.stet has the saved data, change_rules.stet the rules that every change follows, and access.stet who may see and do what. privacy.stet proves that replies give nothing else away.
 - site/ is the page. It uses Stet's look, data tables, tabs, menus, dialog, toasts, tooltips and icons. The dot plots and the wind rose are drawn by hand, since there's no part for charts. The month is a grid of links and not a data table, since its cells aren't rows to sort or filter. Nor is a comparison's list of nights, which is a plain list of links that has to fit in a card on a phone, with no header or pages. The areas are plain lists too, since there are at most ten, in a fixed order.
 - src/before_areas/ is a small store that the last version without areas saved, which a test opens.
