@@ -99,7 +99,8 @@ Areas:
 - A row says "Too few nights", and gives no numbers, unless some one wind has three nights with the
   activity and three without. It never has dots, "Clear pattern" or another activity's name.
 - The rows go: worse, largest first; about the same; better, smallest first; too few nights. Ties
-  are in the order of the list of activities, and all that are about the same are tied.
+  are in the order of the list of activities, and all that are about the same are tied. More than 25
+  rows come in pages.
 - In the table of what ran together, the worst sleep comes first, but a mix with fewer than three
   nights goes last. No two rows read the same. So a name is in quotation marks if it has a "+", or
   could otherwise be taken for the row's own words or punctuation, as "Nothing on the list" could.
