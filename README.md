@@ -13,35 +13,38 @@ Those settings add the coordinator. A coordinator could work out a household's r
 
 ## What's proved, and what's only tested
 
+The proofs are about what the server saves and sends, and the sums behind the findings. Signing in, managing people and all that the page shows are only tested. NOTES.md gives each rule in full.
+
 | Rule | Proved | Only tested |
 |-|-|-|
-| The liaison can't alter a rating | No mutation changes an entry, unless it's made by that household, as a resident, while the night is open. No code uses the library's ways to act as someone else, or to set their address or password for them | |
-| A rating is saved as it was given | A resident's rating of an open night is accepted, saved as it was sent, and read back the same. A note leaves the rating alone, and clearing removes the entry. Only rating a night and writing its note can make an entry | That each button sends its own rating, that a note or a clearing is accepted, and that a rating lasts through a crash |
+| The liaison can't alter a rating | Only a household can change its own rating or note, and only while the night is open. No code uses the library's ways to act as someone else, or to set their address or password for them | |
+| A rating is saved as it was given | A resident's rating of an open night is accepted, saved as it was sent, and read back the same. A note leaves the rating alone, and clearing removes both. Nothing else fills in a rating | That the right nights are offered, that each button sends its own rating, that a note or a clearing is accepted, and that a rating lasts through a crash |
 | A night's average counts everyone who rated | It's the mean of every rating of that night, to the nearest tenth. It's given exactly when the night closed at least five minutes ago and three or more households rated it | That a last-moment rating isn't seen to move it |
-| An area's average counts just its own households | It's the mean of that night's ratings from the households whose last placing before the night ended was in that area. It's given exactly when the night closed at least five minutes ago, three of them rated it, and it isn't the one that NOTES.md says is withheld. A night's screen and an area's findings are sent those averages | The spreadsheet's columns, and that the page shows a withheld average as it does any other that's missing |
-| No average singles out one or two households | Each is of at least three. Whichever of a night's area averages are subtracted from the neighbourhood's, the households that are left are none, or at least three | |
-| A night's averages never change | No mutation changes who rated a closed night, what they said or which area they were in for it. So each of its averages is the same, or still missing, at any later time. No area is removed | That they last through a restart, and that a store from before areas opens as it was |
-| Only a coordinator changes areas | No mutation adds or renames an area, or places a household, unless a coordinator makes it. A placing is never changed, erased or backdated, and is in an area that exists. There are at most ten | That a valid change is accepted, the rules for names, that only a resident is placed, and the counts and warnings in People |
-| An area's line is a real pattern | Every area has a line. A pattern that it gives is a clear one of worse sleep in the period's nights, with that area's averages as the scores, and has that gap and those numbers of nights | That it's the first in the area's findings, that none is missed, and that ten areas and five years are worked out in time |
-| Residents can't see one another's entries or areas | Only three functions can look inside an entry: one for users' own, one for the neighbourhood's average and one for the areas'. For each query and mutation that src/privacy.stet lists, the reply or refusal is the same whatever other households have entered, and wherever they're placed, so long as the averages are the same | The calls for signing in, managing people and following changes, and that no other call is left out. Scenes are played with and without a secret, and outsiders' replies are compared |
-| A night without a rating is never counted as peaceful, and an activity is compared only within one wind | In the findings that the server sends, for the neighbourhood, an area or a household, each side of a comparison has exactly the period's rated nights in that wind on which the activity ran, or is recorded as not running. Its average is their mean. Each wind's average, and each mix of what ran together, comes from just its own rated nights | How the page draws them, and what the spreadsheets' cells say |
-| The findings use the right nights | They have every night that closed at least five minutes ago and has a log or a score, once, with its newest log. A period has those that got there in the last 30, 90 or 365 days. Each is counted, or said to be left out | |
-| A verdict takes three nights a side | That, and that its gap is the difference between the two averages. The comparisons and the mixes are in the order that NOTES.md gives | |
-| An activity's figure rests on just the nights that its row counts | Each activity in "Wind by wind" has one row, and no other has any. Its figure and its counts, including that of late logs, come from the same nights: those behind its comparisons in the winds with three a side. With no such wind it has no figure. The figure is the mean of those winds' gaps, weighted by the nights that it ran, to the nearest tenth, and is "about the same" just if that's under half a point. It's never further to the worse or the better than it is in some one wind. The rows are in the order that NOTES.md gives | How the page shows the table, that it follows the period and whose ratings are chosen, and that it fits on a phone |
-| "Clear pattern" and the warning about activities that run together belong to their finding | Each is sent just as it was worked out from its wind's rated nights. A clear pattern has three nights on each side that stand out from the other. The warning names every other activity that's judged to come and go with its own, and no more | The Mann-Whitney sum, which is compared with the textbook's, that allowing for ties never unclears a pattern, and the judging of four nights in five |
-| A night that was logged late is marked | Each night behind a finding is sent with a mark exactly when its first log came after it closed, or its wind or answers differ from those that counted then. The total is the number of counted nights with that mark | Each comparison's count, how the page shows the marks, and the spreadsheet's column |
-| The log can't be quietly rewritten | No mutation changes or erases a version, slips one in before another, or removes an activity. Only the liaison or a coordinator adds a version, under their own name, for a night that's over, and with a reason if it corrects a closed night. Once a change is saved, the wind, answers, remarks and reason that count are the ones that were sent, and "Not known" isn't saved as "Didn't run" | That a valid log is accepted, what the form starts with, the list of gaps, and how the history is shown |
-| The log can't sway a rating | For the calls that src/privacy.stet lists, a resident's reply is the same whatever the log says of a night that hasn't closed | The other calls, by a scene with and without the log |
-| A long list of activities can't stall the findings | No change takes the list past 100 | That five years of 100 activities are worked out in time, and that two names which read the same are refused |
-| Names and reminders | Only a coordinator sets someone else's name, and only a household switches its reminders | Who is reminded, and when, including after an outage |
+| An area's average counts just its own households | It's the mean of the ratings from the households that were in the area when the night ended. It's given exactly when the night closed at least five minutes ago, three or more of them rated it, and it isn't withheld for privacy (rule 17 in NOTES.md). A night's screen and an area's findings are sent those averages | The spreadsheet's columns, and that a withheld average looks like any other that's missing |
+| No average is of just one or two households | Each is of at least three. Subtracting any of a night's area averages from the neighbourhood's never leaves just one or two | |
+| A night's averages never change | Once a night has closed, nothing changes who rated it, what they said or which area they were in. So from five minutes later, none of its averages appears, vanishes or moves | That they last through a restart, and that data saved before there were areas opens as it was |
+| Only a coordinator changes areas | Nobody else can add or rename an area, or put a household in one. A household's past areas are never changed, and a move is never backdated. There are at most ten areas, and none is removed | That a valid change is accepted, the rules for names, that only a resident is put in an area, and the counts and warnings in People |
+| Residents can't see one another's ratings, notes or areas | What someone is sent, or refused, is the same whatever other households have entered and wherever they're placed, so long as the averages are the same. That's for the requests that src/privacy.stet lists | The requests for signing in, managing people (which include the list of who's in each area) and live updates, and that no other is left out |
+| Residents can't see a night's log while they can rate it | For the same requests, what a resident is sent doesn't depend on the log of a night that hasn't closed | The other requests |
+| A night without a rating is never counted as peaceful, and an activity is compared only within one wind | One side of a comparison has exactly the period's rated nights in that wind on which the activity ran, and the other those on which it's logged as not running. Each side's average is their mean. Each wind's average, and each row of "What ran together", comes from just its own rated nights. That holds for the neighbourhood, an area and a household | What the spreadsheets' cells say |
+| The findings use the right nights | They have every night that closed at least five minutes ago and has a log or a score, once, with its newest log. A period goes back 30, 90 or 365 nights from the latest that closed that long ago. Each night is counted, or said to be left out | |
+| A verdict takes three nights a side | A comparison gives a verdict exactly when it has three or more nights with the activity and three or more without. Its gap is the difference between the two averages shown. The comparisons, and the rows of "What ran together", are in the order that NOTES.md gives | |
+| An activity's figure rests on just the nights that its row counts | Each activity in "Wind by wind" has one row, and there are no others. Its figure and its counts, including late logs, come from the same nights: those in the winds with three a side. With no such wind it has no figure. The figure is the mean of those winds' gaps, weighted by the nights that it ran, and rounded to a tenth. Under half a point is "about the same". It's never worse than in its worst wind, or better than in its best. The rows are in the order that NOTES.md gives | That the table follows the period and whose ratings are chosen, and that it fits on a phone |
+| "Clear pattern", and the warning that activities run together, come from the finding's own nights | Both are worked out from just that wind's rated nights. One or two odd nights can't make a clear pattern, since three on each side have to stand out | The statistical test (Mann-Whitney) that decides whether a pattern is clear, here and in "Area by area". The judging of whether two activities run together |
+| An area's line in "Area by area" comes from its own averages | Every area has a line. If it gives a pattern of worse sleep, the gap and the numbers of nights are those of that area's averages in the period | That it's the first in the area's findings, that none is missed, and that ten areas and five years are worked out in time |
+| A night that was logged late is marked | A night behind a finding is marked exactly when its first log came after it closed, or its wind or answers differ from those that counted then. The total is the number of counted nights with that mark | Each comparison's count, and the spreadsheet's column |
+| The log can't be quietly rewritten | No version is changed, erased or slipped in before another, and no activity is removed. Only the liaison or a coordinator adds a version, under their own name, for a night that's over, and with a reason if it corrects a closed night. A save that changes the wind, an answer or the remarks records just what was sent, with its reason. "Not known" isn't saved as "Didn't run" | That a valid log is accepted, what the form starts with, and the list of nights still to log |
+| There are at most 100 activities | No change takes the list past 100 | That five years of 100 activities are worked out in time, and that two names which read the same are refused |
+| Nobody meddles with someone else's name or reminders | Only a coordinator sets someone else's name, and only a household switches its own reminders | Who is reminded, and when, including after an outage |
 
-The proofs take Stet's store and sign-in on trust, and cover only calls that return. They say nothing of how long a reply takes, or of mail. The rules about changes are also checked on every save, but don't cover rows that are already in a backup. Signing in, managing people and all of the page are only tested.
-
-The averages are outside the proof of privacy, and one can reveal a rating when few households rate or all agree. That goes for an area's as for the neighbourhood's. Area averages can also show whether a household rated: if an area of three has one, all three did.
-
-The server's clock is trusted. Nights close by it, so setting it back would reopen one. And if saving a last-moment rating stalled for over five minutes, that night's average could be seen to move.
-
-Whoever runs the server can read its files, and its log shows which account rated and when, so that shouldn't be the mine. A coordinator is trusted too: they can disable a household or another coordinator, they choose who shares an area, and by inviting households that don't exist they could sway an average or work out a real rating from it.
+### What the proofs don't cover
+- **An average can reveal a rating** when few households rate or all agree, in an area as in the neighbourhood. A household knows its own rating, so if just three rated, it can work out the other two's total. An average can also show who rated: if an area of three has one, all three did.
+- **Nothing shows that the log is true or complete.** The liaison can take a night out of a comparison by never logging it, or by correcting it after seeing its average. That comparison and the activity's row then carry no mark, and the night shows only in the totals under "What these findings rest on". A reason that's saved with no other change isn't kept.
+- **Gaps and figures come from averages that are already rounded,** so one can be a tenth or so from what the raw ratings would give.
+- **The server's clock is trusted.** Nights close by it, so setting it back would reopen one. And if saving a last-moment rating stalled for over five minutes, that night's average could be seen to move.
+- **Whoever runs the server is trusted.** They can read its files, and its log shows which account rated and when, so that shouldn't be the mine.
+- **A coordinator is trusted.** They can disable a household or another coordinator, and they choose who shares an area. By inviting households that don't exist, they could sway an average or work out a real rating from it.
+- **Stet's store and sign-in are trusted.** The proofs cover only requests that finish, and say nothing of how long a reply takes, or of mail. The rules about changes are also checked on every save, but not against what's already in a backup.
 
 ## The code
 - share/ has the calendar, the scale, the areas' averages and the comparisons, as plain functions. Start at share/comparison.stet. The page works out each activity's figure with share/figure.stet, from the findings that it's sent, so that table needs nothing more from the server.
