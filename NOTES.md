@@ -1,10 +1,7 @@
 # Notes
 
 ## Open questions
-- How much should each wind count in an activity's one figure? The ticket's cases fit several
-  answers. For now it counts once for each night that the activity ran in it, so the figure is what
-  an average night of that activity cost. Counting each wind equally would let three nights in a
-  rare wind weigh as much as a hundred in the usual one.
+None.
 
 ## Rules that always hold
 Who may do what:
@@ -56,10 +53,12 @@ Findings:
    that didn't rate a night.
 10. An activity is compared only across nights with the same wind direction. So its one figure for
     a period is an average of its gaps within each wind, and never pools the winds' nights.
-11. A night on which an activity wasn't recorded counts neither with it nor without it.
+11. A night on which an activity wasn't recorded counts neither with it nor without it. Whatever
+    the cause, a comparison says how many of its wind's counted nights don't record its activity,
+    and a row says how many don't in all the winds, even those with no verdict or no comparison.
 12. Every comparison says how many nights are on each side, and gives no verdict on fewer than three
-    a side. An activity's figure rests on just its comparisons that have a verdict, and its row
-    counts exactly their nights.
+    a side. An activity's figure rests on just its comparisons that have a verdict, and its row's
+    nights with and without are exactly theirs.
 13. A closed night is "logged late" if it had no log when it closed, or if the wind or answers that
     count now differ from those that counted then. It still counts. Every such night behind a
     finding is marked, and no other is.
@@ -81,6 +80,9 @@ Areas:
 ## Other rules
 - A night is named for its evening. It becomes "last night" at 4 am Australian Eastern Standard
   Time, which is between 2 and 5 am in every state, so there's no time zone to set.
+- From 9 pm until 4 am Australian Eastern Standard Time, a household's first screen asks about last
+  night by name, and says that tonight can be rated in the morning. Replacing any rating there with
+  a different one then asks first, even one that's still being saved. A night's own screen doesn't.
 - The wind is one of eight directions that it blew from, or calm.
 - The scale is 1 Peaceful, 2 Noticeable, 3 Restless, 4 Broken and 5 Sleepless. Each night counts
   once in a finding, however many households rated it. Averages are rounded to a tenth.
@@ -96,8 +98,11 @@ Areas:
 - A row's figure is the mean of the gaps between the averages that its comparisons show, including
   any that are "about the same". Each counts once for each of its nights with the activity. The
   figure is rounded to a tenth, with halves away from zero, before it's judged or put in order.
-- A row says "Too few nights", and gives no numbers, unless some one wind has three nights with the
-  activity and three without. It never has dots, "Clear pattern" or another activity's name.
+- A row says "Too few nights", and gives no nights with or without, unless some one wind has three
+  of each. It never has dots, the "Clear pattern" badge or another activity's name.
+- Whatever its figure, a row gives each wind in which its activity has a clear pattern of worse
+  sleep, with that wind's gap, in the order of "What goes with the worst sleep".
+- If any rated nights were left out as not logged, their number is beside the table.
 - The rows go: worse, largest first; about the same; better, smallest first; too few nights. Ties
   are in the order of the list of activities, and all that are about the same are tied. More than 25
   rows come in pages.
