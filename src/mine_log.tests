@@ -442,3 +442,33 @@ test "whatever happens while a log is filled in, what was entered is saved for i
     }
   })
 }
+
+// ## Corrections
+
+const why = "Why are you correcting it?"
+
+// The reason for each version of a night's log, newest first.
+fn reasons(keeper: TestClient, night: Date) -> List<Text> {
+  (keeper.send(Server.nights.detail(night)).log else []).map(version => version.reason)
+}
+
+test "a reason with no change is turned down, and stays for the real correction" with test_tabs {
+  play(() => {
+    (lee, reason) = (liaison_with_list(), "The crusher was down from 9 pm")
+    log_night(lee, friday, :west, ["Crushing"])
+    wait(9h)
+    tab = lee.open_tab("/nights/{friday}")
+    tab.type(why, reason)
+    tab.click("Save correction")
+    expect not tab.screen().contains("log is saved")
+    expect tab.is_visible("Nothing was changed. An explanation can go under Remarks.")
+    expect tab.value(why) == reason and reasons(lee, friday) == [""]
+
+    tab.click("Crushing: Didn't run")
+    tab.set_network(:lost_reply(1))
+    tab.click("Save correction")
+    expect becomes_true(45s, () => tab.is_visible("Friday night's log is saved."))
+    expect not tab.screen().contains("Nothing was changed")
+    expect reasons(lee, friday) == [reason, ""] and answers(lee, friday)[0] == "Crushing idle"
+  })
+}
