@@ -53,14 +53,17 @@ export mutation save(
   change: Edit<LogForm>,
   reason: Note = "",
 ) -> LogForm {
-  // What counts afterwards is what was typed.
+  // If anything at all was entered, a save that succeeds has recorded all of it.
   spec shown = current_form(old db, night)
-  claim if succeeds and change.over(shown) != shown {
+  claim if succeeds and (change.over(shown) != shown or not reason.is_empty()) {
     db.latest_log(night) is some(version)
       and records(version.conditions, change.over(shown))
       and version.remark == change.over(shown).remark
       and version.reason == reason
   }
+
+  // It takes a change to add a version.
+  claim if succeeds and change.over(shown) == shown { identical(db.log, old db.log) }
 
   access.check_may_log(tx.role, night, tx.now)
   current = current_form(db, night)
