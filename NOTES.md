@@ -43,7 +43,9 @@ The log:
 5. Only the liaison or the coordinator writes the log, under their own name, and only for a night
    that's over.
 6. Nothing in the log is erased. A correction is added beside what it corrects, and needs a reason
-   once the night has closed. The newest version is the one that counts.
+   once the night has closed. The newest version is the one that counts. A log that's said to be
+   saved has everything that was entered for it, unless the liaison was told otherwise. So a reason
+   with no other change is refused.
 7. Residents don't see a night's log while they can still rate it, so it can't sway them.
 8. An activity is never renamed or deleted, so an old log keeps its meaning.
 

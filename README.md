@@ -33,13 +33,13 @@ The proofs are about what the server saves and sends, and the sums behind the fi
 | "Clear pattern", and the warning that activities run together, come from the finding's own nights | Both are worked out from just that wind's rated nights. One or two odd nights can't make a clear pattern, since three on each side have to stand out | The statistical test (Mann-Whitney) that decides whether a pattern is clear, here and in "Area by area". The judging of whether two activities run together |
 | An area's line in "Area by area" comes from its own averages | Every area has a line. If it gives a pattern of worse sleep, the gap and the numbers of nights are those of that area's averages in the period | That it's the first in the area's findings, that none is missed, and that ten areas and five years are worked out in time |
 | A night that was logged late is marked | A night behind a finding is marked exactly when its first log came after it closed, or its wind or answers differ from those that counted then. The total is the number of counted nights with that mark | Each comparison's count, and the spreadsheet's column |
-| The log can't be quietly rewritten | No version is changed, erased or slipped in before another, and no activity is removed. Only the liaison or a coordinator adds a version, under their own name, for a night that's over, and with a reason if it corrects a closed night. A save that changes the wind, an answer or the remarks records just what was sent, with its reason. "Not known" isn't saved as "Didn't run" | That a valid log is accepted, what the form starts with, and the list of nights still to log |
+| The log can't be quietly rewritten | No version is changed, erased or slipped in before another, and no activity is removed. Only the liaison or a coordinator adds a version, under their own name, for a night that's over, and with a reason if it corrects a closed night. A save that changes the wind, an answer or the remarks records just what was sent, with its reason. A reason is never accepted without being recorded, and a save that changes nothing adds no version. "Not known" isn't saved as "Didn't run" | That a valid log is accepted, what the form starts with, and the list of nights still to log |
 | There are at most 100 activities | No change takes the list past 100 | That five years of 100 activities are worked out in time, and that two names which read the same are refused |
 | Nobody meddles with someone else's name or reminders | Only a coordinator sets someone else's name, and only a household switches its own reminders | Who is reminded, and when, including after an outage |
 
 ### What the proofs don't cover
 - **An average can reveal a rating** when few households rate or all agree, in an area as in the neighbourhood. A household knows its own rating, so if just three rated, it can work out the other two's total. An average can also show who rated: if an area of three has one, all three did.
-- **Nothing shows that the log is true or complete.** The liaison can take a night out of a comparison by never logging it, or by correcting it after seeing its average. That comparison and the activity's row then carry no mark, and the night shows only in the totals under "What these findings rest on". A reason that's saved with no other change isn't kept.
+- **Nothing shows that the log is true or complete.** The liaison can take a night out of a comparison by never logging it, or by correcting it after seeing its average. That comparison and the activity's row then carry no mark, and the night shows only in the totals under "What these findings rest on".
 - **Gaps and figures come from averages that are already rounded,** so one can be a tenth or so from what the raw ratings would give.
 - **The server's clock is trusted.** Nights close by it, so setting it back would reopen one. And if saving a last-moment rating stalled for over five minutes, that night's average could be seen to move.
 - **Whoever runs the server is trusted.** They can read its files, and its log shows which account rated and when, so that shouldn't be the mine.

@@ -69,7 +69,11 @@ export mutation save(
   current = current_form(db, night)
   typed = change.over(current)
   conditions = conditions_in(typed, current)
-  if typed == current { return current }
+  if typed == current {
+    if reason.is_empty() { return current }
+    fail calls.invalid("Nothing was changed. An explanation can go under Remarks.")
+  }
+
   if needs_reason(db, night, tx.now) and reason.is_blank() {
     fail calls.invalid("This night has closed, so say why you're correcting it.", field: "reason")
   }
