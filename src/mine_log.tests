@@ -472,3 +472,53 @@ test "a reason with no change is turned down, and stays for the real correction"
     expect reasons(lee, friday) == [reason, ""] and answers(lee, friday)[0] == "Crushing idle"
   })
 }
+
+// ## Leaving a log half filled
+
+type Trip = reload | away_and_back | away_and_link
+
+// Leaves Sunday night's log, and returns to it.
+fn go_on(trip: Trip, tab: BrowserTab) {
+  is_at_desk = tab.address() == "/"
+  if trip != :reload { tab.click("Findings") }
+  match trip {
+    :reload => tab.reload()
+    :away_and_back => tab.back()
+    :away_and_link if is_at_desk => tab.click("Last night")
+    :away_and_link => {
+      tab.click("Nights")
+      tab.click(css("a[href='/nights/{sunday}']"))
+    }
+  }
+}
+
+const remarks = css("#log > label textarea")
+
+test "a half-filled log comes back whole, and is saved whole" with test_tabs {
+  play(() => {
+    lee = liaison_with_list()
+    tab = lee.open_tab(each("/", "/nights/2027-02-28"))
+    for choice in ["Westerly", "Crushing: Ran", "Train loading: Ran"] { tab.click(choice) }
+    tab.type(remarks, "Belt squeal")
+    go_on(each(Trip.all), tab)
+    expect ["Westerly", "Crushing: Ran", "Train loading: Ran"].all(it => tab.is_checked(it))
+    tab.click("Save log")
+    expect form_of(lee, sunday).wind == :west and form_of(lee, sunday).remark == "Belt squeal"
+    expect answers(lee, sunday) == ["Crushing ran", "Train loading ran"]
+    tab.reload()
+    expect not tab.screen().contains("been saved") and not tab.is_visible("Discard changes")
+  })
+}
+
+test "a half-made correction comes back whole" with test_tabs {
+  play(() => {
+    lee = liaison_with_list()
+    log_night(lee, sunday, :east, [])
+    tab = lee.open_tab("/")
+    for choice in ["Crushing: Ran", "Westerly"] { tab.click(choice) }
+    tab.reload()
+    tab.click("Save correction")
+    expect form_of(lee, sunday).wind == :west
+    expect answers(lee, sunday) == ["Crushing ran", "Train loading idle"]
+  })
+}
