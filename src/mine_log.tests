@@ -387,7 +387,12 @@ table Chore.title(self) -> Text {
 }
 
 // What the liaison does to the form, and what happens around it meanwhile.
-type Happening = mark(Chore, Answer) | retire(Chore) | put_on_list(Chore) | ten_minutes_pass
+type Happening =
+  | mark(Chore, Answer)
+  | retire(Chore)
+  | put_on_list(Chore)
+  | ten_minutes_pass
+  | leave(Trip)
 
 table button_for(answer: Answer) -> Str {
   :ran     => "Ran"
@@ -423,6 +428,13 @@ test "whatever happens while a log is filled in, what was entered is saved for i
           admin.send(Server.activities.add(chore.title()))
         }
         :ten_minutes_pass => wait(10m)
+        :leave(trip) => {
+          go_on(trip, tab)
+          if tab.is_visible("Monday night, 1 March") {
+            expect is_untouched(tab)
+            tab.click("Sunday night, 28 February")
+          }
+        }
       }
 
       wait(5s)
@@ -493,6 +505,11 @@ fn go_on(trip: Trip, tab: BrowserTab) {
 }
 
 const remarks = css("#log > label textarea")
+
+// Whether the form is as a new night's starts out.
+fn is_untouched(tab: BrowserTab) -> Bool {
+  tab.count(css("#log :checked:not([aria-label$=run])")) == 0 and tab.value(remarks) == ""
+}
 
 test "a half-filled log comes back whole, and is saved whole" with test_tabs {
   play(() => {
