@@ -132,6 +132,11 @@ Areas:
   stopped once, so that it can be checked. If the activity is brought back, so is its answer.
 - At 4 am the liaison's form moves on to the new night, unless it has unsaved changes. Then it stays
   on its own night until it's saved or discarded.
+- An unsaved log stays on its device, for its own account and night, until it's saved or discarded
+  or has gone unopened for six months. That includes through a sign-out. It comes back whole, on the
+  first screen or the night's own. If it can't, as when an activity that it answers was retired
+  meanwhile, none of it does, and the form lists what was entered. The first screen links to any
+  other night that has one.
 - Any past night can be logged. A version that's written after the night closed is marked as such.
 - Each comparison, and each activity's row, says how many of its nights were logged late, if any,
   and "What these findings rest on" gives that number for all the nights counted. The

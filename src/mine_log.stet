@@ -12,8 +12,22 @@ pub type Answer = ran | idle | unknown
 
 pub data ActivityAnswer { key name: Text, answer: Answer }
 
-// What the liaison fills in. `wind` is none until the night has been logged.
-pub data LogForm { wind: Wind?, activities: List<ActivityAnswer>, remark: Note }
+// An answer for an activity that was then retired. It has no key, or a draft would take it for the
+// row that has gone, and wouldn't put it back.
+pub data LeftOut { name: Text, answer: Answer }
+
+// What the liaison fills in. `wind` is none until the night has been logged. `left_out` is never
+// saved, and is here so that the page's draft keeps it with the rest.
+pub data LogForm {
+  wind: Wind?,
+  activities: List<ActivityAnswer>,
+  remark: Note,
+  left_out: List<LeftOut> = [],
+}
+
+fn LogForm.is_same_log(self, other: LogForm) -> Bool {
+  @wind == other.wind and @activities == other.activities and @remark == other.remark
+}
 
 pub data LogSheet { date: Date, form: LogForm, needs_reason: Bool }
 
@@ -55,7 +69,8 @@ export mutation save(
 ) -> LogForm {
   // If anything at all was entered, a save that succeeds has recorded all of it.
   spec shown = current_form(old db, night)
-  claim if succeeds and (change.over(shown) != shown or not reason.is_empty()) {
+  claim if succeeds
+      and (LogForm { ..change.over(shown), left_out: [] } != shown or not reason.is_empty()) {
     db.latest_log(night) is some(version)
       and records(version.conditions, change.over(shown))
       and version.remark == change.over(shown).remark
@@ -63,13 +78,15 @@ export mutation save(
   }
 
   // It takes a change to add a version.
-  claim if succeeds and change.over(shown) == shown { identical(db.log, old db.log) }
+  claim if succeeds and LogForm { ..change.over(shown), left_out: [] } == shown {
+    identical(db.log, old db.log)
+  }
 
   access.check_may_log(tx.role, night, tx.now)
   current = current_form(db, night)
   typed = change.over(current)
   conditions = conditions_in(typed, current)
-  if typed == current {
+  if typed.is_same_log(current) {
     if reason.is_empty() { return current }
     fail calls.invalid("Nothing was changed. An explanation can go under Remarks.")
   }

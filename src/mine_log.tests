@@ -1,8 +1,8 @@
 import tasks
-import test_tabs { BrowserTab, css }
+import test_tabs { BrowserTab, css, open_tab }
 import server/scenarios { TestClient, becomes_true, kill, start, wait }
 import ../share/calendar { date }
-import ./account { signed_in }
+import ./account { sign_in_by_form, signed_in }
 import ./activities
 import ./main { play }
 import ./nights
@@ -506,6 +506,17 @@ fn go_on(trip: Trip, tab: BrowserTab) {
 
 const remarks = css("#log > label textarea")
 
+fn half_fill(tab: BrowserTab) {
+  for choice in ["Westerly", "Crushing: Ran", "Train loading: Ran"] { tab.click(choice) }
+  tab.type(remarks, "Belt squeal")
+}
+
+const half_filled = LogForm {
+  wind: :west,
+  activities: ["Crushing", "Train loading"].map(name => ActivityAnswer { name, answer: :ran }),
+  remark: "Belt squeal",
+}
+
 // Whether the form is as a new night's starts out.
 fn is_untouched(tab: BrowserTab) -> Bool {
   tab.count(css("#log :checked:not([aria-label$=run])")) == 0 and tab.value(remarks) == ""
@@ -515,13 +526,11 @@ test "a half-filled log comes back whole, and is saved whole" with test_tabs {
   play(() => {
     lee = liaison_with_list()
     tab = lee.open_tab(each("/", "/nights/2027-02-28"))
-    for choice in ["Westerly", "Crushing: Ran", "Train loading: Ran"] { tab.click(choice) }
-    tab.type(remarks, "Belt squeal")
+    half_fill(tab)
     go_on(each(Trip.all), tab)
     expect ["Westerly", "Crushing: Ran", "Train loading: Ran"].all(it => tab.is_checked(it))
     tab.click("Save log")
-    expect form_of(lee, sunday).wind == :west and form_of(lee, sunday).remark == "Belt squeal"
-    expect answers(lee, sunday) == ["Crushing ran", "Train loading ran"]
+    expect form_of(lee, sunday) == half_filled
     tab.reload()
     expect not tab.screen().contains("been saved") and not tab.is_visible("Discard changes")
   })
@@ -537,5 +546,90 @@ test "a half-made correction comes back whole" with test_tabs {
     tab.click("Save correction")
     expect form_of(lee, sunday).wind == :west
     expect answers(lee, sunday) == ["Crushing ran", "Train loading idle"]
+  })
+}
+
+test "a log that's discarded doesn't come back" with test_tabs {
+  play(() => {
+    lee = liaison_with_list()
+    tab = lee.open_tab("/")
+    half_fill(tab)
+    lee.send(Server.activities.set_retired("Crushing", true))
+    wait(5s)
+    if each(false, true) { tab.reload() }
+    tab.click("Discard changes")
+    go_on(each(Trip.all), tab)
+    expect is_untouched(tab) and tab.count(css(".left-out")) == 0
+    expect not tab.screen().contains("Belt squeal")
+  })
+}
+
+test "a log that's reloaded after 4 am waits on its own night, and the page says so"
+    with test_tabs {
+  play(() => {
+    lee = liaison_with_list()
+    if each(false, true) { log_night(lee, sunday, :east, []) }
+    tab = desk_before_four(lee)
+    half_fill(tab)
+    wait(15m)
+    tab.reload()
+    expect tab.texts(css("hgroup p")) == ["Monday night, 1 March"] and is_untouched(tab)
+    expect tab.texts(css(".half-filled"))
+      == ["What you entered for the log of Sunday night, 28 February hasn't been saved."]
+
+    tab.click(css(".half-filled a"))
+    tab.click(css("form button.primary"))
+    expect form_of(lee, sunday) == half_filled and form_of(lee, monday).wind is none
+    tab.click("Last night")
+    expect is_untouched(tab) and tab.count(css(".half-filled")) == 0
+  })
+}
+
+test "a half-filled log goes to no other night, and no other account" with test_tabs {
+  play(() => {
+    (_, tab) = (liaison_with_list(), open_tab("/nights/{sunday}"))
+    sign_in_by_form(tab, "lee", "a-password")
+    half_fill(tab)
+    tab.click("The night before")
+    expect is_untouched(tab)
+    for name in ["admin", "lee"] {
+      tab.click("Your account")
+      tab.click("Sign out")
+      sign_in_by_form(tab, name, "a-password")
+      expect is_untouched(tab) == (name == "admin")
+      expect tab.screen().contains("Belt squeal") == (name == "lee")
+    }
+  })
+}
+
+test "a log that can't all come back doesn't come back at all, and says so" with test_tabs {
+  play(() => {
+    lee = liaison_with_list()
+    tab = lee.open_tab("/")
+    half_fill(tab)
+    tab.click("Findings")
+    lee.send(Server.activities.set_retired("Crushing", true))
+    if each(true, false) { tab.back() } else { tab.click("Last night") }
+    wait(5s)
+    expect is_untouched(tab) and tab.is_visible("These couldn't be put back:")
+    expect tab.is_visible("Belt squeal")
+  })
+}
+
+test "a retired activity's answer is kept while the liaison goes to bring it back" with test_tabs {
+  play(() => {
+    lee = liaison_with_list()
+    tab = lee.open_tab("/")
+    half_fill(tab)
+    lee.send(Server.activities.set_retired("Crushing", true))
+    wait(5s)
+    tab.reload()
+    expect tab.is_visible("Crushing was retired, so it's left out of this log.")
+    tab.click("Activities")
+    lee.send(Server.activities.set_retired("Crushing", false))
+    if each(true, false) { tab.back() } else { tab.click("Last night") }
+    wait(5s)
+    save_keeping_mine(tab)
+    expect form_of(lee, sunday) == half_filled
   })
 }

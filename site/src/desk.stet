@@ -41,6 +41,11 @@ view OpenDesk(desk: Desk) {
           "Save or discard this log to move on to {dates.night_name(desk.last_night)}."
         </p>
       }
+      for other in log_form.half_filled_nights if other != @night key other {
+        <p class="alert warning half-filled">
+          <span>"What you entered for " <a href="/nights/{other}">"the log of {dates.night_name(other)}"</a> " hasn't been saved."</span>
+        </p>
+      }
       <LogEditor date={@night} key={@night}/>
     </div>
     <div class="card stack unlogged">

@@ -1,11 +1,12 @@
 // The form that logs a night, or corrects its log.
+import drafts
 import editing { Draft }
 import form_state
 import time { Date }
 import widgets/toasts
 import ../../share/conditions { Wind }
 import ../../share/dates
-import ../../src/mine_log { ActivityAnswer, Answer, LogSheet }
+import ../../src/mine_log { ActivityAnswer, Answer, LeftOut, LogSheet }
 import ./layout { Field }
 import ./wind_arrow { WindArrow }
 
@@ -28,26 +29,40 @@ pub view LogEditor(date: Date) {
 
 pub live has_unsaved_log = form_state.is_dirty("log")
 
+// A draft's name is this and its night. With the slash, it's the same draft on every screen.
+const draft_prefix = "/log/"
+
+// The nights for which this account has left a log unsaved on this device, oldest first.
+pub live half_filled_nights = Set.of(drafts.all.filter_map(it => Date.parse(try it.place.strip_prefix(draft_prefix)))).keys().sorted()
+
 view SheetEditor(sheet: LogSheet) {
   var draft = Draft.of(sheet.form)
   live is_logged = sheet.form.wind is not none
+  live left_out = @draft.left_out.value() else never
 
-  // The answers that were given for activities that have since been retired, by name.
-  var left_out = Map<Text, Answer>()
-
-  // The draft would keep a row that has been answered, and the server would refuse it. The answer
-  // is set aside, so that it doesn't turn into "Didn't run" if the activity is brought back.
+  // The draft would keep a retired row that has been answered, and the server would refuse it. The
+  // answer is set aside, so that it doesn't turn into "Didn't run" if the activity is brought back.
   task follow_the_list {
     restart on @draft, sheet.form
 
     await next_draw()  // By then the draft has dropped any retired row that wasn't answered.
     for i in reverse 0..@draft.activities.size {
-      row = @draft.activities[i].value() else never
-      if not sheet.form.activities.any(it => it.name == row.name) {
-        @left_out[row.name] = row.answer
+      ActivityAnswer { name, answer } = @draft.activities[i].value() else never
+      if not sheet.form.activities.any(it => it.name == name) {
+        @draft.left_out.push(Draft.of(LeftOut { name, answer }))
         _ = @draft.activities.remove(i)
-      } else if @left_out.swap_remove(row.name) is some(answer) {
-        @draft.activities[i].answer.set(answer)
+      }
+    }
+
+    for i, row in sheet.form.activities {
+      // A draft that has had a row removed comes back without any that were added meanwhile.
+      if not @draft.activities.any(it => it.name.text() == row.name) {
+        @draft.activities.insert(i, Draft.of(row))
+      }
+
+      if @left_out.find_where(it => it.name == row.name) is some(at) {
+        @draft.activities[i].answer.set(@left_out[at].answer)
+        _ = @draft.left_out.remove(at)
       }
     }
   }
@@ -59,7 +74,6 @@ view SheetEditor(sheet: LogSheet) {
     key={sheet.date}
     on.submit={
       await Server.mine_log.save(sheet.date, form)
-      @left_out.clear()
       form.reset()
       toasts.show("{dates.weekday(sheet.date)} night's log is saved.", kind: :success)
     }
@@ -91,35 +105,28 @@ view SheetEditor(sheet: LogSheet) {
           <p class="empty"><a href="/activities">"Add the mine's activities first"</a></p>
         }
         for i, row in @draft.activities { <AnswerRow row={edit @draft.activities[i]}/> }
-        for name, _ in @left_out {
+        for row in @left_out key row.name {
           <p class="alert warning left-out" role="status">
-            "{name} was retired, so it's left out of this log."
+            "{row.name} was retired, so it's left out of this log."
           </p>
         }
       </div>
     </div>
     <label>
       "Remarks (optional)"
-      <textarea value={edit @draft.remark}></textarea>
-      <small>"Residents see the log and every correction to it, once the night has closed."</small>
+      <textarea aria-label="Remarks (optional)" aria-describedby="who-sees-log" value={edit @draft.remark}></textarea>
+      <small id="who-sees-log">"Residents see the log and every correction to it, once the night has closed."</small>
     </label>
     if sheet.needs_reason {
       <Field label="Why are you correcting it?" name="reason" required autocomplete="off"/>
     }
+    <drafts.Autosave name="{draft_prefix}{sheet.date}"/>
     <footer>
       <button class="primary">
         if @is_logged { "Save correction" } else { "Save log" }
       </button>
       if @has_unsaved_log {
-        <button
-          type="button"
-          on.click={
-            @left_out.clear()
-            form.reset()
-          }
-        >
-          "Discard changes"
-        </button>
+        <button type="button" on.click={form.reset()}>"Discard changes"</button>
       }
     </footer>
   </form>
