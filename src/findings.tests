@@ -2,7 +2,7 @@ import calls { Edit }
 import random
 import test_tabs { BrowserTab, css, open_blank_tab, open_tab, role }
 import server/backend { fake_user }
-import server/scenarios { TestClient, anonymous, move_clock, start }
+import server/scenarios { TestClient, anonymous, becomes_true, move_clock, start, wait }
 import ../share/comparison { Comparison }
 import ../share/conditions { Conditions, Wind }
 import ../share/report { read_off }
@@ -886,5 +886,40 @@ test "a row with the longest name fits on a phone" with test_tabs {
     expect activity_rows(tab)[0] == "{name} | 2.0 points worse | 3 with, 3 without"
     expect not tab.overflows_horizontally(css("html"))
     expect not tab.overflows_horizontally(css(".by-activity .figures"))
+  })
+}
+
+// ## While a choice's findings are on their way
+
+const fetching = "Fetching these findings…"
+const not_fetched = "These findings couldn't be fetched. The page will keep trying."
+
+test "an area that's chosen offline isn't given the neighbourhood's figures" with test_tabs {
+  play(() => {
+    _ = add_west_and_east()
+    street = Street { homes: households_in(west, 3), lee: liaison_with_list() }
+    move_clock(24h)
+    for _ in 0..4 { street.live_through(:west, ["Crushing"], [4, 4, 4]) }
+    for _ in 0..4 { street.live_through(:west, [], [2, 2, 2]) }
+    move_clock(48h)
+    tab = street.homes[0].open_tab("/findings")
+    figures = ["8 nights", "2.0 points worse"]
+    expect figures.all(it => tab.screen().contains(it))
+
+    tab.set_network(:offline)
+    if each(true, false) {
+      tab.type("Area", "East")
+    } else {
+      tab.click(css(".area-lines a", text: "East"))
+    }
+
+    wait(10s)
+    expect tab.texts(css("h1")) == ["Findings for East"]
+    expect not figures.any(it => tab.screen().contains(it))
+    expect tab.is_visible(not_fetched)
+
+    tab.set_network(:ok)
+    expect becomes_true(30s, () => tab.screen().contains("From 0 nights with an average"))
+    expect not tab.is_visible(not_fetched) and not tab.is_visible(fetching)
   })
 }
