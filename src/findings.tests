@@ -923,3 +923,68 @@ test "an area that's chosen offline isn't given the neighbourhood's figures" wit
     expect not tab.is_visible(not_fetched) and not tab.is_visible(fetching)
   })
 }
+
+type Choice = neighbourhood | just_us | west | east | month | quarter
+type Connection = good | slow | dead
+
+test "whatever is chosen, on any connection, the only figures are that choice's" (
+  steps: [(Choice, Connection); 6],
+) with test_tabs {
+  set_time_limit(5m)
+  play(() => {
+    _ = after_east_was_bothered()
+    move_clock(24h * 24)
+    home = signed_in("west1")
+    tab = home.open_tab("/findings")
+    var whose = Whose.neighbourhood, period = Period.all_time
+    for (choice, connection) in steps {
+      tab.set_network(if connection == :dead { :offline } else { :ok })
+      if connection == :slow {
+        tab.set_network(:late_reply(5s), only: "/findings/report_for", optional: true)
+      }
+
+      match choice {
+        :neighbourhood => {
+          tab.click("Neighbourhood")
+          whose = :neighbourhood
+        }
+        :just_us => {
+          tab.click("Just us")
+          whose = :household
+        }
+        :west => {
+          tab.type("Area", "West")
+          whose = :area(west)
+        }
+        :east => {
+          tab.type("Area", "East")
+          whose = :area(east)
+        }
+        :month => {
+          tab.type("Period", "The last 30 nights")
+          period = :month
+        }
+        :quarter => {
+          tab.type("Period", "The last 90 nights")
+          period = :quarter
+        }
+      }
+
+      if connection == :good {
+        expect becomes_true(30s, () => tab.count(css(".stats")) == 1)
+      }
+
+      // East's pattern is only clear over more than the last 30 nights.
+      if period == :month { expect tab.count(css(".area-lines b")) == 0 }
+      if tab.is_visible(fetching) or tab.is_visible(not_fetched) {
+        expect tab.count(css("main section:not(.area-lines)")) == 0
+        expect not tab.has_text(css("main > header"), "From ")
+      } else {
+        right = copy home.send(Server.findings.report_for(whose, period)).winds[Int(Wind.west)]
+        expect tab.has_text(css("main > header"), "From {right.night_count} nights")
+        expect tab.texts(css(".wind-summary p"))
+          == ["{right.night_count} nights, averaging {scale.in_points(right.average else never)}"]
+      }
+    }
+  })
+}
