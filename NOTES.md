@@ -79,6 +79,11 @@ Areas:
 19. Once a night's averages have come, none appears, vanishes or changes, whatever is done to areas
     or accounts.
 
+The page:
+
+20. Every figure on show belongs to the ratings and period that the page names. Until a new choice's
+    figures come, Findings has none, and says that they're being fetched or couldn't be.
+
 ## Other rules
 - A night is named for its evening. It becomes "last night" at 4 am Australian Eastern Standard
   Time, which is between 2 and 5 am in every state, so there's no time zone to set.

@@ -976,7 +976,7 @@ test "whatever is chosen, on any connection, the only figures are that choice's"
 
       // East's pattern is only clear over more than the last 30 nights.
       if period == :month { expect tab.count(css(".area-lines b")) == 0 }
-      if tab.is_visible(fetching) or tab.is_visible(not_fetched) {
+      if [fetching, not_fetched].any(it => tab.has_text(css("main > header"), it)) {
         expect tab.count(css("main section:not(.area-lines)")) == 0
         expect not tab.has_text(css("main > header"), "From ")
       } else {
@@ -986,5 +986,34 @@ test "whatever is chosen, on any connection, the only figures are that choice's"
           == ["{right.night_count} nights, averaging {scale.in_points(right.average else never)}"]
       }
     }
+  })
+}
+
+test "no old figure shows while a reply is slow, and the wind that was picked stays"
+    with test_tabs {
+  play(() => {
+    tab = after_eleven_nights().0.open_tab("/findings?whose=household")
+    tab.click(role(:tab, "E"))
+    tab.set_network(:late_reply(5s), only: "/findings/report_for")
+    if each(true, false) { tab.click("Neighbourhood") } else { tab.type("Period", "The last year") }
+    expect tab.is_visible(fetching) and tab.count(css("main section")) == 0
+    expect becomes_true(10s, () => tab.is_visible("Easterly nights"))
+  })
+}
+
+test "\"Area by area\" drops the old period's lines, and says if it can't get the new"
+    with test_tabs {
+  play(() => {
+    tab = after_east_was_bothered().open_tab("/findings")
+    tab.set_network(:offline)
+    tab.type("Period", "The last year")
+    expect tab.texts(css(".area-lines p")) == [fetching, fetching]
+    wait(10s)
+    expect tab.texts(css(".area-lines p")) == [not_fetched, not_fetched]
+    tab.set_network(:ok)
+    expect becomes_true(30s, () => tab.has_text(css(".area-lines"), "1.0 points worse"))
+
+    tab.visit("/findings?area=3")
+    expect tab.is_visible("There's no such area.") and tab.count(css("main section")) == 0
   })
 }

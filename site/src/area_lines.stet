@@ -2,6 +2,7 @@
 import ../../share/scale { in_points }
 import ../../src/areas { Area }
 import ../../src/findings { Period }
+import ./not_fetched { NotFetched }
 
 pub view AreaLines(listed: List<Area>, period: Period) {
   // This isn't awaited, so that the neighbourhood's findings don't wait for every area's.
@@ -18,7 +19,7 @@ pub view AreaLines(listed: List<Area>, period: Period) {
             </a>
             <p>
               match @lines?.first_where(line => line.area == area.id) {
-                none => <span class="muted">"Working it out…"</span>
+                none => <span class="muted"><NotFetched failure={@lines.failure}/></span>
                 some(line) => if line.headline is some(found) {
                   <span class="badge primary">"Clear pattern"</span>
                   " {found.activity} {found.wind.phrase}: "

@@ -43,7 +43,11 @@ view OpenDesk(desk: Desk) {
       }
       for other in log_form.half_filled_nights if other != @night key other {
         <p class="alert warning half-filled">
-          <span>"What you entered for " <a href="/nights/{other}">"the log of {dates.night_name(other)}"</a> " hasn't been saved."</span>
+          <span>
+            "What you entered for "
+            <a href="/nights/{other}">"the log of {dates.night_name(other)}"</a>
+            " hasn't been saved."
+          </span>
         </p>
       }
       <LogEditor date={@night} key={@night}/>

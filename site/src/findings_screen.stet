@@ -5,6 +5,7 @@ import ../../src/areas
 import ../../src/findings { Period, Whose }
 import ./area_lines { AreaLines }
 import ./layout { Shell }
+import ./not_fetched { NotFetched }
 import ./report_view { ReportView }
 
 table period_label(period: Period) -> Str {
@@ -30,8 +31,10 @@ view FindingsScreen(
 ) at "/findings" in Shell {
   live me = await Server.account.me()
   live listed = await Server.areas.list()
-  live report = await Server.findings.report_for(chosen(@whose, @area), @period)
   live shown = chosen(@whose, @area)
+
+  // If this were awaited, the last choice's figures would stay until the new one's came.
+  live report = Server.findings.report_for(@shown, @period)
   live has_area_lines = @shown == :neighbourhood and not @listed.is_empty()
   live heading = if @listed.first_where(it => it.id == @area) is some(found) {
     "Findings for {found.name}"
@@ -49,12 +52,16 @@ view FindingsScreen(
     <header>
       <hgroup>
         <h1>{@heading}</h1>
-        <p>
-          "From {@report.night_count().with_noun("night", "nights")} "
-          match @shown {
-            :neighbourhood => "that the neighbourhood rated. Residents and the liaison see the same."
-            :area(_) => "with an average for this area. Residents and the liaison see the same."
-            :household => "that your household rated. Only you can see this."
+        <p role="status">
+          if @report is some(report) {
+            "From {report.night_count().with_noun("night", "nights")} "
+            match @shown {
+              :neighbourhood => "that the neighbourhood rated. Residents and the liaison see the same."
+              :area(_) => "with an average for this area. Residents and the liaison see the same."
+              :household => "that your household rated. Only you can see this."
+            }
+          } else {
+            <NotFetched failure={@report.failure}/>
           }
         </p>
       </hgroup>

@@ -33,7 +33,11 @@ pub live has_unsaved_log = form_state.is_dirty("log")
 const draft_prefix = "/log/"
 
 // The nights for which this account has left a log unsaved on this device, oldest first.
-pub live half_filled_nights = Set.of(drafts.all.filter_map(it => Date.parse(try it.place.strip_prefix(draft_prefix)))).keys().sorted()
+pub live half_filled_nights = Set.of(
+  drafts.all.filter_map(it => Date.parse(try it.place.strip_prefix(draft_prefix)))
+)
+  .keys()
+  .sorted()
 
 view SheetEditor(sheet: LogSheet) {
   var draft = Draft.of(sheet.form)
@@ -114,8 +118,14 @@ view SheetEditor(sheet: LogSheet) {
     </div>
     <label>
       "Remarks (optional)"
-      <textarea aria-label="Remarks (optional)" aria-describedby="who-sees-log" value={edit @draft.remark}></textarea>
-      <small id="who-sees-log">"Residents see the log and every correction to it, once the night has closed."</small>
+      <textarea
+        aria-label="Remarks (optional)"
+        aria-describedby="who-sees-log"
+        value={edit @draft.remark}
+      ></textarea>
+      <small id="who-sees-log">
+        "Residents see the log and every correction to it, once the night has closed."
+      </small>
     </label>
     if sheet.needs_reason {
       <Field label="Why are you correcting it?" name="reason" required autocomplete="off"/>

@@ -2,6 +2,7 @@
 import widgets/tooltips
 import ../../share/calendar
 import ../../share/comparison
+import ../../share/conditions { Wind }
 import ../../share/report { Report }
 import ../../share/scale
 import ./activity_table { ActivityTable }
@@ -11,22 +12,35 @@ import ./wind_by_wind { WindByWind }
 
 const headline_count = 4
 
-// `is_under_areas` says that it's the neighbourhood's, and comes after a line for each area.
+// `report` is none until it has come. `is_under_areas` says that it's the neighbourhood's, and
+// comes after a line for each area.
 pub view ReportView(
-  report: Report,
+  report: Report?,
   is_made_up: Bool = false,
   is_for_area: Bool = false,
   is_under_areas: Bool = false,
 ) {
-  <Worst report={report} is_made_up={is_made_up} is_under_areas={is_under_areas}/>
-  <ActivityTable report={report}/>
-  if report.night_count() > 0 { <WindByWind report={report} is_made_up={is_made_up}/> }
-  <Method report={report} is_for_area={is_for_area}/>
+  // These are here so that they last from one report to the next.
+  var shows_all = false
+  var picked_wind: Wind? = none
+
+  shown = report else return
+
+  <Worst
+    report={shown}
+    shows_all={edit @shows_all}
+    is_made_up={is_made_up}
+    is_under_areas={is_under_areas}
+  />
+  <ActivityTable report={shown}/>
+  if shown.night_count() > 0 {
+    <WindByWind report={shown} picked={edit @picked_wind} is_made_up={is_made_up}/>
+  }
+  <Method report={shown} is_for_area={is_for_area}/>
   <tooltips.Tooltips/>
 }
 
-view Worst(report: Report, is_made_up: Bool, is_under_areas: Bool) {
-  var shows_all = false
+view Worst(report: Report, edit shows_all: Bool, is_made_up: Bool, is_under_areas: Bool) {
   live worst = report.worst()
 
   <section class="worst">

@@ -10,8 +10,7 @@ import ./finding_card { FindingCard }
 import ./score_chip { ScaleKey, ScoreChip }
 import ./wind_rose { WindRose }
 
-pub view WindByWind(report: Report, is_made_up: Bool) {
-  var picked: Wind? = none
+pub view WindByWind(report: Report, edit picked: Wind?, is_made_up: Bool) {
   live commonest = report.winds.max_by(it => it.night_count)?.wind else :calm
   live wind = @picked else (report.worst().first()?.wind else @commonest)
 
