@@ -499,6 +499,7 @@ fn go_on(trip: Trip, tab: BrowserTab) {
     :away_and_link if is_at_desk => tab.click("Last night")
     :away_and_link => {
       tab.click("Nights")
+      if tab.is_visible("March 2027") { tab.click("The month before") }
       tab.click(css("a[href='/nights/{sunday}']"))
     }
   }
