@@ -784,7 +784,7 @@ test "the rows go from worse to better, with no dots and no \"Clear pattern\"" w
     move_clock(48h)
     tab = street.lee.open_tab("/findings")
     expect activity_rows(tab) == [
-      "Crushing | 2.0 points worse | 4 with, 4 without",
+      "Crushing | 2.0 points worse 2.0 points worse in a westerly | 4 with, 4 without",
       "Haul trucks | 1.0 points worse | 4 with, 4 without",
       "Blasting | About the same | 4 with, 4 without",
       "Train loading | 1.0 points better | 4 with, 4 without",
@@ -821,13 +821,14 @@ test "the rows follow the period, and whose ratings are chosen" with test_tabs {
     nights = "4 with, 4 without 1 logged late"
     expect activity_rows(tab)[0] == "Crushing | About the same | {nights}"
     tab.type("Area", "East")
-    expect activity_rows(tab)[0] == "Crushing | 1.0 points worse | {nights}"
+    expect activity_rows(tab)[0]
+      == "Crushing | 1.0 points worse 1.0 points worse in a westerly | {nights}"
     tab.click("Just us")
     expect activity_rows(tab)[0] == "Crushing | About the same | {nights}"
     tab.type("Area", "West")
     expect activity_rows(tab)[0] == "Crushing | About the same | {nights}"
     expect activity_rows(signed_in("east1").open_tab("/findings?whose=household"))[0]
-      == "Crushing | 1.0 points worse | {nights}"
+      == "Crushing | 1.0 points worse 1.0 points worse in a westerly | {nights}"
 
     // The last 30 nights begin with the third of the eight.
     tab.type("Area", "East")
@@ -864,13 +865,33 @@ test "a visitor sees the table in the example, and it fits on a phone" with test
     tab = open_tab("/example")
     tab.resize(each(320, 360, 1280), 740)
     expect activity_rows(tab) == [
-      "Crushing | 0.6 points worse | 88 with, 71 without",
-      "Train loading | 0.5 points worse | 78 with, 81 without",
+      "Crushing | 0.6 points worse 2.0 points worse in a north-westerly | 88 with, 71 without",
+      "Train loading | 0.5 points worse 1.7 points worse on a calm night 1.0 points worse in a southerly | 78 with, 81 without",
       "Drilling | About the same | 61 with, 106 without",
-      "Haul trucks | About the same | 85 with, 74 without",
+      "Haul trucks | About the same 1.5 points worse in a north-westerly | 85 with, 74 without",
     ]
     expect not tab.overflows_horizontally(css("html"))
     expect not tab.overflows_horizontally(css(".by-activity .figures"))
+  })
+}
+
+test "a row that's about the same still gives the wind in which sleep was clearly worse"
+    with test_tabs {
+  play(() => {
+    street = Street([])
+    for _ in 0..3 {
+      street.live_through(:west, ["Crushing"], [5, 5, 5])
+      street.live_through(:east, [], [1, 1, 1])
+    }
+
+    for _ in 0..30 {
+      street.live_through(:west, [], [1, 1, 1])
+      street.live_through(:east, ["Crushing"], [1, 1, 1])
+    }
+
+    move_clock(48h)
+    expect activity_rows(street.lee.open_tab("/findings"))[0]
+      == "Crushing | About the same 4.0 points worse in a westerly | 33 with, 33 without"
   })
 }
 

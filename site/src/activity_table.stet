@@ -1,12 +1,13 @@
 // One figure for each activity, over all the winds.
 import extra/data_table
-import ../../share/comparison { min_nights }
+import ../../share/comparison { Comparison, min_nights }
 import ../../share/figure { Figure }
-import ../../share/report { Report }
+import ../../share/report { Report, clear_patterns }
 import ../../share/scale { in_points }
 
 pub view ActivityTable(report: Report) {
   live figures = figure.all_in(report)
+  live worst = report.worst()
   live columns = [
     data_table.column("activity", "Activity", sortable: false, cell_class: "wrap"),
     data_table.column("sleep", "Sleep when it ran", cell_class: "wrap", has_data: false),
@@ -20,13 +21,13 @@ pub view ActivityTable(report: Report) {
     <hgroup>
       <h2>"Activity by activity"</h2>
       <p>
-        "A figure averages the winds that have at least {min_nights} nights with the activity and {min_nights} without, by how often it ran in each. It can include the effect of another that ran on the same nights."
+        "A figure averages the winds that have at least {min_nights} nights with the activity and {min_nights} without, by how often it ran in each. It can include the effect of another that ran on the same nights. Under it is each wind in which the activity has a clear pattern of worse sleep."
       </p>
     </hgroup>
     <data_table.Table table={@table} label="Activity by activity" cards={false} class="figures">
       view cell(row, field) {
         match field {
-          "sleep" => <Sleep row={row}/>
+          "sleep" => <Sleep row={row} patterns={clear_patterns(@worst, row.activity)}/>
           "nights" => if row.verdict != :too_few_nights { <Nights row={row}/> }
           else => "{row.activity}"
         }
@@ -36,12 +37,18 @@ pub view ActivityTable(report: Report) {
   </section>
 }
 
-view Sleep(row: Figure) {
+// A figure can average away a wind in which sleep was clearly worse, so those go under it.
+view Sleep(row: Figure, patterns: List<Comparison>) {
   match row.verdict {
     :worse(gap) => <b class="danger">"{in_points(gap)} points worse"</b>
     :better(gap) => <b>"{in_points(gap)} points better"</b>
     :about_the_same => "About the same"
     :too_few_nights => <span class="muted">"Too few nights"</span>
+  }
+  for found in patterns key found.wind {
+    :worse(gap) = found.verdict else never
+    " "
+    <small class="danger">"{in_points(gap)} points worse {found.wind.phrase}"</small>
   }
 }
 
