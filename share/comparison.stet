@@ -180,11 +180,13 @@ fn lookalikes(own: Timetable, timetables: [Timetable]) -> List<Text> {
   names
 }
 
+// `unrecorded` counts the rated nights in its wind that are on neither side.
 pub data Comparison {
   wind: Wind,
   activity: Text,
   running: Side,
   idle: Side,
+  unrecorded: Int,
   verdict: Verdict,
   is_clear: Bool,
   lookalikes: List<Text>,
@@ -216,13 +218,14 @@ pub spec fn Comparison.rests_on(self, nights: [Night]) -> Bool {
 }
 
 // Whether its sides are exactly the rated nights in its wind, its verdict and "Clear pattern" are
-// theirs, and its warning comes from the same nights.
+// theirs, and its warning and its unrecorded nights come from the same nights.
 pub spec fn Comparison.is_from(self, all_nights: [Night]) -> Bool {
   opaque
 
   nights = rated_in(all_nights, @wind)
   @running == side(nights, @activity, true)
     and @idle == side(nights, @activity, false)
+    and @unrecorded == nights.count(night => not night.conditions.did_run.has(@activity))
     and @verdict == verdict(@running, @idle)
     and @is_clear == @sides_are_clear()
     and @lookalikes == lookalikes(Timetable(nights, @activity), timetables_for(nights))
@@ -263,9 +266,13 @@ fn compare(nights: [RatedNight], timetables: [Timetable], wind: Wind, activity: 
   claim result.wind == wind and result.activity == activity
   claim result.running == side(nights, activity, true)
   claim result.idle == side(nights, activity, false)
+  claim result.unrecorded == nights.count(night => not night.conditions.did_run.has(activity))
   claim result.verdict == verdict(result.running, result.idle)
   claim result.is_clear == result.sides_are_clear()
   claim result.lookalikes == lookalikes(Timetable(nights, activity), timetables)
+
+  // No night leaves a comparison without a trace.
+  claim result.running.nights.size + result.idle.nights.size + result.unrecorded == nights.size
 
   (running, idle) = (side(nights, activity, true), side(nights, activity, false))
   found = verdict(running, idle)
@@ -280,6 +287,7 @@ fn compare(nights: [RatedNight], timetables: [Timetable], wind: Wind, activity: 
     lookalikes: lookalikes(Timetable(nights, activity), timetables),
     running,
     idle,
+    unrecorded: nights.size - running.nights.size - idle.nights.size,
     verdict: found,
   }
 }

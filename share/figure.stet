@@ -4,13 +4,15 @@ import ./comparison { Night, Verdict }
 import ./conditions { Wind }
 import ./report { Report, WindReport }
 
-// The counts are of the nights that the verdict rests on, so with too few nights they're all 0.
+// `unrecorded` is how many counted nights, in any wind, don't record the activity. The other counts
+// are of the nights that the verdict rests on, so with too few nights they're all 0.
 pub data Figure {
   activity: Text,
   verdict: Verdict,
   nights_with: Int,
   nights_without: Int,
   logged_late: Int,
+  unrecorded: Int,
 }
 
 pub Figure is fields.Fields
@@ -22,11 +24,16 @@ pub fn all_in(whole: Report) -> List<Figure> {
   }
 
   claim result.all_distinct(row => row.activity)
-  claim every row in result { row == combined(row.activity, parts_in(whole, row.activity)) }
+  claim every row in result {
+    row == combined(row.activity, parts_in(whole, row.activity), unrecorded_in(whole, row.activity))
+  }
+
   claim every i in 1..result.size { may_come_before(result[i - 1], result[i]) }
 
   names = Set.of(whole.winds.flat_map(it => it.comparisons.map(found => found.activity))).keys()
-  names.map(name => combined(name, parts_in(whole, name))).sorted_by(rank)
+  names
+    .map(name => combined(name, parts_in(whole, name), unrecorded_in(whole, name)))
+    .sorted_by(rank)
 }
 
 // What one wind adds to an activity's figure. `gap` is negative if sleep was better when it ran.
@@ -47,10 +54,19 @@ fn part_in(shown: WindReport, activity: Str) -> Part? {
   }
 }
 
+fn unrecorded_in(whole: Report, activity: Str) -> Int {
+  whole.winds.sum(shown => unrecorded_in_wind(shown, activity))
+}
+
+// A wind has no comparison for an activity that none of its nights records.
+fn unrecorded_in_wind(shown: WindReport, activity: Str) -> Int {
+  shown.comparisons.first_where(it => it.activity == activity)?.unrecorded else shown.night_count
+}
+
 // Pooling the winds' nights would blame an activity for mostly running in a bad wind, so this
 // averages the gaps that were found within each.
-fn combined(activity: Str, parts: [Part]) -> Figure {
-  claim result.activity == activity
+fn combined(activity: Str, parts: [Part], unrecorded: Int) -> Figure {
+  claim result.activity == activity and result.unrecorded == unrecorded
   claim result.nights_with == parts.sum(it => it.nights_with)
   claim result.nights_without == parts.sum(it => it.nights_without)
   claim result.logged_late == parts.sum(it => it.logged_late)
@@ -85,6 +101,7 @@ fn combined(activity: Str, parts: [Part]) -> Figure {
     nights_with,
     nights_without: parts.sum(it => it.nights_without),
     logged_late: parts.sum(it => it.logged_late),
+    unrecorded,
   }
 }
 
@@ -171,5 +188,44 @@ proof fn part_is_from(shown: WindReport, nights: [Night], activity: Str) {
   if shown.comparisons.first_where(it => it.activity == activity) is none {
     prove not comparison.recorded_activities(rated).has(activity)
     prove comparison.side(rated, activity, true).nights.is_empty()
+  }
+}
+
+// A row owns up to every logged and rated night that doesn't record its activity, in any wind.
+pub proof fn no_unrecorded_night_is_hidden(nights: [Night], activity: Str) {
+  // This only leaves out more activities than memory can hold.
+  require every wind: Wind {
+    comparison.recorded_activities(comparison.rated_in(nights, wind)) returns _
+  }
+
+  claim unrecorded_in(report.of(nights), activity)
+    == Wind.all.sum(wind => unrecorded_from(nights, wind, activity))
+
+  whole = report.of(nights)
+  prove every shown in whole.winds {
+    unrecorded_in_wind(shown, activity) == unrecorded_from(nights, shown.wind, activity)
+  } by {
+    unrecorded_is_from(shown, nights, activity)
+  }
+
+  prove identical(
+    whole.winds.map(shown => unrecorded_in_wind(shown, activity)),
+    Wind.all.map(wind => unrecorded_from(nights, wind, activity)),
+  )
+}
+
+spec fn unrecorded_from(nights: [Night], wind: Wind, activity: Str) -> Int {
+  comparison.rated_in(nights, wind).count(night => not night.conditions.did_run.has(activity))
+}
+
+proof fn unrecorded_is_from(shown: WindReport, nights: [Night], activity: Str) {
+  require shown.is_from(nights)
+  require comparison.recorded_activities(comparison.rated_in(nights, shown.wind)) returns _
+  claim unrecorded_in_wind(shown, activity) == unrecorded_from(nights, shown.wind, activity)
+
+  rated = comparison.rated_in(nights, shown.wind)
+  if shown.comparisons.first_where(it => it.activity == activity) is none {
+    prove not comparison.recorded_activities(rated).has(activity)
+    prove every night in rated { not night.conditions.did_run.has(activity) }
   }
 }

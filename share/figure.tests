@@ -110,7 +110,9 @@ fn by_hand(nights: [Night], activity: Str) -> Figure {
     }
   }
 
-  Figure { activity, verdict, nights_with: gaps.size, nights_without, logged_late }
+  unrecorded =
+    nights.count(it => it.score is not none and it.conditions?.did_run.has(activity) == false)
+  Figure { activity, verdict, nights_with: gaps.size, nights_without, logged_late, unrecorded }
 }
 
 fn scores_of(nights: [Night]) -> List<Int> { nights.map(it => Int(it.score else never)) }

@@ -796,7 +796,7 @@ test "the rows go from worse to better, with no dots and no \"Clear pattern\"" w
   })
 }
 
-test "a night that has no average, has \"Not known\" or is still open isn't in a row"
+test "a night that has no average, has \"Not known\" or is still open is on neither side of a row"
     with test_tabs {
   play(() => {
     street = after_six_westerlies()
@@ -809,7 +809,8 @@ test "a night that has no average, has \"Not known\" or is still open isn't in a
 
     tab = signed_in(each("lee", "ann")).open_tab("/findings")
     expect tab.texts(css(".stats dd")) == ["7", "1", "0", "0"]
-    expect activity_rows(tab)[0] == "Crushing | 2.0 points worse | 3 with, 3 without"
+    expect activity_rows(tab)[0]
+      == "Crushing | 2.0 points worse | 3 with, 3 without 1 night doesn't record it"
   })
 }
 
@@ -899,14 +900,101 @@ test "a row with the longest name fits on a phone" with test_tabs {
   play(() => {
     name: Text = "W".repeat(40)
     street = Street([name])
-    for _ in 0..3 { street.live_through(:west, [name], [4, 4, 4]) }
-    for _ in 0..3 { street.live_through(:west, [], [2, 2, 2]) }
+    for _ in 0..4 { street.live_through(:north_west, [name], [4, 4, 4]) }
+    for _ in 0..5 { street.live_through(:north_west, [], [2, 2, 2]) }
+    log_as_unknown(street.lee, sunday.plus_days(8) else never)
     move_clock(48h)
     tab = street.lee.open_tab("/findings")
     tab.resize(320, 740)
-    expect activity_rows(tab)[0] == "{name} | 2.0 points worse | 3 with, 3 without"
+    expect activity_rows(tab)[0]
+      == "{name} | 2.0 points worse 2.0 points worse in a north-westerly | 4 with, 4 without 1 night doesn't record it"
     expect not tab.overflows_horizontally(css("html"))
     expect not tab.overflows_horizontally(css(".by-activity .figures"))
+  })
+}
+
+// ## Nights that don't record an activity
+
+// How Crushing's two worst nights are logged.
+type Logging = in_full | while_retired | not_known | corrected_to_not_known | not_at_all
+
+// Of eight westerly nights, Crushing ran on two at 5.0 and three at 2.0, and didn't on three at
+// 2.0.
+fn after_two_bad_nights(logging: Logging) -> Street {
+  (street, bad_nights) = (Street([]), [saturday, sunday])
+  street.lee.send(Server.activities.set_retired("Crushing", logging == :while_retired))
+  for night in bad_nights {
+    rate_points(street.homes, night, [5, 5, 5])
+    if logging != :not_at_all { log_night(street.lee, night, :west, ["Crushing"]) }
+    if logging == :not_known { log_as_unknown(street.lee, night) }
+  }
+
+  street.lee.send(Server.activities.set_retired("Crushing", false))
+  move_clock(24h)
+  for _ in 0..3 { street.live_through(:west, ["Crushing"], [2, 2, 2]) }
+  for _ in 0..3 { street.live_through(:west, [], [2, 2, 2]) }
+  move_clock(48h)
+  if logging == :corrected_to_not_known {
+    for night in bad_nights { log_as_unknown(street.lee, night) }
+  }
+
+  street
+}
+
+const crushing_unrecorded = css(".by-wind article:first-child .unrecorded")
+
+test "bad nights can't leave a finding without a trace" with test_tabs {
+  play(() => {
+    logging = each(Logging.all)
+    tab = after_two_bad_nights(logging).lee.open_tab("/findings")
+    (row, card, beside): (Text, List<Text>, List<Text>) = match logging {
+      :in_full => ("1.2 points worse | 5 with, 3 without", [], [])
+      :not_at_all => (
+        "About the same | 3 with, 3 without",
+        [],
+        ["The table leaves out 2 rated nights that aren't logged."],
+      )
+      else => (
+        "About the same | 3 with, 3 without 2 nights don't record it",
+        ["2 nights with this wind don't record it."],
+        [],
+      )
+    }
+
+    expect activity_rows(tab)[0] == "Crushing | {row}"
+    expect tab.texts(crushing_unrecorded) == card
+    expect tab.texts(css(".by-activity .not-logged")) == beside
+  })
+}
+
+test "a row's unrecorded nights are from every wind, and are only those that count" with test_tabs {
+  play(() => {
+    street = after_two_bad_nights(:not_known)
+    for (wind, raters) in [(Wind.calm, 3), (Wind.calm, 3), (Wind.west, 2)] {
+      night = calendar.last_night(Clock.now())
+      street.live_through(wind, [], List.filled(raters, 3))
+      log_as_unknown(street.lee, night)
+    }
+
+    move_clock(48h)
+    tab = street.lee.open_tab("/findings")
+    expect tab.texts(crushing_unrecorded) == ["2 nights with this wind don't record it."]
+    expect activity_rows(tab)[0]
+      == "Crushing | About the same | 3 with, 3 without 4 nights don't record it"
+  })
+}
+
+test "an activity that was added later has its unrecorded nights, even with too few"
+    with test_tabs {
+  play(() => {
+    street = after_two_bad_nights(:in_full)
+    street.lee.send(Server.activities.add("Blasting"))
+    street.live_through(:calm, ["Blasting"], [3, 3, 3])
+    move_clock(48h)
+    expect activity_rows(street.lee.open_tab("/findings"))[1..] == [
+      "Blasting | Too few nights | 8 nights don't record it",
+      "Train loading | Too few nights |",
+    ]
   })
 }
 

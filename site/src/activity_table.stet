@@ -24,11 +24,16 @@ pub view ActivityTable(report: Report) {
         "A figure averages the winds that have at least {min_nights} nights with the activity and {min_nights} without, by how often it ran in each. It can include the effect of another that ran on the same nights. Under it is each wind in which the activity has a clear pattern of worse sleep."
       </p>
     </hgroup>
+    if report.unlogged > 0 {
+      <p class="status warning not-logged">
+        "The table leaves out {report.unlogged.with_noun("rated night that isn't", "rated nights that aren't")} logged."
+      </p>
+    }
     <data_table.Table table={@table} label="Activity by activity" cards={false} class="figures">
       view cell(row, field) {
         match field {
           "sleep" => <Sleep row={row} patterns={clear_patterns(@worst, row.activity)}/>
-          "nights" => if row.verdict != :too_few_nights { <Nights row={row}/> }
+          "nights" => <Nights row={row}/>
           else => "{row.activity}"
         }
       }
@@ -53,11 +58,19 @@ view Sleep(row: Figure, patterns: List<Comparison>) {
 }
 
 view Nights(row: Figure) {
-  <span class="count">"{row.nights_with} with,"</span>
-  " "
-  <span class="count">"{row.nights_without} without"</span>
+  if row.verdict != :too_few_nights {
+    <span class="count">"{row.nights_with} with,"</span>
+    " "
+    <span class="count">"{row.nights_without} without"</span>
+  }
   if row.logged_late > 0 {
     " "
     <small class="warning">"{row.logged_late} logged late"</small>
+  }
+  if row.unrecorded > 0 {
+    " "
+    <small class="warning">
+      "{row.unrecorded.with_noun("night doesn't", "nights don't")} record it"
+    </small>
   }
 }

@@ -35,6 +35,11 @@ pub view FindingCard(found: Comparison, is_made_up: Bool) {
         "{late_count} of these nights {if late_count == 1 { "was" } else { "were" }} logged late."
       </p>
     }
+    if found.unrecorded > 0 {
+      <p class="status warning unrecorded">
+        "{found.unrecorded.with_noun("night", "nights")} with this wind {if found.unrecorded == 1 { "doesn't" } else { "don't" }} record it."
+      </p>
+    }
     if found.verdict is :worse(_) | :better(_) and not found.lookalikes.is_empty() {
       <p class="alert warning lookalikes">
         "It mostly ran on the same nights as {found.lookalikes.join(" and ")}, so it's hard to tell which matters."
