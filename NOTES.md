@@ -90,6 +90,8 @@ The page:
 - From 9 pm until 4 am Australian Eastern Standard Time, a household's first screen asks about last
   night by name, and says that tonight can be rated in the morning. Replacing any rating there with
   a different one then asks first, even one that's still being saved. A night's own screen doesn't.
+  Those hours begin when either the server's clock or the device's says so, and last until the page
+  has the new night.
 - The wind is one of eight directions that it blew from, or calm.
 - The scale is 1 Peaceful, 2 Noticeable, 3 Restless, 4 Broken and 5 Sleepless. Each night counts
   once in a finding, however many households rated it. Averages are rounded to a tenth.

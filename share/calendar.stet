@@ -42,6 +42,14 @@ pub fn is_settled(night: Date, now: Moment) -> Bool {
 
 pub fn last_night(now: Moment) -> Date { time.date(now - turnover) }
 
+// A night begins at 9 pm in Brisbane.
+const bedtime = 11h
+
+pub fn begins_at(night: Date) -> Moment { night.start_of_day() + bedtime }
+
+// That's tonight from 9 pm until 4 am, and last night for the rest of the day.
+pub fn latest_begun(now: Moment) -> Date { time.date(now - bedtime) }
+
 // The `count` nights up to and including `last`, newest first.
 pub fn nights_back_from(last: Date, count: Size) -> List<Date> {
   List.filled_by(count, age => age).filter_map(age => last.plus_days(-age))

@@ -25,3 +25,9 @@ test "the nights on offer are exactly those that are open" (seconds: u32) {
   nearby = nights_back_from(time.date(now + 48h), 10)
   expect open_nights(now) == nearby.filter(night => stage(night, now) == :open)
 }
+
+test "a night has begun and isn't over from 9 pm until 4 am in Brisbane" (seconds: u32) {
+  now = Moment.from_ms(Int(seconds) * 1000)
+  hour = (Int(seconds) / 3600 + 10) % 24
+  expect (latest_begun(now) > last_night(now)) == (hour >= 21 or hour < 4)
+}

@@ -56,6 +56,7 @@ pub type Query =
   | areas
   | reminder
   | open_nights
+  | latest_begun
   | night(Date)
   | month(YearMonth?)
   | findings(Whose, Period)
@@ -101,6 +102,7 @@ pub fn queries_hide_the_rest(
       second = outcome(() => ratings.open_nights(user, other, now))
       proof_only(identical(first, second))
     }
+    :latest_begun => proof_only(ratings.latest_begun(user, now) == calendar.latest_begun(now))
     :night(night) => {
       first = outcome(() => nights.detail(user, one, now, night))
       second = outcome(() => nights.detail(user, other, now, night))

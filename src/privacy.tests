@@ -6,8 +6,8 @@ const proved_calls: List<Text> = [
   "account/me", "activities/add", "activities/list", "activities/set_retired", "areas/add",
   "areas/list", "areas/rename", "downloads/diary", "downloads/neighbourhood", "findings/area_lines",
   "findings/report_for", "mine_log/desk", "mine_log/save", "mine_log/sheet", "nights/detail",
-  "nights/month", "ratings/open_nights", "ratings/rate", "ratings/set_note", "ratings/take_back",
-  "reminders/is_on", "reminders/set_on",
+  "nights/month", "ratings/latest_begun", "ratings/open_nights", "ratings/rate", "ratings/set_note",
+  "ratings/take_back", "reminders/is_on", "reminders/set_on",
 ]
 
 // Signing in, managing people and following changes, which README.md says are only tested.

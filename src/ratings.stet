@@ -27,6 +27,8 @@ export query open_nights(user: User, db: State, now: Now) -> List<OwnNight> {
   calendar.open_nights(now).map(date => own_night(db, user, date))
 }
 
+export query latest_begun(_user: User, now: Now) -> Date { calendar.latest_begun(now) }
+
 // The page names the night, so a screen that was left open can't rate the wrong one.
 export mutation rate(user: User, edit db: State, edit tx: Tx, night: Date, rating: Rating) {
   spec old_note = saved_entry(old db, user.id, night)?.note else ""

@@ -1,7 +1,7 @@
 // A scene starts on Monday 1 March 2027, at 7 pm in Brisbane. So last night is Sunday's.
 import tasks
 import test_tabs { css, open_tab }
-import server/scenarios { TestClient, anonymous, kill, start, wait }
+import server/scenarios { TestClient, anonymous, kill, move_clock, start, wait }
 import ../share/calendar { date }
 import ./account { signed_in }
 import ./areas { add_west_and_east, east }
@@ -209,6 +209,74 @@ test "a page that's left open overnight asks about the new night" with test_tabs
     expect tab.texts(css("hgroup p")) == ["Monday night, 1 March"]
     expect not tab.is_visible("Friday night, 26 February")
     expect tab.attribute("Sunday: Broken", "aria-pressed") == "true"
+  })
+}
+
+const wait_for_morning = "Tonight can be rated in the morning."
+
+test "from 9 pm until 4 am, the night is named, and replacing its rating asks first"
+    with test_tabs {
+  set_time_limit(120s)
+  play(() => {
+    ann = resident("ann")
+    wait(1h + 59m)
+    tab = ann.open_tab("/")
+    for label in ["Broken", "Peaceful"] { tab.click("Sunday: {label}") }
+    expect open_ratings(ann)[0] == :peaceful
+    expect tab.texts(css("h1")) == ["How was last night?"] and not tab.is_visible(wait_for_morning)
+
+    for delay in [1m, 6h] {
+      wait(delay)
+      expect tab.texts(css("h1")) == ["How was Sunday night?"] and tab.is_visible(wait_for_morning)
+    }
+
+    tab.click("Sunday: Sleepless")
+    expect tab.is_visible("Change your rating of Sunday night, 28 February?")
+    tab.click("Keep Peaceful")
+    expect open_ratings(ann)[0] == :peaceful and tab.texts(pressed) == ["Peaceful"]
+    tab.click("Sunday: Sleepless")
+    tab.click("Change to Sleepless")
+    tab.click("Saturday: Restless")
+    tab.click("Sunday: Sleepless")
+    expect open_ratings(ann) == [some(:sleepless), some(:restless), none]
+    tab.click("Saturday: Broken")
+    expect tab.is_visible("Change your rating of Saturday night, 27 February?")
+    tab.click("Keep Restless")
+
+    wait(1h + 5s)
+    expect tab.texts(css("hgroup > *")) == ["How was last night?", "Monday night, 1 March"]
+    tab.click("Sunday: Broken")
+    expect open_ratings(ann) == [none, some(:broken), some(:restless)]
+    expect not tab.is_visible(wait_for_morning)
+  })
+}
+
+test "it's night-time at 9 pm even if the page is offline, or its clock is behind" with test_tabs {
+  play(() => {
+    ann = resident("ann")
+    wait(1h + 55m)
+    tab = ann.open_tab("/")
+    if each(true, false) {
+      tab.set_network(:offline)
+      wait(5m)
+    } else {
+      move_clock(5m)
+    }
+
+    wait(5s)
+    expect tab.texts(css("h1")) == ["How was Sunday night?"]
+  })
+}
+
+test "a question that's left open past 4 am never rates the new night" with test_tabs {
+  play(() => {
+    ann = resident("ann")
+    wait(8h + 59m)
+    tab = ann.open_tab("/")
+    for label in ["Peaceful", "Sleepless"] { tab.click("Sunday: {label}") }
+    wait(3m)
+    expect not tab.is_visible("Change to Sleepless")
+    expect open_ratings(ann) == [none, some(:peaceful), none]
   })
 }
 

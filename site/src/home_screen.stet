@@ -9,11 +9,17 @@ import ./morning { Morning }
 view Home() at "/" in Shell {
   live me = await Server.account.me()
   live nights = await Server.ratings.open_nights()
+  live latest_begun = await Server.ratings.latest_begun()
   live listed = await Server.areas.list()
 
   <main class="flow">
     if @me.duties.has(:rate) {
-      <Morning nights={@nights} area={@me.area} has_areas={not @listed.is_empty()}/>
+      <Morning
+        nights={@nights}
+        latest_begun={@latest_begun}
+        area={@me.area}
+        has_areas={not @listed.is_empty()}
+      />
     } else {
       <LiaisonDesk/>
     }

@@ -8,11 +8,25 @@ import ../../share/dates
 import ../../share/scale { Rating }
 import ../../src/ratings { OwnNight }
 
-pub view RatingForm(night: OwnNight, is_small: Bool = false) {
+pub view RatingForm(night: OwnNight, is_small: Bool = false, asks_to_replace: Bool = false) {
   live weekday = dates.weekday(night.date)
   live last_day = dates.weekday(calendar.last_evening_to_rate(night.date))
   live being_saved = Server.ratings.rate.pending_for(night.date)?.rating
   live chosen = if @being_saved is none { night.rating } else { @being_saved }
+
+  fn choose(rating: Rating) {
+    if asks_to_replace and @chosen is some(earlier) and earlier != rating {
+      is_meant = await dialog.confirm(
+        "Change your rating of {dates.night_name(night.date)}?",
+        detail: "You rated it {earlier.label}. Tonight can be rated in the morning.",
+        accept: "Change to {rating.label}",
+        decline: "Keep {earlier.label}",
+      )
+      if not is_meant { return }
+    }
+
+    Server.ratings.rate(night.date, rating)
+  }
 
   <div
     class="rating-form stack"
@@ -26,7 +40,7 @@ pub view RatingForm(night: OwnNight, is_small: Bool = false) {
           class="plain choice tone-{rating.points}"
           aria-label="{@weekday}: {rating.label}"
           aria-pressed={@chosen == rating}
-          on.click={Server.ratings.rate(night.date, rating)}
+          on.click={await choose(rating)}
         >
           <SoundWave rating={rating}/>
           <b>{rating.label}</b>
