@@ -903,9 +903,11 @@ test "a row with the longest name fits on a phone" with test_tabs {
     for _ in 0..4 { street.live_through(:north_west, [name], [4, 4, 4]) }
     for _ in 0..5 { street.live_through(:north_west, [], [2, 2, 2]) }
     log_as_unknown(street.lee, sunday.plus_days(8) else never)
-    move_clock(48h)
+    rate_points(street.homes, sunday.plus_days(9) else never, [3, 3, 3])
+    move_clock(72h)
     tab = street.lee.open_tab("/findings")
     tab.resize(320, 740)
+    expect tab.is_visible("The table leaves out 1 rated night that isn't logged.")
     expect activity_rows(tab)[0]
       == "{name} | 2.0 points worse 2.0 points worse in a north-westerly | 4 with, 4 without 1 night doesn't record it"
     expect not tab.overflows_horizontally(css("html"))

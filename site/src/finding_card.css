@@ -3,3 +3,4 @@
 h3 { margin: 0; font-size: 1.1rem; overflow-wrap: anywhere }
 p { margin: 0 }
 .lookalikes { font-size: 0.88rem }
+.unrecorded { white-space: normal }
