@@ -14,7 +14,9 @@ pub view RatingForm(night: OwnNight, is_small: Bool = false, asks_to_replace: Bo
   live being_saved = Server.ratings.rate.pending_for(night.date)?.rating
   live chosen = if @being_saved is none { night.rating } else { @being_saved }
 
-  fn choose(rating: Rating) {
+  action choose(rating: Rating) {
+    skip if running
+
     if asks_to_replace and @chosen is some(earlier) and earlier != rating {
       is_meant = await dialog.confirm(
         "Change your rating of {dates.night_name(night.date)}?",
@@ -40,7 +42,7 @@ pub view RatingForm(night: OwnNight, is_small: Bool = false, asks_to_replace: Bo
           class="plain choice tone-{rating.points}"
           aria-label="{@weekday}: {rating.label}"
           aria-pressed={@chosen == rating}
-          on.click={await choose(rating)}
+          on.click={choose(rating)}
         >
           <SoundWave rating={rating}/>
           <b>{rating.label}</b>
