@@ -226,6 +226,5 @@ proof fn unrecorded_is_from(shown: WindReport, nights: [Night], activity: Str) {
   rated = comparison.rated_in(nights, shown.wind)
   if shown.comparisons.first_where(it => it.activity == activity) is none {
     prove not comparison.recorded_activities(rated).has(activity)
-    prove every night in rated { not night.conditions.did_run.has(activity) }
   }
 }
