@@ -20,7 +20,7 @@ The proofs are about what the server saves and sends, and the sums behind the fi
 | The liaison can't alter a rating | Only a household can change its own rating or note, and only while the night is open. No code uses the library's ways to act as someone else, or to set their address or password for them | |
 | A rating is saved as it was given | A resident's rating of an open night is accepted, saved as it was sent, and read back the same. A note leaves the rating alone, and clearing removes both. Nothing else fills in a rating | That the right nights are offered, that each button sends its own rating, that a note or a clearing is accepted, that a rating lasts through a crash, and that from 9 pm until 4 am the first screen names the night and asks before replacing a rating |
 | A night's average counts everyone who rated | It's the mean of every rating of that night, to the nearest tenth. It's given exactly when the night closed at least five minutes ago and three or more households rated it | That a last-moment rating isn't seen to move it |
-| An area's average counts just its own households | It's the mean of the ratings from the households that were in the area when the night ended. It's given exactly when the night closed at least five minutes ago, three or more of them rated it, and it isn't withheld for privacy (rule 17 in NOTES.md). A night's screen and an area's findings are sent those averages | The spreadsheet's columns, and that a withheld average looks like any other that's missing |
+| An area's average counts just its own households | It's the mean of the ratings from the households that were in the area when the night ended. It's given exactly when the night closed at least five minutes ago, three or more of them rated it, and it isn't withheld for privacy (rule 5 in NOTES.md). A night's screen and an area's findings are sent those averages | The spreadsheet's columns, and that a withheld average looks like any other that's missing |
 | No average is of just one or two households | Each is of at least three. Subtracting any of a night's area averages from the neighbourhood's never leaves just one or two | |
 | A night's averages never change | Once a night has closed, nothing changes who rated it, what they said or which area they were in. So from five minutes later, none of its averages appears, vanishes or moves | That they last through a restart, and that data saved before there were areas opens as it was |
 | Only a coordinator changes areas | Nobody else can add or rename an area, or put a household in one. A household's past areas are never changed, and a move is never backdated. There are at most ten areas, and none is removed | That a valid change is accepted, the rules for names, that only a resident is put in an area, and the counts and warnings in People |
