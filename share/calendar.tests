@@ -1,5 +1,4 @@
-// The scenes use this too.
-pub fn date(text: Str) -> Date { Date.parse(text) else panic("{text} isn't a date") }
+import ./helpers { date }
 
 fn moment(text: Str) -> Moment { time.parse(text) else panic("{text} isn't a time") }
 

@@ -1,22 +1,5 @@
 import random
-
-// A night on which the activities in `ran` ran, and those in `idle` didn't.
-pub fn night(wind: Wind, score: Score?, ran: [Text] = [], idle: [Text] = []) -> Night {
-  var did_run = Map.of(ran, name => (name, true))
-  for name in idle { did_run[name] = false }
-  Night {
-    date: Date.from_day_number(0),
-    conditions: Conditions { wind, did_run },
-    score,
-    is_logged_late: false,
-  }
-}
-
-// Westerly nights with these scores when Crushing ran, and when it didn't.
-fn crushing(running: [Score], idle: [Score]) -> List<Night> {
-  running.map(score => night(:west, score, ran: ["Crushing"]))
-    + idle.map(score => night(:west, score, idle: ["Crushing"]))
-}
+import ./helpers { night, spell }
 
 fn compared(nights: [Night], wind: Wind = :west, activity: Str = "Crushing") -> Comparison {
   copy (compare_all(nights, wind).first_where(it => it.activity == activity)
@@ -31,46 +14,45 @@ test "unrated, unlogged and unrecorded nights, and other winds, are on neither s
     night(:north_west, 10, ran: ["Crushing"]),
     Night { date: Date.from_day_number(0), conditions: none, score: 10, is_logged_late: false },
   ]
-  found = compared(crushing([40, 50, 40], [20, 10, 20, 20]) + others)
+  found = compared(spell(:west, [40, 50, 40], [20, 10, 20, 20]) + others)
   expect found.running.average == 43 and found.running.nights.size == 3
   expect found.idle.average == 18 and found.idle.nights.size == 4
   expect found.verdict == :worse(25)
 }
 
 test "an activity isn't blamed for mostly running in a bad wind" {
-  bad_wind = crushing([40, 40, 40, 40, 40, 40], [40, 40, 40])
-  good_wind = List.filled(3, night(:east, 10, ran: ["Crushing"]))
-    + List.filled(9, night(:east, 10, idle: ["Crushing"]))
+  bad_wind = spell(:west, [40, 40, 40, 40, 40, 40], [40, 40, 40])
+  good_wind = spell(:east, [10; 3], [10; 9])
   expect compared(bad_wind + good_wind, wind: each(:west, :east)).verdict == :about_the_same
 }
 
 test "a verdict needs three nights on each side, and half a point between them" {
   expect compare([], [], :west, "Crushing").verdict == :too_few_nights
-  expect compared(crushing([50, 50], [10, 10, 10])).verdict == :too_few_nights
-  expect compared(crushing([50, 50, 50], [10, 10])).verdict == :too_few_nights
-  expect compared(crushing([24, 24, 24], [20, 20, 20])).verdict == :about_the_same
-  expect compared(crushing([25, 25, 25], [20, 20, 20])).verdict == :worse(5)
-  expect compared(crushing([15, 15, 15], [20, 20, 20])).verdict == :better(5)
+  expect compared(spell(:west, [50, 50], [10, 10, 10])).verdict == :too_few_nights
+  expect compared(spell(:west, [50, 50, 50], [10, 10])).verdict == :too_few_nights
+  expect compared(spell(:west, [24, 24, 24], [20, 20, 20])).verdict == :about_the_same
+  expect compared(spell(:west, [25, 25, 25], [20, 20, 20])).verdict == :worse(5)
+  expect compared(spell(:west, [15, 15, 15], [20, 20, 20])).verdict == :better(5)
 }
 
 test "a pattern is clear only when enough nights agree" {
   (bad, good): (List<Score>, List<Score>) = (List.filled(5, 40), List.filled(5, 20))
-  expect compared(crushing(bad, good)).is_clear and compared(crushing(good, bad)).is_clear
-  expect not compared(crushing([40, 41, 42, 43], [20, 21, 22, 23, 24])).is_clear
-  mixed = compared(crushing([50, 50, 50, 10, 10, 30], [20, 20, 20, 40, 20, 20]))
+  expect compared(spell(:west, bad, good)).is_clear and compared(spell(:west, good, bad)).is_clear
+  expect not compared(spell(:west, [40, 41, 42, 43], [20, 21, 22, 23, 24])).is_clear
+  mixed = compared(spell(:west, [50, 50, 50, 10, 10, 30], [20, 20, 20, 40, 20, 20]))
   expect mixed.verdict == :worse(10) and not mixed.is_clear
 }
 
 test "tied scores don't hide a strong pattern" {
-  found = compared(crushing(List.filled(5, 50) + List.filled(5, 10), List.filled(30, 10)))
+  found = compared(spell(:west, List.filled(5, 50) + List.filled(5, 10), List.filled(30, 10)))
   expect found.verdict == :worse(20) and found.is_clear
-  expect compared(crushing(List.filled(4, 40), List.filled(4, 20))).is_clear
-  expect not compared(crushing(List.filled(3, 40), List.filled(4, 20))).is_clear
+  expect compared(spell(:west, List.filled(4, 40), List.filled(4, 20))).is_clear
+  expect not compared(spell(:west, List.filled(3, 40), List.filled(4, 20))).is_clear
 }
 
 test "one odd night on either side doesn't make a pattern" {
-  one_bad = compared(crushing([50, 10, 10], List.filled(30, 10)))
-  one_good = compared(crushing(List.filled(30, 50), [10, 50, 50]))
+  one_bad = compared(spell(:west, [50, 10, 10], List.filled(30, 10)))
+  one_good = compared(spell(:west, List.filled(30, 50), [10, 50, 50]))
   expect [one_bad, one_good].all(found => found.verdict == :worse(13) and not found.is_clear)
 }
 
@@ -129,7 +111,7 @@ test "a clear pattern is 2.5 deviations out, and has three nights that stand out
   for _ in 0..20 {
     running = drawn_side(edit rng)
     idle = drawn_side(edit rng)
-    found = compared(crushing(running, idle))
+    found = compared(spell(:west, running, idle))
     expect found.is_clear == match found.verdict {
       :worse(_) => should_be_clear(running, idle)
       :better(_) => should_be_clear(idle, running)
@@ -145,14 +127,14 @@ test "allowing for ties never unclears a pattern that's clear without it" (seed:
     idle = drawn_side(edit rng)
     (m, n) = (running.size, idle.size)
     lead = running.sum(score => idle.count(it => it < score) - idle.count(it => it > score))
-    found = compared(crushing(running, idle))
+    found = compared(spell(:west, running, idle))
     leans_that_way = if lead > 0 { found.verdict is :worse(_) } else { found.verdict is :better(_) }
     if leans_that_way and 12 * lead * lead >= 25 * m * n * (m + n + 1) { expect found.is_clear }
   }
 }
 
 test "ten years of nights in one wind can be compared" {
-  expect compared(crushing(List.filled(5 * 365, 50), List.filled(5 * 365, 10))).is_clear
+  expect compared(spell(:west, List.filled(5 * 365, 50), List.filled(5 * 365, 10))).is_clear
 }
 
 test "an unrecorded activity isn't taken to have rested along with another" {

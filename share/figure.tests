@@ -1,13 +1,8 @@
 import random
-import ./comparison { Night, night }
+import ./comparison { Night }
 import ./conditions { Wind }
+import ./helpers { night, spell }
 import ./scale { Score }
-
-// Nights in one wind with these scores when an activity ran, and when it didn't.
-fn spell(wind: Wind, running: [Score], idle: [Score], activity: Text = "Crushing") -> List<Night> {
-  running.map(score => night(wind, score, ran: [activity]))
-    + idle.map(score => night(wind, score, idle: [activity]))
-}
 
 // Each row's verdict, and its nights with the activity and without.
 fn rows(nights: [Night]) -> List<(Verdict, Int, Int)> {

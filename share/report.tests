@@ -1,31 +1,23 @@
 import random
-import ./comparison { night }
-
-// Nights with one wind, on which an activity gave this score when it ran, and 1.0 when it didn't.
-fn with_and_without(wind: Wind, activity: Text, score: Score, count: Size) -> List<Night> {
-  List.filled(count, night(wind, score, ran: [activity]))
-    + List.filled(count, night(wind, 10, idle: [activity]))
-}
+import ./helpers { night, spell }
 
 test "clear patterns lead, and then the worst sleep" {
-  nights = with_and_without(:north, "Drilling", 30, 6)
-    + with_and_without(:east, "Trains", 50, 3)
-    + with_and_without(:calm, "Crushing", 40, 5)
-    + with_and_without(:south, "Dozers", 50, 2)
-    + with_and_without(:west, "Trucks", 14, 9)
+  nights = spell(:north, [30; 6], [10; 6], activity: "Drilling")
+    + spell(:east, [50; 3], [10; 3], activity: "Trains")
+    + spell(:calm, [40; 5], [10; 5], activity: "Crushing")
+    + spell(:south, [50; 2], [10; 2], activity: "Dozers")
+    + spell(:west, [14; 9], [10; 9], activity: "Trucks")
   expect of(nights).worst().map(it => it.activity) == ["Crushing", "Drilling", "Trains"]
 }
 
 // Neither the names nor the averages are in this order.
 test "within a wind, worse sleep leads, and a comparison with too few nights goes last" {
-  nights = with_and_without(:west, "Blasting", 50, 2)
-    + with_and_without(:west, "Crushing", 14, 3)
-    + List.filled(6, night(:west, 10, ran: ["Dozers"]))
-    + List.filled(6, night(:west, 40, idle: ["Dozers"]))
-    + List.filled(3, night(:west, 45, ran: ["Fans"]))
-    + List.filled(3, night(:west, 45, idle: ["Fans"]))
-    + with_and_without(:west, "Trains", 30, 3)
-    + with_and_without(:west, "Trucks", 20, 6)
+  nights = spell(:west, [50; 2], [10; 2], activity: "Blasting")
+    + spell(:west, [14; 3], [10; 3], activity: "Crushing")
+    + spell(:west, [10; 6], [40; 6], activity: "Dozers")
+    + spell(:west, [45; 3], [45; 3], activity: "Fans")
+    + spell(:west, [30; 3], [10; 3], activity: "Trains")
+    + spell(:west, [20; 6], [10; 6], activity: "Trucks")
   expect wind_report(nights, :west).comparisons.map(it => it.activity)
     == ["Trucks", "Trains", "Dozers", "Fans", "Crushing", "Blasting"]
 }
@@ -92,15 +84,14 @@ pub fn read_off(whole: Report) -> Headline? {
 }
 
 test "a headline is the worst clear pattern, and of equals, the one that's listed first" {
-  by_chance = with_and_without(:north, "Trains", 50, 3)
+  by_chance = spell(:north, [50; 3], [10; 3], activity: "Trains")
   expect headline(by_chance) is none and headline([]) is none
 
   nights = by_chance
-    + with_and_without(:north, "Dozers", 30, 9)
-    + with_and_without(:west, "Blasting", 40, 6)
-    + with_and_without(:east, "Fans", 40, 6)
-    + with_and_without(:east, "Crushing", 40, 5)
-    + [night(:east, 10, idle: ["Crushing"])]
+    + spell(:north, [30; 9], [10; 9], activity: "Dozers")
+    + spell(:west, [40; 6], [10; 6], activity: "Blasting")
+    + spell(:east, [40; 6], [10; 6], activity: "Fans")
+    + spell(:east, [40; 5], [10; 6], activity: "Crushing")
   expect headline(nights)
     == Headline { wind: :east, activity: "Crushing", gap: 30, nights_with: 5, nights_without: 6 }
   expect headline(nights) == read_off(of(nights))
@@ -112,12 +103,16 @@ type Level = Int where 1 <= it <= 3
 type SpellSize = Int where 2 <= it <= 6
 
 test "a headline is what heads the whole report" (spells: [Spell?; 5], others: List<Night>) {
-  nights = others + spells.filter_map(it => it).flat_map(spell => {
-    wind = if spell.is_calm { Wind.calm } else { :west }
-    activity: Text = if spell.is_crushing { "Crushing" } else { "Trains" }
-    List.filled(spell.count, night(wind, 10 + spell.with_it * 10, ran: [activity]))
-      + List.filled(spell.count + 1, night(wind, spell.without_it * 10, idle: [activity]))
-  })
+  nights = others + spells
+    .filter_map(it => it)
+    .flat_map(
+      drawn => spell(
+        if drawn.is_calm { :calm } else { :west },
+        List<Score>.filled(drawn.count, 10 + drawn.with_it * 10),
+        List<Score>.filled(drawn.count + 1, drawn.without_it * 10),
+        activity: if drawn.is_crushing { "Crushing" } else { "Trains" },
+      )
+    )
 
   expect headline(nights) == read_off(of(nights))
 }

@@ -1,7 +1,7 @@
 import tasks
 import test_tabs { BrowserTab, css, open_tab }
 import server/scenarios { TestClient, becomes_true, kill, start, wait }
-import ../share/calendar { date }
+import ../share/helpers { date }
 import ./account { sign_in_by_form, signed_in }
 import ./activities
 import ./main { play }

@@ -2,7 +2,7 @@ import calls { Edit }
 import tasks
 import test_tabs { BrowserTab, css }
 import server/scenarios { TestClient, kill, move_clock, start, wait }
-import ../share/calendar { date }
+import ../share/helpers { date }
 import ../share/scale { Rating }
 import ./account { signed_in }
 import ./areas { add_west_and_east, east, households_in, west }

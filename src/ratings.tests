@@ -2,7 +2,7 @@
 import tasks
 import test_tabs { css, open_tab }
 import server/scenarios { TestClient, anonymous, kill, move_clock, start, wait }
-import ../share/calendar { date }
+import ../share/helpers { date }
 import ./account { signed_in }
 import ./areas { add_west_and_east, east }
 import ./main { play }

@@ -1,6 +1,6 @@
 import test_tabs
 import server/scenarios { Checkpoint, checkpoint, kill, last_as_reply, set_peer, start, wait }
-import ../share/calendar { date }
+import ../share/helpers { date }
 import ./account { signed_in }
 import ./main { play }
 import ./nights { households }

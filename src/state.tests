@@ -1,6 +1,6 @@
 // These tests break each rule in `State.rules` on purpose. The mutations never do, so nothing else
 // would notice if a rule were weakened or removed.
-import ../share/calendar { date }
+import ../share/helpers { date }
 
 const friday = date("2027-03-05")
 const saturday_morning = calendar.opens_at(friday) + 3h
