@@ -3,15 +3,21 @@ import server/access_test { Customer }
 import server/scenarios { TestClient, anonymous, move_clock }
 import server/two_worlds
 import ../share/area { AreaId }
-import ./account { signed_in }
-import ./areas { add_west_and_east, east, households_in, west }
-import ./findings { Period, Whose, without_areas }
-import ./main { play }
-import ./mine_log { liaison_with_list, log_as_unknown, log_edit, log_night }
-import ./nights { households, monday, rate_all, wait_until_settled }
-import ./people { invited, liaison, resident }
-import ./ratings { friday, sunday }
 import ./activities
+import ./areas
+import ./findings { Period, Whose }
+import ./main { play }
+import ./mine_log
+import ./nights
+import ./people
+import ./ratings
+import ./helpers/accounts {
+  add_west_and_east, east, households, households_in, invited, liaison, liaison_with_list, resident,
+  signed_in, west,
+}
+import ./helpers/days { friday, monday, sunday, wait_until_settled }
+import ./helpers/readings { without_areas }
+import ./helpers/street { log_as_unknown, log_edit, log_night, rate_all }
 
 // This fails if a user can see or change what's another's, or use what isn't for their role. It
 // finds each export by itself.

@@ -1,10 +1,8 @@
 import json
 import test_tabs { css }
 import server/scenarios
-import ./account { signed_in }
 import ./main { play }
-import ./mine_log { liaison_with_list }
-import ./people { liaison, resident }
+import ./helpers/accounts { liaison, liaison_with_list, resident, signed_in }
 
 with scenarios
 

@@ -2,28 +2,15 @@ import json
 import tasks
 import test_tabs { css }
 import server/scenarios { TestClient, anonymous, checkpoint }
-import ./account { mailed_code, signed_in }
+import ./account
 import ./main { play }
-import ./people { id_of, invited }
+import ./people
 import ./reset
+import ./helpers/accounts {
+  add_west_and_east, east, households_in, id_of, invited, mailed_code, signed_in, west,
+}
 
 with scenarios
-
-pub const west: AreaId = 1
-pub const east: AreaId = 2
-
-// Returns the coordinator, who has added West and then East.
-pub fn add_west_and_east() -> TestClient {
-  admin = signed_in("admin")
-  for name in ["West", "East"] { admin.send(Server.areas.add(name)) }
-  admin
-}
-
-// Invites households that are named for their area, as in "east1" and "east2".
-pub fn households_in(area: AreaId?, count: Size) -> List<TestClient> {
-  prefix = if area is some(id) { ["west", "east"][id - 1] } else { "other" }
-  List.filled_by(count, i => invited("{prefix}{i + 1}", :resident, area: area).0)
-}
 
 fn names(reader: TestClient) -> List<Text> {
   reader.send(Server.areas.list()).map(area => Text(area.name))

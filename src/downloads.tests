@@ -5,10 +5,12 @@ import server/scenarios
 import ../share/calendar
 import ./findings { after_one_late_log }
 import ./main { play }
-import ./mine_log { liaison_with_list, log_night }
-import ./nights { households, monday, rate_all, rate_monday, wait_until_settled }
-import ./ratings { friday, saturday, sunday }
-import ./state { put_log, put_rating }
+import ./nights { rate_monday }
+import ./ratings
+import ./helpers/accounts { households, liaison_with_list }
+import ./helpers/days { friday, monday, saturday, sunday, wait_until_settled }
+import ./helpers/stores { put_log, put_rating }
+import ./helpers/street { log_night, rate_all }
 
 // The rows below the heading, without the quotes that a cell may be given.
 fn rows_of(file: TestFile) -> List<Text> {

@@ -7,22 +7,24 @@ import ../share/comparison { Comparison }
 import ../share/conditions { Conditions, Wind }
 import ../share/report { read_off }
 import ../share/scale { Rating }
-import ./account { sign_in_by_form, signed_in }
-import ./areas { add_west_and_east, east, households_in, west }
-import ./main { play, play_with }
-import ./mine_log { LogForm, liaison_with_list, log_as_unknown, log_night }
-import ./nights {
-  all_averages, households, monday, rate_all, rate_monday, rate_points, wait_until_settled,
-}
-import ./people { id_of, invited, resident }
-import ./ratings { saturday, sunday }
-import ./state { put_log, put_placing, put_rating }
 import ./activities
+import ./areas
 import ./downloads
+import ./main { play, play_with }
+import ./mine_log { LogForm }
+import ./nights { rate_monday }
+import ./people
+import ./ratings
+import ./helpers/accounts {
+  add_west_and_east, east, households, households_in, id_of, invited, liaison_with_list, resident,
+  sign_in_by_form, signed_in, west,
+}
+import ./helpers/days { monday, saturday, sunday, wait_until_settled }
+import ./helpers/readings { activity_rows, all_averages, top_figures, without_areas }
+import ./helpers/stores { put_log, put_placing, put_rating }
+import ./helpers/street { log_as_unknown, log_night, rate_all, rate_points }
 
 with scenarios
-
-pub const without_areas: List<Whose> = [:neighbourhood, :household]
 
 // What happened on one night. The ratings are Ann's, Bo's and Cy's, and a night with no wind isn't
 // logged.
@@ -84,12 +86,6 @@ pub fn after_one_late_log() -> (TestClient, TestClient) {
   move_clock(48h)
   log_night(lee, sunday, :west, ["Crushing"])
   (copy street[0], lee)
-}
-
-// The worst combination's averages and counts of nights, with the activity and then without.
-fn top_figures(found: Report) -> List<Int?> {
-  worst = copy found.worst()[0]
-  [worst.running.average, worst.running.nights.size, worst.idle.average, worst.idle.nights.size]
 }
 
 test "residents and the liaison get the same findings, and a household can get its own" {
@@ -698,10 +694,6 @@ test "the lines for ten areas, five years and a hundred activities come in time"
 }
 
 // ## Activity by activity
-
-fn activity_rows(tab: BrowserTab) -> List<Text> {
-  tab.texts(css(".by-activity td")).chunks(3).map(cells => Text(cells.join(" | ").trim()))
-}
 
 // Three households and the liaison, whose list has Crushing and Train loading.
 data Street { homes: List<TestClient>, lee: TestClient }

@@ -2,50 +2,14 @@ import tasks
 import test_tabs { BrowserTab, css, open_tab }
 import server/scenarios { TestClient, becomes_true, kill, start, wait }
 import ../share/helpers { date }
-import ./account { sign_in_by_form, signed_in }
 import ./activities
 import ./main { play }
 import ./nights
-import ./people { liaison, resident }
-import ./ratings { friday, sunday }
+import ./helpers/accounts { liaison_with_list, resident, sign_in_by_form, signed_in }
+import ./helpers/days { friday, monday, sunday }
+import ./helpers/street { form_of, log_edit, log_night }
 
 with scenarios
-
-const monday = date("2027-03-01")
-
-// A liaison whose list has Crushing and Train loading.
-pub fn liaison_with_list() -> TestClient {
-  lee = liaison()
-  for name in ["Crushing", "Train loading"] { lee.send(Server.activities.add(name)) }
-  lee
-}
-
-fn form_of(keeper: TestClient, night: Date) -> LogForm {
-  keeper.send(Server.mine_log.sheet(night)).form
-}
-
-// The edit that logs this wind, with just these activities running.
-pub fn log_edit(keeper: TestClient, night: Date, wind: Wind, running: [Text]) -> Edit<LogForm> {
-  shown = form_of(keeper, night)
-  answers = shown.activities.map(row => ActivityAnswer {
-    name: row.name,
-    answer: if running.has(row.name) { :ran } else { :idle },
-  })
-
-  Edit.of(shown, LogForm { wind, activities: answers, remark: "" })
-}
-
-pub fn log_night(keeper: TestClient, night: Date, wind: Wind, running: [Text], reason: Note = "") {
-  _ = keeper.send(Server.mine_log.save(night, log_edit(keeper, night, wind, running), reason))
-}
-
-// Corrects a night's log to say that it isn't known what ran.
-pub fn log_as_unknown(keeper: TestClient, night: Date) {
-  shown = form_of(keeper, night)
-  unknown = shown.activities.map(row => ActivityAnswer { name: row.name, answer: :unknown })
-  change = Edit.of(shown, LogForm { ..shown, activities: unknown })
-  _ = keeper.send(Server.mine_log.save(night, change, "Not sure"))
-}
 
 fn answers(keeper: TestClient, night: Date) -> List<Text> {
   form_of(keeper, night).activities.map(row => "{row.name} {row.answer.name}")

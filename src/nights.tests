@@ -4,28 +4,18 @@ import test_tabs { BrowserTab, css }
 import server/scenarios { TestClient, kill, move_clock, start, wait }
 import ../share/helpers { date }
 import ../share/scale { Rating }
-import ./account { signed_in }
-import ./areas { add_west_and_east, east, households_in, west }
 import ./main { play }
-import ./mine_log { liaison_with_list, log_night }
-import ./people { id_of, liaison, resident }
-import ./ratings { friday, saturday, sunday }
-import ./state { put_placing, put_rating }
+import ./people
+import ./helpers/accounts {
+  add_west_and_east, east, households, households_in, id_of, liaison, liaison_with_list, resident,
+  signed_in, west,
+}
+import ./helpers/days { friday, monday, saturday, sunday, wait_until_settled }
+import ./helpers/readings { all_averages }
+import ./helpers/stores { put_placing, put_rating }
+import ./helpers/street { log_night, rate_all, rate_points }
 
 with scenarios
-
-pub fn households(names: [Text]) -> List<TestClient> { names.map(name => resident(name)) }
-
-// The first household gives the first rating, and so on. Any that are left over don't rate.
-pub fn rate_all(raters: [TestClient], night: Date, given: [Rating]) {
-  for i, rating in given { raters[i].send(Server.ratings.rate(night, rating)) }
-}
-
-pub fn rate_points(raters: [TestClient], night: Date, points: [Int]) {
-  rate_all(raters, night, points.map(it => Rating.all[it - 1]))
-}
-
-pub fn wait_until_settled(night: Date) { wait(calendar.settles_at(night) - Clock.now()) }
 
 fn average_for(viewer: TestClient, night: Date) -> Score? {
   viewer.send(Server.nights.detail(night)).average
@@ -200,15 +190,6 @@ fn tile(tab: BrowserTab, date: Str) -> List<Text> {
 }
 
 // ## Areas
-
-// The first night that isn't over when a scene starts, and so the first that a placing counts for.
-pub const monday = date("2027-03-01")
-
-// The neighbourhood's average, and then each area's.
-pub fn all_averages(viewer: TestClient, night: Date) -> List<Score?> {
-  sent = viewer.send(Server.nights.detail(night))
-  [sent.average] + sent.areas.map(area => area.average)
-}
 
 // Four households in West, three in East and three in neither rate Monday night, as far as they're
 // given points for it. Returns the coordinator.

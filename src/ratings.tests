@@ -1,21 +1,18 @@
-// A scene starts on Monday 1 March 2027, at 7 pm in Brisbane. So last night is Sunday's.
 import tasks
 import test_tabs { css, open_tab }
 import server/scenarios { TestClient, anonymous, kill, move_clock, start, wait }
 import ../share/helpers { date }
-import ./account { signed_in }
-import ./areas { add_west_and_east, east }
 import ./main { play }
-import ./people { invited, liaison, resident }
+import ./people
+import ./helpers/accounts {
+  add_west_and_east, east, households, invited, liaison, resident, signed_in,
+}
+import ./helpers/days { friday, sunday }
 
 with scenarios
 
-pub const sunday = date("2027-02-28")
-pub const saturday = date("2027-02-27")
-pub const friday = date("2027-02-26")
-
 // Their ratings of the open nights, with last night's first.
-pub fn open_ratings(household: TestClient) -> List<Rating?> {
+fn open_ratings(household: TestClient) -> List<Rating?> {
   household.send(Server.ratings.open_nights()).map(night => night.rating)
 }
 

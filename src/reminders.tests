@@ -1,11 +1,10 @@
 import test_tabs
 import server/scenarios { Checkpoint, checkpoint, kill, last_as_reply, set_peer, start, wait }
 import ../share/helpers { date }
-import ./account { signed_in }
 import ./main { play }
-import ./nights { households }
-import ./people { invited, liaison, resident }
+import ./people
 import ./ratings
+import ./helpers/accounts { households, invited, liaison, resident, signed_in }
 
 with scenarios
 

@@ -1,6 +1,7 @@
 // These tests break each rule in `State.rules` on purpose. The mutations never do, so nothing else
 // would notice if a rule were weakened or removed.
 import ../share/helpers { date }
+import ./helpers/stores { put_placing, put_rating }
 
 const friday = date("2027-03-05")
 const saturday_morning = calendar.opens_at(friday) + 3h
@@ -14,20 +15,6 @@ fn sample_state() -> State {
   sample.areas.put(1, Area { name: "West" })
   put_placing(edit sample, "ann", 1, saturday_morning - 24h)
   sample
-}
-
-pub fn put_rating(edit current: State, household: Str, night: Date, rating: Rating) {
-  current.entries.put((night, household), Private(household, Entry { rating }))
-}
-
-// Adds a version to a night's log.
-pub fn put_log(edit current: State, night: Date, conditions: Conditions, written_at: Moment) {
-  number = current.log.count_under(night) + 1
-  current.log.put((night, number), LogVersion { ..version_by("lee"), conditions, written_at })
-}
-
-pub fn put_placing(edit current: State, household: Str, area: AreaId?, placed_at: Moment) {
-  current.placings.put(household, current.placings_of(household) + [Placing { area, placed_at }])
 }
 
 fn rate(edit current: State, household: Str, rating: Rating) {
