@@ -11,13 +11,10 @@ import ./mine_log
 import ./nights
 import ./people
 import ./ratings
-import ./helpers/accounts {
-  add_west_and_east, east, households, households_in, invited, liaison, liaison_with_list, resident,
-  signed_in, west,
-}
+import ./helpers/accounts { add_west_and_east, east, households, households_in, invited, liaison, liaison_with_list, resident, signed_in, west }
 import ./helpers/days { friday, monday, sunday, wait_until_settled }
 import ./helpers/readings { without_areas }
-import ./helpers/street { log_as_unknown, log_edit, log_night, rate_all }
+import ./helpers/street { log_as_unknown, log_edit, log_night, rate_night }
 
 // This fails if a user can see or change what's another's, or use what isn't for their role. It
 // finds each export by itself.
@@ -61,12 +58,12 @@ test "only a coordinator can tell which area another household is in" with scena
 test "nobody else can tell whether a household has rated an open night" with scenarios {
   set_time_limit(5m)
   two_worlds.run(play, worlds => {
-    (street, lee) = (households(["ann", "bo", "cy"]), liaison_with_list())
-    rate_all(street[1..], sunday, [:peaceful, :peaceful])
+    (homes, lee) = (households(["ann", "bo", "cy"]), liaison_with_list())
+    rate_night(homes[1..], sunday, [1, 1])
     _ = worlds.secretly(
-      owner: street[0],
-      outsiders: [copy street[1], copy lee, signed_in("admin"), anonymous()],
-      () => street[0].post_call(Server.ratings.rate(sunday, :sleepless)),
+      owner: homes[0],
+      outsiders: [copy homes[1], copy lee, signed_in("admin"), anonymous()],
+      () => homes[0].post_call(Server.ratings.rate(sunday, :sleepless)),
     )
     log_night(lee, sunday, :north, ["Crushing"])
   })
@@ -93,23 +90,23 @@ test "a closed night's average doesn't tell who rated, how many did, or what eac
     with scenarios {
   set_time_limit(5m)
   two_worlds.run(play, worlds => {
-    (street, lee) = (households(["ann", "bo", "cy", "di"]), liaison_with_list())
-    street[3].send(Server.ratings.rate(friday, :restless))
+    (homes, lee) = (households(["ann", "bo", "cy", "di"]), liaison_with_list())
+    homes[3].send(Server.ratings.rate(friday, :restless))
     _ = worlds.secretly_either(
-      owner: street[0],
-      outsiders: [copy street[3], copy lee, signed_in("admin")],
+      owner: homes[0],
+      outsiders: [copy homes[3], copy lee, signed_in("admin")],
       () => {
-        rate_all(street, friday, [:sleepless, :peaceful])
-        street[0].post_call(Server.ratings.set_note(friday, Edit.of("", "Beepers")))
+        rate_night(homes, friday, [5, 1])
+        homes[0].post_call(Server.ratings.set_note(friday, Edit.of("", "Beepers")))
       },
       () => {
-        rate_all(street, friday, [:peaceful, :broken, :broken])
-        street[0].post_call(Server.ratings.set_note(friday, Edit.of("", "Frogs")))
+        rate_night(homes, friday, [1, 4, 4])
+        homes[0].post_call(Server.ratings.set_note(friday, Edit.of("", "Frogs")))
       },
     )
     log_night(lee, friday, :north, ["Crushing"])
     wait_until_settled(friday)
-    read_findings([lee, copy street[3]])
+    read_findings([lee, copy homes[3]])
     _ = add_west_and_east().send(Server.areas.rename(east, Edit.of("East", "Creek Road")))
   })
 }
@@ -123,7 +120,7 @@ test "nobody can tell a withheld average from one with too few ratings" with sce
     (in_west, other) = (households_in(west, 3), resident("ann"))
     move_clock(24h)
     other.send(Server.ratings.rate(monday, :restless))
-    rate_all(in_west[1..], monday, [:sleepless, :peaceful])
+    rate_night(in_west[1..], monday, [5, 1])
     _ = worlds.secretly(
       owner: in_west[0],
       outsiders: [copy in_west[1], copy other, copy lee, copy admin],

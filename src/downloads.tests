@@ -3,14 +3,12 @@ import test_tabs { TestFile }
 import server/backend { fake_user }
 import server/scenarios
 import ../share/calendar
-import ./findings { after_one_late_log }
 import ./main { play }
-import ./nights { rate_monday }
 import ./ratings
-import ./helpers/accounts { households, liaison_with_list }
 import ./helpers/days { friday, monday, saturday, sunday, wait_until_settled }
 import ./helpers/stores { put_log, put_rating }
-import ./helpers/street { log_night, rate_all }
+import ./helpers/stories { after_one_late_log, rate_monday }
+import ./helpers/street { Street, log_night, rate_night }
 
 // The rows below the heading, without the quotes that a cell may be given.
 fn rows_of(file: TestFile) -> List<Text> {
@@ -20,15 +18,15 @@ fn rows_of(file: TestFile) -> List<Text> {
 test "the spreadsheets leave an unrated night blank, and have only what their reader may see"
     with scenarios, test_tabs {
   play(() => {
-    (street, lee) = (households(["ann", "bo", "cy"]), liaison_with_list())
-    rate_all(street, friday, [:sleepless, :broken, :broken])
-    rate_all(street[1..], saturday, [:sleepless])
-    rate_all(street, sunday, [:peaceful, :peaceful, :peaceful])
-    _ = street[0].send(Server.ratings.set_note(friday, Edit.of("", "=Beepers")))
-    for night in [friday, saturday, sunday] { log_night(lee, night, :west, ["Crushing"]) }
+    street = Street()
+    street.record(friday, :west, ["Crushing"], [5, 4, 4])
+    street.record(saturday, :west, ["Crushing"], [])
+    rate_night(street.homes[1..], saturday, [5])
+    street.record(sunday, :west, ["Crushing"], [1, 1, 1])
+    _ = street.homes[0].send(Server.ratings.set_note(friday, Edit.of("", "=Beepers")))
     wait_until_settled(saturday)
 
-    tab = street[0].open_tab("/nights")
+    tab = street.homes[0].open_tab("/nights")
     tab.click("Download the neighbourhood's nights")
     tab.click("Download your own diary")
     files = tab.downloads()
@@ -42,7 +40,8 @@ test "the spreadsheets leave an unrated night blank, and have only what their re
 
 test "the neighbourhood's spreadsheet marks a night that was logged late" with scenarios {
   play(() => {
-    lines = after_one_late_log().0.send(Server.downloads.neighbourhood()).replace("\"", "").lines()
+    lines =
+      after_one_late_log().homes[0].send(Server.downloads.neighbourhood()).replace("\"", "").lines()
     expect lines[0].ends_with("Wind from,Logged late,Crushing,Train loading")
     expect lines[1..] == [
       "2027-02-28,4.0,W,Yes,Ran,Didn't run",
@@ -60,8 +59,7 @@ test "the neighbourhood's spreadsheet has a column for each area, which is blank
   play(() => {
     (in_east, outside, cells): (List<Int>, List<Int>, Text) =
       each(([5, 5, 4], [], "2.9,1.5,4.7"), ([5, 5], [], "2.7,,"), ([5, 5, 4], [1], "2.6,,4.7"))
-    _ = rate_monday([1, 1, 2, 2], in_east, outside: outside)
-    lee = liaison_with_list()
+    lee = rate_monday([1, 1, 2, 2], in_east, outside: outside).lee
     log_night(lee, monday, :west, ["Crushing"])
     wait_until_settled(monday)
     expect lee.send(Server.downloads.neighbourhood()).replace("\"", "").lines() == [

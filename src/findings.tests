@@ -12,85 +12,25 @@ import ./areas
 import ./downloads
 import ./main { play, play_with }
 import ./mine_log { LogForm }
-import ./nights { rate_monday }
 import ./people
-import ./ratings
 import ./helpers/accounts {
-  add_west_and_east, east, households, households_in, id_of, invited, liaison_with_list, resident,
-  sign_in_by_form, signed_in, west,
+  add_west_and_east, east, id_of, resident, sign_in_by_form, signed_in, west,
 }
-import ./helpers/days { monday, saturday, sunday, wait_until_settled }
+import ./helpers/days { last_night, monday, saturday, sunday, sunday_plus, wait_until_settled }
 import ./helpers/readings { activity_rows, all_averages, top_figures, without_areas }
-import ./helpers/stores { put_log, put_placing, put_rating }
-import ./helpers/street { log_as_unknown, log_night, rate_all, rate_points }
+import ./helpers/stores { put_night, put_placing }
+import ./helpers/stories {
+  after_east_was_bothered, after_eleven_nights, after_one_late_log, rate_monday,
+  weeks_after_east_was_bothered,
+}
+import ./helpers/street { Street, let_nights_close, log_as_unknown, log_night }
 
 with scenarios
 
-// What happened on one night. The ratings are Ann's, Bo's and Cy's, and a night with no wind isn't
-// logged.
-data Story { wind: Wind?, running: List<Text>, ratings: List<Rating> }
-
-fn story(wind: Wind?, running: List<Text>, points: [Int]) -> Story {
-  Story { wind, running, ratings: points.map(it => Rating.all[it - 1]) }
-}
-
-// In a westerly, the nights with crushing average (4.0 + 4.7 + 3.7) / 3 = 4.1, and those without
-// (1.0 + 2.0 + 1.3 + 2.7) / 4 = 1.8. With train loading it's (4.7 + 2.0 + 2.7) / 3 = 3.1, and
-// without (4.0 + 3.7 + 1.0 + 1.3) / 4 = 2.5. Each of the last four nights would change that if it
-// counted.
-const stories: List<Story> = [
-  story(:west, ["Crushing"], [5, 4, 3]),
-  story(:west, ["Crushing", "Train loading"], [5, 5, 4]),
-  story(:west, ["Crushing"], [5, 3, 3]),
-  story(:west, [], [1, 1, 1]),
-  story(:west, ["Train loading"], [1, 2, 3]),
-  story(:west, [], [1, 1, 2]),
-  story(:west, ["Train loading"], [2, 3, 3]),
-  story(:east, ["Crushing"], [1, 1, 1]),
-  story(:west, ["Crushing"], []),
-  story(:west, ["Crushing"], [3, 1]),
-  story(none, [], [5, 5, 5]),
-]
-
-// Lives through the stories, from Sunday night on, until all have closed. Returns Ann and the
-// liaison.
-pub fn after_eleven_nights() -> (TestClient, TestClient) {
-  (street, lee) = (households(["ann", "bo", "cy"]), liaison_with_list())
-  for i, told in stories {
-    night = sunday.plus_days(i) else never
-    rate_all(street, night, told.ratings)
-    if told.wind is some(wind) { log_night(lee, night, wind, told.running) }
-    move_clock(24h)
-  }
-
-  move_clock(48h)
-  (copy street[0], lee)
-}
-
-// Six westerly nights from Sunday on, which average 4.0 for three with crushing and then 2.0 for
-// three without. The first is logged after it has closed, and the second is corrected while it's
-// open. Returns Ann and the liaison.
-pub fn after_one_late_log() -> (TestClient, TestClient) {
-  (street, lee) = (households(["ann", "bo", "cy"]), liaison_with_list())
-  for i in 0..6 {
-    night = sunday.plus_days(i) else never
-    rate_all(street, night, List.filled(3, if i < 3 { Rating.broken } else { :noticeable }))
-    if i == 1 { log_night(lee, night, :south, []) }
-    if i > 0 {
-      log_night(lee, night, :west, if i < 3 { ["Crushing"] } else { [] })
-    }
-
-    move_clock(24h)
-  }
-
-  move_clock(48h)
-  log_night(lee, sunday, :west, ["Crushing"])
-  (copy street[0], lee)
-}
-
 test "residents and the liaison get the same findings, and a household can get its own" {
   play(() => {
-    (ann, lee) = after_eleven_nights()
+    street = after_eleven_nights()
+    (ann, lee) = (street.homes[0], street.lee)
     shared = ann.send(Server.findings.report_for(:neighbourhood, :all_time))
     expect shared == lee.send(Server.findings.report_for(:neighbourhood, :all_time))
     expect top_figures(shared) == [41, 3, 18, 4]
@@ -104,19 +44,19 @@ test "residents and the liaison get the same findings, and a household can get i
 
 test "an open night isn't in the findings, even in a household's own" {
   play(() => {
-    (street, lee) = (households(["ann", "bo", "cy"]), liaison_with_list())
-    rate_all(street, sunday, [:broken, :broken, :broken])
-    log_night(lee, sunday, :west, ["Crushing"])
-    reader = if each(true, false) { lee } else { copy street[0] }
+    street = Street()
+    street.record(sunday, :west, ["Crushing"], [4, 4, 4])
+    reader = if each(true, false) { copy street.lee } else { copy street.homes[0] }
     expect reader.send(Server.findings.report_for(each(without_areas), :all_time)) == report.of([])
   })
 }
 
 test "a corrected night counts once, as it was corrected" {
   play(() => {
-    (ann, lee) = after_eleven_nights()
+    street = after_eleven_nights()
+    (ann, lee) = (street.homes[0], street.lee)
     log_night(lee, sunday, :west, [], reason: "The crusher was down")
-    log_night(lee, sunday.plus_days(7) else never, :west, ["Crushing"], reason: "Wrong wind")
+    log_night(lee, sunday_plus(7), :west, ["Crushing"], reason: "Wrong wind")
 
     // With crushing it's now (4.7 + 3.7 + 1.0) / 3, and without (4.0 + 1.0 + 2.0 + 1.3 + 2.7) / 5.
     found = ann.send(Server.findings.report_for(:neighbourhood, :all_time))
@@ -124,18 +64,21 @@ test "a corrected night counts once, as it was corrected" {
   })
 }
 
-// The fourth story is a night without crushing, the ninth has no rating and the last has no log.
+// The fourth is a night without crushing, the ninth has no rating and the last has no log.
 test "late logs are counted on both sides, and only among the nights that count" {
   play(() => {
-    (ann, lee) = after_eleven_nights()
+    street = after_eleven_nights()
+    (ann, lee) = (street.homes[0], street.lee)
     log_night(lee, sunday, :west, ["Crushing", "Train loading"], reason: "Missed a train")
     for i in [3, 8] {
-      log_night(lee, sunday.plus_days(i) else never, :west, ["Train loading"], reason: "Likewise")
+      log_night(lee, sunday_plus(i), :west, ["Train loading"], reason: "Likewise")
     }
 
     found = ann.send(Server.findings.report_for(:neighbourhood, :all_time))
     expect top_figures(found) == [41, 3, 18, 4]
     expect (found.worst()[0].late_count(), found.logged_late) == (2, 2)
+
+    // Twenty days on, the first of the eleven isn't among the last 30 nights.
     move_clock(24h * 20)
     expect ann.send(Server.findings.report_for(:neighbourhood, :month)).logged_late == 1
   })
@@ -144,7 +87,8 @@ test "late logs are counted on both sides, and only among the nights that count"
 // That leaves two nights with crushing, at (4.7 + 3.7) / 2, and the same four without.
 test "a night that's corrected to \"Not known\" is on neither side" {
   play(() => {
-    (ann, lee) = after_eleven_nights()
+    street = after_eleven_nights()
+    (ann, lee) = (street.homes[0], street.lee)
     log_as_unknown(lee, sunday)
     found = ann.send(Server.findings.report_for(:neighbourhood, :all_time))
     crushing = found.winds[Int(Wind.west)].comparisons.first_where(it => it.activity == "Crushing")
@@ -157,16 +101,16 @@ test "a night that's corrected to \"Not known\" is on neither side" {
 
 test "a household's ratings stay in the findings when it's disabled, or made the liaison" {
   play(() => {
-    ((ann, ann_id), admin) = (invited("ann", :resident), signed_in("admin"))
-    rate_all([ann, resident("bo"), resident("cy")], sunday, [:sleepless, :peaceful, :restless])
-    log_night(liaison_with_list(), sunday, :west, [])
+    (street, admin) = (Street(), signed_in("admin"))
+    street.live_through(:west, [], [5, 1, 3])
+    ann_id = id_of(admin, "ann")
     if each(true, false) {
       admin.send(Server.people.set_disabled(ann_id, true))
     } else {
       admin.send(Server.people.set_role(ann_id, :liaison))
     }
 
-    move_clock(72h)
+    let_nights_close()
     found = admin.send(Server.findings.report_for(:neighbourhood, :all_time))
     expect found.winds.filter_map(it => it.average) == [30]
   })
@@ -174,16 +118,17 @@ test "a household's ratings stay in the findings when it's disabled, or made the
 
 test "the counts of nights left out don't show that a lone household rated" {
   play(() => {
-    resident("ann").send(Server.ratings.rate(sunday, :sleepless))
-    move_clock(72h)
-    expect resident("bo").send(Server.findings.report_for(:neighbourhood, :all_time))
+    street = Street()
+    street.live_through(none, [], [5])
+    let_nights_close()
+    expect street.homes[1].send(Server.findings.report_for(:neighbourhood, :all_time))
       == report.of([])
   })
 }
 
 test "a period counts back from the newest closed night" {
   play(() => {
-    (ann, _) = after_eleven_nights()
+    ann = copy after_eleven_nights().homes[0]
     move_clock(24h * 19)
     expect ann.send(Server.findings.report_for(:neighbourhood, :month)).night_count() == 8
     move_clock(24h)
@@ -195,10 +140,11 @@ test "a period counts back from the newest closed night" {
 test "a month is 30 nights, a quarter 90 and a year 365, at any time of day" {
   var db = State {}
   db.areas.put(west, state.Area { name: "West" })
-  for name in ["ann", "bo", "cy"] { put_placing(edit db, name, west, Moment.from_ms(0)) }
+  homes: List<Text> = ["ann", "bo", "cy"]
+  for home in homes { put_placing(edit db, home, west, Moment.from_ms(0)) }
   for night in calendar.nights_back_from(sunday, 400) {
-    for name in ["ann", "bo", "cy"] { put_rating(edit db, name, night, :broken) }
-    put_log(edit db, night, Conditions { wind: :west, did_run: Map() }, calendar.opens_at(night))
+    given = homes.map(home => (home, Rating.broken))
+    put_night(edit db, night, Conditions { wind: :west, did_run: Map() }, given)
   }
 
   now = calendar.settles_at(sunday) + each(0ms, 6h, 24h - 1ms)
@@ -214,7 +160,7 @@ test "a month is 30 nights, a quarter 90 and a year 365, at any time of day" {
 
 test "a finding shows its averages, its nights and a dot for each" with test_tabs {
   play(() => {
-    tab = after_eleven_nights().0.open_tab("/findings")
+    tab = after_eleven_nights().homes[0].open_tab("/findings")
     expect tab.texts(css(".worst h3")) == ["Crushing in a westerly", "Train loading in a westerly"]
     expect tab.texts(css(".worst .verdict"))
       == ["Sleep was 2.3 points worse when it ran.", "Sleep was 0.6 points worse when it ran."]
@@ -241,7 +187,8 @@ test "a finding shows its averages, its nights and a dot for each" with test_tab
 
 test "the findings say how many of their nights were logged late" with test_tabs {
   play(() => {
-    (ann, lee) = after_one_late_log()
+    street = after_one_late_log()
+    (ann, lee) = (street.homes[0], street.lee)
     tab = ann.open_tab("/findings?whose={each("neighbourhood", "household")}")
     crushing = ".by-wind article:first-child"
     expect tab.texts(css(".worst .verdict")) == ["Sleep was 2.0 points worse when it ran."]
@@ -249,7 +196,7 @@ test "the findings say how many of their nights were logged late" with test_tabs
     expect tab.texts(css(".worst .late-count")) == ["1 of these nights was logged late."]
     expect tab.texts(css(".stats .logged-late dd")) == ["1"]
 
-    (third, sixth) = (sunday.plus_days(2) else never, sunday.plus_days(5) else never)
+    (third, sixth) = (sunday_plus(2), sunday_plus(5))
     shown = lee.send(Server.mine_log.sheet(third)).form
     remarked = Edit.of(shown, LogForm { ..shown, remark: "Belt squeal" })
     _ = lee.send(Server.mine_log.save(third, remarked, "Left it out"))
@@ -298,8 +245,9 @@ test "on a phone, a finding's nights can be listed and opened with no pointer" w
 
 test "every comparison lists just the nights that it was sent, in every wind" with test_tabs {
   play(() => {
-    (ann, lee) = after_eleven_nights()
-    log_night(lee, sunday.plus_days(3) else never, :west, ["Train loading"], reason: "Missed one")
+    street = after_eleven_nights()
+    (ann, lee) = (street.homes[0], street.lee)
+    log_night(lee, sunday_plus(3), :west, ["Train loading"], reason: "Missed one")
     (whose, name) = each((Whose.neighbourhood, "neighbourhood"), (Whose.household, "household"))
     tab = ann.open_tab("/findings?whose={name}")
     for shown in ann.send(Server.findings.report_for(whose, :all_time)).winds {
@@ -324,16 +272,11 @@ test "every comparison lists just the nights that it was sent, in every wind" wi
 
 test "better sleep is said to be better, and isn't listed among the worst" with test_tabs {
   play(() => {
-    (ann, lee) = (resident("ann"), liaison_with_list())
-    for i in 0..6 {
-      night = sunday.plus_days(i) else never
-      ann.send(Server.ratings.rate(night, if i < 3 { :peaceful } else { :restless }))
-      log_night(lee, night, :calm, if i < 3 { ["Crushing"] } else { [] })
-      move_clock(24h)
-    }
-
-    move_clock(48h)
-    tab = ann.open_tab("/findings?whose=household")
+    street = Street()
+    street.live_through(:calm, ["Crushing"], [1], times: 3)
+    street.live_through(:calm, [], [3], times: 3)
+    let_nights_close()
+    tab = street.homes[0].open_tab("/findings?whose=household")
     expect tab.has_text(css(".worst"), "Nothing stands out so far")
     expect tab.texts(css(".by-wind .verdict"))[0] == "Sleep was 2.0 points better when it ran."
   })
@@ -341,8 +284,8 @@ test "better sleep is said to be better, and isn't listed among the worst" with 
 
 test "the page asks for the period that's chosen" with test_tabs {
   play(() => {
-    (ann, _) = after_eleven_nights()
-    move_clock(24h * 20)
+    ann = copy after_eleven_nights().homes[0]
+    move_clock(24h * 20)  // so that the first of the eleven isn't among the last 30
     tab = ann.open_tab("/findings")
     tab.type("Period", "The last 30 nights")
     expect tab.texts(css(".stats dd"))[0] == "7"
@@ -353,7 +296,7 @@ test "the page asks for the period that's chosen" with test_tabs {
 
 test "each wind has its own petal, comparisons and mixes" with test_tabs {
   play(() => {
-    tab = after_eleven_nights().1.open_tab("/findings")
+    tab = after_eleven_nights().lee.open_tab("/findings")
     expect not tab.is_visible("Just us")
     expect tab.texts(css(".wind-summary > *")) == ["Westerly nights", "7 nights, averaging 2.8"]
     expect tab.texts(css(".by-wind td")).chunks(3).map(cells => cells.join(" | ")) == [
@@ -379,28 +322,17 @@ test "each wind has its own petal, comparisons and mixes" with test_tabs {
 
 test "a finding names every activity that comes and goes with its own" with test_tabs {
   play(() => {
-    (street, lee) = (households(["ann", "bo", "cy"]), liaison_with_list())
-    lee.send(Server.activities.add("Haul trucks"))
-    for i in 0..7 {
-      night = sunday.plus_days(i) else never
-      rate_all(street, night, List.filled(3, if i < 4 { Rating.broken } else { :peaceful }))
-      log_night(
-        lee,
-        night,
-        :calm,
-        if i < 4 { ["Crushing", "Haul trucks", "Train loading"] } else { [] },
-      )
-      move_clock(24h)
-    }
-
-    move_clock(48h)
-    worst = street[0].send(Server.findings.report_for(:neighbourhood, :all_time)).worst()
+    street = Street(more_activities: ["Haul trucks"])
+    street.live_through(:calm, ["Crushing", "Haul trucks", "Train loading"], [4, 4, 4], times: 4)
+    street.live_through(:calm, [], [1, 1, 1], times: 3)
+    let_nights_close()
+    worst = street.homes[0].send(Server.findings.report_for(:neighbourhood, :all_time)).worst()
     expect worst.map(found => "{found.activity}: {found.lookalikes.join(", ")}") == [
       "Crushing: Haul trucks, Train loading",
       "Haul trucks: Crushing, Train loading",
       "Train loading: Crushing, Haul trucks",
     ]
-    expect street[0].open_tab("/findings")
+    expect street.homes[0].open_tab("/findings")
       .texts(css(".worst .lookalikes"))[0]
       .contains("same nights as Haul trucks and Train loading,")
   })
@@ -408,15 +340,12 @@ test "a finding names every activity that comes and goes with its own" with test
 
 test "an activity with a plus in its name isn't taken for two that ran together" with test_tabs {
   play(() => {
-    (street, lee) = (households(["ann", "bo", "cy"]), liaison_with_list())
-    lee.send(Server.activities.add("Crushing + Train loading"))
-    rate_all(street, saturday, [:broken, :broken, :broken])
-    log_night(lee, saturday, :west, ["Crushing", "Train loading"])
-    rate_all(street, sunday, [:peaceful, :peaceful, :peaceful])
-    log_night(lee, sunday, :west, ["Crushing + Train loading"])
-    move_clock(72h)
+    street = Street(more_activities: ["Crushing + Train loading"])
+    street.live_through(:west, ["Crushing", "Train loading"], [4, 4, 4])
+    street.live_through(:west, ["Crushing + Train loading"], [1, 1, 1])
+    let_nights_close()
 
-    tab = street[0].open_tab("/findings")
+    tab = street.homes[0].open_tab("/findings")
     expect tab.texts(css(".by-wind td")).chunks(3).map(cells => cells.join(" | "))
       == ["Crushing + Train loading | only 1 | 4.0", "\"Crushing + Train loading\" | only 1 | 1.0"]
   })
@@ -448,27 +377,6 @@ test "a visitor can see the example, but not the real findings" with test_tabs {
 
 // ## Areas
 
-// Eight westerly nights from Monday on, with crushing on the first four. East's three households
-// rate those 4 and the rest 3, and West's six always rate 2. The first night is logged after it has
-// closed. Returns the liaison.
-fn after_east_was_bothered() -> TestClient {
-  (_, lee) = (add_west_and_east(), liaison_with_list())
-  (in_west, in_east) = (households_in(west, 6), households_in(east, 3))
-  for i in 0..8 {
-    move_clock(24h)
-    night = monday.plus_days(i) else never
-    rate_points(in_west, night, List.filled(6, 2))
-    rate_points(in_east, night, List.filled(3, if i < 4 { 4 } else { 3 }))
-    if i > 0 {
-      log_night(lee, night, :west, if i < 4 { ["Crushing"] } else { [] })
-    }
-  }
-
-  move_clock(72h)
-  log_night(lee, monday, :west, ["Crushing"])
-  lee
-}
-
 fn westerly_crushing(found: Report) -> Comparison {
   copy found.winds[Int(Wind.west)].comparisons.first_where(it => it.activity == "Crushing")
     else never
@@ -476,7 +384,7 @@ fn westerly_crushing(found: Report) -> Comparison {
 
 test "an area's findings show what the neighbourhood's hide, and everyone gets the same" {
   play(() => {
-    lee = after_east_was_bothered()
+    lee = after_east_was_bothered().lee
     found = [Whose.neighbourhood, :area(west), :area(east)].map(whose => {
       westerly_crushing(lee.send(Server.findings.report_for(whose, :all_time)))
     })
@@ -537,8 +445,7 @@ test "a household can go between an area's findings and its own" with test_tabs 
 test "a logged night with no average is left out of an area's findings, whatever the reason"
     with test_tabs {
   play(() => {
-    _ = rate_monday([1, 1, 2, 2], [5, 5])
-    lee = liaison_with_list()
+    lee = rate_monday([1, 1, 2, 2], [5, 5]).lee
     log_night(lee, monday, :west, ["Crushing"])
     wait_until_settled(monday)
     tab = lee.open_tab("/findings?area={each(west, east)}")
@@ -553,8 +460,7 @@ test "a logged night with no average is left out of an area's findings, whatever
 
 test "the neighbourhood's findings have a line for each area, for the same period" with test_tabs {
   play(() => {
-    _ = after_east_was_bothered()
-    move_clock(24h * 24)
+    _ = weeks_after_east_was_bothered()
     tab = signed_in("west1").open_tab("/findings?period=quarter")
     expect tab.texts(css(".area-lines a")) == ["West", "East"]
     expect tab.texts(css(".area-lines p")) == [
@@ -625,14 +531,14 @@ test "a store from before areas opens as it was, and its areas' averages begin w
     expect (in_east.night_count(), in_east.unrated, in_east.unlogged) == (0, 6, 0)
     expect admin.send(Server.findings.report_for(:neighbourhood, :all_time)) == found
 
-    (street, last_night) = (names.map(name => signed_in(name)), calendar.last_night(Clock.now()))
-    tonight = last_night.plus_days(1) else never
-    rate_points(street, last_night, [3, 3, 3])
-    move_clock(24h)
-    rate_points(street, tonight, [4, 4, 5])
-    wait_until_settled(tonight)
-    expect all_averages(admin, last_night) == [some(30), none]
-    expect all_averages(admin, tonight) == [43, 43]
+    street = Street { homes: names.map(name => signed_in(name)), lee: signed_in("lee") }
+    already_over = last_night()
+    street.live_through(none, [], [3, 3, 3])
+    first_placed = last_night()
+    street.record(first_placed, none, [], [4, 4, 5])
+    wait_until_settled(first_placed)
+    expect all_averages(admin, already_over) == [some(30), none]
+    expect all_averages(admin, first_placed) == [43, 43]
   })
 }
 
@@ -643,6 +549,7 @@ test "each area's line is what heads that area's own findings" (seed: u32, perio
   for id in [west, east] { db.areas.put(id, state.Area { name: "Road {id}" }) }
   for i, night in calendar.nights_back_from(sunday, 60).reversed() {
     did_run = Map.of(["Crushing", "Trains"], name => (Text(name), rng.below(2) == 0))
+    var given = List<(Text, Rating)>()
     for home in 0..7 {
       usual = if home < 3 { west } else { east }
       if i % 20 == 0 {
@@ -651,15 +558,12 @@ test "each area's line is what heads that area's own findings" (seed: u32, perio
       }
 
       noise = if did_run.get(if home < 3 { "Trains" } else { "Crushing" }) == true { 2 } else { 0 }
-      if rng.below(20) > 0 {
-        put_rating(edit db, "{home}", night, Rating.all[noise + rng.below(3)])
-      }
+      if rng.below(20) > 0 { given.push(("{home}", Rating.all[noise + rng.below(3)])) }
     }
 
     wind = if rng.below(3) == 0 { Wind.calm } else { :west }
-    if rng.below(10) > 0 {
-      put_log(edit db, night, Conditions { wind, did_run }, calendar.opens_at(night))
-    }
+    logged = if rng.below(10) > 0 { some(Conditions { wind, did_run }) } else { none }
+    put_night(edit db, night, logged, given)
   }
 
   (user, now) = (fake_user("ann"), calendar.settles_at(saturday))
@@ -679,12 +583,12 @@ test "the lines for ten areas, five years and a hundred activities come in time"
   names = List.filled_by(99, i => Text("Pit {i}")) + ["Crushing"]
   for night in calendar.nights_back_from(sunday, 5 * 365) {
     did_run = Map.of(names, name => (name, rng.below(2) == 0))
-    for (home, id) in homes {
+    given = homes.map(((home, id)) => {
       is_bothered = id == 7 and did_run.get("Crushing") == true
-      put_rating(edit db, home, night, if is_bothered { :sleepless } else { :peaceful })
-    }
+      (home, if is_bothered { Rating.sleepless } else { :peaceful })
+    })
 
-    put_log(edit db, night, Conditions { wind: :west, did_run }, calendar.opens_at(night))
+    put_night(edit db, night, Conditions { wind: :west, did_run }, given)
   }
 
   lines = area_lines(fake_user("ann"), db, calendar.settles_at(sunday), :all_time)
@@ -695,41 +599,21 @@ test "the lines for ten areas, five years and a hundred activities come in time"
 
 // ## Activity by activity
 
-// Three households and the liaison, whose list has Crushing and Train loading.
-data Street { homes: List<TestClient>, lee: TestClient }
-
-fn Street.new(more_activities: [Text]) -> Street {
-  (homes, lee) = (households(["ann", "bo", "cy"]), liaison_with_list())
-  for name in more_activities { lee.send(Server.activities.add(name)) }
-  Street { homes, lee }
-}
-
-// Rates and logs last night, and moves on a day.
-fn Street.live_through(self, wind: Wind, running: [Text], points: [Int]) {
-  night = calendar.last_night(Clock.now())
-  rate_points(@homes, night, points)
-  log_night(@lee, night, wind, running)
-  move_clock(24h)
-}
-
 // Six westerly nights, which score 4.0 for three with crushing and 2.0 for three without. Blasting
 // ran on two of the first and one of the others, and train loading never did.
 fn after_six_westerlies() -> Street {
-  street = Street(["Blasting"])
-  for _ in 0..2 {
-    street.live_through(:west, ["Crushing", "Blasting"], [4, 4, 4])
-  }
-
+  street = Street(more_activities: ["Blasting"])
+  street.live_through(:west, ["Crushing", "Blasting"], [4, 4, 4], times: 2)
   street.live_through(:west, ["Crushing"], [4, 4, 4])
   street.live_through(:west, ["Blasting"], [2, 2, 2])
-  for _ in 0..2 { street.live_through(:west, [], [2, 2, 2]) }
+  street.live_through(:west, [], [2, 2, 2], times: 2)
   street
 }
 
 test "with one wind, an activity's row says what its comparison does" with test_tabs {
   play(() => {
     street = after_six_westerlies()
-    move_clock(48h)
+    let_nights_close()
     tab = street.homes[0].open_tab("/findings")
     expect activity_rows(tab) == [
       "Crushing | 2.0 points worse | 3 with, 3 without",
@@ -745,9 +629,9 @@ test "with one wind, an activity's row says what its comparison does" with test_
 test "an activity's row sums up its winds" with test_tabs {
   play(() => {
     street = after_six_westerlies()
-    for _ in 0..3 { street.live_through(:calm, ["Crushing"], [3, 3, 3]) }
-    for _ in 0..3 { street.live_through(:calm, [], [2, 2, 2]) }
-    move_clock(48h)
+    street.live_through(:calm, ["Crushing"], [3, 3, 3], times: 3)
+    street.live_through(:calm, [], [2, 2, 2], times: 3)
+    let_nights_close()
 
     // Blasting never ran on a calm night, so those say nothing of it.
     expect activity_rows(street.lee.open_tab("/findings")) == [
@@ -760,7 +644,7 @@ test "an activity's row sums up its winds" with test_tabs {
 
 test "the rows go from worse to better, with no dots and no \"Clear pattern\"" with test_tabs {
   play(() => {
-    street = Street(["Haul trucks", "Blasting", "Drilling"])
+    street = Street(more_activities: ["Haul trucks", "Blasting", "Drilling"])
     ran_on: List<(Text, List<Int>)> = [
       ("Crushing", [1, 2, 3, 4]),
       ("Haul trucks", [1, 2, 3, 5]),
@@ -773,7 +657,7 @@ test "the rows go from worse to better, with no dots and no \"Clear pattern\"" w
       street.live_through(:west, running, List.filled(3, if night <= 4 { 4 } else { 2 }))
     }
 
-    move_clock(48h)
+    let_nights_close()
     tab = street.lee.open_tab("/findings")
     expect activity_rows(tab) == [
       "Crushing | 2.0 points worse 2.0 points worse in a westerly | 4 with, 4 without",
@@ -793,9 +677,11 @@ test "a night that has no average, has \"Not known\" or is still open is on neit
   play(() => {
     street = after_six_westerlies()
     street.live_through(:west, ["Crushing"], [1, 1])
-    unknown = calendar.last_night(Clock.now())
+    unknown = last_night()
     street.live_through(:west, [], [5, 5, 5])
     log_as_unknown(street.lee, unknown)
+
+    // Two days pass, which closes every night but this one.
     move_clock(24h)
     street.live_through(:west, ["Crushing"], [1, 1, 1])
 
@@ -808,8 +694,7 @@ test "a night that has no average, has \"Not known\" or is still open is on neit
 
 test "the rows follow the period, and whose ratings are chosen" with test_tabs {
   play(() => {
-    _ = after_east_was_bothered()
-    move_clock(24h * 24)
+    _ = weeks_after_east_was_bothered()
     tab = signed_in("west1").open_tab("/findings")
     nights = "4 with, 4 without 1 logged late"
     expect activity_rows(tab)[0] == "Crushing | About the same | {nights}"
@@ -834,12 +719,12 @@ test "the rows follow the period, and whose ratings are chosen" with test_tabs {
 test "the table is left out if no night counts, or none that counts records an activity"
     with test_tabs {
   play(() => {
-    (_, street) = (add_west_and_east(), Street([]))
+    (_, street) = (add_west_and_east(), Street())
     street.live_through(:west, ["Crushing"], [4, 4, 4])
     tab = street.lee.open_tab("/findings")
     expect not tab.is_visible("Activity by activity")
 
-    move_clock(48h)
+    let_nights_close()
     tab.reload()
     expect tab.is_visible("Activity by activity")
     tab.type("Area", "East")
@@ -871,18 +756,12 @@ test "a visitor sees the table in the example, and it fits on a phone" with test
 test "a row that's about the same still gives the wind in which sleep was clearly worse"
     with test_tabs {
   play(() => {
-    street = Street([])
-    for _ in 0..3 {
-      street.live_through(:west, ["Crushing"], [5, 5, 5])
-      street.live_through(:east, [], [1, 1, 1])
-    }
-
-    for _ in 0..30 {
-      street.live_through(:west, [], [1, 1, 1])
-      street.live_through(:east, ["Crushing"], [1, 1, 1])
-    }
-
-    move_clock(48h)
+    street = Street()
+    street.live_through(:west, ["Crushing"], [5, 5, 5], times: 3)
+    street.live_through(:west, [], [1, 1, 1], times: 30)
+    street.live_through(:east, ["Crushing"], [1, 1, 1], times: 30)
+    street.live_through(:east, [], [1, 1, 1], times: 3)
+    let_nights_close()
     expect activity_rows(street.lee.open_tab("/findings"))[0]
       == "Crushing | About the same 4.0 points worse in a westerly | 33 with, 33 without"
   })
@@ -891,12 +770,12 @@ test "a row that's about the same still gives the wind in which sleep was clearl
 test "a row with the longest name fits on a phone" with test_tabs {
   play(() => {
     name: Text = "W".repeat(40)
-    street = Street([name])
-    for _ in 0..4 { street.live_through(:north_west, [name], [4, 4, 4]) }
-    for _ in 0..5 { street.live_through(:north_west, [], [2, 2, 2]) }
-    log_as_unknown(street.lee, sunday.plus_days(8) else never)
-    rate_points(street.homes, sunday.plus_days(9) else never, [3, 3, 3])
-    move_clock(72h)
+    street = Street(more_activities: [name])
+    street.live_through(:north_west, [name], [4, 4, 4], times: 4)
+    street.live_through(:north_west, [], [2, 2, 2], times: 5)
+    log_as_unknown(street.lee, sunday_plus(8))
+    street.live_through(none, [], [3, 3, 3])
+    let_nights_close()
     tab = street.lee.open_tab("/findings")
     tab.resize(320, 740)
     expect tab.is_visible("The table leaves out 1 rated night that isn't logged.")
@@ -915,19 +794,18 @@ type Logging = in_full | while_retired | not_known | corrected_to_not_known | no
 // Of eight westerly nights, Crushing ran on two at 5.0 and three at 2.0, and didn't on three at
 // 2.0.
 fn after_two_bad_nights(logging: Logging) -> Street {
-  (street, bad_nights) = (Street([]), [saturday, sunday])
+  (street, bad_nights) = (Street(), [sunday, monday])
   street.lee.send(Server.activities.set_retired("Crushing", logging == :while_retired))
   for night in bad_nights {
-    rate_points(street.homes, night, [5, 5, 5])
-    if logging != :not_at_all { log_night(street.lee, night, :west, ["Crushing"]) }
+    wind = if logging == :not_at_all { none } else { some(Wind.west) }
+    street.live_through(wind, ["Crushing"], [5, 5, 5])
     if logging == :not_known { log_as_unknown(street.lee, night) }
   }
 
   street.lee.send(Server.activities.set_retired("Crushing", false))
-  move_clock(24h)
-  for _ in 0..3 { street.live_through(:west, ["Crushing"], [2, 2, 2]) }
-  for _ in 0..3 { street.live_through(:west, [], [2, 2, 2]) }
-  move_clock(48h)
+  street.live_through(:west, ["Crushing"], [2, 2, 2], times: 3)
+  street.live_through(:west, [], [2, 2, 2], times: 3)
+  let_nights_close()
   if logging == :corrected_to_not_known {
     for night in bad_nights { log_as_unknown(street.lee, night) }
   }
@@ -965,12 +843,12 @@ test "a row's unrecorded nights are from every wind, and are only those that cou
   play(() => {
     street = after_two_bad_nights(:not_known)
     for (wind, raters) in [(Wind.calm, 3), (Wind.calm, 3), (Wind.west, 2)] {
-      night = calendar.last_night(Clock.now())
+      night = last_night()
       street.live_through(wind, [], List.filled(raters, 3))
       log_as_unknown(street.lee, night)
     }
 
-    move_clock(48h)
+    let_nights_close()
     tab = street.lee.open_tab("/findings")
     expect tab.texts(crushing_unrecorded) == ["2 nights with this wind don't record it."]
     expect activity_rows(tab)[0]
@@ -984,7 +862,7 @@ test "an activity that was added later has its unrecorded nights, even with too 
     street = after_two_bad_nights(:in_full)
     street.lee.send(Server.activities.add("Blasting"))
     street.live_through(:calm, ["Blasting"], [3, 3, 3])
-    move_clock(48h)
+    let_nights_close()
     expect activity_rows(street.lee.open_tab("/findings"))[1..] == [
       "Blasting | Too few nights | 8 nights don't record it",
       "Train loading | Too few nights |",
@@ -999,12 +877,10 @@ const not_fetched = "These findings couldn't be fetched. The page will keep tryi
 
 test "an area that's chosen offline isn't given the neighbourhood's figures" with test_tabs {
   play(() => {
-    _ = add_west_and_east()
-    street = Street { homes: households_in(west, 3), lee: liaison_with_list() }
-    move_clock(24h)
-    for _ in 0..4 { street.live_through(:west, ["Crushing"], [4, 4, 4]) }
-    for _ in 0..4 { street.live_through(:west, [], [2, 2, 2]) }
-    move_clock(48h)
+    street = Street.in_areas(3, 0)
+    street.live_through(:west, ["Crushing"], [4, 4, 4], times: 4)
+    street.live_through(:west, [], [2, 2, 2], times: 4)
+    let_nights_close()
     tab = street.homes[0].open_tab("/findings")
     figures = ["8 nights", "2.0 points worse"]
     expect figures.all(it => tab.screen().contains(it))
@@ -1035,8 +911,7 @@ test "whatever is chosen, on any connection, the only figures are that choice's"
 ) with test_tabs {
   set_time_limit(5m)
   play(() => {
-    _ = after_east_was_bothered()
-    move_clock(24h * 24)
+    _ = weeks_after_east_was_bothered()
     home = signed_in("west1")
     tab = home.open_tab("/findings")
     var whose = Whose.neighbourhood, period = Period.all_time
@@ -1095,7 +970,7 @@ test "whatever is chosen, on any connection, the only figures are that choice's"
 test "no old figure shows while a reply is slow, and the wind that was picked stays"
     with test_tabs {
   play(() => {
-    tab = after_eleven_nights().0.open_tab("/findings?whose=household")
+    tab = after_eleven_nights().homes[0].open_tab("/findings?whose=household")
     tab.click(role(:tab, "E"))
     tab.set_network(:late_reply(5s), only: "/findings/report_for")
     if each(true, false) { tab.click("Neighbourhood") } else { tab.type("Period", "The last year") }
@@ -1107,7 +982,7 @@ test "no old figure shows while a reply is slow, and the wind that was picked st
 test "\"Area by area\" drops the old period's lines, and says if it can't get the new"
     with test_tabs {
   play(() => {
-    tab = after_east_was_bothered().open_tab("/findings")
+    tab = after_east_was_bothered().lee.open_tab("/findings")
     tab.set_network(:offline)
     tab.type("Period", "The last year")
     expect tab.texts(css(".area-lines p")) == [fetching, fetching]

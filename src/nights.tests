@@ -7,13 +7,14 @@ import ../share/scale { Rating }
 import ./main { play }
 import ./people
 import ./helpers/accounts {
-  add_west_and_east, east, households, households_in, id_of, liaison, liaison_with_list, resident,
-  signed_in, west,
+  add_west_and_east, east, households, households_in, id_of, liaison_with_list, resident, signed_in,
+  west,
 }
 import ./helpers/days { friday, monday, saturday, sunday, wait_until_settled }
 import ./helpers/readings { all_averages }
 import ./helpers/stores { put_placing, put_rating }
-import ./helpers/street { log_night, rate_all, rate_points }
+import ./helpers/stories { rate_monday }
+import ./helpers/street { Street, log_night, rate_night }
 
 with scenarios
 
@@ -23,12 +24,12 @@ fn average_for(viewer: TestClient, night: Date) -> Score? {
 
 test "an average needs a closed night and three households, and leaves out those that didn't rate" {
   play(() => {
-    street = households(["ann", "bo", "cy", "di", "ed"])
-    rate_all(street, friday, [:sleepless, :sleepless, :broken])
-    rate_all(street, saturday, [:sleepless, :sleepless])
-    expect average_for(street[0], friday) is none
+    homes = households(["ann", "bo", "cy", "di", "ed"])
+    rate_night(homes, friday, [5, 5, 4])
+    rate_night(homes, saturday, [5, 5])
+    expect average_for(homes[0], friday) is none
     wait(72h)
-    expect [friday, saturday, sunday].map(night => average_for(street[4], night))
+    expect [friday, saturday, sunday].map(night => average_for(homes[4], night))
       == [some(47), none, none]
   })
 }
@@ -48,41 +49,40 @@ test "every household of a large town counts in an average, and the nights eithe
 // If the average could be seen before the last rating had landed, its move would give that away.
 test "a rating that's sent as the night closes is either in every average that's shown, or in none" {
   play(() => {
-    street = households(["ann", "bo", "cy", "di"])
-    rate_all(street, friday, [:peaceful, :peaceful, :peaceful])
+    homes = households(["ann", "bo", "cy", "di"])
+    rate_night(homes, friday, [1, 1, 1])
     move_clock(calendar.closes_at(friday) - Clock.now() - each(0ms, 1ms, 3ms, 10ms))
     seen = simulate(only: [:slow], () => tasks.map_index(2, i => {
       if i == 0 {
-        _ = street[3].post_call(Server.ratings.rate(friday, :sleepless))
-        [average_for(street[3], friday)]
+        _ = homes[3].post_call(Server.ratings.rate(friday, :sleepless))
+        [average_for(homes[3], friday)]
       } else {
         List.filled_by(4, _ => {
           wait(4ms)
-          average_for(street[0], friday)
+          average_for(homes[0], friday)
         })
       }
     }))
 
     wait(5m)
-    was_saved = street[3].send(Server.nights.detail(friday)).own.rating is not none
+    was_saved = homes[3].send(Server.nights.detail(friday)).own.rating is not none
     settled = if was_saved { 20 } else { 10 }
-    expect average_for(street[0], friday) == settled
+    expect average_for(homes[0], friday) == settled
     expect seen.all(averages => averages.all(it => it is none or it == settled))
   })
 }
 
 test "a resident sees the average and the log only when the night has closed" with test_tabs {
   play(() => {
-    street = households(["ann", "bo", "cy"])
-    rate_all(street, friday, [:broken, :peaceful, :noticeable])
-    log_night(liaison_with_list(), friday, :north_west, ["Crushing"])
-    tab = street[0].open_tab("/nights/2027-02-26")
+    street = Street()
+    street.record(friday, :north_west, ["Crushing"], [4, 1, 2])
+    tab = street.homes[0].open_tab("/nights/2027-02-26")
     expect tab.has_text(css(".neighbourhood"), "until Monday night")
     expect tab.has_text(css(".history"), "You'll see the log once this night has closed")
     tab.close()
 
     wait_until_settled(friday)
-    later = street[0].open_tab("/nights/2027-02-26")
+    later = street.homes[0].open_tab("/nights/2027-02-26")
     expect later.texts(css(".big-score")) == ["4 Broken", "2.3 Noticeable"]
     expect later.texts(css(".version .wind")) == ["North-westerly"]
     expect later.texts(css(".version dt, .version dd"))
@@ -93,11 +93,10 @@ test "a resident sees the average and the log only when the night has closed" wi
 
 test "a night that has just closed isn't said to have too few ratings" with test_tabs {
   play(() => {
-    street = households(["ann", "bo", "cy"])
-    rate_all(street, friday, [:broken, :broken, :broken])
-    log_night(liaison_with_list(), friday, :west, [])
+    street = Street()
+    street.record(friday, :west, [], [4, 4, 4])
     wait(9h + 4m)
-    tab = street[0].open_tab("/nights/2027-02-26")
+    tab = street.homes[0].open_tab("/nights/2027-02-26")
     expect tab.has_text(css(".neighbourhood"), "Its average comes in a few minutes")
     tab.visit("/nights?month=2027-02")
     expect tile(tab, "2027-02-26") == ["W", "Soon", "You 4"]
@@ -159,15 +158,13 @@ test "residents see each version's remarks, and who wrote it" with test_tabs {
 
 test "the calendar has each night's average, wind and own rating" with test_tabs {
   play(() => {
-    (street, lee) = (households(["ann", "bo", "cy"]), liaison_with_list())
-    rate_all(street, friday, [:peaceful, :sleepless, :sleepless])
-    rate_all(street, saturday, [:broken, :broken, :broken])
-    log_night(lee, friday, :south, [])
-    log_night(lee, friday, :north_west, [])
-    log_night(lee, saturday, :east, [])
+    street = Street()
+    street.record(friday, :south, [], [1, 5, 5])
+    log_night(street.lee, friday, :north_west, [])
+    street.record(saturday, :east, [], [4, 4, 4])
     wait_until_settled(friday)
 
-    tab = street[0].open_tab("/nights")
+    tab = street.homes[0].open_tab("/nights")
     expect tab.texts(css("h1")) == ["March 2027"] and tab.count(css("a.night")) == 1
     tab.click("The month before")
     expect tile(tab, "2027-02-25") == ["No log", "–"]
@@ -177,7 +174,7 @@ test "the calendar has each night's average, wind and own rating" with test_tabs
     expect tab.attribute(css(".wind-arrow path"), "transform") == "rotate(315)"
     expect tile(tab, "2027-02-27") == ["Open", "You 4"]
     expect tab.count(css("a.night.tone-4")) == 1 and tab.count(css("a.night.scored")) == 1
-    expect tile(lee.open_tab("/nights?month=2027-02"), "2027-02-27") == ["E", "Open"]
+    expect tile(street.lee.open_tab("/nights?month=2027-02"), "2027-02-27") == ["E", "Open"]
 
     // The first of January 2027 is a Friday, so it follows four blanks.
     tab.click("The month before")
@@ -191,22 +188,13 @@ fn tile(tab: BrowserTab, date: Str) -> List<Text> {
 
 // ## Areas
 
-// Four households in West, three in East and three in neither rate Monday night, as far as they're
-// given points for it. Returns the coordinator.
-pub fn rate_monday(in_west: [Int], in_east: [Int], outside: [Int] = []) -> TestClient {
-  admin = add_west_and_east()
-  streets = [households_in(west, 4), households_in(east, 3), households_in(none, 3)]
-  move_clock(24h)
-  for i, points in [in_west, in_east, outside] { rate_points(streets[i], monday, points) }
-  admin
-}
-
 fn area_rows(tab: BrowserTab) -> List<Text> { tab.texts(css(".area-averages li > *")) }
 
 test "the areas' averages come with the neighbourhood's, five minutes after closing"
     with test_tabs {
   play(() => {
-    admin = rate_monday([1, 1, 2, 2], [5, 5, 4])
+    _ = rate_monday([1, 1, 2, 2], [5, 5, 4])
+    admin = signed_in("admin")
     move_clock(calendar.closes_at(monday) + 4m - Clock.now())
     expect all_averages(admin, monday) == [none, none, none]
     tab = signed_in("east1").open_tab("/nights/{monday}")
@@ -221,9 +209,9 @@ test "the areas' averages come with the neighbourhood's, five minutes after clos
 
 test "a withheld average looks the same as one with too few ratings, to everyone" with test_tabs {
   play(() => {
-    admin = rate_monday([1, 1, 2, 2], [5, 5])
+    (street, admin) = (rate_monday([1, 1, 2, 2], [5, 5]), signed_in("admin"))
     wait_until_settled(monday)
-    for viewer in [admin, liaison(), signed_in("west1")] {
+    for viewer in [admin, copy street.lee, signed_in("west1")] {
       expect all_averages(viewer, monday) == [some(27), none, none]
       tab = viewer.open_tab("/nights/{monday}")
       expect area_rows(tab) == ["West", "No average", "East", "No average"]
@@ -238,7 +226,8 @@ test "a withheld average looks the same as one with too few ratings, to everyone
 test "one household with no area withholds the largest area's average, but three don't" {
   play(() => {
     outside = each(1, 3)
-    admin = rate_monday([1, 1, 2, 2], [5, 5, 4], outside: List.filled(outside, 1))
+    _ = rate_monday([1, 1, 2, 2], [5, 5, 4], outside: List.filled(outside, 1))
+    admin = signed_in("admin")
     wait_until_settled(monday)
     expect all_averages(admin, monday)
       == if outside == 1 { [some(26), none, some(47)] } else { [some(23), some(15), some(47)] }
@@ -247,7 +236,8 @@ test "one household with no area withholds the largest area's average, but three
 
 test "nothing that's done to areas or accounts changes a night's averages" {
   play(() => {
-    admin = rate_monday([1, 1, 2], [5, 5, 4], outside: [3])
+    _ = rate_monday([1, 1, 2], [5, 5, 4], outside: [3])
+    admin = signed_in("admin")
     wait_until_settled(monday)
     expect all_averages(admin, monday) == [some(30), some(13), none]
 
@@ -274,8 +264,8 @@ test "a move counts from the first night that isn't over, and not for one that's
     admin.send(Server.people.set_area(ann, west))
     move_clock(24h)
     for night in [monday, tuesday] {
-      rate_points(in_east, night, [5, 3, 3, 3])
-      rate_points(in_west, night, [1, 1, 1])
+      rate_night(in_east, night, [5, 3, 3, 3])
+      rate_night(in_west, night, [1, 1, 1])
     }
 
     wait_until_settled(tuesday)

@@ -4,10 +4,8 @@ import server/scenarios { TestClient, anonymous, kill, move_clock, start, wait }
 import ../share/helpers { date }
 import ./main { play }
 import ./people
-import ./helpers/accounts {
-  add_west_and_east, east, households, invited, liaison, resident, signed_in,
-}
-import ./helpers/days { friday, sunday }
+import ./helpers/accounts { add_west_and_east, east, households, invited, liaison, resident, signed_in }
+import ./helpers/days { friday, sunday, sunday_plus }
 
 with scenarios
 
@@ -295,12 +293,7 @@ test "every screen that asks for a rating, or shows its owner one, makes just th
     ann.send(Server.ratings.rate(friday, :broken))
     wait(each(0h, 72h))
     tab = if each(true, false) { ann.open_tab("/") } else { open_tab("/") }
-    for address in [
-      "/",
-      "/nights/{friday}",
-      "/nights/{sunday.plus_days(3) else never}",
-      "/account",
-    ] {
+    for address in ["/", "/nights/{friday}", "/nights/{sunday_plus(3)}", "/account"] {
       tab.visit(address)
       screen = tab.screen()
       if tab.count(css(".welcome, .rating-form, .own-rating .score")) > 0 {

@@ -14,15 +14,15 @@ fn mails_to(name: Str, since: Checkpoint) -> Int {
 
 test "only a household that asked, and hasn't rated last night, is reminded" {
   play(() => {
-    street = households(["ann", "bo", "cy", "di"])
+    homes = households(["ann", "bo", "cy", "di"])
     (ed, ed_id) = invited("ed", :resident)
-    for household in street[..3] + [ed] { household.send(Server.reminders.set_on(true)) }
-    street[2].send(Server.reminders.set_on(false))
+    for household in homes[..3] + [ed] { household.send(Server.reminders.set_on(true)) }
+    homes[2].send(Server.reminders.set_on(false))
     signed_in("admin").send(Server.people.set_disabled(ed_id, true))
 
     // It's now 9 am on Tuesday in Brisbane.
     wait(14h)
-    street[1].send(Server.ratings.rate(date("2027-03-01"), :peaceful))
+    homes[1].send(Server.ratings.rate(date("2027-03-01"), :peaceful))
     since = checkpoint()
     wait(2h)
     expect ["ann", "bo", "cy", "di", "ed"].map(name => mails_to(name, since)) == [1, 0, 0, 0, 0]

@@ -2,6 +2,7 @@
 import time { Date }
 import server/private_rows { Private }
 import ../../share/area { AreaId }
+import ../../share/calendar
 import ../../share/conditions { Conditions }
 import ../../share/scale { Rating }
 import ../state { Entry, LogVersion, Placing, State }
@@ -24,4 +25,17 @@ pub fn put_log(edit current: State, night: Date, conditions: Conditions, written
 
 pub fn put_placing(edit current: State, household: Str, area: AreaId?, placed_at: Moment) {
   current.placings.put(household, current.placings_of(household) + [Placing { area, placed_at }])
+}
+
+// A night that's rated by these households, and is logged on time if it has conditions.
+pub fn put_night(
+  edit current: State,
+  night: Date,
+  conditions: Conditions?,
+  given: [(Text, Rating)],
+) {
+  for (household, rating) in given { put_rating(edit current, household, night, rating) }
+  if conditions is some(logged) {
+    put_log(edit current, night, logged, calendar.opens_at(night))
+  }
 }
