@@ -11,7 +11,10 @@ import ./mine_log
 import ./nights
 import ./people
 import ./ratings
-import ./helpers/accounts { add_west_and_east, east, households, households_in, invited, liaison, liaison_with_list, resident, signed_in, west }
+import ./helpers/accounts {
+  add_west_and_east, east, households, households_in, invited, liaison, liaison_with_list, resident,
+  signed_in, west,
+}
 import ./helpers/days { friday, monday, sunday, wait_until_settled }
 import ./helpers/readings { without_areas }
 import ./helpers/street { log_as_unknown, log_edit, log_night, rate_night }

@@ -1,7 +1,5 @@
-import test_tabs { BrowserTab, open_tab }
-import server/scenarios {
-  Checkpoint, TestClient, anonymous, as_user, becomes_true, checkpoint, last_as_reply, move_clock,
-}
+import test_tabs { open_tab }
+import server/scenarios { move_clock }
 import ./main { play }
 import ./helpers/accounts { resident, sign_in_by_form }
 

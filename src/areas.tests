@@ -6,7 +6,9 @@ import ./account
 import ./main { play }
 import ./people
 import ./reset
-import ./helpers/accounts { add_west_and_east, east, households_in, id_of, invited, mailed_code, signed_in, west }
+import ./helpers/accounts {
+  add_west_and_east, east, households_in, id_of, invited, mailed_code, signed_in, west,
+}
 
 with scenarios
 

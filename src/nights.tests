@@ -3,7 +3,6 @@ import tasks
 import test_tabs { BrowserTab, css }
 import server/scenarios { TestClient, kill, move_clock, start, wait }
 import ../share/helpers { date }
-import ../share/scale { Rating }
 import ./main { play }
 import ./people
 import ./helpers/accounts {

@@ -4,7 +4,9 @@ import server/scenarios { TestClient, anonymous, kill, move_clock, start, wait }
 import ../share/helpers { date }
 import ./main { play }
 import ./people
-import ./helpers/accounts { add_west_and_east, east, households, invited, liaison, resident, signed_in }
+import ./helpers/accounts {
+  add_west_and_east, east, households, invited, liaison, resident, signed_in,
+}
 import ./helpers/days { friday, sunday, sunday_plus }
 
 with scenarios

@@ -6,6 +6,7 @@ import ../../share/report { Report }
 import ../../share/scale { Score }
 import ../findings { Whose }
 import ../nights
+import ./street { form_of }
 
 pub const without_areas: List<Whose> = [:neighbourhood, :household]
 
@@ -23,4 +24,9 @@ pub fn top_figures(found: Report) -> List<Int?> {
 
 pub fn activity_rows(tab: BrowserTab) -> List<Text> {
   tab.texts(css(".by-activity td")).chunks(3).map(cells => Text(cells.join(" | ").trim()))
+}
+
+// Each activity in a night's log, with its answer.
+pub fn answers(keeper: TestClient, night: Date) -> List<Text> {
+  form_of(keeper, night).activities.map(row => "{row.name} {row.answer.name}")
 }
