@@ -1,6 +1,7 @@
 // The table "Activity by activity".
 import test_tabs { css, open_tab }
 import server/scenarios { move_clock }
+import ../share/conditions { Wind }
 import ./main { play }
 import ./helpers/accounts { add_west_and_east, signed_in }
 import ./helpers/days { last_night, sunday, sunday_plus }
@@ -175,6 +176,33 @@ test "a row that's about the same still gives the wind in which sleep was clearl
     let_nights_close()
     expect activity_rows(street.lee.open_tab("/findings"))[0]
       == "Crushing | About the same 4.0 points worse in a westerly | 33 with, 33 without"
+  })
+}
+
+test "a row gives its clear patterns with the worst sleep first, and none of better sleep"
+    with test_tabs {
+  play(() => {
+    street = Street()
+    for (wind, with_it, without_it) in [(Wind.west, 3, 1), (Wind.east, 5, 4), (Wind.calm, 1, 3)] {
+      street.live_through(wind, ["Crushing"], [with_it; 3], times: 4)
+      street.live_through(wind, [], [without_it; 3], times: 4)
+    }
+
+    let_nights_close()
+    expect activity_rows(street.lee.open_tab("/findings"))[0]
+      == "Crushing | About the same 1.0 points worse in an easterly 2.0 points worse in a westerly | 12 with, 12 without"
+  })
+}
+
+test "more than 25 rows come in pages" with test_tabs {
+  play(() => {
+    street = Street(more_activities: List.filled_by(25, i => Text("Pit {10 + i}")))
+    street.live_through(:west, [], [3, 3, 3])
+    let_nights_close()
+    tab = street.lee.open_tab("/findings")
+    expect activity_rows(tab).size == 25
+    tab.click(css(".by-activity [aria-label='Next page']"))
+    expect activity_rows(tab) == ["Pit 34 | Too few nights |", "Train loading | Too few nights |"]
   })
 }
 

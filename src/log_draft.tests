@@ -6,8 +6,8 @@ import ./activities
 import ./main { play }
 import ./mine_log { ActivityAnswer, Answer, LogForm }
 import ./helpers/accounts { liaison_with_list, sign_in_by_form, signed_in }
-import ./helpers/days { monday, sunday }
-import ./helpers/readings { answers }
+import ./helpers/days { friday, monday, saturday, sunday }
+import ./helpers/readings { answers, reasons }
 import ./helpers/street { form_of, log_night }
 
 with scenarios
@@ -258,6 +258,61 @@ test "a half-made correction comes back whole" with test_tabs {
   })
 }
 
+test "a closed night's correction comes back with its reason" with test_tabs {
+  play(() => {
+    lee = liaison_with_list()
+    log_night(lee, friday, :west, ["Crushing"])
+    wait(9h)
+    tab = lee.open_tab("/nights/{friday}")
+    tab.click("Crushing: Didn't run")
+    tab.type("Why are you correcting it?", "Crusher down")
+    tab.reload()
+    expect tab.is_checked("Crushing: Didn't run")
+    expect tab.value("Why are you correcting it?") == "Crusher down"
+    tab.click("Save correction")
+    expect reasons(lee, friday) == ["Crusher down", ""]
+    expect answers(lee, friday) == ["Crushing idle", "Train loading idle"]
+  })
+}
+
+test "a log that's left to add an activity is saved at the first press" with test_tabs {
+  play(() => {
+    lee = liaison_with_list()
+    tab = lee.open_tab("/")
+    for step in ["Westerly", "Crushing: Ran", "Activities", "Add Drilling", "Last night"] {
+      tab.click(step)
+    }
+
+    tab.click("Save log")
+    expect form_of(lee, sunday).wind == :west
+    expect answers(lee, sunday) == ["Crushing ran", "Drilling idle", "Train loading idle"]
+  })
+}
+
+test "a log that comes back doesn't overwrite one that was saved meanwhile" with test_tabs {
+  play(() => {
+    lee = liaison_with_list()
+    tab = lee.open_tab("/")
+    for step in ["Westerly", "Crushing: Ran", "Findings"] { tab.click(step) }
+    log_night(signed_in("admin"), sunday, :east, ["Train loading"])
+    if each(true, false) { tab.back() } else { tab.click("Last night") }
+    wait(5s)
+    tab.click("Save correction")
+    expect tab.is_visible("Keep mine") and tab.is_visible("Use theirs")
+    expect form_of(lee, sunday).wind == :east
+    expect answers(lee, sunday) == ["Crushing idle", "Train loading ran"]
+  })
+}
+
+test "the first screen links to each unsaved log, oldest first" with test_tabs {
+  play(() => {
+    tab = liaison_with_list().open_tab("/nights/{saturday}")
+    for step in ["Westerly", "The night before", "Calm", "Last night"] { tab.click(step) }
+    expect tab.texts(css(".half-filled a"))
+      == ["the log of Friday night, 26 February", "the log of Saturday night, 27 February"]
+  })
+}
+
 test "a log that's discarded doesn't come back" with test_tabs {
   play(() => {
     lee = liaison_with_list()
@@ -419,5 +474,33 @@ test "whatever happens while a log is filled in, what was entered is saved for i
         .map(it => ActivityAnswer { name: it.name, answer: marked.get(it.name) else :idle }),
       remark: "Belt squeal",
     }
+  })
+}
+
+// ## Drafts that are already on a device
+
+// An earlier version stored these after `half_fill` on Sunday night's log, and the second once
+// Crushing had been retired. They spell out the draft's fields, so never write them afresh.
+const old_half_filled: Str = embed "old_drafts/half_filled.json"
+const old_set_aside: Str = embed "old_drafts/one_set_aside.json"
+
+test "a log that an earlier version left half filled comes back whole" with test_tabs {
+  play(() => {
+    (lee, was_retired) = (liaison_with_list(), each(false, true))
+    lee.send(Server.activities.set_retired("Crushing", was_retired))
+    tab = lee.open_tab("/findings")
+    tab.store(
+      :unsent,
+      "stet-draft/f9654bd3-2f11-4b3a-8208-8584ab928766",
+      if was_retired { old_set_aside } else { old_half_filled },
+    )
+    tab.visit("/")
+    expect tab.is_checked("Westerly") and tab.is_checked("Train loading: Ran")
+    expect tab.is_visible("Crushing was retired, so it's left out of this log.") == was_retired
+
+    lee.send(Server.activities.set_retired("Crushing", false))
+    wait(5s)
+    save_keeping_mine(tab)
+    expect form_of(lee, sunday) == half_filled
   })
 }

@@ -1,13 +1,13 @@
 import tasks
 import test_tabs { css }
-import server/scenarios { TestClient, becomes_true, kill, start, wait }
+import server/scenarios { becomes_true, kill, start, wait }
 import ../share/helpers { date }
 import ./activities
 import ./main { play }
 import ./nights
 import ./helpers/accounts { liaison_with_list, resident, signed_in }
 import ./helpers/days { friday, sunday }
-import ./helpers/readings { answers }
+import ./helpers/readings { answers, reasons }
 import ./helpers/street { form_of, log_edit, log_night }
 
 with scenarios
@@ -166,11 +166,6 @@ test "the liaison is shown the gaps since the log began" with test_tabs {
 
 const why = "Why are you correcting it?"
 
-// The reason for each version of a night's log, newest first.
-fn reasons(keeper: TestClient, night: Date) -> List<Text> {
-  (keeper.send(Server.nights.detail(night)).log else []).map(version => version.reason)
-}
-
 test "a reason with no change is turned down, and stays for the real correction" with test_tabs {
   play(() => {
     (lee, reason) = (liaison_with_list(), "The crusher was down from 9 pm")
@@ -189,5 +184,15 @@ test "a reason with no change is turned down, and stays for the real correction"
     expect becomes_true(45s, () => tab.is_visible("Friday night's log is saved."))
     expect not tab.screen().contains("Nothing was changed")
     expect reasons(lee, friday) == [reason, ""] and answers(lee, friday)[0] == "Crushing idle"
+  })
+}
+
+test "saving an open night's log with nothing changed adds no version" with test_tabs {
+  play(() => {
+    lee = liaison_with_list()
+    log_night(lee, sunday, :west, ["Crushing"])
+    tab = lee.open_tab("/")
+    tab.click("Save correction")
+    expect tab.is_visible("Sunday night's log is saved.") and reasons(lee, sunday) == [""]
   })
 }

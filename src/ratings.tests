@@ -265,6 +265,17 @@ test "it's night-time at 9 pm even if the page is offline, or its clock is behin
   })
 }
 
+test "at 3 am, a night's own screen replaces its rating without asking" with test_tabs {
+  play(() => {
+    ann = resident("ann")
+    ann.send(Server.ratings.rate(sunday, :peaceful))
+    wait(8h)
+    tab = ann.open_tab("/nights/{sunday}")
+    tab.click("Sunday: Sleepless")
+    expect open_ratings(ann)[0] == :sleepless and not tab.is_visible("Change to Sleepless")
+  })
+}
+
 test "a question that's left open past 4 am never rates the new night" with test_tabs {
   play(() => {
     ann = resident("ann")

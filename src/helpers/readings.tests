@@ -30,3 +30,8 @@ pub fn activity_rows(tab: BrowserTab) -> List<Text> {
 pub fn answers(keeper: TestClient, night: Date) -> List<Text> {
   form_of(keeper, night).activities.map(row => "{row.name} {row.answer.name}")
 }
+
+// The reason for each version of a night's log, newest first.
+pub fn reasons(keeper: TestClient, night: Date) -> List<Text> {
+  (keeper.send(Server.nights.detail(night)).log else []).map(version => version.reason)
+}
