@@ -1,5 +1,4 @@
 // The findings, for the whole neighbourhood, for one area, or from a household's own ratings.
-import calls
 import time { Date }
 import server/backend { Now, User }
 import ../share/area { AreaId, Averages }
@@ -7,6 +6,7 @@ import ../share/calendar
 import ../share/comparison { Night }
 import ../share/report { Headline, Report }
 import ./access
+import ./areas
 import ./state { State }
 
 pub type Whose = neighbourhood | area(id: AreaId) | household
@@ -56,7 +56,7 @@ export query report_for(user: User, db: State, now: Now, whose: Whose, period: P
     }
   }
 
-  if whose is :area(id) and not db.areas.has(id) { fail calls.not_found("There's no such area.") }
+  if whose is :area(id) { areas.check_exists(db, id) }
   report.of(closed_nights(db, user, now, whose, period))
 }
 

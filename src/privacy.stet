@@ -49,7 +49,8 @@ fn outcome<T, E>(call: fn() -> T fails E) -> Outcome<T, E> {
   :replied(call() catch failure { return :refused(failure) })
 }
 
-// Every query that takes the State. Add a case for each new one.
+// Every query, apart from the one in people.stet. Add a case for each new one. `latest_begun` takes
+// no State, so its proof is that the reply depends on the time alone.
 pub type Query =
   | me
   | activities

@@ -1,7 +1,6 @@
 // What the server saves, and the rules that it follows. Rows are held in memory, and each change is
 // synced to a log on disk before the reply is sent.
 import time { Date }
-import unicode
 import server/members
 import server/private_rows { Private }
 import server/saved_state
@@ -12,6 +11,7 @@ import ../share/conditions { Conditions }
 import ../share/scale { Rating }
 import ./change_rules
 import ./roles { Role }
+import ./short_name { ShortName }
 
 // A form shows the message that follows each `where`.
 pub type UserName = Text
@@ -21,10 +21,6 @@ pub type Note = Text where it.char_count() <= 1_000, "Keep it to 1,000 character
 
 // What a household said about one night. A night that it didn't rate has no entry at all.
 pub data Entry { rating: Rating, note: Note = "" }
-
-pub type ActivityName = Text
-  where not unicode.trim(it).is_empty() and it.char_count() <= 40,
-    "Enter a name of up to 40 characters."
 
 pub data Activity { is_retired: Bool = false }
 
@@ -43,7 +39,7 @@ pub data LogVersion {
 
 pub data Reminder {}
 
-pub data Area { name: ActivityName }
+pub data Area { name: ShortName }
 
 // A household's move into an area, or out of any. It counts for the nights that weren't yet over.
 pub data Placing { area: AreaId?, placed_at: Moment }
