@@ -1,6 +1,8 @@
 // Compares nights with and without an activity, within one wind direction.
 import time { Date }
 import ./conditions { Conditions, Wind }
+import ./lookalikes { Timetable, timetables_for }
+import ./rank_test
 import ./scale { Score }
 
 // `conditions` is none if the night wasn't logged, and `score` if it has no rating.
@@ -117,67 +119,7 @@ pub fn is_clear(worse_side: Side, better_side: Side) -> Bool {
   worst = worse_side.nights.map(dot => dot.score).max() else return false
   worse_side.nights.count(dot => dot.score > best) >= min_nights
     and better_side.nights.count(dot => dot.score < worst) >= min_nights
-    and passes_rank_test(worse_side.nights, better_side.nights)
-}
-
-// The Mann-Whitney test at 2.5 standard deviations, corrected for ties but not for continuity.
-// It's squared and multiplied out to stay exact, which takes it past an Int within five years.
-fn passes_rank_test(worse: [Dot], better: [Dot]) -> Bool {
-  lead: i128 = worse.sum(dot => {
-    better.count(other => other.score < dot.score) - better.count(other => other.score > dot.score)
-  })
-
-  var tied = Map<Score, i128>()
-  for dot in worse + better { tied.get_or_insert(dot.score, 0) += 1 }
-
-  (m, n) = (i128(worse.size), i128(better.size))
-  total = m + n
-  untied = total * total * total - tied.values().sum(count => count * count * count)
-  lead > 0 and 12 * lead * lead * total * (total - 1) >= 25 * m * n * untied
-}
-
-// Whether an activity ran on each of some nights. Every pair of activities is looked at, so this
-// saves looking each one up by name for every pair.
-data Timetable { activity: Text, did_run: List<Bool?> }
-
-fn Timetable.new(nights: [RatedNight], activity: Str) -> Timetable {
-  Timetable { activity, did_run: nights.map(night => night.conditions.did_run.get(activity)) }
-}
-
-fn timetables_for(nights: [RatedNight]) -> List<Timetable> {
-  recorded_activities(nights).map(activity => Timetable(nights, activity))
-}
-
-// Whether `other` ran when this did, and rested when it did, on at least four nights in five.
-fn Timetable.is_followed_by(self, other: Timetable) -> Bool {
-  [true, false].all(ran => {
-    var own = 0, shared = 0
-    for i, did_run in @did_run {
-      if did_run != some(ran) { continue }
-      own += 1
-      if other.did_run[i] == did_run { shared += 1 }
-    }
-
-    own > 0 and 5 * shared >= 4 * own
-  })
-}
-
-// Two activities that come and go together can't be told apart, so each finding names the other.
-fn lookalikes(own: Timetable, timetables: [Timetable]) -> List<Text> {
-  claim result
-    == timetables
-      .filter(other => {
-        other.activity != own.activity and (own.is_followed_by(other) or other.is_followed_by(own))
-      })
-      .map(other => other.activity)
-
-  var names = List<Text>()
-  for other in timetables {
-    if other.activity == own.activity { continue }
-    if own.is_followed_by(other) or other.is_followed_by(own) { names.push(other.activity) }
-  }
-
-  names
+    and rank_test.passes(worse_side.nights, better_side.nights)
 }
 
 // `unrecorded` counts the rated nights in its wind that are on neither side.
@@ -208,7 +150,9 @@ pub spec fn Night.supports(self, found: Comparison, ran: Bool, dot: Dot) -> Bool
     and logged.did_run.get(found.activity) == some(ran)
 }
 
-pub spec fn Comparison.rests_on(self, nights: [Night]) -> Bool {
+// Whether each dot shows one of these nights. This is the brief's rule in its own terms, and needs
+// none of the code above. It would allow a night to be missed, which `is_worked_out_from` doesn't.
+pub spec fn Comparison.shows_only_nights_in(self, nights: [Night]) -> Bool {
   (every dot in @running.nights {
     any night in nights { night.supports(self, true, dot) }
   })
@@ -219,7 +163,7 @@ pub spec fn Comparison.rests_on(self, nights: [Night]) -> Bool {
 
 // Whether its sides are exactly the rated nights in its wind, its verdict and "Clear pattern" are
 // theirs, and its warning and its unrecorded nights come from the same nights.
-pub spec fn Comparison.is_from(self, all_nights: [Night]) -> Bool {
+pub spec fn Comparison.is_worked_out_from(self, all_nights: [Night]) -> Bool {
   opaque
 
   nights = rated_in(all_nights, @wind)
@@ -228,7 +172,7 @@ pub spec fn Comparison.is_from(self, all_nights: [Night]) -> Bool {
     and @unrecorded == nights.count(night => not night.conditions.did_run.has(@activity))
     and @verdict == verdict(@running, @idle)
     and @is_clear == @sides_are_clear()
-    and @lookalikes == lookalikes(Timetable(nights, @activity), timetables_for(nights))
+    and @lookalikes == lookalikes.of(Timetable(nights, @activity), timetables_for(nights))
 }
 
 spec fn Comparison.sides_are_clear(self) -> Bool {
@@ -242,13 +186,13 @@ spec fn Comparison.sides_are_clear(self) -> Bool {
 // Compares each activity that this wind's rated nights record, in order of name.
 pub fn compare_all(all_nights: [Night], wind: Wind) -> List<Comparison> {
   claim result.map(found => found.activity) == recorded_activities(rated_in(all_nights, wind))
-  claim every found in result { found.wind == wind and found.is_from(all_nights) }
-  claim every found in result { found.rests_on(all_nights) }
+  claim every found in result { found.wind == wind and found.is_worked_out_from(all_nights) }
+  claim every found in result { found.shows_only_nights_in(all_nights) }
 
   nights = rated_in(all_nights, wind)
   timetables = timetables_for(nights)
   comparisons = timetables.map(own => compare(nights, timetables, wind, own.activity))
-  prove every found in comparisons { found.rests_on(all_nights) } by {
+  prove every found in comparisons { found.shows_only_nights_in(all_nights) } by {
     each_dot_is_a_night(found, true, all_nights)
     each_dot_is_a_night(found, false, all_nights)
   }
@@ -269,7 +213,7 @@ fn compare(nights: [RatedNight], timetables: [Timetable], wind: Wind, activity: 
   claim result.unrecorded == nights.count(night => not night.conditions.did_run.has(activity))
   claim result.verdict == verdict(result.running, result.idle)
   claim result.is_clear == result.sides_are_clear()
-  claim result.lookalikes == lookalikes(Timetable(nights, activity), timetables)
+  claim result.lookalikes == lookalikes.of(Timetable(nights, activity), timetables)
 
   // No night leaves a comparison without a trace.
   claim result.running.nights.size + result.idle.nights.size + result.unrecorded == nights.size
@@ -284,7 +228,7 @@ fn compare(nights: [RatedNight], timetables: [Timetable], wind: Wind, activity: 
       :better(_) => is_clear(idle, running)
       else => false
     },
-    lookalikes: lookalikes(Timetable(nights, activity), timetables),
+    lookalikes: lookalikes.of(Timetable(nights, activity), timetables),
     running,
     idle,
     unrecorded: nights.size - running.nights.size - idle.nights.size,
@@ -299,7 +243,7 @@ pub data Suspect { wind: Wind, activity: Text, running: Side, idle: Side, gap: S
 pub fn Suspect.is_clear(self) -> Bool { is_clear(@running, @idle) }
 
 // Whether its sides are exactly the rated nights in its wind, and its gap is theirs.
-pub spec fn Suspect.is_from(self, all_nights: [Night]) -> Bool {
+pub spec fn Suspect.is_worked_out_from(self, all_nights: [Night]) -> Bool {
   nights = rated_in(all_nights, @wind)
   @running == side(nights, @activity, true)
     and @idle == side(nights, @activity, false)
@@ -308,7 +252,7 @@ pub spec fn Suspect.is_from(self, all_nights: [Night]) -> Bool {
 
 // In order of name.
 pub fn suspects(all_nights: [Night], wind: Wind) -> List<Suspect> {
-  claim every found in result { found.wind == wind and found.is_from(all_nights) }
+  claim every found in result { found.wind == wind and found.is_worked_out_from(all_nights) }
 
   nights = rated_in(all_nights, wind)
   recorded_activities(nights).filter_map(activity => {

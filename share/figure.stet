@@ -179,7 +179,7 @@ pub proof fn rests_on_whole_winds(nights: [Night], activity: Str) {
 }
 
 proof fn part_is_from(shown: WindReport, nights: [Night], activity: Str) {
-  require shown.is_from(nights)
+  require shown.is_worked_out_from(nights)
   require comparison.recorded_activities(comparison.rated_in(nights, shown.wind)) returns _
   claim part_in(shown, activity) == part_from(nights, shown.wind, activity)
 
@@ -219,7 +219,7 @@ spec fn unrecorded_from(nights: [Night], wind: Wind, activity: Str) -> Int {
 }
 
 proof fn unrecorded_is_from(shown: WindReport, nights: [Night], activity: Str) {
-  require shown.is_from(nights)
+  require shown.is_worked_out_from(nights)
   require comparison.recorded_activities(comparison.rated_in(nights, shown.wind)) returns _
   claim unrecorded_in_wind(shown, activity) == unrecorded_from(nights, shown.wind, activity)
 

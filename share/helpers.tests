@@ -1,6 +1,6 @@
 // What the tests in share/ make their dates and nights with. The server's tests have src/helpers/.
 import time { Date }
-import ./comparison { Night }
+import ./comparison { Comparison, Night }
 import ./conditions { Conditions, Wind }
 import ./scale { Score }
 
@@ -27,4 +27,10 @@ pub fn spell(
 ) -> List<Night> {
   running.map(score => night(wind, score, ran: [activity]))
     + idle.map(score => night(wind, score, idle: [activity]))
+}
+
+// One activity's comparison in one wind.
+pub fn compared(nights: [Night], wind: Wind = :west, activity: Str = "Crushing") -> Comparison {
+  copy (comparison.compare_all(nights, wind).first_where(it => it.activity == activity)
+    else panic("not compared"))
 }

@@ -22,10 +22,12 @@ pub data Report { winds: List<WindReport>, unrated: Int, unlogged: Int, logged_l
 
 pub fn of(nights: [Night]) -> Report {
   claim result.winds.map(it => it.wind) == Wind.all
-  claim every shown in result.winds { shown.is_from(nights) }
+  claim every shown in result.winds { shown.is_worked_out_from(nights) }
   claim every shown in result.winds { is_in_order(shown.comparisons) }
   claim every shown in result.winds {
-    every found in shown.comparisons { found.wind == shown.wind and found.rests_on(nights) }
+    every found in shown.comparisons {
+      found.wind == shown.wind and found.shows_only_nights_in(nights)
+    }
   }
 
   claim result.unrated == nights.count(night => night.score is none)
@@ -104,7 +106,7 @@ pub data Headline { wind: Wind, activity: Text, gap: Size, nights_with: Size, ni
 
 // Whether these nights give its activity a clear pattern of worse sleep in its wind, with just
 // these figures.
-pub spec fn Headline.is_from(self, all_nights: [Night]) -> Bool {
+pub spec fn Headline.is_worked_out_from(self, all_nights: [Night]) -> Bool {
   opaque
 
   nights = comparison.rated_in(all_nights, @wind)
@@ -118,12 +120,12 @@ pub spec fn Headline.is_from(self, all_nights: [Night]) -> Bool {
 // The first of these nights' worst combinations, if it's a clear pattern. Every area needs one, so
 // this doesn't make the whole report.
 pub fn headline(nights: [Night]) -> Headline? {
-  claim if result is some(shown) { shown.is_from(nights) }
+  claim if result is some(shown) { shown.is_worked_out_from(nights) }
 
   suspects = Wind.all.flat_map(wind => comparison.suspects(nights, wind))
   worst_first = suspects.sorted_by(it => -(it.running.average else 0))
   found = try worst_first.first_where(it => it.is_clear())
-  prove found.is_from(nights)
+  prove found.is_worked_out_from(nights)
   Headline {
     wind: found.wind,
     activity: found.activity,
@@ -169,10 +171,13 @@ fn rank(found: Comparison) -> (Int, Bool, Int) {
 }
 
 // Whether all that this says of its wind comes from the rated nights in that wind.
-pub spec fn WindReport.is_from(self, all_nights: [Night]) -> Bool {
+pub spec fn WindReport.is_worked_out_from(self, all_nights: [Night]) -> Bool {
   nights = comparison.rated_in(all_nights, @wind)
   names = comparison.recorded_activities(nights)
-  are_compared = every found in @comparisons { found.wind == @wind and found.is_from(all_nights) }
+  are_compared = every found in @comparisons {
+    found.wind == @wind and found.is_worked_out_from(all_nights)
+  }
+
   @night_count == nights.size
     and @average == scale.average(nights.map(night => night.score))
     and is_permutation(@comparisons.map(found => found.activity), names)
@@ -181,9 +186,12 @@ pub spec fn WindReport.is_from(self, all_nights: [Night]) -> Bool {
 }
 
 fn wind_report(all_nights: [Night], wind: Wind) -> WindReport {
-  claim result.wind == wind and result.is_from(all_nights)
+  claim result.wind == wind and result.is_worked_out_from(all_nights)
   claim result.night_count == rated_count(all_nights, wind)
-  claim every found in result.comparisons { found.wind == wind and found.rests_on(all_nights) }
+  claim every found in result.comparisons {
+    found.wind == wind and found.shows_only_nights_in(all_nights)
+  }
+
   claim is_in_order(result.comparisons)
 
   nights = comparison.rated_in(all_nights, wind)
@@ -200,8 +208,8 @@ fn wind_report(all_nights: [Night], wind: Wind) -> WindReport {
 fn ranked_comparisons(nights: [Night], wind: Wind) -> List<Comparison> {
   spec activities = comparison.recorded_activities(comparison.rated_in(nights, wind))
   claim is_permutation(result.map(found => found.activity), activities)
-  claim every found in result { found.is_from(nights) }
-  claim every found in result { found.wind == wind and found.rests_on(nights) }
+  claim every found in result { found.is_worked_out_from(nights) }
+  claim every found in result { found.wind == wind and found.shows_only_nights_in(nights) }
   claim is_in_order(result)
 
   unranked = comparison.compare_all(nights, wind)
