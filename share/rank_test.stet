@@ -1,19 +1,29 @@
 // The statistical test behind "Clear pattern".
 import ./comparison { Dot }
-import ./scale { Score }
 
 // The Mann-Whitney test at 2.5 standard deviations, corrected for ties but not for continuity.
 // It's squared and multiplied out to stay exact, which takes it past an Int within five years.
 pub fn passes(worse: [Dot], better: [Dot]) -> Bool {
-  lead: i128 = worse.sum(dot => {
-    better.count(other => other.score < dot.score) - better.count(other => other.score > dot.score)
-  })
-
-  var tied = Map<Score, i128>()
-  for dot in worse + better { tied.get_or_insert(dot.score, 0) += 1 }
-
+  (worse_at, better_at) = (counts_by_score(worse), counts_by_score(better))
   (m, n) = (i128(worse.size), i128(better.size))
   total = m + n
-  untied = total * total * total - tied.values().sum(count => count * count * count)
+
+  // `lead` is how many more pairs of nights go the worse side's way than the other. Going by score
+  // saves looking at every pair, which "Area by area" has no time for.
+  var lead: i128 = 0, untied = total * total * total, below: i128 = 0
+  for score in 10..=50 {
+    above = n - below - better_at[score]
+    lead += worse_at[score] * (below - above)
+    tied = worse_at[score] + better_at[score]
+    untied -= tied * tied * tied
+    below += better_at[score]
+  }
+
   lead > 0 and 12 * lead * lead * total * (total - 1) >= 25 * m * n * untied
+}
+
+fn counts_by_score(dots: [Dot]) -> [i128; 51] {
+  var counts: [i128; 51] = [0; 51]
+  for dot in dots { counts[dot.score] += 1 }
+  counts
 }

@@ -1,5 +1,6 @@
 import random
 import ./helpers { compared, spell }
+import ./scale { Score }
 
 test "tied scores don't hide a strong pattern" {
   found = compared(spell(:west, List.filled(5, 50) + List.filled(5, 10), List.filled(30, 10)))
