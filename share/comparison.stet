@@ -139,6 +139,27 @@ pub fn Comparison.late_count(self) -> Int {
   @running.nights.count(dot => dot.is_logged_late) + @idle.nights.count(dot => dot.is_logged_late)
 }
 
+// A comparison in brief, if it's a clear pattern of worse sleep. `gap` is in tenths of a point.
+pub data ClearPattern {
+  wind: Wind,
+  activity: Text,
+  gap: Size,
+  nights_with: Size,
+  nights_without: Size,
+}
+
+pub fn Comparison.clear_pattern(self) -> ClearPattern? {
+  :worse(gap) = @verdict else return none
+  if not @is_clear { return none }
+  ClearPattern {
+    wind: @wind,
+    activity: @activity,
+    gap,
+    nights_with: @running.nights.size,
+    nights_without: @idle.nights.size,
+  }
+}
+
 // Whether this is a rated night in the comparison's wind, on one side of it, and is what `dot`
 // shows.
 pub spec fn Night.supports(self, found: Comparison, ran: Bool, dot: Dot) -> Bool {
@@ -183,6 +204,19 @@ spec fn Comparison.sides_are_clear(self) -> Bool {
   }
 }
 
+// Whether these nights give its activity a clear pattern of worse sleep in its wind, with just
+// these figures.
+pub spec fn ClearPattern.is_worked_out_from(self, all_nights: [Night]) -> Bool {
+  opaque
+
+  nights = rated_in(all_nights, @wind)
+  running = side(nights, @activity, true)
+  idle = side(nights, @activity, false)
+  verdict(running, idle) == :worse(@gap)
+    and is_clear(running, idle)
+    and (@nights_with, @nights_without) == (running.nights.size, idle.nights.size)
+}
+
 // Compares each activity that this wind's rated nights record, in order of name.
 pub fn compare_all(all_nights: [Night], wind: Wind) -> List<Comparison> {
   claim result.map(found => found.activity) == recorded_activities(rated_in(all_nights, wind))
@@ -191,7 +225,11 @@ pub fn compare_all(all_nights: [Night], wind: Wind) -> List<Comparison> {
 
   nights = rated_in(all_nights, wind)
   timetables = timetables_for(nights)
-  comparisons = timetables.map(own => compare(nights, timetables, wind, own.activity))
+  comparisons = timetables.map(own => Comparison {
+    ..compare(nights, wind, own.activity),
+    lookalikes: lookalikes.of(own, timetables),
+  })
+
   prove every found in comparisons { found.shows_only_nights_in(all_nights) } by {
     each_dot_is_a_night(found, true, all_nights)
     each_dot_is_a_night(found, false, all_nights)
@@ -206,14 +244,14 @@ proof fn each_dot_is_a_night(found: Comparison, ran: Bool, nights: [Night]) {
   }
 }
 
-fn compare(nights: [RatedNight], timetables: [Timetable], wind: Wind, activity: Str) -> Comparison {
+// `nights` are those in this wind. Finding lookalikes is slow, so that's left to `compare_all`.
+pub fn compare(nights: [RatedNight], wind: Wind, activity: Str) -> Comparison {
   claim result.wind == wind and result.activity == activity
   claim result.running == side(nights, activity, true)
   claim result.idle == side(nights, activity, false)
   claim result.unrecorded == nights.count(night => not night.conditions.did_run.has(activity))
   claim result.verdict == verdict(result.running, result.idle)
   claim result.is_clear == result.sides_are_clear()
-  claim result.lookalikes == lookalikes.of(Timetable(nights, activity), timetables)
 
   // No night leaves a comparison without a trace.
   claim result.running.nights.size + result.idle.nights.size + result.unrecorded == nights.size
@@ -228,38 +266,12 @@ fn compare(nights: [RatedNight], timetables: [Timetable], wind: Wind, activity: 
       :better(_) => is_clear(idle, running)
       else => false
     },
-    lookalikes: lookalikes.of(Timetable(nights, activity), timetables),
+    lookalikes: [],
     running,
     idle,
     unrecorded: nights.size - running.nights.size - idle.nights.size,
     verdict: found,
   }
-}
-
-// An activity that goes with worse sleep, without the parts of its comparison that are slow to work
-// out.
-pub data Suspect { wind: Wind, activity: Text, running: Side, idle: Side, gap: Size }
-
-pub fn Suspect.is_clear(self) -> Bool { is_clear(@running, @idle) }
-
-// Whether its sides are exactly the rated nights in its wind, and its gap is theirs.
-pub spec fn Suspect.is_worked_out_from(self, all_nights: [Night]) -> Bool {
-  nights = rated_in(all_nights, @wind)
-  @running == side(nights, @activity, true)
-    and @idle == side(nights, @activity, false)
-    and verdict(@running, @idle) == :worse(@gap)
-}
-
-// In order of name.
-pub fn suspects(all_nights: [Night], wind: Wind) -> List<Suspect> {
-  claim every found in result { found.wind == wind and found.is_worked_out_from(all_nights) }
-
-  nights = rated_in(all_nights, wind)
-  recorded_activities(nights).filter_map(activity => {
-    (running, idle) = (side(nights, activity, true), side(nights, activity, false))
-    :worse(gap) = verdict(running, idle) else return none
-    some(Suspect { wind, activity, running, idle, gap })
-  })
 }
 
 // The activities that any of these nights records, in order of name.

@@ -21,7 +21,7 @@ test "an activity isn't blamed for mostly running in a bad wind" {
 }
 
 test "a verdict needs three nights on each side, and half a point between them" {
-  expect compare([], [], :west, "Crushing").verdict == :too_few_nights
+  expect compare([], :west, "Crushing").verdict == :too_few_nights
   expect compared(spell(:west, [50, 50], [10, 10, 10])).verdict == :too_few_nights
   expect compared(spell(:west, [50, 50, 50], [10, 10])).verdict == :too_few_nights
   expect compared(spell(:west, [24, 24, 24], [20, 20, 20])).verdict == :about_the_same

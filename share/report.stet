@@ -1,5 +1,5 @@
 // All the findings for some nights, wind by wind.
-import ./comparison { Comparison, Night, RatedNight }
+import ./comparison { ClearPattern, Comparison, Night, RatedNight }
 import ./conditions { Wind }
 import ./scale { Score }
 
@@ -101,38 +101,23 @@ pub proof fn no_clear_pattern_is_hidden(whole: Report, activity: Str) {
   }
 }
 
-// A clear pattern of worse sleep, in brief. `gap` is in tenths of a point.
-pub data Headline { wind: Wind, activity: Text, gap: Size, nights_with: Size, nights_without: Size }
+// The first of these nights' worst combinations, if it's a clear pattern. Every area needs one, so
+// this leaves out the rest of the report. It's the one that `worst` puts first, since both go by
+// `rank`.
+pub fn headline(all_nights: [Night]) -> ClearPattern? {
+  claim if result is some(shown) { shown.is_worked_out_from(all_nights) }
 
-// Whether these nights give its activity a clear pattern of worse sleep in its wind, with just
-// these figures.
-pub spec fn Headline.is_worked_out_from(self, all_nights: [Night]) -> Bool {
-  opaque
-
-  nights = comparison.rated_in(all_nights, @wind)
-  running = comparison.side(nights, @activity, true)
-  idle = comparison.side(nights, @activity, false)
-  comparison.verdict(running, idle) == :worse(@gap)
-    and comparison.is_clear(running, idle)
-    and (@nights_with, @nights_without) == (running.nights.size, idle.nights.size)
+  firsts = Wind.all.filter_map(wind => first_in(all_nights, wind))
+  firsts.min_by(rank)?.clear_pattern()
 }
 
-// The first of these nights' worst combinations, if it's a clear pattern. Every area needs one, so
-// this doesn't make the whole report.
-pub fn headline(nights: [Night]) -> Headline? {
-  claim if result is some(shown) { shown.is_worked_out_from(nights) }
+fn first_in(all_nights: [Night], wind: Wind) -> Comparison? {
+  claim if result?.clear_pattern() is some(shown) { shown.is_worked_out_from(all_nights) }
 
-  suspects = Wind.all.flat_map(wind => comparison.suspects(nights, wind))
-  worst_first = suspects.sorted_by(it => -(it.running.average else 0))
-  found = try worst_first.first_where(it => it.is_clear())
-  prove found.is_worked_out_from(nights)
-  Headline {
-    wind: found.wind,
-    activity: found.activity,
-    gap: found.gap,
-    nights_with: found.running.nights.size,
-    nights_without: found.idle.nights.size,
-  }
+  nights = comparison.rated_in(all_nights, wind)
+  comparison.recorded_activities(nights)
+    .map(activity => comparison.compare(nights, wind, activity))
+    .min_by(rank)
 }
 
 fn ranked(take comparisons: List<Comparison>) -> List<Comparison> {
@@ -147,7 +132,8 @@ spec fn is_in_order(listed: [Comparison]) -> Bool {
 }
 
 // Worse sleep leads, and a comparison with too few nights goes last. Otherwise clear patterns come
-// before those that may be chance, and then the worst sleep comes first.
+// before those that may be chance, and then the worst sleep comes first. Ties go by wind, and then
+// by name.
 spec fn may_come_before(first: Comparison, second: Comparison) -> Bool {
   if (first.verdict is :worse(_)) != (second.verdict is :worse(_)) {
     first.verdict is :worse(_)
@@ -155,19 +141,22 @@ spec fn may_come_before(first: Comparison, second: Comparison) -> Bool {
     second.verdict is :too_few_nights
   } else if first.is_clear != second.is_clear {
     first.is_clear
-  } else {
+  } else if first.running.average != second.running.average {
     (first.running.average else 0) >= (second.running.average else 0)
+  } else {
+    (Int(first.wind), first.activity) <= (Int(second.wind), second.activity)
   }
 }
 
-fn rank(found: Comparison) -> (Int, Bool, Int) {
+// No two of a report's comparisons tie, so it doesn't matter which order they come in.
+fn rank(found: Comparison) -> (Int, Bool, Int, Int, Text) {
   group = match found.verdict {
     :worse(_) => 0
     :about_the_same | :better(_) => 1
     :too_few_nights => 2
   }
 
-  (group, not found.is_clear, -(found.running.average else 0))
+  (group, not found.is_clear, -(found.running.average else 0), Int(found.wind), found.activity)
 }
 
 // Whether all that this says of its wind comes from the rated nights in that wind.

@@ -69,12 +69,12 @@ test "the findings for five years of a hundred activities come in time" {
 }
 
 // What a reader would take from the top of the whole report.
-pub fn read_off(whole: Report) -> Headline? {
+pub fn read_off(whole: Report) -> ClearPattern? {
   worst = whole.worst()
   first = try worst.first()
   :worse(gap) = first.verdict else never
   if not first.is_clear { return none }
-  Headline {
+  ClearPattern {
     wind: first.wind,
     activity: first.activity,
     gap,
@@ -92,8 +92,14 @@ test "a headline is the worst clear pattern, and of equals, the one that's liste
     + spell(:west, [40; 6], [10; 6], activity: "Blasting")
     + spell(:east, [40; 6], [10; 6], activity: "Fans")
     + spell(:east, [40; 5], [10; 6], activity: "Crushing")
-  expect headline(nights)
-    == Headline { wind: :east, activity: "Crushing", gap: 30, nights_with: 5, nights_without: 6 }
+  expect headline(nights) == ClearPattern {
+    wind: :east,
+    activity: "Crushing",
+    gap: 30,
+    nights_with: 5,
+    nights_without: 6,
+  }
+
   expect headline(nights) == read_off(of(nights))
 }
 

@@ -3,8 +3,8 @@ import time { Date }
 import server/backend { Now, User }
 import ../share/area { AreaId, Averages }
 import ../share/calendar
-import ../share/comparison { Night }
-import ../share/report { Headline, Report }
+import ../share/comparison { ClearPattern, Night }
+import ../share/report { Report }
 import ./access
 import ./areas
 import ./state { State }
@@ -60,7 +60,7 @@ export query report_for(user: User, db: State, now: Now, whose: Whose, period: P
   report.of(closed_nights(db, user, now, whose, period))
 }
 
-pub data AreaLine { area: AreaId, headline: Headline? }
+pub data AreaLine { area: AreaId, headline: ClearPattern? }
 
 export query area_lines(user: User, db: State, now: Now, period: Period) -> List<AreaLine> {
   claim succeeds and result.map(line => line.area) == db.areas.all().keys()
