@@ -77,30 +77,6 @@ pub fn Report.worst(self) -> List<Comparison> {
   ranked(@winds.flat_map(it => it.comparisons.filter(found => found.verdict is :worse(_))))
 }
 
-// Those of the worst combinations that are an activity's clear patterns, in the same order.
-pub fn clear_patterns(worst: [Comparison], activity: Str) -> List<Comparison> {
-  worst.filter(found => found.is_clear and found.activity == activity)
-}
-
-// Whatever an activity's figure is, its row hides none of its clear patterns, and makes none up.
-pub proof fn no_clear_pattern_is_hidden(whole: Report, activity: Str) {
-  spec given = clear_patterns(whole.worst(), activity)
-  claim every shown in whole.winds {
-    every found in shown.comparisons {
-      if found.activity == activity and found.is_clear and found.verdict is :worse(_) {
-        given.has(found)
-      }
-    }
-  }
-
-  claim every found in given {
-    found.activity == activity
-      and found.is_clear
-      and found.verdict is :worse(_)
-      and whole.winds.any(shown => shown.comparisons.has(found))
-  }
-}
-
 // The first of these nights' worst combinations, if it's a clear pattern. Every area needs one, so
 // this leaves out the rest of the report. It's the one that `worst` puts first, since both go by
 // `rank`.

@@ -69,7 +69,9 @@ export query area_lines(user: User, db: State, now: Now, period: Period) -> List
   spec closed = closed_nights(db, user, now, :neighbourhood, period)
   spec given = closed.map(night => access.area_averages(db, night.date, now))
   claim succeeds and every line in result {
-    if line.headline is some(shown) { shown.is_worked_out_from(scored_for(line.area, closed, given)) }
+    if line.headline is some(shown) {
+      shown.is_worked_out_from(scored_for(line.area, closed, given))
+    }
   }
 
   // A night that has any area's average has the neighbourhood's, so these are read once for all.

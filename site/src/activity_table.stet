@@ -1,21 +1,20 @@
-// One figure for each activity, over all the winds.
+// One row for each activity, over all the winds.
 import extra/data_table
-import ../../share/comparison { Comparison, min_nights }
-import ../../share/figure { Figure }
-import ../../share/report { Report, clear_patterns }
+import ../../share/activity_row { Row }
+import ../../share/comparison { min_nights }
+import ../../share/report { Report }
 import ../../share/scale { in_points }
 
 pub view ActivityTable(report: Report) {
-  live figures = figure.all_in(report)
-  live worst = report.worst()
+  live rows = activity_row.all_in(report)
   live columns = [
     data_table.column("activity", "Activity", sortable: false, cell_class: "wrap"),
     data_table.column("sleep", "Sleep when it ran", cell_class: "wrap", has_data: false),
     data_table.column("nights", "Nights", cell_class: "wrap", has_data: false),
   ]
-  live table = data_table.table(@figures, row => row.activity, @columns)
+  live table = data_table.table(@rows, row => row.activity, @columns)
 
-  if @figures.is_empty() { return }
+  if @rows.is_empty() { return }
 
   <section class="by-activity">
     <hgroup>
@@ -32,7 +31,7 @@ pub view ActivityTable(report: Report) {
     <data_table.Table table={@table} label="Activity by activity" cards={false} class="figures">
       view cell(row, field) {
         match field {
-          "sleep" => <Sleep row={row} patterns={clear_patterns(@worst, row.activity)}/>
+          "sleep" => <Sleep row={row}/>
           "nights" => <Nights row={row}/>
           else => "{row.activity}"
         }
@@ -42,22 +41,20 @@ pub view ActivityTable(report: Report) {
   </section>
 }
 
-// A figure can average away a wind in which sleep was clearly worse, so those go under it.
-view Sleep(row: Figure, patterns: List<Comparison>) {
+view Sleep(row: Row) {
   match row.verdict {
     :worse(gap) => <b class="danger">"{in_points(gap)} points worse"</b>
     :better(gap) => <b>"{in_points(gap)} points better"</b>
     :about_the_same => "About the same"
     :too_few_nights => <span class="muted">"Too few nights"</span>
   }
-  for found in patterns key found.wind {
-    :worse(gap) = found.verdict else never
+  for pattern in row.clear_patterns key pattern.wind {
     " "
-    <small class="danger">"{in_points(gap)} points worse {found.wind.phrase}"</small>
+    <small class="danger">"{in_points(pattern.gap)} points worse {pattern.wind.phrase}"</small>
   }
 }
 
-view Nights(row: Figure) {
+view Nights(row: Row) {
   if row.verdict != :too_few_nights {
     <span class="count">"{row.nights_with} with,"</span>
     " "

@@ -70,14 +70,24 @@ test "worse leads, then about the same, better and too few nights, and ties go b
   ]
 }
 
+test "a row has its own clear patterns of worse sleep, with the worst sleep first" {
+  nights = spell(:east, [30; 4], [10; 4])
+    + spell(:west, [50; 5], [40; 4])
+    + spell(:calm, [10; 4], [30; 4])
+    + spell(:north, [50; 3], [10; 3])
+    + spell(:south, [50; 4], [10; 4], activity: "Trains")
+  expect all_in(report.of(nights)).map(row => row.clear_patterns.map(it => (it.wind, it.gap)))
+    == [[(:south, 40)], [(:west, 10), (:east, 20)]]
+}
+
 test "an activity that no counted night records has no row" {
   expect rows([]).is_empty()
   expect rows([night(:west, 40), night(:west, none, ran: ["Crushing"])]).is_empty()
 }
 
-// Works a figure out night by night, with no report. Each night that the activity ran is given its
-// own wind's gap.
-fn by_hand(nights: [Night], activity: Str) -> Figure {
+// Works a row out night by night, with no report, apart from its clear patterns. Each night that
+// the activity ran is given its own wind's gap.
+fn by_hand(nights: [Night], activity: Str) -> Row {
   var gaps = List<Int>(), nights_without = 0, logged_late = 0
   for wind in Wind.all {
     [running, idle] = [true, false].map(ran => {
@@ -107,7 +117,15 @@ fn by_hand(nights: [Night], activity: Str) -> Figure {
 
   unrecorded =
     nights.count(it => it.score is not none and it.conditions?.did_run.has(activity) == false)
-  Figure { activity, verdict, nights_with: gaps.size, nights_without, logged_late, unrecorded }
+  Row {
+    activity,
+    verdict,
+    clear_patterns: [],
+    nights_with: gaps.size,
+    nights_without,
+    logged_late,
+    unrecorded,
+  }
 }
 
 fn scores_of(nights: [Night]) -> List<Int> { nights.map(it => Int(it.score else never)) }
@@ -139,7 +157,9 @@ test "each figure is what's worked out by hand from the nights" (seed: u32) {
     }
   })
 
-  expect all_in(report.of(nights)).sorted_by(it => it.activity)
+  expect all_in(report.of(nights))
+      .map(row => Row { ..row, clear_patterns: [] })
+      .sorted_by(it => it.activity)
     == names
       .filter(
         name => nights.any(it => it.score is not none and it.conditions?.did_run.has(name) == true)
