@@ -103,8 +103,8 @@ fn ranked(take comparisons: List<Comparison>) -> List<Comparison> {
   comparisons.sorted_by(rank)
 }
 
-spec fn is_in_order(listed: [Comparison]) -> Bool {
-  every i in 1..listed.size { may_come_before(listed[i - 1], listed[i]) }
+spec fn is_in_order(comparisons: [Comparison]) -> Bool {
+  every i in 1..comparisons.size { may_come_before(comparisons[i - 1], comparisons[i]) }
 }
 
 // Worse sleep leads, and a comparison with too few nights goes last. Otherwise clear patterns come

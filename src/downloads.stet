@@ -12,17 +12,17 @@ import ./state { State }
 // The nights that the neighbourhood's findings come from, so that anyone can check them.
 export query neighbourhood(user: User, db: State, now: Now) -> Text {
   activities = db.activities.all().keys()
-  listed = areas.all(db)
+  all_areas = areas.all(db)
   rows = findings.closed_nights(db, user, now, :neighbourhood, :all_time).map(night => {
     late: Text = if night.is_logged_late { "Yes" } else { "" }
     ["{night.date}", score_cell(night.score)]
-      + area_cells(db, listed, night.date, now)
+      + area_cells(db, all_areas, night.date, now)
       + [wind_cell(night.conditions), late]
       + answer_cells(night.conditions, activities)
   })
 
   heading: List<Text> = ["Night", "Average (1 peaceful to 5 sleepless)"]
-    + listed.map(area => Text("Average: {area.name}"))
+    + all_areas.map(area => Text("Average: {area.name}"))
     + ["Wind from", "Logged late"]
   for_excel(heading + activities, rows)
 }
@@ -53,10 +53,10 @@ pub fn rated_dates(db: State, user: User) -> List<Date> {
 
 fn score_cell(score: Score?) -> Text { score.map(it => scale.in_points(it)) else "" }
 
-fn area_cells(db: State, listed: [Area], night: Date, now: Moment) -> List<Text> {
-  if listed.is_empty() { return [] }
+fn area_cells(db: State, all_areas: [Area], night: Date, now: Moment) -> List<Text> {
+  if all_areas.is_empty() { return [] }
   by_area = access.area_averages(db, night, now)
-  listed.map(area => score_cell(by_area.get(area.id)))
+  all_areas.map(area => score_cell(by_area.get(area.id)))
 }
 
 fn wind_cell(conditions: Conditions?) -> Text { conditions?.wind.short else "" }

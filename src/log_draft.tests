@@ -433,18 +433,18 @@ test "whatever happens while a log is filled in, what was entered is saved for i
     tab.type(css("textarea"), "Belt squeal")
     var marked = Map<Text, Answer>()
     for happening in happenings {
-      listed = admin.send(Server.activities.list())
+      all_activities = admin.send(Server.activities.list())
       match happening {
-        :mark(chore, answer) => if listed.any(
+        :mark(chore, answer) => if all_activities.any(
           it => it.name == chore.title() and not it.is_retired
         ) {
           tab.click("{chore.title()}: {button_for(answer)}")
           marked[chore.title()] = answer
         }
-        :retire(chore) => if listed.any(it => it.name == chore.title()) {
+        :retire(chore) => if all_activities.any(it => it.name == chore.title()) {
           admin.send(Server.activities.set_retired(chore.title(), true))
         }
-        :put_on_list(chore) => if listed.any(it => it.name == chore.title()) {
+        :put_on_list(chore) => if all_activities.any(it => it.name == chore.title()) {
           admin.send(Server.activities.set_retired(chore.title(), false))
         } else {
           admin.send(Server.activities.add(chore.title()))
@@ -462,14 +462,14 @@ test "whatever happens while a log is filled in, what was entered is saved for i
       wait(5s)
     }
 
-    listed = admin.send(Server.activities.list())
-    lost = listed.filter(it => it.is_retired and (marked.get(it.name) else :idle) != :idle)
+    all_activities = admin.send(Server.activities.list())
+    lost = all_activities.filter(it => it.is_retired and (marked.get(it.name) else :idle) != :idle)
     expect tab.texts(css(".left-out")).sorted()
       == lost.map(it => "{it.name} was retired, so it's left out of this log.")
     save_keeping_mine(tab)
     expect form_of(lee, sunday) == LogForm {
       wind: :west,
-      activities: listed
+      activities: all_activities
         .filter(it => not it.is_retired)
         .map(it => ActivityAnswer { name: it.name, answer: marked.get(it.name) else :idle }),
       remark: "Belt squeal",

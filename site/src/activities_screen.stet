@@ -10,7 +10,7 @@ const common_activities: List<Text> = [
 
 view ActivitiesScreen() at "/activities" in Shell {
   live me = await Server.account.me()
-  live listed = await Server.activities.list()
+  live all_activities = await Server.activities.list()
   live may_change = @me.duties.has(:keep_log)
 
   <title>"Activities"</title>
@@ -21,13 +21,13 @@ view ActivitiesScreen() at "/activities" in Shell {
         "The log asks about each of these every night. One that's added counts only on the nights that record it."
       </p>
     </hgroup>
-    if @listed.is_empty() { <p class="empty">"There are no activities yet."</p> }
+    if @all_activities.is_empty() { <p class="empty">"There are no activities yet."</p> }
     <ul class="list">
-      for activity in @listed {
+      for activity in @all_activities {
         <ActivityRow activity={activity} may_change={@may_change}/>
       }
     </ul>
-    if @may_change { <NewActivityForm listed={@listed}/> }
+    if @may_change { <NewActivityForm all_activities={@all_activities}/> }
   </main>
 }
 
@@ -52,9 +52,10 @@ view ActivityRow(activity: Activity, may_change: Bool) {
   </li>
 }
 
-view NewActivityForm(listed: List<Activity>) {
-  live suggestions =
-    common_activities.filter(name => not listed.any(it => it.name.equals_no_case_ascii(name)))
+view NewActivityForm(all_activities: List<Activity>) {
+  live suggestions = common_activities.filter(
+    name => not all_activities.any(it => it.name.equals_no_case_ascii(name))
+  )
 
   <form
     class="card"

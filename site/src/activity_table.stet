@@ -3,7 +3,7 @@ import extra/data_table
 import ../../share/activity_row { Row }
 import ../../share/comparison { min_nights }
 import ../../share/report { Report }
-import ../../share/scale { in_points }
+import ./gap { points_better, points_worse }
 
 pub view ActivityTable(report: Report) {
   live rows = activity_row.all_in(report)
@@ -43,14 +43,14 @@ pub view ActivityTable(report: Report) {
 
 view Sleep(row: Row) {
   match row.verdict {
-    :worse(gap) => <b class="danger">"{in_points(gap)} points worse"</b>
-    :better(gap) => <b>"{in_points(gap)} points better"</b>
+    :worse(gap) => <b class="danger">{points_worse(gap)}</b>
+    :better(gap) => <b>{points_better(gap)}</b>
     :about_the_same => "About the same"
     :too_few_nights => <span class="muted">"Too few nights"</span>
   }
   for pattern in row.clear_patterns key pattern.wind {
     " "
-    <small class="danger">"{in_points(pattern.gap)} points worse {pattern.wind.phrase}"</small>
+    <small class="danger">"{points_worse(pattern.gap)} {pattern.wind.phrase}"</small>
   }
 }
 

@@ -1,17 +1,17 @@
 // A line for each area, since the neighbourhood's findings can hide the homes on one side.
-import ../../share/scale { in_points }
 import ../../src/areas { Area }
 import ../../src/findings { Period }
+import ./gap { points_worse }
 import ./not_fetched { NotFetched }
 
-pub view AreaLines(listed: List<Area>, period: Period) {
+pub view AreaLines(all_areas: List<Area>, period: Period) {
   // This isn't awaited, so that the neighbourhood's findings don't wait for every area's.
   live lines = Server.findings.area_lines(period)
 
   <section class="area-lines">
     <h2>"Area by area"</h2>
     <ul class="list">
-      for area in listed {
+      for area in all_areas {
         <li>
           <div>
             <a class="area-name" href="/findings?area={area.id}&period={period.name}">
@@ -23,7 +23,7 @@ pub view AreaLines(listed: List<Area>, period: Period) {
                 some(line) => if line.headline is some(found) {
                   <span class="badge primary">"Clear pattern"</span>
                   " {found.activity} {found.wind.phrase}: "
-                  <b class="danger">"{in_points(found.gap)} points worse"</b>
+                  <b class="danger">{points_worse(found.gap)}</b>
                   ", from {found.nights_with} nights with it and {found.nights_without} without."
                 } else {
                   <span class="muted">"No clear pattern of worse sleep yet."</span>

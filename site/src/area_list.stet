@@ -6,7 +6,7 @@ import ../../src/areas { Area }
 import ../../src/people { Person }
 import ./layout { Field }
 
-pub view AreaList(listed: List<Area>, everyone: List<Person>) {
+pub view AreaList(all_areas: List<Area>, everyone: List<Person>) {
   <section class="areas">
     <hgroup>
       <h2>"Areas"</h2>
@@ -16,13 +16,13 @@ pub view AreaList(listed: List<Area>, everyone: List<Person>) {
     </hgroup>
     <div class="columns">
       <div class="wide">
-        if listed.is_empty() { <p class="empty">"There are no areas yet."</p> }
+        if all_areas.is_empty() { <p class="empty">"There are no areas yet."</p> }
         <ul class="list">
-          for area in listed {
+          for area in all_areas {
             <AreaRow area={area} households={active_in(everyone, area.name)}/>
           }
         </ul>
-        if not listed.is_empty() { <Unplaced households={active_in(everyone, none)}/> }
+        if not all_areas.is_empty() { <Unplaced households={active_in(everyone, none)}/> }
       </div>
       <NewAreaForm/>
     </div>

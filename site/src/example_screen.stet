@@ -17,6 +17,6 @@ view ExampleScreen() at "/example" in Layout {
     <p class="alert warning">
       "These nights are made up. They show what six months of ratings might look like, and say nothing about your mine."
     </p>
-    <ReportView report={@made_up} is_made_up={true}/>
+    <ReportView report={@made_up} source={:example}/>
   </main>
 }

@@ -1,10 +1,10 @@
 // One activity in one wind: what was found, in words and as a picture.
 import ../../share/comparison { Comparison }
-import ../../share/scale { in_points }
 import ./dot_plot { DotPlot }
-import ./night_list { NightList }
+import ./gap { points_better, points_worse }
 
-pub view FindingCard(found: Comparison, is_made_up: Bool) {
+// `children` go at the foot of the card.
+pub view FindingCard(found: Comparison, children: view()) {
   <article class="card stack finding">
     <div class="heading">
       <h3>"{found.activity} {found.wind.phrase}"</h3>
@@ -19,10 +19,10 @@ pub view FindingCard(found: Comparison, is_made_up: Bool) {
     <p class="verdict">
       match found.verdict {
         :worse(gap) => <span>
-          "Sleep was " <b class="danger">"{in_points(gap)} points worse"</b> " when it ran."
+          "Sleep was " <b class="danger">{points_worse(gap)}</b> " when it ran."
         </span>
         :better(gap) => <span>
-          "Sleep was " <b>"{in_points(gap)} points better"</b> " when it ran."
+          "Sleep was " <b>{points_better(gap)}</b> " when it ran."
         </span>
         :about_the_same => "Sleep was about the same either way."
         :too_few_nights => "Too few nights to say. It takes {comparison.min_nights} with and {comparison.min_nights} without."
@@ -45,6 +45,6 @@ pub view FindingCard(found: Comparison, is_made_up: Bool) {
         "It mostly ran on the same nights as {found.lookalikes.join(" and ")}, so it's hard to tell which matters."
       </p>
     }
-    <NightList found={found} is_made_up={is_made_up}/>
+    children()
   </article>
 }

@@ -6,7 +6,7 @@ import ../../src/findings { Period, Whose }
 import ./area_lines { AreaLines }
 import ./layout { Shell }
 import ./not_fetched { NotFetched }
-import ./report_view { ReportView }
+import ./report_view { ReportView, Source }
 
 table period_label(period: Period) -> Str {
   :all_time => "All nights"
@@ -30,13 +30,18 @@ view FindingsScreen(
   edit period: Period = :all_time,
 ) at "/findings" in Shell {
   live me = await Server.account.me()
-  live listed = await Server.areas.list()
+  live all_areas = await Server.areas.list()
   live shown = chosen(@whose, @area)
 
   // If this were awaited, the last choice's figures would stay until the new one's came.
   live report = Server.findings.report_for(@shown, @period)
-  live has_area_lines = @shown == :neighbourhood and not @listed.is_empty()
-  live heading = if @listed.first_where(it => it.id == @area) is some(found) {
+  live source: Source = match @shown {
+    :neighbourhood => :neighbourhood(has_areas: not @all_areas.is_empty())
+    :area(_) => :area
+    :household => :household
+  }
+
+  live heading = if @all_areas.first_where(it => it.id == @area) is some(found) {
     "Findings for {found.name}"
   } else {
     "Findings"
@@ -76,12 +81,12 @@ view FindingsScreen(
             </button>
           </div>
         }
-        if not @listed.is_empty() {
+        if not @all_areas.is_empty() {
           <select aria-label="Area" value={@area} on.change={show(:neighbourhood, id: value)}>
             <option value="">
               if @shown == :household { "Choose an area" } else { "Whole neighbourhood" }
             </option>
-            for choice in @listed { <option value={choice.id}>{choice.name}</option> }
+            for choice in @all_areas { <option value={choice.id}>{choice.name}</option> }
           </select>
         }
         <select aria-label="Period" value={edit @period}>
@@ -91,7 +96,9 @@ view FindingsScreen(
         </select>
       </div>
     </header>
-    if @has_area_lines { <AreaLines listed={@listed} period={@period}/> }
-    <ReportView report={@report} is_for_area={@shown is :area(_)} is_under_areas={@has_area_lines}/>
+    if @source == :neighbourhood(has_areas: true) {
+      <AreaLines all_areas={@all_areas} period={@period}/>
+    }
+    <ReportView report={@report} source={@source}/>
   </main>
 }

@@ -10,7 +10,7 @@ view Home() at "/" in Shell {
   live me = await Server.account.me()
   live nights = await Server.ratings.open_nights()
   live latest_begun = await Server.ratings.latest_begun()
-  live listed = await Server.areas.list()
+  live all_areas = await Server.areas.list()
 
   <main class="flow">
     if @me.duties.has(:rate) {
@@ -18,7 +18,7 @@ view Home() at "/" in Shell {
         nights={@nights}
         latest_begun={@latest_begun}
         area={@me.area}
-        has_areas={not @listed.is_empty()}
+        has_areas={not @all_areas.is_empty()}
       />
     } else {
       <LiaisonDesk/>

@@ -20,12 +20,18 @@ const coordinator_warning = "A coordinator could work out a household's ratings,
 
 view PeopleScreen() at "/people" in Shell {
   live everyone = await Server.people.list()
-  live listed = await Server.areas.list()
+  live all_areas = await Server.areas.list()
   live columns = [
     data_table.column("name", "Name"),
     data_table.column("email", "Email"),
     data_table.column("role", "Role", width: 120),
-    data_table.column("area", "Area", hidden: @listed.is_empty(), width: 120, cell_class: "wrap"),
+    data_table.column(
+      "area",
+      "Area",
+      hidden: @all_areas.is_empty(),
+      width: 120,
+      cell_class: "wrap",
+    ),
     data_table.column("status", "Status", width: 110, has_data: false),
     data_table.actions_column("Changes"),
   ]
@@ -50,15 +56,17 @@ view PeopleScreen() at "/people" in Shell {
             match field {
               "role" => "{role_label(person.role)}"
               "status" => <Status person={person}/>
-              "actions" => if person.may_change { <Changes person={person} listed={@listed}/> }
+              "actions" => if person.may_change {
+                <Changes person={person} all_areas={@all_areas}/>
+              }
               else => "{@table.cell_text(person, field)}"
             }
           }
         </data_table.Table>
       </div>
-      <InviteForm listed={@listed}/>
+      <InviteForm all_areas={@all_areas}/>
     </div>
-    <AreaList listed={@listed} everyone={@everyone}/>
+    <AreaList all_areas={@all_areas} everyone={@everyone}/>
   </main>
 }
 
@@ -72,7 +80,7 @@ view Status(person: Person) {
   }
 }
 
-view Changes(person: Person, listed: List<Area>) {
+view Changes(person: Person, all_areas: List<Area>) {
   fn give(role: Role) {
     if role != :coordinator
         or await dialog.confirm(
@@ -87,7 +95,7 @@ view Changes(person: Person, listed: List<Area>) {
   <menus.Menu class="ghost icon" aria-label="Change {person.email}">
     view label() { <Icon name={icons.ellipsis}/> }
     if person.role == :resident {
-      for area in listed if area.name != person.area {
+      for area in all_areas if area.name != person.area {
         <MenuItem on.click={await Server.people.set_area(person.id, area.id)}>
           <span class="area-name">"Put in {area.name}"</span>
         </MenuItem>
@@ -112,7 +120,7 @@ view Changes(person: Person, listed: List<Area>) {
   </menus.Menu>
 }
 
-view InviteForm(listed: List<Area>) {
+view InviteForm(all_areas: List<Area>) {
   <form
     class="card"
     on.submit={
@@ -130,12 +138,12 @@ view InviteForm(listed: List<Area>) {
         for role in Role.all { <option value={role}>{role_label(role)}</option> }
       </select>
     </label>
-    if not listed.is_empty() {
+    if not all_areas.is_empty() {
       <label>
         "Their area"
         <select name="area">
           <option value="">"None"</option>
-          for area in listed { <option value={area.id}>{area.name}</option> }
+          for area in all_areas { <option value={area.id}>{area.name}</option> }
         </select>
       </label>
     }

@@ -1,46 +1,49 @@
 // A report, whichever nights it's from.
 import widgets/tooltips
 import ../../share/calendar
-import ../../share/comparison
+import ../../share/comparison { Comparison }
 import ../../share/conditions { Wind }
 import ../../share/report { Report }
 import ../../share/scale
 import ./activity_table { ActivityTable }
 import ./finding_card { FindingCard }
+import ./night_list { NightList }
 import ./no_average { WhyNoAverage }
 import ./wind_by_wind { WindByWind }
 
 const headline_count = 4
 
-// `report` is none until it has come. `is_under_areas` says that it's the neighbourhood's, and
-// comes after a line for each area.
-pub view ReportView(
-  report: Report?,
-  is_made_up: Bool = false,
-  is_for_area: Bool = false,
-  is_under_areas: Bool = false,
-) {
+// Whose nights a report is from. The neighbourhood's comes after a line for each area, if it has
+// any.
+pub type Source = neighbourhood(has_areas: Bool) | area | household | example
+
+// `report` is none until it has come.
+pub view ReportView(report: Report?, source: Source) {
   // These are here so that they last from one report to the next.
   var shows_all = false
   var picked_wind: Wind? = none
 
   shown = report else return
 
-  <Worst
-    report={shown}
-    shows_all={edit @shows_all}
-    is_made_up={is_made_up}
-    is_under_areas={is_under_areas}
-  />
+  <Worst report={shown} shows_all={edit @shows_all} source={source}>
+    view card(found) { <Card found={found} source={source}/> }
+  </Worst>
   <ActivityTable report={shown}/>
   if shown.night_count() > 0 {
-    <WindByWind report={shown} picked={edit @picked_wind} is_made_up={is_made_up}/>
+    <WindByWind report={shown} picked={edit @picked_wind}>
+      view card(found) { <Card found={found} source={source}/> }
+    </WindByWind>
   }
-  <Method report={shown} is_for_area={is_for_area}/>
+  <Method report={shown} source={source}/>
   <tooltips.Tooltips/>
 }
 
-view Worst(report: Report, edit shows_all: Bool, is_made_up: Bool, is_under_areas: Bool) {
+// A made-up night has no screen to link to.
+view Card(found: Comparison, source: Source) {
+  <FindingCard found={found}><NightList found={found} has_links={source != :example}/></FindingCard>
+}
+
+view Worst(report: Report, edit shows_all: Bool, source: Source, card: view(Comparison)) {
   live worst = report.worst()
 
   <section class="worst">
@@ -52,7 +55,7 @@ view Worst(report: Report, edit shows_all: Bool, is_made_up: Bool, is_under_area
       <div class="empty">
         <p>
           "Nothing stands out so far"
-          if is_under_areas { " for the neighbourhood as a whole" }
+          if source == :neighbourhood(has_areas: true) { " for the neighbourhood as a whole" }
           ". A finding takes {comparison.min_nights} nights with an activity and {comparison.min_nights} without it, all in the same wind."
         </p>
         <a href="/example">"See an example of the findings"</a>
@@ -60,7 +63,7 @@ view Worst(report: Report, edit shows_all: Bool, is_made_up: Bool, is_under_area
     }
     <div class="cards">
       for i, found in @worst key "{found.wind.name} {found.activity}" {
-        if @shows_all or i < headline_count { <FindingCard found={found} is_made_up={is_made_up}/> }
+        if @shows_all or i < headline_count { card(found) }
       }
     </div>
     if @worst.size > headline_count and not @shows_all {
@@ -71,14 +74,14 @@ view Worst(report: Report, edit shows_all: Bool, is_made_up: Bool, is_under_area
   </section>
 }
 
-view Method(report: Report, is_for_area: Bool) {
+view Method(report: Report, source: Source) {
   <section>
     <h2>"What these findings rest on"</h2>
     <dl class="stats">
       <div><dt>"Nights counted"</dt><dd>"{report.night_count()}"</dd></div>
       <div>
         <dt>
-          if is_for_area { "Left out: no average" } else { "Left out: not rated" }
+          if source == :area { "Left out: no average" } else { "Left out: not rated" }
         </dt>
         <dd>"{report.unrated}"</dd>
       </div>
@@ -90,7 +93,7 @@ view Method(report: Report, is_for_area: Bool) {
     <ul class="method">
       <li>
         <b>"A blank is never a peaceful night."</b>
-        if is_for_area {
+        if source == :area {
           " An area's score for a night is the average of the households that were in it then, and rated it. "
           <WhyNoAverage/>
         } else {

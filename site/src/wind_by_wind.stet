@@ -2,15 +2,14 @@
 import fields
 import extra/data_table
 import widgets/tabs
-import ../../share/comparison { min_nights }
+import ../../share/comparison { Comparison, min_nights }
 import ../../share/conditions { Wind }
 import ../../share/report { Mix, Report, WindReport }
 import ../../share/scale { Score }
-import ./finding_card { FindingCard }
 import ./score_chip { ScaleKey, ScoreChip }
 import ./wind_rose { WindRose }
 
-pub view WindByWind(report: Report, edit picked: Wind?, is_made_up: Bool) {
+pub view WindByWind(report: Report, edit picked: Wind?, card: view(Comparison)) {
   live commonest = report.winds.max_by(it => it.night_count)?.wind else :calm
   live wind = @picked else (report.worst().first()?.wind else @commonest)
 
@@ -46,9 +45,7 @@ pub view WindByWind(report: Report, edit picked: Wind?, is_made_up: Bool) {
         </div>
       </div>
       <div class="cards" key={shown.wind}>
-        for found in shown.comparisons key found.activity {
-          <FindingCard found={found} is_made_up={is_made_up}/>
-        }
+        for found in shown.comparisons key found.activity { card(found) }
       </div>
     </tabs.Panel>
   </section>
