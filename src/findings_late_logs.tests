@@ -4,7 +4,8 @@ import test_tabs { css }
 import server/scenarios { move_clock }
 import ./findings
 import ./main { play }
-import ./mine_log { LogForm }
+import ./log_draft { LogDraft }
+import ./mine_log
 import ./helpers/days { sunday, sunday_plus }
 import ./helpers/readings { top_figures }
 import ./helpers/stories { after_eleven_nights, after_one_late_log }
@@ -46,7 +47,7 @@ test "the findings say how many of their nights were logged late" with test_tabs
 
     (third, sixth) = (sunday_plus(2), sunday_plus(5))
     shown = lee.send(Server.mine_log.sheet(third)).form
-    remarked = Edit.of(shown, LogForm { ..shown, remark: "Belt squeal" })
+    remarked = Edit.of(shown, LogDraft { ..shown, remark: "Belt squeal" })
     _ = lee.send(Server.mine_log.save(third, remarked, "Left it out"))
     tab.reload()
     expect tab.texts(css(".stats .logged-late dd")) == ["1"]

@@ -4,7 +4,6 @@ import server/scenarios { TestClient, becomes_true, wait }
 import ../share/calendar
 import ./activities
 import ./main { play }
-import ./mine_log { ActivityAnswer, Answer, LogForm }
 import ./helpers/accounts { liaison_with_list, sign_in_by_form, signed_in }
 import ./helpers/days { friday, monday, saturday, sunday }
 import ./helpers/readings { answers, reasons }
@@ -100,7 +99,7 @@ test "an activity that's retired while it's being logged is left out, and the re
     wait(5s)
     expect tab.is_visible("Crushing was retired, so it's left out of this log.")
     save_keeping_mine(tab)
-    expect form_of(lee, sunday) == LogForm {
+    expect form_of(lee, sunday) == LogDraft {
       wind: :west,
       activities: [ActivityAnswer { name: "Train loading", answer: :ran }],
       remark: "Belt squeal",
@@ -220,7 +219,7 @@ fn half_fill(tab: BrowserTab) {
   tab.type(remarks, "Belt squeal")
 }
 
-const half_filled = LogForm {
+const half_filled = LogDraft {
   wind: :west,
   activities: ["Crushing", "Train loading"].map(name => ActivityAnswer { name, answer: :ran }),
   remark: "Belt squeal",
@@ -467,7 +466,7 @@ test "whatever happens while a log is filled in, what was entered is saved for i
     expect tab.texts(css(".left-out")).sorted()
       == lost.map(it => "{it.name} was retired, so it's left out of this log.")
     save_keeping_mine(tab)
-    expect form_of(lee, sunday) == LogForm {
+    expect form_of(lee, sunday) == LogDraft {
       wind: :west,
       activities: all_activities
         .filter(it => not it.is_retired)

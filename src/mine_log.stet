@@ -6,30 +6,18 @@ import server/backend { Now, Tx, User }
 import ../share/calendar
 import ../share/conditions { Conditions, Wind }
 import ./access
+import ./log_draft { LogDraft }
 import ./state { LogVersion, Note, State }
 
 pub type Answer = ran | idle | unknown
 
 pub data ActivityAnswer { key name: Text, answer: Answer }
 
-// An answer for an activity that was then retired. It has no key, or a draft would take it for the
-// row that has gone, and wouldn't put it back.
-pub data LeftOut { name: Text, answer: Answer }
+// What the log says of a night, with an answer for each activity that it asks about. `wind` is none
+// until the night has been logged.
+pub data NightLog { wind: Wind?, activities: List<ActivityAnswer>, remark: Note }
 
-// What the liaison fills in. `wind` is none until the night has been logged. `left_out` is never
-// saved, and is here so that the page's draft keeps it with the rest.
-pub data LogForm {
-  wind: Wind?,
-  activities: List<ActivityAnswer>,
-  remark: Note,
-  left_out: List<LeftOut> = [],
-}
-
-fn LogForm.is_same_log(self, other: LogForm) -> Bool {
-  @wind == other.wind and @activities == other.activities and @remark == other.remark
-}
-
-pub data LogSheet { date: Date, form: LogForm, needs_reason: Bool }
+pub data LogSheet { date: Date, form: LogDraft, needs_reason: Bool }
 
 // `unlogged` has the earlier nights that still need a log, newest first.
 pub data Desk { last_night: Date, unlogged: List<Date> }
@@ -55,7 +43,7 @@ export query sheet(user: User, db: State, now: Now, night: Date) -> LogSheet {
   access.check_may_log(user.role, night, now)
   LogSheet {
     date: night,
-    form: current_form(db, night),
+    form: LogDraft(current_log(db, night)),
     needs_reason: needs_reason(db, night, now),
   }
 }
@@ -64,30 +52,27 @@ export mutation save(
   edit db: State,
   edit tx: Tx,
   night: Date,
-  change: Edit<LogForm>,
+  change: Edit<LogDraft>,
   reason: Note = "",
-) -> LogForm {
+) -> LogDraft {
   // If anything at all was entered, a save that succeeds has recorded all of it.
-  spec shown = current_form(old db, night)
-  claim if succeeds
-      and (LogForm { ..change.over(shown), left_out: [] } != shown or not reason.is_empty()) {
+  spec shown = current_log(old db, night)
+  claim if succeeds and (entered(change, shown) != shown or not reason.is_empty()) {
     db.latest_log(night) is some(version)
-      and records(version.conditions, change.over(shown))
-      and version.remark == change.over(shown).remark
+      and records(version.conditions, entered(change, shown))
+      and version.remark == entered(change, shown).remark
       and version.reason == reason
   }
 
   // It takes a change to add a version.
-  claim if succeeds and LogForm { ..change.over(shown), left_out: [] } == shown {
-    identical(db.log, old db.log)
-  }
+  claim if succeeds and entered(change, shown) == shown { identical(db.log, old db.log) }
 
   access.check_may_log(tx.role, night, tx.now)
-  current = current_form(db, night)
-  typed = change.over(current)
+  current = current_log(db, night)
+  typed = change.over(LogDraft(current)).log()
   conditions = conditions_in(typed, current)
-  if typed.is_same_log(current) {
-    if reason.is_empty() { return current }
+  if typed == current {
+    if reason.is_empty() { return LogDraft(current) }
     fail calls.invalid("Nothing was changed. An explanation can go under Remarks.")
   }
 
@@ -104,7 +89,12 @@ export mutation save(
   }
 
   db.log.insert((night, db.next_version_number(night)), version)
-  current_form(db, night)
+  LogDraft(current_log(db, night))
+}
+
+// The log that the liaison made of the one that they were shown.
+spec fn entered(change: Edit<LogDraft>, shown: NightLog) -> NightLog fails calls.CallError {
+  change.over(LogDraft(shown)).log()
 }
 
 // Once a night has closed, the liaison can see its average, and so what a change would do to the
@@ -113,9 +103,9 @@ fn needs_reason(db: State, night: Date, now: Moment) -> Bool {
   db.log.count_under(night) > 0 and calendar.stage(night, now) == :closed
 }
 
-// A new form starts with nothing running. In a saved one, an activity that was added since is
+// A new log starts with nothing running. In a saved one, an activity that was added since is
 // unknown, so that correcting something else doesn't record it as idle.
-fn current_form(db: State, night: Date) -> LogForm {
+fn current_log(db: State, night: Date) -> NightLog {
   saved = db.latest_log(night)
   var activities = List<ActivityAnswer>()
   for name, activity in db.activities.all().to_map() {
@@ -127,7 +117,7 @@ fn current_form(db: State, night: Date) -> LogForm {
     })
   }
 
-  LogForm { wind: saved?.conditions.wind, activities, remark: saved?.remark else "" }
+  NightLog { wind: saved?.conditions.wind, activities, remark: saved?.remark else "" }
 }
 
 table answer_for(did_run: Bool?) -> Answer {
@@ -137,7 +127,7 @@ table answer_for(did_run: Bool?) -> Answer {
 }
 
 // "Not known" is saved as no answer at all, and never as "Didn't run".
-spec fn records(conditions: Conditions, typed: LogForm) -> Bool {
+spec fn records(conditions: Conditions, typed: NightLog) -> Bool {
   typed.wind == conditions.wind
     and (every name, did_run in conditions.did_run {
       typed.activities.has(ActivityAnswer { name, answer: if did_run { :ran } else { :idle } })
@@ -145,7 +135,7 @@ spec fn records(conditions: Conditions, typed: LogForm) -> Bool {
     and every row in typed.activities { row.answer == :unknown or conditions.did_run.has(row.name) }
 }
 
-fn conditions_in(typed: LogForm, offered: LogForm) -> Conditions {
+fn conditions_in(typed: NightLog, offered: NightLog) -> Conditions {
   claim if succeeds { records(result, typed) }
 
   wind = typed.wind else fail calls.invalid("Choose where the wind blew from.", field: "wind")

@@ -39,7 +39,7 @@ test "a log needs a wind, the listed activities and a night that's over" {
     blank = form_of(lee, sunday)
     expect lee.send(Server.mine_log.save(sunday, Edit.of(blank, blank), "")) fails e
       and e.message == "Choose where the wind blew from."
-    made_up = LogForm {
+    made_up = LogDraft {
       wind: :calm,
       activities: [ActivityAnswer { name: "Frogs", answer: :ran }],
       remark: "",

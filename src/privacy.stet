@@ -13,7 +13,8 @@ import ./activities { ActivityName }
 import ./areas { AreaName }
 import ./downloads
 import ./findings { Period, Whose }
-import ./mine_log { LogForm }
+import ./log_draft { LogDraft }
+import ./mine_log
 import ./nights
 import ./ratings { OwnNight }
 import ./reminders
@@ -170,7 +171,7 @@ pub type Mutation =
   | rate(Date, Rating)
   | set_note(Date, Edit<Note>)
   | take_back(Seen<OwnNight>)
-  | save_log(Date, Edit<LogForm>, Note)
+  | save_log(Date, Edit<LogDraft>, Note)
   | add_activity(ActivityName)
   | set_retired(Text, Bool)
   | set_reminder(Bool)

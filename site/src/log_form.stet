@@ -6,7 +6,9 @@ import time { Date }
 import widgets/toasts
 import ../../share/conditions { Wind }
 import ../../share/dates
-import ../../src/mine_log { ActivityAnswer, Answer, LeftOut, LogSheet }
+import ../../src/log_draft { LogDraft }
+import ../../src/mine_log { ActivityAnswer, Answer, LogSheet }
+import ./draft_answers
 import ./layout { Field }
 import ./wind_arrow { WindArrow }
 
@@ -42,33 +44,12 @@ pub live half_filled_nights = Set.of(
 view SheetEditor(sheet: LogSheet) {
   var draft = Draft.of(sheet.form)
   live is_logged = sheet.form.wind is not none
-  live left_out = @draft.left_out.value() else never
 
-  // The draft would keep a retired row that has been answered, and the server would refuse it. The
-  // answer is set aside, so that it doesn't turn into "Didn't run" if the activity is brought back.
   task follow_the_list {
     restart on @draft, sheet.form
 
     await next_draw()  // By then the draft has dropped any retired row that wasn't answered.
-    for i in reverse 0..@draft.activities.size {
-      ActivityAnswer { name, answer } = @draft.activities[i].value() else never
-      if not sheet.form.activities.any(it => it.name == name) {
-        @draft.left_out.push(Draft.of(LeftOut { name, answer }))
-        _ = @draft.activities.remove(i)
-      }
-    }
-
-    for i, row in sheet.form.activities {
-      // A draft that has had a row removed comes back without any that were added meanwhile.
-      if not @draft.activities.any(it => it.name.text() == row.name) {
-        @draft.activities.insert(i, Draft.of(row))
-      }
-
-      if @left_out.find_where(it => it.name == row.name) is some(at) {
-        @draft.activities[i].answer.set(@left_out[at].answer)
-        _ = @draft.left_out.remove(at)
-      }
-    }
+    draft_answers.follow_the_list(edit @draft, sheet.form.activities)
   }
 
   <form
@@ -91,30 +72,8 @@ view SheetEditor(sheet: LogSheet) {
       }
     </header>
     <div class="questions">
-      <fieldset name="wind">
-        <legend>"The wind blew mostly from"</legend>
-        <div class="compass">
-          for wind in compass {
-            <label class="option">
-              <input type="radio" aria-label={wind.label} value={wind} checked={edit @draft.wind}/>
-              <WindArrow wind={wind}/>
-              {wind.short}
-            </label>
-          }
-        </div>
-      </fieldset>
-      <div class="stack">
-        <p class="legend">"What ran during the night"</p>
-        if @draft.activities.is_empty() {
-          <p class="empty"><a href="/activities">"Add the mine's activities first"</a></p>
-        }
-        for i, row in @draft.activities { <AnswerRow row={edit @draft.activities[i]}/> }
-        for row in @left_out key row.name {
-          <p class="alert warning left-out" role="status">
-            "{row.name} was retired, so it's left out of this log."
-          </p>
-        }
-      </div>
+      <WindChoice chosen={edit @draft.wind}/>
+      <Answers draft={edit @draft}/>
     </div>
     <label>
       "Remarks (optional)"
@@ -140,6 +99,36 @@ view SheetEditor(sheet: LogSheet) {
       }
     </footer>
   </form>
+}
+
+view WindChoice(edit chosen: Draft<Wind?>) {
+  <fieldset name="wind">
+    <legend>"The wind blew mostly from"</legend>
+    <div class="compass">
+      for wind in compass {
+        <label class="option">
+          <input type="radio" aria-label={wind.label} value={wind} checked={edit @chosen}/>
+          <WindArrow wind={wind}/>
+          {wind.short}
+        </label>
+      }
+    </div>
+  </fieldset>
+}
+
+view Answers(edit draft: Draft<LogDraft>) {
+  <div class="stack">
+    <p class="legend">"What ran during the night"</p>
+    if @draft.activities.is_empty() {
+      <p class="empty"><a href="/activities">"Add the mine's activities first"</a></p>
+    }
+    for i, row in @draft.activities { <AnswerRow row={edit @draft.activities[i]}/> }
+    for row in draft_answers.set_aside_in(@draft) key row.name {
+      <p class="alert warning left-out" role="status">
+        "{row.name} was retired, so it's left out of this log."
+      </p>
+    }
+  </div>
 }
 
 view AnswerRow(edit row: Draft<ActivityAnswer>) {

@@ -5,7 +5,8 @@ import server/scenarios { TestClient, move_clock }
 import ../../share/conditions { Wind }
 import ../../share/scale { Rating }
 import ../activities
-import ../mine_log { ActivityAnswer, LogForm }
+import ../log_draft { LogDraft }
+import ../mine_log { ActivityAnswer }
 import ../ratings
 import ../state { Note }
 import ./accounts { add_west_and_east, east, households, households_in, liaison_with_list, west }
@@ -59,19 +60,19 @@ pub fn rate_night(homes: [TestClient], night: Date, points: [Int]) {
   }
 }
 
-pub fn form_of(keeper: TestClient, night: Date) -> LogForm {
+pub fn form_of(keeper: TestClient, night: Date) -> LogDraft {
   keeper.send(Server.mine_log.sheet(night)).form
 }
 
 // The edit that logs this wind, with just these activities running.
-pub fn log_edit(keeper: TestClient, night: Date, wind: Wind, running: [Text]) -> Edit<LogForm> {
+pub fn log_edit(keeper: TestClient, night: Date, wind: Wind, running: [Text]) -> Edit<LogDraft> {
   shown = form_of(keeper, night)
   answers = shown.activities.map(row => ActivityAnswer {
     name: row.name,
     answer: if running.has(row.name) { :ran } else { :idle },
   })
 
-  Edit.of(shown, LogForm { wind, activities: answers, remark: "" })
+  Edit.of(shown, LogDraft { wind, activities: answers, remark: "" })
 }
 
 pub fn log_night(keeper: TestClient, night: Date, wind: Wind, running: [Text], reason: Note = "") {
@@ -82,6 +83,6 @@ pub fn log_night(keeper: TestClient, night: Date, wind: Wind, running: [Text], r
 pub fn log_as_unknown(keeper: TestClient, night: Date) {
   shown = form_of(keeper, night)
   unknown = shown.activities.map(row => ActivityAnswer { name: row.name, answer: :unknown })
-  change = Edit.of(shown, LogForm { ..shown, activities: unknown })
+  change = Edit.of(shown, LogDraft { ..shown, activities: unknown })
   _ = keeper.send(Server.mine_log.save(night, change, "Not sure"))
 }
