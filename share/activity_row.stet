@@ -215,13 +215,13 @@ pub proof fn no_clear_pattern_is_hidden(whole: Report, activity: Str) {
   }
 
   claim every pattern in given {
-    any shown in whole.winds {
-      any found in shown.comparisons {
-        found.activity == activity
-          and found.wind == pattern.wind
-          and found.is_clear
-          and found.verdict == :worse(pattern.gap)
-      }
+    any found in whole.worst() {
+      found.activity == activity
+        and found.wind == pattern.wind
+        and found.is_clear
+        and found.verdict == :worse(pattern.gap)
     }
   }
+
+  claim every found in whole.worst() { whole.winds.any(shown => shown.comparisons.has(found)) }
 }

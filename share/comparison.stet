@@ -188,12 +188,17 @@ pub spec fn Comparison.is_worked_out_from(self, all_nights: [Night]) -> Bool {
   opaque
 
   nights = rated_in(all_nights, @wind)
+  @compares(nights)
+    and @lookalikes == lookalikes.of(Timetable(nights, @activity), timetables_for(nights))
+}
+
+// The same of its wind's rated nights, apart from the warning.
+pub spec fn Comparison.compares(self, nights: [RatedNight]) -> Bool {
   @running == side(nights, @activity, true)
     and @idle == side(nights, @activity, false)
     and @unrecorded == nights.count(night => not night.conditions.did_run.has(@activity))
     and @verdict == verdict(@running, @idle)
     and @is_clear == @sides_are_clear()
-    and @lookalikes == lookalikes.of(Timetable(nights, @activity), timetables_for(nights))
 }
 
 spec fn Comparison.sides_are_clear(self) -> Bool {
@@ -225,11 +230,7 @@ pub fn compare_all(all_nights: [Night], wind: Wind) -> List<Comparison> {
 
   nights = rated_in(all_nights, wind)
   timetables = timetables_for(nights)
-  comparisons = timetables.map(own => Comparison {
-    ..compare(nights, wind, own.activity),
-    lookalikes: lookalikes.of(own, timetables),
-  })
-
+  comparisons = timetables.map(own => compare_in_full(nights, timetables, wind, own.activity))
   prove every found in comparisons { found.shows_only_nights_in(all_nights) } by {
     each_dot_is_a_night(found, true, all_nights)
     each_dot_is_a_night(found, false, all_nights)
@@ -244,19 +245,33 @@ proof fn each_dot_is_a_night(found: Comparison, ran: Bool, nights: [Night]) {
   }
 }
 
-// `nights` are those in this wind. Finding lookalikes is slow, so that's left to `compare_all`.
+fn compare_in_full(
+  nights: [RatedNight],
+  timetables: [Timetable],
+  wind: Wind,
+  activity: Str,
+) -> Comparison {
+  claim result.wind == wind and result.activity == activity and result.compares(nights)
+  claim result.lookalikes == lookalikes.of(Timetable(nights, activity), timetables)
+
+  Comparison {
+    ..compare(nights, wind, activity),
+    lookalikes: lookalikes.of(Timetable(nights, activity), timetables),
+  }
+}
+
+// `nights` are those in this wind. This leaves out the lookalikes, which are slow to find.
 pub fn compare(nights: [RatedNight], wind: Wind, activity: Str) -> Comparison {
-  claim result.wind == wind and result.activity == activity
-  claim result.running == side(nights, activity, true)
-  claim result.idle == side(nights, activity, false)
-  claim result.unrecorded == nights.count(night => not night.conditions.did_run.has(activity))
-  claim result.verdict == verdict(result.running, result.idle)
-  claim result.is_clear == result.sides_are_clear()
+  claim result.wind == wind and result.activity == activity and result.compares(nights)
 
   // No night leaves a comparison without a trace.
   claim result.running.nights.size + result.idle.nights.size + result.unrecorded == nights.size
 
   (running, idle) = (side(nights, activity, true), side(nights, activity, false))
+  prove running.nights.size
+      + idle.nights.size
+      + nights.count(night => not night.conditions.did_run.has(activity))
+    == nights.size
   found = verdict(running, idle)
   Comparison {
     wind,

@@ -11,19 +11,19 @@ pub fn passes(worse: [Dot], better: [Dot]) -> Bool {
   // `lead` is how many more pairs of nights go the worse side's way than the other. Going by score
   // saves looking at every pair, which "Area by area" has no time for.
   var lead: i128 = 0, untied = total * total * total, below: i128 = 0
-  for score in 10..=50 {
-    above = n - below - better_at[score]
+  for score, in_better in better_at {
+    above = n - below - in_better
     lead += worse_at[score] * (below - above)
-    tied = worse_at[score] + better_at[score]
+    tied = worse_at[score] + in_better
     untied -= tied * tied * tied
-    below += better_at[score]
+    below += in_better
   }
 
   lead > 0 and 12 * lead * lead * total * (total - 1) >= 25 * m * n * untied
 }
 
-fn counts_by_score(dots: [Dot]) -> [i128; 51] {
-  var counts: [i128; 51] = [0; 51]
+fn counts_by_score(dots: [Dot]) -> List<i128> {
+  var counts = List.filled(51, i128(0))
   for dot in dots { counts[dot.score] += 1 }
   counts
 }

@@ -84,11 +84,15 @@ pub fn headline(all_nights: [Night]) -> ClearPattern? {
   claim if result is some(shown) { shown.is_worked_out_from(all_nights) }
 
   firsts = Wind.all.filter_map(wind => first_in(all_nights, wind))
-  firsts.min_by(rank)?.clear_pattern()
+  found = try firsts.min_by(rank)
+  prove found.compares(comparison.rated_in(all_nights, found.wind))
+  found.clear_pattern()
 }
 
 fn first_in(all_nights: [Night], wind: Wind) -> Comparison? {
-  claim if result?.clear_pattern() is some(shown) { shown.is_worked_out_from(all_nights) }
+  claim if result is some(found) {
+    found.wind == wind and found.compares(comparison.rated_in(all_nights, wind))
+  }
 
   nights = comparison.rated_in(all_nights, wind)
   comparison.recorded_activities(nights)
