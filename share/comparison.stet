@@ -298,7 +298,27 @@ pub fn recorded_activities(nights: [RatedNight]) -> List<Text> {
   claim every name in result { nights.any(night => night.conditions.did_run.has(name)) }
   claim every i in 1..result.size { result[i - 1] < result[i] }
 
-  Set.of(nights.flat_map(night => night.conditions.did_run.keys())).keys().sorted()
+  // Most nights record the same activities, so a name is only copied the first time.
+  var names = Set<Text>()
+  for done, night in nights {
+    invariant every name: Text {
+      names.has(name) == nights[..done].any(it => it.conditions.did_run.has(name))
+    }
+
+    add_recorded(edit names, night.conditions)
+  }
+
+  names.keys().sorted()
+}
+
+fn add_recorded(edit names: Set<Text>, conditions: Conditions) {
+  claim every name: Text {
+    names.has(name) == ((old names).has(name) or conditions.did_run.has(name))
+  }
+
+  for name, _ in conditions.did_run {
+    if not names.has(name) { names.add(name) }
+  }
 }
 
 // Adding, removing or changing nights that are unrated, or had another wind, does nothing at all to
