@@ -109,7 +109,7 @@ Times are Australian Eastern Standard Time.
 ### Names
 - Two activities, or two areas, can't have names that differ only in case, spacing or invisible
   characters. A name has up to 40 characters.
-- The list of activities holds up to 100, including retired ones.
+- Retired activities count towards the limit of 100.
 - Areas are listed in the order they were added. An area's name can be changed, even just in case or
   spacing, and the new name shows for past nights too.
 
@@ -124,6 +124,7 @@ Times are Australian Eastern Standard Time.
   with neither a log nor an average for that area isn't counted anywhere.
 
 ### Comparisons
+- A side's average is rounded to a tenth, as a night's is.
 - Two averages that are under half a point apart are "about the same".
 - A "clear pattern" passes the Mann-Whitney test at 2.5 standard deviations, with the usual
   correction for ties and none for continuity. Three of the worse side's nights must also be worse
