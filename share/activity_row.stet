@@ -188,6 +188,11 @@ pub proof fn rests_on_whole_winds(nights: [Night], activity: Str) {
   } by {
     part_is_from(shown, nights, activity)
   }
+
+  prove identical(
+    whole.winds.map(shown => part_in(shown, activity)),
+    Wind.all.map(wind => part_from(nights, wind, activity)),
+  )
 }
 
 proof fn part_is_from(shown: WindReport, nights: [Night], activity: Str) {

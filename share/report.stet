@@ -40,8 +40,7 @@ pub fn of(nights: [Night]) -> Report {
   claim result.night_count() + result.unrated + result.unlogged == nights.size
 
   winds = Wind.all.map(wind => wind_report(nights, wind))
-  prove identical(winds.map(it => it.night_count), Wind.all.map(wind => rated_count(nights, wind)))
-  prove winds.sum(it => it.night_count) == Wind.all.sum(wind => rated_count(nights, wind))
+  proof counts_add_up(winds, nights)
   proof each_night_counts_once(nights)
   Report {
     winds,
@@ -55,6 +54,14 @@ pub fn of(nights: [Night]) -> Report {
 
 spec fn rated_count(nights: [Night], wind: Wind) -> Int {
   nights.count(night => night.conditions?.wind == wind and night.score is not none)
+}
+
+proof fn counts_add_up(winds: [WindReport], nights: [Night]) {
+  require identical(
+    winds.map(it => it.night_count),
+    Wind.all.map(wind => rated_count(nights, wind)),
+  )
+  claim winds.sum(it => it.night_count) == Wind.all.sum(wind => rated_count(nights, wind))
 }
 
 proof fn each_night_counts_once(nights: [Night]) {
